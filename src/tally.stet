@@ -105,3 +105,88 @@ pub fn plain_tally(first: [Place], second: [Place]) -> Tally {
 
   tally
 }
+
+// Swapping the judges only swaps whose ties are whose.
+pub proof fn judges_can_swap(first: [Place], second: [Place]) {
+  require first.size == second.size
+  claim if plain_tally(first, second) returns forward {
+    if plain_tally(second, first) returns backward { backward == forward.swapped() }
+  }
+
+  swapped_counts(first, second, :alike, first.size)
+  swapped_counts(first, second, :reversed, first.size)
+  swapped_counts(first, second, :tied_by_both, first.size)
+  swapped_counts(first, second, :tied_by_first, first.size)
+  swapped_counts(first, second, :tied_by_second, first.size)
+}
+
+// True if the judges order every pair of entries the same way, and tie none.
+pub spec fn are_identical(first: [Place], second: [Place]) -> Bool {
+  first.size == second.size and every later in 0..first.size {
+    every earlier in 0..later {
+      (first[earlier] < first[later] and second[earlier] < second[later])
+        or (first[earlier] > first[later] and second[earlier] > second[later])
+    }
+  }
+}
+
+// True if the judges order every pair of entries opposite ways, and tie none.
+pub spec fn are_opposite(first: [Place], second: [Place]) -> Bool {
+  first.size == second.size and every later in 0..first.size {
+    every earlier in 0..later {
+      (first[earlier] < first[later] and second[earlier] > second[later])
+        or (first[earlier] > first[later] and second[earlier] < second[later])
+    }
+  }
+}
+
+pub proof fn identical_rankings_are_all_alike(first: [Place], second: [Place]) {
+  require are_identical(first, second)
+  claim if plain_tally(first, second) returns tally { tally.alike == tally.pair_count() }
+
+  never_counted(first, second, :reversed, first.size)
+  never_counted(first, second, :tied_by_first, first.size)
+  never_counted(first, second, :tied_by_second, first.size)
+  never_counted(first, second, :tied_by_both, first.size)
+}
+
+pub proof fn opposite_rankings_are_all_reversed(first: [Place], second: [Place]) {
+  require are_opposite(first, second)
+  claim if plain_tally(first, second) returns tally { tally.reversed == tally.pair_count() }
+
+  never_counted(first, second, :alike, first.size)
+  never_counted(first, second, :tied_by_first, first.size)
+  never_counted(first, second, :tied_by_second, first.size)
+  never_counted(first, second, :tied_by_both, first.size)
+}
+
+spec fn mirrored(kind: Outcome) -> Outcome {
+  match kind {
+    :tied_by_first => :tied_by_second
+    :tied_by_second => :tied_by_first
+    :alike | :reversed | :tied_by_both => kind
+  }
+}
+
+proof fn swapped_counts(first: [Place], second: [Place], kind: Outcome, end: Int) {
+  claim pairs_among(first, second, kind, end) == pairs_among(second, first, mirrored(kind), end)
+
+  if end > 0 {
+    swapped_counts(first, second, kind, end - 1)
+    prove every n in 0..end {
+      pairs_with(first, second, kind, end - 1, n)
+        == pairs_with(second, first, mirrored(kind), end - 1, n)
+    }
+  }
+}
+
+proof fn never_counted(first: [Place], second: [Place], kind: Outcome, end: Int) {
+  require (are_identical(first, second) and kind != :alike)
+    or (are_opposite(first, second) and kind != :reversed)
+  claim pairs_among(first, second, kind, end) == 0
+
+  if end > 0 {
+    never_counted(first, second, kind, end - 1)
+    prove every n in 0..end { pairs_with(first, second, kind, end - 1, n) == 0 }
+  }
+}
