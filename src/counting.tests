@@ -1,0 +1,43 @@
+import random
+
+const last_place: Place = 2_147_483_647
+
+fn random_rankings(seed: Int, judge_count: Size, entry_count: Size, places: Int) -> Rankings {
+  var rng = random.new(seed)
+  List.filled_by(judge_count, _ => List.filled_by(entry_count, _ => Place(1 + rng.below(places))))
+}
+
+expect tally_all([]) == []
+expect tally_all([[], []]) == [[Tally {}, Tally {}], [Tally {}, Tally {}]]
+expect tally_all([[1, 2, 3], [2, 1, 2]])[0][1] == Tally { alike: 1, reversed: 1, tied_by_second: 1 }
+
+test "the first and last possible places compare properly" {
+  expect tally_all([[1, last_place, last_place], [last_place, last_place - 1, 1]])[0][1]
+    == Tally { reversed: 2, tied_by_first: 1 }
+}
+
+test "sizes at the edges of a band and of a tile match the plain count" {
+  entry_count = each(1, 2, 31, 32, 33, 64, 255, 256, 257, 288, 289, 513)
+  rankings = random_rankings(entry_count, 2, entry_count, each(3, 1000))
+  expect tally_all(rankings) == plain_tally_all(rankings)
+}
+
+type JudgeCount = Int where 1 <= it <= 5
+type EntryCount = Int where 0 <= it <= 80
+
+test "generated shows match the plain count" (
+  seed: Int,
+  judge_count: JudgeCount,
+  entry_count: EntryCount,
+  places: Place,
+) {
+  rankings = random_rankings(seed, judge_count, entry_count, places)
+  expect tally_all(rankings) == plain_tally_all(rankings)
+}
+
+test "a tile in which every pair counts is counted in full" {
+  rising = List.filled_by(600, i => Place(1 + i))
+  tallies = tally_all([rising, rising.reversed(), List.filled(600, Place(7))])
+  expect tallies[0]
+    == [Tally { alike: 179_700 }, Tally { reversed: 179_700 }, Tally { tied_by_second: 179_700 }]
+}
