@@ -1,7 +1,7 @@
 // Kendall's tau-b. It's worked out in whole numbers, so equal agreements get equal scores.
 import ./tally { Place, Tally, are_identical, are_opposite, plain_tally }
 
-type Billionths = Decimal(9)
+pub type Billionths = Decimal(9)
 pub type Score = Billionths where -1 <= it <= 1
 
 const one = 1_000_000_000  // in a Score's units

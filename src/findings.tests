@@ -1,0 +1,58 @@
+import random
+
+fn closest_judges(rankings: Rankings) -> List<(Int, Int)> {
+  Findings.of(rankings).closest.map(pair => (pair.first, pair.second))
+}
+
+fn furthest_judges(rankings: Rankings) -> List<Int> {
+  Findings.of(rankings).furthest.map(average => average.judge)
+}
+
+test "a contrary judge stands apart" {
+  rankings: Rankings = [[5, 4, 3, 2, 1], [1, 2, 3, 4, 5], [2, 1, 3, 4, 5], [1, 2, 4, 5, 3]]
+  expect closest_judges(rankings) == [(1, 2), (1, 3), (2, 3)]
+  expect furthest_judges(rankings) == [0]
+  expect Findings.of(rankings).averages.map(average => "{average.judge} {average.score}")
+    == ["1 0.133333333", "2 0.133333333", "3 0.133333333", "0 -0.800000000"]
+}
+
+test "pairs that are level with the third are named too" {
+  expect closest_judges([[1, 2, 3], [1, 2, 3], [1, 3, 2], [2, 1, 3]])
+    == [(0, 1), (0, 2), (0, 3), (1, 2), (1, 3)]
+}
+
+test "nobody stands apart from one other judge, or when all are level" {
+  expect furthest_judges([[1, 2, 3], [3, 2, 1]]) == []
+  expect furthest_judges([[1, 2, 3], [2, 3, 1], [3, 1, 2]]) == []
+}
+
+test "a judge who ties everything changes nothing for the others" {
+  rankings: Rankings = [[1, 2, 3], [1, 3, 2], [3, 2, 1]]
+  without = Findings.of(rankings)
+  found = Findings.of(rankings + [[4, 4, 4]])
+  expect found == Findings { ..without, scores: found.scores, tied_everything: [3] }
+}
+
+test "one judge who prefers anything has nobody to be compared with" {
+  found = Findings.of([[1, 1], [1, 2]])
+  expect found.closest == [] and found.averages == [] and found.furthest == []
+  expect found.tied_everything == [0]
+}
+
+type JudgeCount = Int where 2 <= it <= 7
+
+// Without ties, all scores have the same denominator, so the furthest judges are exactly those with
+// the most reversals. Four entries give scores in thirds, which rounding could wrongly tell apart.
+test "without ties, the furthest judges are those with the most reversals" (
+  seed: Int,
+  judge_count: JudgeCount,
+) {
+  var rng = random.new(seed)
+  places: List<tally.Place> = [1, 2, 3, 4]
+  var rankings = List.filled(judge_count, places)
+  for edit ranking in rankings { rng.shuffle(edit ranking) }
+
+  reversals = rankings.map(a => rankings.sum(b => tally.plain_tally(a, b).reversed))
+  most = List.filled_by(judge_count, i => i).filter(i => reversals[i] == reversals.max())
+  expect furthest_judges(rankings).sorted() == if most.size == judge_count { [] } else { most }
+}
