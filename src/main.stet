@@ -2,6 +2,7 @@
 import cli
 import io
 import system
+import ./report
 import ./scorecards { Mistake, Show }
 import ./tally_sheet
 
@@ -9,6 +10,7 @@ import ./tally_sheet
 // The scorecards are a CSV file. Its first row is "Entry" and the judges' names, and each
 // other row is an entry's name and its place from each judge. Equal places are a tie.
 type Command =
+  | report(scorecards: cli.FileOrDash)   // print the table of agreement, and what it shows
   | tallies(scorecards: cli.FileOrDash)  // print each pair of judges' counts, as CSV
 
 Command is cli.Cli
@@ -20,6 +22,7 @@ fn read_show(file: cli.FileOrDash) -> Show {
 
 fn output_of(command: Command) -> Text {
   match command {
+    :report(file) => report.write(read_show(file))
     :tallies(file) => tally_sheet.write(read_show(file))
   }
 }

@@ -21,9 +21,16 @@ test "tallies prints a row for each pair of judges, from a file or a pipe" with 
   })
 }
 
+test "report prints the report" with scenarios {
+  with_tool(() => {
+    expect run_command("report cards.csv")
+      == CommandResult { stdout: report.write(scorecards.parse(cards)) }
+  })
+}
+
 test "a mistake in the scorecards exits with 1, and prints no results" with scenarios {
   with_tool(() => {
-    expect run_command("tallies -", input: cards + "Aster,4,,1\n")
+    expect run_command(each("report -", "tallies -"), input: cards + "Aster,4,,1\n")
       == CommandResult { exit_code: 1, stderr: "judges: line 5: Lee, B gave this entry no place\n" }
   })
 }

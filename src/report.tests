@@ -1,0 +1,46 @@
+fn report_of(cards: Str) -> Text { write(scorecards.parse(cards)) }
+
+const example_cards: [u8] = embed "../examples/spring-show.csv"
+const example_report: [u8] = embed "../examples/spring-show.txt"
+
+expect write(scorecards.parse(example_cards)).bytes == example_report
+
+test "scores are rounded to the nearest thousandth, but never up to perfect" {
+  expect "{rounded(0.6665)} {rounded(-0.6665)} {rounded(0.666_499_999)}" == "0.667 -0.667 0.666"
+  expect "{rounded(0.999_999)} {rounded(-0.999_999)}" == "0.999 -0.999"
+  expect "{rounded(1)} {rounded(-1)} {rounded(-0.0001)}" == "1.000 -1.000 0.000"
+}
+
+test "of two judges, neither stands apart" {
+  expect report_of("Entry,Ann,Bo\nRose,1,2\nIris,2,1").ends_with("""
+    Closest pairs
+      Ann and Bo  -1.000  1 of 1 pair of entries reversed
+
+    Furthest from the rest
+      Nobody, since all the averages are the same.
+
+    """)
+}
+
+test "judges who are equally far from the rest are all named" {
+  expect report_of("Entry,A,B,C,D,E\nRose,1,1,1,2,2\nIris,2,2,2,1,1").ends_with("""
+    Furthest from the rest
+      D, with an average agreement of -0.500
+      E, with an average agreement of -0.500
+
+    """)
+}
+
+test "a show with no scores says so" {
+  expect report_of("Entry,Ann,Bo\nRose,1,1\nIris,2,1").ends_with("""
+    Bo tied every entry, so has no scores and is left out below.
+
+    No two judges can be compared.
+
+    """)
+}
+
+test "a ninth judge's column begins another panel, and wide letters line up" {
+  cards = "Entry,花子,B,C,D,E,F,G,H,I\nRose,1,1,1,1,1,1,1,1,2\nIris,2,2,2,2,2,2,2,2,1"
+  expect report_of(cards).contains("\n\n                9\n  1  花子  -1.000\n  2  B     -1.000\n")
+}
