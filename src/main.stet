@@ -2,6 +2,7 @@
 import cli
 import io
 import system
+import ./invented
 import ./report
 import ./scorecards { Mistake, Show }
 import ./tally_sheet
@@ -12,8 +13,16 @@ import ./tally_sheet
 type Command =
   | report(scorecards: cli.FileOrDash)   // print the table of agreement, and what it shows
   | tallies(scorecards: cli.FileOrDash)  // print each pair of judges' counts, as CSV
+  | invent(Invention)                    // print the scorecards of a made-up show
+
+data Invention {
+  judges: invented.Count = 30,     // how many judges
+  entries: invented.Count = 2000,  // how many entries
+  seed: Int = 1,                   // the same seed gives the same show
+}
 
 Command is cli.Cli
+Invention is cli.Cli
 
 fn read_show(file: cli.FileOrDash) -> Show {
   input = io.reader_or_stdin(file.path())
@@ -24,6 +33,7 @@ fn output_of(command: Command) -> Text {
   match command {
     :report(file) => report.write(read_show(file))
     :tallies(file) => tally_sheet.write(read_show(file))
+    :invent(wanted) => scorecards.write(invented.show(wanted.judges, wanted.entries, wanted.seed))
   }
 }
 

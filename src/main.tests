@@ -28,6 +28,14 @@ test "report prints the report" with scenarios {
   })
 }
 
+test "invent prints scorecards that report can read" with scenarios {
+  with_tool(() => {
+    made_up = run_command("invent --judges 3 --entries 5 --seed 7").stdout
+    expect run_command("report -", input: made_up).stdout.starts_with("3 judges, 5 entries\n")
+    expect run_command("invent --judges 1").exit_code == 2
+  })
+}
+
 test "a mistake in the scorecards exits with 1, and prints no results" with scenarios {
   with_tool(() => {
     expect run_command(each("report -", "tallies -"), input: cards + "Aster,4,,1\n")

@@ -64,6 +64,20 @@ pub fn parse(bytes: [u8]) -> Show {
   }
 }
 
+pub fn write(show: Show) -> Text {
+  var sheet = csv.Writer.for_programs(',', line_ending: :lf)
+  sheet.write_cell(corner_label)
+  for judge in show.judges { sheet.write_cell(judge) }
+  sheet.end_row()
+  for entry, name in show.entries {
+    sheet.write_cell(name)
+    for places in show.rankings { sheet.write_cell("{places[entry]}") }
+    sheet.end_row()
+  }
+
+  sheet.take_text()
+}
+
 fn first_line_not_utf8(bytes: [u8]) -> Size? {
   index = try bytes.split('\n').list().find_where(line => line.utf8() is none)
   index + 1
