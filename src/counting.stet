@@ -4,11 +4,13 @@
 // 256 others, one in each lane, and each judge's verdict on a pair is kept as two bits. Two judges
 // reversed a pair if both ordered it and their bits differ, so one lane tallies 32 pairs in a few
 // instructions. A judge's comparisons are made once, however many other judges there are.
+import parallel
 import ./tally { Place, Tally, plain_tally }
 
 const band_size = 32  // the bits in a lane
 const tile_width = 256
 const register_lanes = 32  // as many lanes as AVX2's registers can work on without spilling
+const part_count = 16  // Early bands take longer, so the work is cut finer than one part a core.
 
 // Each judge's places for the same entries, in the same order.
 pub type Rankings = List<List<Place>> where every places in it { places.size == it[0].size }
@@ -31,10 +33,13 @@ pub fn tally_all(rankings: Rankings) -> List<List<Tally>> {
 
   entry_count = rankings.first()?.size else return []
   padded = rankings.map(places => places + List.filled(tile_width, Place(1)))
-  var counts = List.filled(slot(rankings.size, 0), Counts {})
-  for band in 0..entry_count.ceil_div(band_size) {
-    count_band(padded, entry_count, band * band_size, edit counts)
-  }
+  counts = parallel.fold(
+    entry_count.ceil_div(band_size),
+    part_count,
+    List.filled(slot(rankings.size, 0), Counts {}),
+    (edit sum, band) => count_band(padded, entry_count, band * band_size, edit sum),
+    (edit sum, take later) => add_counts(edit sum, later),
+  )
 
   pair_count = entry_count * (entry_count - 1) / 2
   List.filled_by(rankings.size, a => {
@@ -51,6 +56,13 @@ fn plain_tally_all(rankings: Rankings) -> List<List<Tally>> {
 fn slot(a: Size, b: Size) -> Size {
   (low, high) = (min(a, b), max(a, b))
   high * (high + 1) / 2 + low
+}
+
+fn add_counts(edit sum: [Counts], more: [Counts]) {
+  for i, counts in more {
+    sum[i].ordered += counts.ordered
+    sum[i].reversed += counts.reversed
+  }
 }
 
 fn to_tally(counts: [Counts], a: Size, b: Size, pair_count: Int) -> Tally {
