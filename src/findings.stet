@@ -55,6 +55,10 @@ fn closest(pairs: [Pair]) -> List<Pair> {
   claim result.size >= min(closest_count, pairs.size)
   claim every named in result { pairs.has(named) }
 
+  claim every named in result {
+    pairs.count(pair => pair.score > named.score) < closest_count
+  }
+
   // No pair is passed over for one that agrees no better.
   claim every named in result {
     every pair in pairs {
