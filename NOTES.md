@@ -12,3 +12,18 @@
 5. No pair that's left out of the closest pairs agrees as well as one that's named.
 6. Nobody is singled out as furthest from the rest while another judge is as far, or further.
 7. A scorecard with a mistake in it is refused, and I'm told where. Nothing is guessed.
+
+## Other rules that a user would notice
+- Two judges, or two entries, can't have names that differ only in case or in the spaces around them.
+- Spaces around a cell, empty rows and a byte-order mark are ignored. `Entry` can be in any case.
+- Only commas separate cells, and a place such as 2.5 is refused.
+- Reading stops at the first mistake, and then no results are printed.
+- A control character in a name is shown as U+FFFD.
+- Averages within two billionths of the lowest count as level with it, since cutting scores to nine
+  places can part equal averages by that much. Two that only look equal at three places aren't level.
+- Judges and pairs with equal scores are listed in the order of the scorecards' columns.
+- The table has eight judges' columns to a panel, and further panels go below.
+- In `tallies`, "First tied" and "Second tied" leave out the pairs that both tied, so a row's five
+  counts add up to all the pairs. A missing score is an empty cell, and a name that a spreadsheet
+  would run as a formula gets a `'` before it.
+- An invented show has one contrary judge, and the same seed always gives the same show.

@@ -1,6 +1,7 @@
 #!/usr/bin/env python3
-# Runs thirty judges and two thousand entries through the built program, whose vector instructions
-# the other tests only imitate. Every tally and score is checked by a different method, which sorts.
+# Runs thirty judges and two thousand entries through the built program. An optimized build has the
+# vector instructions that the other tests only imitate. Every tally and score is checked by a
+# different method, which sorts.
 import bisect
 import csv
 import itertools
