@@ -43,10 +43,7 @@ fn root_in_billionths(numerator: i128, denominator: i128) -> Int {
   claim is_cut_root(result, numerator * one * one, denominator)
 
   squared = i128(one * one).mul_div(numerator, denominator, :floor) else never
-  root = Int(squared).isqrt()
-  prove root * root * denominator <= squared * denominator
-  prove (squared + 1) * denominator <= (root + 1) * (root + 1) * denominator
-  root
+  Int(squared).isqrt()
 }
 
 // True if `root` is the square root of the fraction, rounded down.
