@@ -5,15 +5,13 @@
 // reversed a pair if both ordered it and their bits differ, so one lane tallies 32 pairs in a few
 // instructions. A judge's comparisons are made once, however many other judges there are.
 import parallel
+import ./place_table { Rankings }
 import ./tally { Place, Tally, plain_tally }
 
 const band_size = 32  // the bits in a lane
 const tile_width = 256
 const register_lanes = 32  // as many lanes as AVX2's registers can work on without spilling
 const part_count = 16  // Early bands take longer, so the work is cut finer than one part a core.
-
-// Each judge's places for the same entries, in the same order.
-pub type Rankings = List<List<Place>> where every places in it { places.size == it[0].size }
 
 // Each lane is a later entry, and its bit i is about its pair with entry i of the band.
 type Bits = [u32; tile_width]

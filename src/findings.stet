@@ -1,5 +1,6 @@
 // What the scores show: the closest pairs, each judge's average, and who is furthest from the rest.
-import ./counting { Rankings }
+import ./counting
+import ./place_table { Rankings }
 import ./tally { Tally }
 import ./tau { Score }
 

@@ -1,4 +1,5 @@
 import ./findings { Findings }
+import ./helpers { parse }
 
 expect places_for([7, 9, 7, 3]) == [2, 1, 2, 4]
 
@@ -20,5 +21,5 @@ test "an invented show's scorecards read back the same" (
   seed: Int,
 ) {
   made_up = show(judge_count, entry_count, seed)
-  expect scorecards.parse(scorecards.write(made_up)) == made_up
+  expect parse(scorecards.write(made_up)) == made_up
 }

@@ -4,7 +4,7 @@ import io
 import system
 import ./invented
 import ./report
-import ./scorecards { Mistake, Show }
+import ./scorecards { Mistake, Parser, Scorecards }
 import ./tally_sheet
 
 // Shows which of a flower show's judges rank the entries alike, and who stands apart.
@@ -24,9 +24,17 @@ data Invention {
 Command is cli.Cli
 Invention is cli.Cli
 
-fn read_show(file: cli.FileOrDash) -> Show {
-  input = io.reader_or_stdin(file.path())
-  scorecards.parse(input.read_all())
+fn read_show(file: cli.FileOrDash) -> Scorecards {
+  var input = io.reader_or_stdin(file.path())
+  var parser = Parser.new(), wanted = 1
+  while input.fill(wanted) >= wanted {
+    input.skip(parser.read_lines(input.buffered()))
+
+    // Doubling keeps what the parser left from being gone over many times.
+    wanted = 2 * input.buffered().size + 1
+  }
+
+  parser.finish(input.buffered())
 }
 
 fn output_of(command: Command) -> Text {

@@ -1,5 +1,6 @@
 // These tests run the real main on a simulated machine.
 import server/scenarios { CommandResult, run_command, start_command }
+import ./helpers { read_cards }
 
 const cards = "Entry,Ann,\"Lee, B\",=Cy\nRose,1,3,1\nIris,2,1,1\nLily,3,1,1\n"
 
@@ -24,7 +25,7 @@ test "tallies prints a row for each pair of judges, from a file or a pipe" with 
 test "report prints the report" with scenarios {
   with_tool(() => {
     expect run_command("report cards.csv")
-      == CommandResult { stdout: report.write(scorecards.parse(cards)) }
+      == CommandResult { stdout: report.write(read_cards(cards)) }
   })
 }
 

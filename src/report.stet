@@ -2,17 +2,17 @@
 // long table.
 import unicode
 import ./findings { Findings }
-import ./scorecards { Show }
+import ./scorecards { Scorecards }
 import ./tau { Score }
 
 const panel_width = 8  // how many judges' columns fit across a terminal
 
 type Thousandths = Decimal(3)
 
-pub fn write(show: Show) -> Text {
-  found = Findings.of(show.rankings)
+pub fn write(show: Scorecards) -> Text {
+  found = Findings.of(show.places.rankings())
   heading = """
-    {show.judges.size} judges, {show.entries.size.with_commas()} entries
+    {show.judges.size} judges, {show.places.entry_count.with_commas()} entries
 
     Agreement (Kendall's tau-b): 1 is the same order, 0 unrelated, -1 the opposite
 

@@ -1,9 +1,11 @@
-fn report_of(cards: Str) -> Text { write(scorecards.parse(cards)) }
+import ./helpers { read_cards }
+
+fn report_of(cards: Str) -> Text { write(read_cards(cards)) }
 
 const example_cards: [u8] = embed "../examples/spring-show.csv"
 const example_report: [u8] = embed "../examples/spring-show.txt"
 
-expect write(scorecards.parse(example_cards)).bytes == example_report
+expect write(read_cards(example_cards)).bytes == example_report
 
 test "scores are rounded to the nearest thousandth, but never up to perfect" {
   expect "{rounded(0.6665)} {rounded(-0.6665)} {rounded(0.666_499_999)}" == "0.667 -0.667 0.666"

@@ -2,16 +2,21 @@
 import csv
 import printf
 import unicode
-import ./counting { Rankings }
+import ./place_table { PlaceTable, Rankings }
 import ./tally { Place }
 
 const corner_label = "Entry"
+const byte_order_mark = "\u{feff}"
 
 pub data Show { judges: List<Text>, entries: List<Text>, rankings: Rankings }
   where judges.size >= 2,
     entries.size >= 2,
     rankings.size == judges.size,
     rankings[0].size == entries.size
+
+// What's needed to compare the judges. The entries' names are only checked, and not kept.
+pub data Scorecards { judges: List<Text>, places: PlaceTable }
+  where judges.size >= 2, places.judge_count == judges.size, places.entry_count >= 2
 
 pub data Mistake { line: Size?, problem: Problem }
 
@@ -52,18 +57,6 @@ pub fn Mistake.message(self) -> Text {
   if @line is some(line) { "line {line}: {reason}" } else { reason }
 }
 
-pub fn parse(bytes: [u8]) -> Show {
-  text = bytes.utf8() else fail Mistake { line: first_line_not_utf8(bytes), problem: :not_utf8 }
-  var reader = csv.reader(text, ',')
-  read_show(edit reader) catch e {
-    match e {
-      csv.ParseError(error) => fail Mistake { line: error.line, problem: :not_csv(error.kind) }
-      Problem(problem) => fail Mistake { line: reader.line, problem }
-      Mistake(mistake) => fail mistake
-    }
-  }
-}
-
 pub fn write(show: Show) -> Text {
   var sheet = csv.Writer.for_programs(',', line_ending: :lf)
   sheet.write_cell(corner_label)
@@ -78,32 +71,91 @@ pub fn write(show: Show) -> Text {
   sheet.take_text()
 }
 
-fn first_line_not_utf8(bytes: [u8]) -> Size? {
-  index = try bytes.split('\n').list().find_where(line => line.utf8() is none)
-  index + 1
+// Reads scorecards as they arrive, so that the whole file needn't be in memory.
+pub type Parser {
+  lines_read: Size = 0,
+  judges: List<Text> = [],  // This is empty until the header has been read.
+  places: PlaceTable = PlaceTable.new(0),
+  lines_by_entry: Map<Text, Size> = Map(),
 }
 
-fn read_show(edit reader: csv.Reader) -> Show {
-  if not next_row(edit reader) { fail Mistake { line: none, problem: :no_header } }
-  judges = read_judges(reader.row)
+pub fn Parser.new() -> Parser { Parser {} }
 
-  var entries = List<Text>(), lines_by_entry = Map<Text, Size>()
-  var rankings = List.filled(judges.size, List<Place>())
-  while next_row(edit reader) {
-    name = clean(reader.row[0])
-    if name.is_empty() { fail Problem.unnamed_entry }
-    key = unicode.name_key(reader.row[0])
-    if lines_by_entry.get(key) is some(line) { fail Problem.repeated_entry(name, line) }
-    lines_by_entry[key] = reader.line
-    entries.push(name)
-
-    cells = reader.row[1..]
-    if cells.size != judges.size { fail Problem.wrong_place_count(cells.size, judges.size) }
-    for judge, cell in cells { rankings[judge].push(read_place(judges[judge], cell)) }
+// Reads as many lines as it can, and returns how many bytes they took. Pass the rest again, with
+// whatever follows it. It leaves a line that's unfinished, that has a mistake or that ends inside
+// quotes, since only `finish` can tell what those come to.
+pub fn Parser.read_lines(edit self, bytes: [u8]) -> Size {
+  var at: Size = 0
+  while bytes[at..].find('\n') is some(length) {
+    text = bytes[at..at + length + 1].utf8() else break
+    @read_rows(text) catch _ { break }
+    @lines_read += 1
+    at += length + 1
   }
 
-  if entries.size < 2 { fail Mistake { line: none, problem: :too_few_entries } }
-  Show { judges, entries, rankings }
+  at
+}
+
+// Reads all the rest of the input.
+pub fn Parser.finish(take self, rest: [u8]) -> Scorecards {
+  text = rest.utf8()
+    else fail Mistake { line: @lines_read + first_line_not_utf8(rest), problem: :not_utf8 }
+
+  @read_rows(text)
+  if @judges.is_empty() { fail Mistake { line: none, problem: :no_header } }
+  if @places.entry_count < 2 { fail Mistake { line: none, problem: :too_few_entries } }
+  Scorecards { judges: take @judges, places: take @places }
+}
+
+fn first_line_not_utf8(bytes: [u8]) -> Size {
+  at = bytes.find_invalid_utf8() else panic("the caller found that it isn't UTF-8")
+  bytes[..at].count(byte => byte == '\n') + 1
+}
+
+// Reads the text that follows the lines read so far. A row with a mistake changes nothing.
+fn Parser.read_rows(edit self, text: Str) {
+  // The CSV reader drops a byte-order mark at its start, so give it a spare one after line 1.
+  marked = if @lines_read > 0 and text.starts_with(byte_order_mark) {
+    byte_order_mark + text
+  } else {
+    none
+  }
+
+  var reader = csv.reader(if marked is some(longer) { longer } else { text }, ',')
+  {
+    while next_row(edit reader) {
+      if @judges.is_empty() {
+        @read_header(reader.row)
+      } else {
+        @read_entry(reader.row, @lines_read + reader.line)
+      }
+    }
+  } catch e {
+    match e {
+      csv.ParseError(error) => fail Mistake {
+        line: @lines_read + error.line,
+        problem: :not_csv(error.kind),
+      }
+      Problem(problem) => fail Mistake { line: @lines_read + reader.line, problem }
+    }
+  }
+}
+
+fn Parser.read_header(edit self, row: [Text]) {
+  @judges = read_judges(row)
+  @places = PlaceTable.new(@judges.size)
+}
+
+fn Parser.read_entry(edit self, row: [Text], line: Size) {
+  name = clean(row[0])
+  if name.is_empty() { fail Problem.unnamed_entry }
+  key = unicode.name_key(row[0])
+  if @lines_by_entry.get(key) is some(first_line) { fail Problem.repeated_entry(name, first_line) }
+
+  cells = row[1..]
+  if cells.size != @judges.size { fail Problem.wrong_place_count(cells.size, @judges.size) }
+  @places.add_entry(List.filled_by(cells.size, judge => read_place(@judges[judge], cells[judge])))
+  @lines_by_entry[key] = line
 }
 
 // A spreadsheet saves an empty row as a line of commas, which this skips.

@@ -1,5 +1,8 @@
-fn refusal(bytes: [u8]) -> Text {
-  _ = parse(bytes) catch mistake { return mistake.message() }
+import sim
+import ./helpers { parse }
+
+fn refusal(bytes: [u8], piece_size: Int = 4096) -> Text {
+  _ = parse(bytes, piece_size) catch mistake { return mistake.message() }
   "accepted"
 }
 
@@ -51,4 +54,75 @@ test "damaged scorecards are read or refused, without a panic" (position: u16, n
   index = Int(position) % input.size
   if new_byte is some(byte) { input[index] = byte } else { input.truncate(index) }
   expect not refusal(input).is_empty()
+}
+
+test "a byte-order mark is only dropped at the very start" {
+  expect parse("Entry,A,B\nRose,1,2\n\u{feff}Rose,2,1\n", each(1, 4096)).entries.size == 2
+  expect refusal("\n\u{feff}Entry,A,B\n").starts_with("line 2: the first row must be")
+}
+
+test "text that isn't UTF-8 is reported ahead of an earlier mistake" {
+  expect refusal(concat(["Entry,A,B\nRose,1\nIris,1,2\n", [0xff], "\n"]), each(1, 4096))
+    .starts_with("line 4: this isn't UTF-8")
+}
+
+test "a name may run over several lines" {
+  expect refusal("Entry,A,B\nIris,1,2\n\n\"Red\nrose\",1,2\nLily,1,2\nlily,2,1\n", each(1, 4096))
+    == "line 7: the entry \"lily\" is also on line 6"
+}
+
+const odd_names: List<Text> = [
+  "",
+  " ",
+  "Rose 1",
+  "rose 1 ",
+  " ROSE 2",
+  "Zoë",
+  "ZOE\u{308}",
+  "\"Rose 3\"",
+  "\"a,\nb\"",
+  "a\"b",
+  "a\rb",
+  "\tRose 0",
+  "Rose 0\u{a0}",
+  "\u{212a}",
+  "k",
+  "\u{feff}x",
+  "12",
+  "@[`\{",
+  "`\{@[",
+  "\u{7f}",
+]
+
+const odd_places: List<Text> = [
+  "", "0", "00000000", "0000001", "00000001", "9999999", "10000000", "2147483647", "2147483648",
+  " 5", "5 ", "\"5\"", "5\r", "+5", "5,5", "/", ":", "٣",
+]
+
+// Makes scorecards in which about one part in `rarity` is odd or wrong.
+fn any_cards(judge_count: Int, rarity: Int) -> Text {
+  ending = sim.one_of(["\n", "\r\n"])
+  largest = sim.one_of([9, 2000, 80_000, 9_999_999])
+  var text = "Entry"
+  for judge in 0..judge_count { text.add(",J{judge}") }
+  for entry in 0..Sim.below(12) {
+    text.add(
+      if Sim.below(rarity) == 0 { sim.one_of(["\n\n", "\n,,\n", "\r\n", "\r"]) } else { ending }
+    )
+    stem = "Rose".pad_end(sim.one_of([4, 4, 4, Sim.below(90)]), 'x')
+    text.add(if Sim.below(rarity) == 0 { sim.one_of(odd_names) } else { "{stem} {entry}" })
+    odd_judge = Sim.below(rarity * judge_count)
+    for judge in 0..judge_count {
+      text.add(
+        if judge == odd_judge { ",{sim.one_of(odd_places)}" } else { ",{1 + Sim.below(largest)}" }
+      )
+    }
+  }
+
+  text + sim.one_of([ending, ""])
+}
+
+test "generated scorecards are read as the plain reader reads them" (piece_size: u8) {
+  cards = any_cards(sim.one_of([2, 3, 30, 32, 33, 70]), sim.one_of([3, 20, 1000]))
+  expect not refusal(cards, sim.one_of([Int(piece_size) + 1, 4096])).is_empty()
 }

@@ -1,7 +1,7 @@
 // The counts behind the scores, as CSV, for anyone who wants to check them.
 import csv
 import ./counting
-import ./scorecards { Show }
+import ./scorecards { Scorecards }
 import ./tau
 
 const header: List<Text> = [
@@ -9,8 +9,8 @@ const header: List<Text> = [
   "Tau",
 ]
 
-pub fn write(show: Show) -> Text {
-  tallies = counting.tally_all(show.rankings)
+pub fn write(show: Scorecards) -> Text {
+  tallies = counting.tally_all(show.places.rankings())
   var sheet = csv.Writer.for_people(',', line_ending: :lf)
   sheet.write_row(header)
   for first in 0..show.judges.size {

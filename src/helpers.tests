@@ -1,0 +1,32 @@
+import ./plain_scorecards
+import ./scorecards { Parser, Scorecards, Show }
+
+// Gives the parser the input as main does, `piece_size` more bytes at a time.
+pub fn read_cards(bytes: [u8], piece_size: Int = 4096) -> Scorecards {
+  var parser = Parser.new(), at: Size = 0
+  for piece in 0..bytes.size.ceil_div(piece_size) {
+    at += parser.read_lines(bytes[at..min((piece + 1) * piece_size, bytes.size)])
+  }
+
+  parser.finish(bytes[at..])
+}
+
+// Returns what the plain reader makes of the input, after checking that the program's agrees.
+pub fn parse(bytes: [u8], piece_size: Int = 4096) -> Show {
+  show = plain_scorecards.parse(bytes) catch mistake {
+    _ = read_cards(bytes, piece_size) catch found {
+      expect found == mistake
+      fail mistake
+    }
+
+    panic("only the plain reader found this: {mistake.message()}")
+  }
+
+  cards = read_cards(bytes, piece_size) catch found {
+    panic("the plain reader didn't find this: {found.message()}")
+  }
+
+  expect cards.judges == show.judges
+  expect cards.places.rankings() == show.rankings
+  show
+}

@@ -1,0 +1,80 @@
+// Every judge's place for every entry, in little more than two bytes each.
+import masks
+import ./tally { Place }
+
+pub const group_size = 32  // how many judges' 16-bit places fill a vector
+const low_bits = 16
+
+// Each judge's places for the same entries, in the same order.
+pub type Rankings = List<List<Place>> where every places in it { places.size == it[0].size }
+
+// One entry's places from a group of judges. Any lanes past the last judge are 0.
+pub type PlaceGroup = [u32; group_size]
+
+pub type PlaceTable {
+  pub readonly judge_count: Size,
+  pub readonly entry_count: Size = 0,
+
+  // The low bits of each place, entry after entry.
+  low: List<u16> = [],
+
+  // A list for each higher bit that any place needs. It has a word for each PlaceGroup, and that
+  // has a bit for each judge.
+  high: List<List<u32>> = [],
+}
+
+pub fn PlaceTable.new(judge_count: Size) -> PlaceTable { PlaceTable { judge_count } }
+
+pub fn PlaceTable.of(rankings: Rankings) -> PlaceTable {
+  var table = PlaceTable.new(rankings.size)
+  for entry in 0..(rankings.first()?.size else 0) {
+    table.add_entry(rankings.map(places => places[entry]))
+  }
+
+  table
+}
+
+pub fn PlaceTable.group_count(self) -> Size { @judge_count.ceil_div(group_size) }
+
+pub fn PlaceTable.place(self, entry: Size, judge: Size) -> Place {
+  var place = Int(@low[entry * @judge_count + judge])
+  for bit, words in @high {
+    word = words[entry * @group_count() + judge / group_size]
+    place |= Int((word >> (judge % group_size)) & 1) << (low_bits + bit)
+  }
+
+  Place(place)
+}
+
+pub fn PlaceTable.rankings(self) -> Rankings {
+  List.filled_by(@judge_count, judge => List.filled_by(@entry_count, entry => @place(entry, judge)))
+}
+
+pub fn PlaceTable.add_entry(edit self, places: [Place]) {
+  require places.size == @judge_count
+
+  var groups = List<PlaceGroup>.filled(@group_count(), [0; group_size])
+  for judge, place in places { groups[judge / group_size][judge % group_size] = u32(place) }
+  @add_groups(groups)
+}
+
+inline fn PlaceTable.add_groups(edit self, groups: [PlaceGroup]) {
+  for number, places in groups {
+    var low = [u16(0); group_size], all_bits: u32 = 0
+    for k in 0..group_size { low[k] = u16.wrap(places[k]) }
+    for k in 0..group_size { all_bits |= places[k] }
+    @low.extend(low)
+
+    while all_bits.bit_width() > low_bits + @high.size {
+      @high.push(List.filled(@entry_count * groups.size + number, u32(0)))
+    }
+
+    for bit, edit words in @high {
+      flag = u32(1) << (low_bits + bit)
+      words.push(masks.bitmask_x32(k => places[k] & flag != 0))
+    }
+  }
+
+  @entry_count += 1
+  @low.truncate(@entry_count * @judge_count)
+}

@@ -1,0 +1,84 @@
+// The plain way to read scorecards: the whole text at once, a cell at a time. It shares no code
+// with the program's reader, which the tests hold to it.
+import csv
+import printf
+import unicode
+import ./scorecards { Mistake, Problem, Show }
+import ./tally { Place }
+
+const corner_label = "Entry"
+
+pub fn parse(bytes: [u8]) -> Show {
+  text = bytes.utf8() else fail Mistake { line: first_line_not_utf8(bytes), problem: :not_utf8 }
+  var reader = csv.reader(text, ',')
+  read_show(edit reader) catch e {
+    match e {
+      csv.ParseError(error) => fail Mistake { line: error.line, problem: :not_csv(error.kind) }
+      Problem(problem) => fail Mistake { line: reader.line, problem }
+      Mistake(mistake) => fail mistake
+    }
+  }
+}
+
+fn first_line_not_utf8(bytes: [u8]) -> Size? {
+  index = try bytes.split('\n').list().find_where(line => line.utf8() is none)
+  index + 1
+}
+
+fn read_show(edit reader: csv.Reader) -> Show {
+  if not next_row(edit reader) { fail Mistake { line: none, problem: :no_header } }
+  judges = read_judges(reader.row)
+
+  var entries = List<Text>(), lines_by_entry = Map<Text, Size>()
+  var rankings = List.filled(judges.size, List<Place>())
+  while next_row(edit reader) {
+    name = clean(reader.row[0])
+    if name.is_empty() { fail Problem.unnamed_entry }
+    key = unicode.name_key(reader.row[0])
+    if lines_by_entry.get(key) is some(line) { fail Problem.repeated_entry(name, line) }
+    lines_by_entry[key] = reader.line
+    entries.push(name)
+
+    cells = reader.row[1..]
+    if cells.size != judges.size { fail Problem.wrong_place_count(cells.size, judges.size) }
+    for judge, cell in cells { rankings[judge].push(read_place(judges[judge], cell)) }
+  }
+
+  if entries.size < 2 { fail Mistake { line: none, problem: :too_few_entries } }
+  Show { judges, entries, rankings }
+}
+
+// A spreadsheet saves an empty row as a line of commas, which this skips.
+fn next_row(edit reader: csv.Reader) -> Bool {
+  while reader.next() {
+    if reader.row.any(cell => not unicode.trim(cell).is_empty()) { return true }
+  }
+
+  false
+}
+
+// The label in the corner keeps a first entry from being taken for a missing header.
+fn read_judges(header: [Text]) -> List<Text> {
+  if not unicode.trim(header[0]).equals_no_case_ascii(corner_label) { fail Problem.no_header }
+  judges = header[1..].map(cell => clean(cell))
+  if judges.size < 2 { fail Problem.too_few_judges }
+
+  var seen = Set<Text>()
+  for index, name in judges {
+    if name.is_empty() { fail Problem.unnamed_judge(index + 2) }
+    if not seen.add(unicode.name_key(name)) { fail Problem.repeated_judge(name) }
+  }
+
+  judges
+}
+
+fn read_place(judge: Str, cell: Str) -> Place {
+  digits = unicode.trim(cell)
+  if digits.is_empty() { fail Problem.missing_place(judge) }
+  to_place(digits) else fail Problem.bad_place(judge, clean(cell))
+}
+
+fn to_place(digits: Str) -> Place? { Place.of(try digits.parse_digits(10)) }
+
+// Trims a cell, and makes it safe to print on a terminal.
+fn clean(cell: Str) -> Text { printf.replace_control_chars(unicode.trim(cell)) }
