@@ -3,7 +3,7 @@ import ./scorecards { Parser, Scorecards, Show }
 
 // Gives the parser the input as main does, `piece_size` more bytes at a time.
 pub fn read_cards(bytes: [u8], piece_size: Int = 4096) -> Scorecards {
-  var parser = Parser.new(), at: Size = 0
+  var parser = Parser.new(bytes.size), at: Size = 0
   for piece in 0..bytes.size.ceil_div(piece_size) {
     at += parser.read_lines(bytes[at..min((piece + 1) * piece_size, bytes.size)])
   }

@@ -26,7 +26,7 @@ Invention is cli.Cli
 
 fn read_show(file: cli.FileOrDash) -> Scorecards {
   var input = io.reader_or_stdin(file.path())
-  var parser = Parser.new(), wanted = 1
+  var parser = Parser.new(input.size()), wanted = 1
   while input.fill(wanted) >= wanted {
     input.skip(parser.read_lines(input.buffered()))
 

@@ -50,6 +50,14 @@ pub fn PlaceTable.rankings(self) -> Rankings {
   List.filled_by(@judge_count, judge => List.filled_by(@entry_count, entry => @place(entry, judge)))
 }
 
+// Makes room for this many entries in all.
+pub fn PlaceTable.reserve(edit self, entry_count: Size) {
+  more = max(entry_count - @entry_count, 0)
+  @low.reserve_exact(more * @judge_count + group_size)
+  more_words = more * @group_count()
+  for edit words in @high { words.reserve_exact(more_words) }
+}
+
 pub fn PlaceTable.add_entry(edit self, places: [Place]) {
   require places.size == @judge_count
 
@@ -58,7 +66,7 @@ pub fn PlaceTable.add_entry(edit self, places: [Place]) {
   @add_groups(groups)
 }
 
-inline fn PlaceTable.add_groups(edit self, groups: [PlaceGroup]) {
+pub inline fn PlaceTable.add_groups(edit self, groups: [PlaceGroup]) {
   for number, places in groups {
     var low = [u16(0); group_size], all_bits: u32 = 0
     for k in 0..group_size { low[k] = u16.wrap(places[k]) }

@@ -1,12 +1,17 @@
 // The scorecards: a CSV file with a column for each judge and a row for each entry.
 import csv
+import masks
 import printf
 import unicode
+import ./entry_names { EntryNames }
 import ./place_table { PlaceTable, Rankings }
+import ./simple_places { SimplePlaces }
 import ./tally { Place }
 
 const corner_label = "Entry"
 const byte_order_mark = "\u{feff}"
+const ends_plain_cell = ascii_set(",\"\r\n")
+const short_name_size = 32
 
 pub data Show { judges: List<Text>, entries: List<Text>, rankings: Rankings }
   where judges.size >= 2,
@@ -73,27 +78,80 @@ pub fn write(show: Show) -> Text {
 
 // Reads scorecards as they arrive, so that the whole file needn't be in memory.
 pub type Parser {
+  input_size: Size?,  // if it's known, until it has been used to make room
   lines_read: Size = 0,
   judges: List<Text> = [],  // This is empty until the header has been read.
   places: PlaceTable = PlaceTable.new(0),
-  lines_by_entry: Map<Text, Size> = Map(),
+  names: EntryNames = EntryNames.new(),
+  simple_places: SimplePlaces = SimplePlaces.new(0),
 }
 
-pub fn Parser.new() -> Parser { Parser {} }
+pub fn Parser.new(input_size: Size?) -> Parser { Parser { input_size } }
 
 // Reads as many lines as it can, and returns how many bytes they took. Pass the rest again, with
-// whatever follows it. It leaves a line that's unfinished, that has a mistake or that ends inside
-// quotes, since only `finish` can tell what those come to.
+// whatever follows it. It leaves a line that's too near the end to read quickly. It also leaves one
+// that has a mistake or ends inside quotes, since only `finish` can tell what those come to.
 pub fn Parser.read_lines(edit self, bytes: [u8]) -> Size {
   var at: Size = 0
-  while bytes[at..].find('\n') is some(length) {
-    text = bytes[at..at + length + 1].utf8() else break
+  loop {
+    if not @judges.is_empty() { at = @read_simple_rows(bytes, at) }
+    end = at + (bytes[at..].find('\n') else break) + 1
+    if end + simple_places.margin > bytes.size { break }
+    text = bytes[at..end].utf8() else break
     @read_rows(text) catch _ { break }
     @lines_read += 1
-    at += length + 1
+    at = end
+  }
+
+  // Lists that grow by doubling would touch twice the memory, so guess how many entries are coming.
+  if @places.entry_count > 0 and @input_size.take() is some(size) {
+    expected = @places.entry_count * (size / at + 1)
+    @places.reserve(expected + expected / 8)
+    @names.reserve(expected)
   }
 
   at
+}
+
+// Reads entries for as long as they're written in the usual way, and returns where it stopped.
+simd fn Parser.read_simple_rows(edit self, bytes: [u8], start: Size) -> Size {
+  var at = start
+  while at + short_name_size <= bytes.size {
+    window = bytes[at..][..short_name_size]
+    var name_size = masks.bitmask_x32(k => not is_simple(window[k])).trailing_zeros()
+    is_short_and_simple = 0 < name_size < short_name_size
+      and window[name_size] == ','
+      and window[0] != ' '
+      and window[name_size - 1] != ' '
+    if not is_short_and_simple {
+      name_size = bytes[at..].find_in(ends_plain_cell) else break
+      if bytes[at + name_size] != ',' { break }
+    }
+
+    next_line = @simple_places.read(bytes, at + name_size) else break
+    if is_short_and_simple {
+      var key = [u8(0); short_name_size]
+      for k in 0..short_name_size { key[k] = window[k].lower_ascii() }
+      if not @names.add(key[..name_size], @lines_read + 1) { break }
+    } else if not @add_name(bytes[at..][..name_size]) {
+      break
+    }
+
+    @places.add_groups(@simple_places.groups)
+    @lines_read += 1
+    at = next_line
+  }
+
+  at
+}
+
+// True for printable ASCII that means nothing in CSV.
+inline fn is_simple(byte: u8) -> Bool { (byte -% ' ' < 95) & (byte != ',') & (byte != '"') }
+
+// Adds the name on the next line, unless there's anything wrong with it.
+fn Parser.add_name(edit self, cell: [u8]) -> Bool {
+  name = cell.utf8() else return false
+  not unicode.trim(name).is_empty() and @names.add(unicode.name_key(name), @lines_read + 1)
 }
 
 // Reads all the rest of the input.
@@ -144,18 +202,19 @@ fn Parser.read_rows(edit self, text: Str) {
 fn Parser.read_header(edit self, row: [Text]) {
   @judges = read_judges(row)
   @places = PlaceTable.new(@judges.size)
+  @simple_places = SimplePlaces.new(@judges.size)
 }
 
 fn Parser.read_entry(edit self, row: [Text], line: Size) {
   name = clean(row[0])
   if name.is_empty() { fail Problem.unnamed_entry }
   key = unicode.name_key(row[0])
-  if @lines_by_entry.get(key) is some(first_line) { fail Problem.repeated_entry(name, first_line) }
+  if @names.line_of(key) is some(first_line) { fail Problem.repeated_entry(name, first_line) }
 
   cells = row[1..]
   if cells.size != @judges.size { fail Problem.wrong_place_count(cells.size, @judges.size) }
   @places.add_entry(List.filled_by(cells.size, judge => read_place(@judges[judge], cells[judge])))
-  @lines_by_entry[key] = line
+  _ = @names.add(key, line)
 }
 
 // A spreadsheet saves an empty row as a line of commas, which this skips.

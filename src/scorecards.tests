@@ -119,10 +119,26 @@ fn any_cards(judge_count: Int, rarity: Int) -> Text {
     }
   }
 
-  text + sim.one_of([ending, ""])
+  // The blank lines let even the last entry be read with SIMD.
+  text + sim.one_of([ending, "", ending.repeat(80)])
 }
 
 test "generated scorecards are read as the plain reader reads them" (piece_size: u8) {
   cards = any_cards(sim.one_of([2, 3, 30, 32, 33, 70]), sim.one_of([3, 20, 1000]))
   expect not refusal(cards, sim.one_of([Int(piece_size) + 1, 4096])).is_empty()
+}
+
+test "each odd name and place is read as the plain reader reads it" {
+  start = "Entry,Ann,Bo\nRose 1,1,2\nzoë,2,1\nk,3,3\n"
+  end = "\nIris,4,4" + "\n".repeat(80)
+  for name in odd_names { expect not refusal("{start}{name},5,6{end}").is_empty() }
+  for place in odd_places { expect not refusal("{start}Lily,5,{place}{end}").is_empty() }
+}
+
+// Leaving every row to the CSV reader would be just as right, so nothing else would notice.
+test "usual rows are read with SIMD" {
+  var parser = Parser.new(none)
+  parser.read_header(["Entry", "Ann", "Bo"])
+  rows = "Rose,1,2\nZoë's iris,20,1\r\n{"Long ".repeat(20)},3,80000\n"
+  expect parser.read_simple_rows(rows + "\n".repeat(80), 0) == rows.size
 }
