@@ -1,150 +1,105 @@
-// Tallies every pair of judges at once, with SIMD.
+// Tallies every pair of judges at once, on all the cores.
 //
-// The pairs of entries are taken a tile at a time. In a tile, each of 32 entries is compared with
-// 256 others, one in each lane, and each judge's verdict on a pair is kept as two bits. Two judges
-// reversed a pair if both ordered it and their bits differ, so one lane tallies 32 pairs in a few
-// instructions. A judge's comparisons are made once, however many other judges there are.
+// ./tiles compares the entries with SIMD, and counts the pairs on which two judges' verdicts differ
+// once their ties are broken. ./ties finds what it takes to put those ties back.
 import parallel
-import ./place_table { Rankings }
-import ./tally { Place, Tally, plain_tally }
+import ./place_table { PlaceTable, Rankings }
+import ./tally { Tally, plain_tally }
+import ./ties
+import ./tiles { TieBreak, slot }
+import ./wide_counting
 
-const band_size = 32  // the bits in a lane
-const tile_width = 256
-const register_lanes = 32  // as many lanes as AVX2's registers can work on without spilling
-const part_count = 16  // Early bands take longer, so the work is cut finer than one part a core.
+const least_job_bands = 30          // A job has to be worth setting up.
+const least_parallel_work = 30_000  // Below this many bands times slots, threads cost more.
 
-// Each lane is a later entry, and its bit i is about its pair with entry i of the band.
-type Bits = [u32; tile_width]
-
-// What one judge said of a tile's pairs.
-data Verdicts {
-  is_ordered: Bits = [0; tile_width],  // The judge didn't tie the pair.
-  is_ahead: Bits = [0; tile_width],    // The band's entry has the better place.
-}
-
-// The pairs of entries that neither of two judges tied, and how many of those they reversed.
-data Counts { ordered: Size = 0, reversed: Size = 0 }
+type Job = bands(first: Size, end: Size, TieBreak) | shared_ties(judge: Size)
 
 // Returns the tally of judges a and b as `result[a][b]`.
 pub fn tally_all(rankings: Rankings) -> List<List<Tally>> {
   tested claim same as plain_tally_all
 
-  entry_count = rankings.first()?.size else return []
-  padded = rankings.map(places => places + List.filled(tile_width, Place(1)))
-  counts = parallel.fold(
-    entry_count.ceil_div(band_size),
-    part_count,
-    List.filled(slot(rankings.size, 0), Counts {}),
-    (edit sum, band) => count_band(padded, entry_count, band * band_size, edit sum),
-    (edit sum, take later) => add_counts(edit sum, later),
-  )
-
-  pair_count = entry_count * (entry_count - 1) / 2
-  List.filled_by(rankings.size, a => {
-    List.filled_by(rankings.size, b => to_tally(counts, a, b, pair_count))
-  })
+  tally_table(PlaceTable.of(rankings))
 }
 
 fn plain_tally_all(rankings: Rankings) -> List<List<Tally>> {
   rankings.map(first => rankings.map(second => plain_tally(first, second)))
 }
 
-// Where two judges' counts are kept. A judge is paired with themselves too, which tells how many
-// pairs of entries they didn't tie.
-fn slot(a: Size, b: Size) -> Size {
-  (low, high) = (min(a, b), max(a, b))
-  high * (high + 1) / 2 + low
+// Like `tally_all`, for places that are in a table already.
+pub fn tally_table(take table: PlaceTable) -> List<List<Tally>> {
+  if not table.is_narrow() { return wide_counting.tally_all(table.rankings()) }
+
+  counts = count(table)
+  List.filled_by(table.judge_count, a => {
+    List.filled_by(table.judge_count, b => counts.tally(a, b, table.entry_count))
+  })
 }
 
-fn add_counts(edit sum: [Counts], more: [Counts]) {
-  for i, counts in more {
-    sum[i].ordered += counts.ordered
-    sum[i].reversed += counts.reversed
-  }
+data Counts {
+  reversed: List<Int>,     // by slot
+  tied: List<List<Size>>,  // by both judges, with the later one first
 }
 
-fn to_tally(counts: [Counts], a: Size, b: Size, pair_count: Int) -> Tally {
-  both = counts[slot(a, b)]
-  tied_by_first = counts[slot(b, b)].ordered - both.ordered
-  tied_by_second = counts[slot(a, a)].ordered - both.ordered
-  Tally {
-    alike: both.ordered - both.reversed,
-    reversed: both.reversed,
-    tied_by_first,
-    tied_by_second,
-    tied_by_both: pair_count - both.ordered - tied_by_first - tied_by_second,
-  }
+fn Counts.tally(self, a: Size, b: Size, entry_count: Size) -> Tally {
+  (high, low) = (max(a, b), min(a, b))
+  reversed = if a == b { 0 } else { @reversed[slot(high, low)] }
+  tied_by_both = @tied[high][low]
+  tied_by_first = @tied[a][a] - tied_by_both
+  tied_by_second = @tied[b][b] - tied_by_both
+  pair_count = entry_count * (entry_count - 1) / 2
+  alike = pair_count - reversed - tied_by_first - tied_by_second - tied_by_both
+  Tally { alike, reversed, tied_by_first, tied_by_second, tied_by_both }
 }
 
-// Counts the pairs whose earlier entry is in the band that begins at `band_start`. The padding
-// after each judge's places lets the last tile be read whole.
-fn count_band(padded: [List<Place>], entry_count: Size, band_start: Size, edit counts: [Counts]) {
-  var verdicts = List.filled(padded.size, Verdicts {})
-  for tile_start in band_start..entry_count by tile_width {
-    wanted = wanted_pairs(tile_start - band_start, entry_count - tile_start)
-    for judge, places in padded {
-      compare(places[band_start..][..band_size], places[tile_start..], wanted, edit verdicts[judge])
-    }
+// The verdicts are counted twice, with ties broken each way. A reversal differs both times, and a
+// pair that just one of the judges tied differs once.
+fn count(table: PlaceTable) -> Counts {
+  var jobs = band_jobs(table, :earlier_ahead) + band_jobs(table, :later_ahead)
+  band_job_count = jobs.size
+  for judge in reverse 0..table.judge_count { jobs.push(:shared_ties(judge)) }
 
-    count_tile(verdicts, edit counts)
-  }
-}
-
-// Marks the pairs to count in a tile that begins `offset` entries after its band does. That leaves
-// out the padding, an entry's pair with itself, and the second order of a pair inside the band.
-fn wanted_pairs(offset: Size, entries_left: Size) -> Bits {
-  var wanted: Bits = [0; tile_width]
-  for lane in 0..min(tile_width, entries_left) {
-    earlier_count = min(offset + lane, band_size)
-    wanted[lane] = u32((1 << earlier_count) - 1)
-  }
-
-  wanted
-}
-
-// Compares each entry of the band with the tile's later entries, under one judge.
-simd fn compare(band: [Place], later: [Place], wanted: Bits, edit verdicts: Verdicts) {
-  require band.size == band_size, later.size >= tile_width
-
-  for start in 0..tile_width by register_lanes {
-    var others = [i32(0); register_lanes]
-    var ahead = [u32(0); register_lanes], behind = [u32(0); register_lanes]
-    for k in 0..register_lanes { others[k] = later[start + k] }
-    for place in reverse band {
-      for k in 0..register_lanes {
-        ahead[k] = shift_in(ahead[k], place < others[k])
-        behind[k] = shift_in(behind[k], place > others[k])
-      }
-    }
-
-    for k in 0..register_lanes { verdicts.is_ahead[start + k] = ahead[k] }
-    for k in 0..register_lanes {
-      verdicts.is_ordered[start + k] = (ahead[k] | behind[k]) & wanted[start + k]
+  var results = run_all(table, jobs)
+  tied = results.split_off(band_job_count).reversed()
+  var reversed = sum_by_slot(table.judge_count, results)
+  for a in 0..table.judge_count {
+    for b in 0..a {
+      tied_by_one = tied[a][a] + tied[b][b] - 2 * tied[a][b]
+      reversed[slot(a, b)] = (reversed[slot(a, b)] - tied_by_one) / 2
     }
   }
+
+  Counts { reversed, tied }
 }
 
-// A vector comparison gives all ones for true, so subtracting that adds 1 in a single instruction.
-inline fn shift_in(bits: u32, bit: Bool) -> u32 {
-  (bits <<% 1) -% if bit { u32.max_value() } else { 0 }
+// Cuts the bands finely enough to keep the cores busy. But every job's counts are kept until the
+// end, so there are fewer jobs if there are very many judges.
+fn band_jobs(table: PlaceTable, tie_break: TieBreak) -> List<Job> {
+  bands = tiles.band_count(table.entry_count)
+  most = (30_000 / (slot(table.judge_count, 0) + 1)).clamp(8, 64)
+  count = (bands / least_job_bands).clamp(1, most)
+  List.filled_by(count, job => :bands(bands * job / count, bands * (job + 1) / count, tie_break))
 }
 
-// Adds one tile's pairs to the counts of every two judges.
-simd fn count_tile(verdicts: [Verdicts], edit counts: [Counts]) {
-  for a, first in verdicts {
-    for b, second in verdicts[..a + 1] {
-      // A tile has only 8,192 pairs, so these never wrap, and a guard would cost more than the sum.
-      var ordered: u32 = 0, reversed: u32 = 0
-      for lane in 0..tile_width {
-        by_both = first.is_ordered[lane] & second.is_ordered[lane]
-        differs = first.is_ahead[lane] ^ second.is_ahead[lane]
-        ordered = ordered +% u32(by_both.count_ones())
-        reversed = reversed +% u32((by_both & differs).count_ones())
-      }
+fn run_all(table: PlaceTable, jobs: [Job]) -> List<List<Size>> {
+  last_places = table.last_places()
+  work = tiles.band_count(table.entry_count) * slot(table.judge_count + 4, 0)
+  if work < least_parallel_work { return jobs.map(job => run(table, last_places, job)) }
+  parallel.map(jobs, job => run(table, last_places, job))
+}
 
-      edit total = counts[slot(a, b)]
-      total.ordered += ordered
-      total.reversed += reversed
-    }
+fn run(table: PlaceTable, last_places: [u16], job: Job) -> List<Size> {
+  match job {
+    :bands(first, end, tie_break) =>
+      tiles.count_bands(table, last_places.max() else 0, first, end, tie_break)
+    :shared_ties(judge) => ties.count_shared(table, last_places, judge)
   }
+}
+
+fn sum_by_slot(judge_count: Size, results: [List<Size>]) -> List<Int> {
+  var sums = List.filled(slot(judge_count, 0), 0)
+  for counts in results {
+    for index, count in counts { sums[index] += count }
+  }
+
+  sums
 }

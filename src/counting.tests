@@ -1,4 +1,5 @@
 import random
+import ./tally { Place }
 
 const last_place: Place = 2_147_483_647
 
@@ -17,7 +18,8 @@ test "the first and last possible places compare properly" {
 }
 
 test "sizes at the edges of a band and of a tile match the plain count" {
-  entry_count = each(1, 2, 31, 32, 33, 64, 255, 256, 257, 288, 289, 513)
+  entry_count =
+    each(1, 2, 15, 16, 17, 31, 32, 33, 64, 255, 256, 257, 288, 289, 511, 512, 513, 528, 529)
   rankings = random_rankings(entry_count, 2, entry_count, each(3, 1000))
   expect tally_all(rankings) == plain_tally_all(rankings)
 }
@@ -40,4 +42,21 @@ test "a tile in which every pair counts is counted in full" {
   tallies = tally_all([rising, rising.reversed(), List.filled(600, Place(7))])
   expect tallies[0]
     == [Tally { alike: 179_700 }, Tally { reversed: 179_700 }, Tally { tied_by_second: 179_700 }]
+}
+
+test "places at the edges of each digit compare properly" {
+  places: List<Place> = [1, 15, 16, 17, 255, 256, 257, 271, 272, 4095, 4096, 65_279, 65_280, 65_535]
+  var rng = random.new(1)
+  rankings = List.filled_by(3, _ => List.filled_by(550, _ => places[rng.below(places.size)]))
+  expect tally_all(rankings) == plain_tally_all(rankings)
+}
+
+test "judges at the edges of a group match the plain count" {
+  rankings = random_rankings(1, each(31, 32, 33, 65), 20, each(3, 1000))
+  expect tally_all(rankings) == plain_tally_all(rankings)
+}
+
+test "a show that's cut into several jobs matches the plain count" {
+  rankings = random_rankings(1, 2, 1100, each(3, 1000))
+  expect tally_all(rankings)[0][1] == plain_tally(rankings[0], rankings[1])
 }

@@ -1,6 +1,4 @@
 // What the scores show: the closest pairs, each judge's average, and who is furthest from the rest.
-import ./counting
-import ./place_table { Rankings }
 import ./tally { Tally }
 import ./tau { Score }
 
@@ -21,8 +19,7 @@ pub data Findings {
   tied_everything: List<Size>,
 }
 
-pub fn Findings.of(rankings: Rankings) -> Findings {
-  tallies = counting.tally_all(rankings)
+pub fn Findings.of(tallies: [List<Tally>]) -> Findings {
   scores = tallies.map(row => row.map(counts => tau.score(counts)))
   var pairs = List<Pair>(), averages = List<Average>(), tied_everything = List<Size>()
   for judge, row in scores {

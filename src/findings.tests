@@ -1,18 +1,20 @@
 import random
+import ./helpers { findings_of }
+import ./place_table { Rankings }
 
 fn closest_judges(rankings: Rankings) -> List<(Int, Int)> {
-  Findings.of(rankings).closest.map(pair => (pair.first, pair.second))
+  findings_of(rankings).closest.map(pair => (pair.first, pair.second))
 }
 
 fn furthest_judges(rankings: Rankings) -> List<Int> {
-  Findings.of(rankings).furthest.map(average => average.judge)
+  findings_of(rankings).furthest.map(average => average.judge)
 }
 
 test "a contrary judge stands apart" {
   rankings: Rankings = [[5, 4, 3, 2, 1], [1, 2, 3, 4, 5], [2, 1, 3, 4, 5], [1, 2, 4, 5, 3]]
   expect closest_judges(rankings) == [(1, 2), (1, 3), (2, 3)]
   expect furthest_judges(rankings) == [0]
-  expect Findings.of(rankings).averages.map(average => "{average.judge} {average.score}")
+  expect findings_of(rankings).averages.map(average => "{average.judge} {average.score}")
     == ["1 0.133333333", "2 0.133333333", "3 0.133333333", "0 -0.800000000"]
 }
 
@@ -28,13 +30,13 @@ test "nobody stands apart from one other judge, or when all are level" {
 
 test "a judge who ties everything changes nothing for the others" {
   rankings: Rankings = [[1, 2, 3], [1, 3, 2], [3, 2, 1]]
-  without = Findings.of(rankings)
-  found = Findings.of(rankings + [[4, 4, 4]])
+  without = findings_of(rankings)
+  found = findings_of(rankings + [[4, 4, 4]])
   expect found == Findings { ..without, scores: found.scores, tied_everything: [3] }
 }
 
 test "one judge who prefers anything has nobody to be compared with" {
-  found = Findings.of([[1, 1], [1, 2]])
+  found = findings_of([[1, 1], [1, 2]])
   expect found.closest == [] and found.averages == [] and found.furthest == []
   expect found.tied_everything == [0]
 }

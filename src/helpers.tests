@@ -1,5 +1,10 @@
+import ./counting
+import ./findings { Findings }
+import ./place_table { Rankings }
 import ./plain_scorecards
 import ./scorecards { Parser, Scorecards, Show }
+
+pub fn findings_of(rankings: Rankings) -> Findings { Findings.of(counting.tally_all(rankings)) }
 
 // Gives the parser the input as main does, `piece_size` more bytes at a time.
 pub fn read_cards(bytes: [u8], piece_size: Int = 4096) -> Scorecards {

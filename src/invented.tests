@@ -1,5 +1,4 @@
-import ./findings { Findings }
-import ./helpers { parse }
+import ./helpers { findings_of, parse }
 
 expect places_for([7, 9, 7, 3]) == [2, 1, 2, 4]
 
@@ -9,7 +8,7 @@ test "a seed always gives the same show, and another seed a different one" {
 }
 
 test "one judge stands apart" {
-  found = Findings.of(show(6, 100, each(0..4)).rankings)
+  found = findings_of(show(6, 100, each(0..4)).rankings)
   expect found.furthest.size == 1 and found.averages.count(average => average.score < 0) == 1
 }
 

@@ -15,8 +15,8 @@ pub type PlaceTable {
   pub readonly judge_count: Size,
   pub readonly entry_count: Size = 0,
 
-  // The low bits of each place, entry after entry.
-  low: List<u16> = [],
+  // The low bits of each place, entry after entry. Padding lets the last group be read whole.
+  pub readonly low: List<u16> = List.filled(group_size, 0),
 
   // A list for each higher bit that any place needs. It has a word for each PlaceGroup, and that
   // has a bit for each judge.
@@ -46,6 +46,36 @@ pub fn PlaceTable.place(self, entry: Size, judge: Size) -> Place {
   Place(place)
 }
 
+// True if every place fits in 16 bits, so that `low` has all there is.
+pub fn PlaceTable.is_narrow(self) -> Bool { @high.is_empty() }
+
+// Returns the low bits of an entry's places. Any lanes past the last judge hold other places.
+pub inline fn PlaceTable.low_group(self, entry: Size, number: Size) -> [u16; group_size] {
+  cells = @low[entry * @judge_count + number * group_size..][..group_size]
+  var places = [u16(0); group_size]
+  for k in 0..group_size { places[k] = cells[k] }
+  places
+}
+
+// Returns the worst place that each judge gave.
+pub simd fn PlaceTable.last_places(self) -> List<u16> {
+  require @is_narrow()
+
+  var found = List<u16>()
+  for number in 0..@group_count() {
+    var last = [u16(0); group_size]
+    for entry in 0..@entry_count {
+      places = @low_group(entry, number)
+      for k in 0..group_size { last[k] = max(last[k], places[k]) }
+    }
+
+    found.extend(last)
+  }
+
+  found.truncate(@judge_count)
+  found
+}
+
 pub fn PlaceTable.rankings(self) -> Rankings {
   List.filled_by(@judge_count, judge => List.filled_by(@entry_count, entry => @place(entry, judge)))
 }
@@ -53,7 +83,7 @@ pub fn PlaceTable.rankings(self) -> Rankings {
 // Makes room for this many entries in all.
 pub fn PlaceTable.reserve(edit self, entry_count: Size) {
   more = max(entry_count - @entry_count, 0)
-  @low.reserve_exact(more * @judge_count + group_size)
+  @low.reserve_exact(more * @judge_count + 2 * group_size)
   more_words = more * @group_count()
   for edit words in @high { words.reserve_exact(more_words) }
 }
@@ -67,6 +97,7 @@ pub fn PlaceTable.add_entry(edit self, places: [Place]) {
 }
 
 pub inline fn PlaceTable.add_groups(edit self, groups: [PlaceGroup]) {
+  @low.truncate(@entry_count * @judge_count)
   for number, places in groups {
     var low = [u16(0); group_size], all_bits: u32 = 0
     for k in 0..group_size { low[k] = u16.wrap(places[k]) }
@@ -84,5 +115,6 @@ pub inline fn PlaceTable.add_groups(edit self, groups: [PlaceGroup]) {
   }
 
   @entry_count += 1
-  @low.truncate(@entry_count * @judge_count)
+  @low.extend([u16(0); group_size])
+  @low.truncate(@entry_count * @judge_count + group_size)
 }

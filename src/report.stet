@@ -1,6 +1,7 @@
 // The report for the organizers. Its conclusions come last, so that they stay on the screen below a
 // long table.
 import unicode
+import ./counting
 import ./findings { Findings }
 import ./scorecards { Scorecards }
 import ./tau { Score }
@@ -9,20 +10,21 @@ const panel_width = 8  // how many judges' columns fit across a terminal
 
 type Thousandths = Decimal(3)
 
-pub fn write(show: Scorecards) -> Text {
-  found = Findings.of(show.places.rankings())
+pub fn write(take cards: Scorecards) -> Text {
+  Scorecards { judges, places } = take cards
   heading = """
-    {show.judges.size} judges, {show.places.entry_count.with_commas()} entries
+    {judges.size} judges, {places.entry_count.with_commas()} entries
 
     Agreement (Kendall's tau-b): 1 is the same order, 0 unrelated, -1 the opposite
 
     """
+  found = Findings.of(counting.tally_table(places))
   sections = [
-    heading + agreement_table(show.judges, found),
-    unscored_judges(show.judges, found),
-    averages(show.judges, found),
-    closest_pairs(show.judges, found),
-    furthest_judges(show.judges, found),
+    heading + agreement_table(judges, found),
+    unscored_judges(judges, found),
+    averages(judges, found),
+    closest_pairs(judges, found),
+    furthest_judges(judges, found),
   ]
   sections.filter(section => not section.is_empty()).join("\n")
 }

@@ -9,16 +9,17 @@ const header: List<Text> = [
   "Tau",
 ]
 
-pub fn write(show: Scorecards) -> Text {
-  tallies = counting.tally_all(show.places.rankings())
+pub fn write(take cards: Scorecards) -> Text {
+  Scorecards { judges, places } = take cards
+  tallies = counting.tally_table(places)
   var sheet = csv.Writer.for_people(',', line_ending: :lf)
   sheet.write_row(header)
-  for first in 0..show.judges.size {
-    for second in first + 1..show.judges.size {
+  for first in 0..judges.size {
+    for second in first + 1..judges.size {
       tally = tallies[first][second]
       sheet.write_row([
-        show.judges[first],
-        show.judges[second],
+        judges[first],
+        judges[second],
         "{tally.alike}",
         "{tally.reversed}",
         "{tally.tied_by_first}",

@@ -1,0 +1,326 @@
+// Compares the entries with SIMD, and counts the pairs on which each two judges' verdicts differ.
+//
+// A tile is 512 entries, with one bit of a vector for each. An entry is compared with a whole tile
+// at once, which gives a vector of verdicts for each judge, and two judges' verdicts differ where
+// the bits do. A verdict is a single bit, so a tie is broken by the order of the entries.
+//
+// Entries are compared with a tile 16 at a time, which is called a band. A tile's bands cover its
+// pairs with every later entry, and its own pairs.
+import masks
+import ./place_table { PlaceTable, group_size }
+
+const tile_size = 512
+const half_tile = 256
+const band_size = 16
+const words = 8  // in a vector
+
+type Bits = [u64; words]
+
+// A row of lanes for each entry of a band. In a judge's verdicts, a bit is set if the lane's entry
+// is behind the row's, and each row but the last is then xored with all those above it.
+type BandBits = [Bits; band_size]
+
+// A place is compared as three digits, from the lowest: four bits, four bits, and all the rest.
+// For each judge, the tile is compared with every value of each digit in advance. That gives a
+// *step* for each value, which marks the entries whose digit is at least that.
+const radix = 16
+const middle_steps = radix + 1  // where the middle digit's steps begin
+const top_steps = 2 * (radix + 1)
+
+// The places of a band's entries, from one group of judges.
+type BandPlaces = [[u16; group_size]; band_size]
+
+// Which entry of a tied pair is taken to be ahead.
+pub type TieBreak = earlier_ahead | later_ahead
+
+// The pairs that a band has to count, and what a tie comes to in each.
+data BandShape { wanted: BandBits, on_tie: BandBits }
+
+// Where two judges' count is kept.
+pub fn slot(high: Size, low: Size) -> Size {
+  require low <= high
+
+  high * (high - 1) / 2 + low
+}
+
+// Bands are numbered from 0 through all the tiles, so that any run of them can be a core's job.
+pub fn band_count(entry_count: Size) -> Size {
+  var count: Size = 0
+  for start in 0..entry_count by tile_size { count += bands_in_tile(entry_count - start) }
+  count
+}
+
+fn bands_in_tile(entries_left: Size) -> Size {
+  own_bands(entries_left) + max(entries_left - tile_size, 0).ceil_div(band_size)
+}
+
+fn own_bands(entries_left: Size) -> Size { min(entries_left, half_tile).ceil_div(band_size) }
+
+// Returns, by slot, how many pairs in these bands each two judges' verdicts differ on.
+pub fn count_bands(
+  table: PlaceTable,
+  last_place: u16,
+  first: Size,
+  end: Size,
+  tie_break: TieBreak,
+) -> List<Size> {
+  require table.is_narrow()
+
+  var counter = Counter.new(table, last_place), passed: Size = 0
+  for start in 0..table.entry_count by tile_size {
+    count = bands_in_tile(table.entry_count - start)
+    (from, to) = (max(first - passed, 0), min(end - passed, count))
+    if from < to { counter.count_tile(table, start, from, to, tie_break) }
+    passed += count
+  }
+
+  counter.totals()
+}
+
+type Counter {
+  step_count: Size where it > top_steps,  // for each judge
+  steps: List<Bits>,                      // the tile's, judge after judge
+  places: List<BandPlaces>,               // the band's, by group
+  verdicts: List<BandBits>,               // the band's, by judge
+  sums: List<Bits>,                       // by slot, each in eight parts
+}
+
+fn Counter.new(table: PlaceTable, last_place: u16) -> Counter {
+  step_count = top_steps + Int(last_place) / (radix * radix) + 2
+  Counter {
+    step_count,
+    steps: List.filled(table.judge_count * step_count, [0; words]),
+    places: List.filled(table.group_count(), [[0; group_size]; band_size]),
+    verdicts: List.filled(table.judge_count, [[0; words]; band_size]),
+    sums: List.filled(slot(table.judge_count, 0), [0; words]),
+  }
+}
+
+fn Counter.totals(self) -> List<Size> { @sums.map(parts => Size(parts.sum())) }
+
+fn Counter.count_tile(
+  edit self,
+  table: PlaceTable,
+  start: Size,
+  first_band: Size,
+  end_band: Size,
+  tie_break: TieBreak,
+) {
+  size = min(table.entry_count - start, tile_size)
+  for judge in 0..table.judge_count {
+    find_steps(table, start, size, judge, edit @steps[judge * @step_count..][..@step_count])
+  }
+
+  own = own_bands(size)
+  for band in first_band..min(end_band, own) {
+    // In a circle, each entry takes the half of the tile that follows it. Two opposite entries
+    // then want different lanes, so they can share a vector.
+    @verdicts.fill([[0; words]; band_size])
+    for lane in [band * band_size, band * band_size + half_tile] {
+      copy_band(table, start + lane, edit @places)
+      @compare_in_shape(own_shape(lane, size, tie_break))
+    }
+
+    @count_verdicts()
+  }
+
+  for band in max(first_band, own)..end_band {
+    entry = start + tile_size + (band - own) * band_size
+    copy_band(table, entry, edit @places)
+    if entry + band_size <= table.entry_count {
+      @count_whole_band(tie_break)
+    } else {
+      @verdicts.fill([[0; words]; band_size])
+      @compare_in_shape(later_shape(table.entry_count - entry, tie_break))
+      @count_verdicts()
+    }
+  }
+}
+
+// The shape of a band that has `count` entries, all later than the tile's.
+fn later_shape(count: Size, tie_break: TieBreak) -> BandShape {
+  var wanted: BandBits = [[0; words]; band_size]
+  for row in 0..count { wanted[row] = lanes_below(tile_size) }
+  on_tie = lanes_below(if tie_break is :later_ahead { tile_size } else { 0 })
+  BandShape { wanted, on_tie: [on_tie; band_size] }
+}
+
+// The shape of a band that begins at lane `first` of a tile with `size` entries.
+simd fn own_shape(first: Size, size: Size, tie_break: TieBreak) -> BandShape {
+  var shape = BandShape { wanted: [[0; words]; band_size], on_tie: [[0; words]; band_size] }
+  flip = if tie_break is :later_ahead { 0 } else { u64.max_value() }
+  for lane in first..min(first + band_size, size) {
+    earlier = lanes_below(lane + 1)
+    followers = lanes_below(lane + 1 + half_tile)
+    wrapped = lanes_below(lane - half_tile)
+    for k in 0..words {
+      shape.wanted[lane - first][k] = (followers[k] & ~earlier[k]) | wrapped[k]
+    }
+
+    for k in 0..words { shape.on_tie[lane - first][k] = earlier[k] ^ flip }
+  }
+
+  shape
+}
+
+inline fn lanes_below(end: Int) -> Bits {
+  var bits: Bits = [0; words]
+  for k in 0..words {
+    count = end - 64 * k
+    bits[k] = if count >= 64 { u64.max_value() } else { (u64(1) << max(count, 0)) - 1 }
+  }
+
+  bits
+}
+
+// Lanes past the last entry get place 0, so that no judge has them behind anything.
+simd fn find_steps(table: PlaceTable, start: Size, size: Size, judge: Size, edit steps: [Bits]) {
+  var places = [u16(0); tile_size], digits = [u8(0); tile_size]
+  for lane in 0..size {
+    places[lane] = table.low[(start + lane) * table.judge_count + judge]
+  }
+
+  for lane in 0..tile_size { digits[lane] = u8(places[lane] % radix) }
+  find_digit_steps(digits, edit steps[..middle_steps])
+  for lane in 0..tile_size { digits[lane] = u8(places[lane] / radix % radix) }
+  find_digit_steps(digits, edit steps[middle_steps..top_steps])
+  for lane in 0..tile_size { digits[lane] = u8(places[lane] / (radix * radix)) }
+  find_digit_steps(digits, edit steps[top_steps..])
+}
+
+inline fn find_digit_steps(digits: [u8; tile_size], edit steps: [Bits]) {
+  steps[0] = [u64.max_value(); words]
+  for value in 1..steps.size {
+    below = u8(value - 1)
+    for k in 0..words {
+      steps[value][k] = masks.bitmask_x64(lane => digits[k * 64 + lane] > below)
+    }
+  }
+}
+
+// Rows past the last entry keep what they had, since no shape wants them.
+simd fn copy_band(table: PlaceTable, first: Size, edit groups: [BandPlaces]) {
+  for number, edit places in groups {
+    for row in 0..min(band_size, table.entry_count - first) {
+      places[row] = table.low_group(first + row, number)
+    }
+  }
+}
+
+// Compares and counts a band in which every pair is wanted. That's nearly all of them.
+//
+// Comparing mostly loads, and counting mostly computes, so they take turns and overlap.
+simd fn Counter.count_whole_band(edit self, tie_break: TieBreak) {
+  past_ties = Int(tie_break is :earlier_ahead)
+  for judge in 0..@verdicts.size {
+    steps = @steps[judge * @step_count..][..@step_count]
+    places = @places[judge / group_size]
+    var verdicts: BandBits = [[0; words]; band_size], running: Bits = [0; words]
+    for row in 0..band_size {
+      place = Int(places[row][judge % group_size])
+      var behind: Bits = [0; words]
+      for k in 0..words { behind[k] = steps[past_ties..][place % radix][k] }
+      compare_upper_digits(steps, place, edit behind)
+      if row == band_size - 1 { running = [0; words] }
+      for k in 0..words { running[k] ^= behind[k] }
+      for k in 0..words { verdicts[row][k] = running[k] }
+    }
+
+    for row in 0..band_size {
+      for k in 0..words { @verdicts[judge][row][k] = verdicts[row][k] }
+    }
+
+    add_differences(verdicts, @verdicts[..judge], edit @sums[slot(judge, 0)..][..judge])
+  }
+}
+
+// Adds a band's verdicts to any that are there, which must be in other lanes.
+fn Counter.compare_in_shape(edit self, shape: BandShape) {
+  for judge, edit verdicts in @verdicts {
+    steps = @steps[judge * @step_count..][..@step_count]
+    compare_in_lanes(@places[judge / group_size], judge % group_size, steps, shape, edit verdicts)
+  }
+}
+
+simd fn compare_in_lanes(
+  places: BandPlaces,
+  judge: Size,
+  steps: [Bits],
+  shape: BandShape,
+  edit verdicts: BandBits,
+) {
+  require judge < group_size, steps.size > top_steps
+
+  var running: Bits = [0; words]
+  for row in 0..band_size {
+    place = Int(places[row][judge])
+    var behind: Bits = [0; words]
+    for k in 0..words { behind[k] = shape.on_tie[row][k] }
+    compare_digit(steps, place % radix, edit behind)
+    compare_upper_digits(steps, place, edit behind)
+    if row == band_size - 1 { running = [0; words] }
+    for k in 0..words { running[k] ^= behind[k] & shape.wanted[row][k] }
+    for k in 0..words { verdicts[row][k] ^= running[k] }
+  }
+}
+
+simd fn Counter.count_verdicts(edit self) {
+  for judge in 1..@verdicts.size {
+    var verdicts: BandBits = [[0; words]; band_size]
+    for row in 0..band_size {
+      for k in 0..words { verdicts[row][k] = @verdicts[judge][row][k] }
+    }
+
+    add_differences(verdicts, @verdicts[..judge], edit @sums[slot(judge, 0)..][..judge])
+  }
+}
+
+inline fn compare_upper_digits(steps: [Bits], place: Int, edit behind: Bits) {
+  compare_digit(steps, middle_steps + place / radix % radix, edit behind)
+  compare_digit(steps, top_steps + place / (radix * radix), edit behind)
+}
+
+// An entry is behind if this digit is greater, or if it's equal and the lower digits put it behind.
+inline fn compare_digit(steps: [Bits], step: Size, edit behind: Bits) {
+  require step + 1 < steps.size
+
+  for k in 0..words {
+    behind[k] = steps[step + 1][k] | (steps[step][k] & behind[k])
+  }
+}
+
+inline fn add_differences(first: BandBits, others: [BandBits], edit sums: [Bits]) {
+  for other, second in others {
+    found = differences(first, second)
+    for k in 0..words { sums[other][k] = sums[other][k] +% found[k] }
+  }
+}
+
+// Counts the verdicts that differ, in eight parts.
+//
+// The xor of two judges' stored rows says whether a lane has had an odd number of differences so
+// far. That falls from 1 to 0 at every second one, and at most once in two rows. So counting the
+// falls takes half as many popcounts as counting the differences would.
+//
+// The sums here and in the caller count pairs of entries, so they never wrap. A guard on each would
+// cost more than the count.
+inline fn differences(first: BandBits, second: BandBits) -> Bits {
+  var is_odd: Bits = [0; words], count: Bits = [0; words]
+  for k in 0..words { is_odd[k] = first[0][k] ^ second[0][k] }
+  for row in 1..band_size - 1 by 2 {
+    for k in 0..words {
+      middle = first[row][k] ^ second[row][k]
+      after = first[row + 1][k] ^ second[row + 1][k]
+      falls = (is_odd[k] & ~middle) | (middle & ~after)
+      count[k] = count[k] +% u64(falls.count_ones())
+      is_odd[k] = after
+    }
+  }
+
+  for k in 0..words {
+    last = first[band_size - 1][k] ^ second[band_size - 1][k]
+    count[k] = count[k] +% count[k] +% u64(is_odd[k].count_ones()) +% u64(last.count_ones())
+  }
+
+  count
+}
