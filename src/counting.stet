@@ -7,7 +7,6 @@ import ./place_table { PlaceTable, Rankings }
 import ./tally { Tally, plain_tally }
 import ./ties
 import ./tiles { TieBreak, slot }
-import ./wide_counting
 
 const least_job_bands = 30          // A job has to be worth setting up.
 const least_parallel_work = 30_000  // Below this many bands times slots, threads cost more.
@@ -27,12 +26,53 @@ fn plain_tally_all(rankings: Rankings) -> List<List<Tally>> {
 
 // Like `tally_all`, for places that are in a table already.
 pub fn tally_table(take table: PlaceTable) -> List<List<Tally>> {
-  if not table.is_narrow() { return wide_counting.tally_all(table.rankings()) }
+  tally_within(table, u16.max_value())
+}
+
+// `most_places` is how many different places fit in a narrow table. Tests pass fewer.
+fn tally_within(take table: PlaceTable, most_places: u16) -> List<List<Tally>> {
+  if not table.is_narrow() and not table.renumber(most_places) {
+    return tally_in_parts(table, most_places)
+  }
 
   counts = count(table)
   List.filled_by(table.judge_count, a => {
     List.filled_by(table.judge_count, b => counts.tally(a, b, table.entry_count))
   })
+}
+
+// Deals the entries into parts so small that any two of them fit in a narrow table. Tallying each
+// two together counts a pair from different parts once, and a pair from one part `others` times.
+fn tally_in_parts(table: PlaceTable, most_places: u16) -> List<List<Tally>> {
+  parts = table.entry_count.ceil_div(most_places / 2)
+  others = parts - 1
+  var total = List.filled(table.judge_count, List.filled(table.judge_count, Tally {}))
+  for first in 0..parts {
+    for second in 0..first {
+      both = table.filter(entry => entry % parts == first or entry % parts == second)
+      add_tallies(edit total, tally_within(both, most_places), 1)
+    }
+  }
+
+  for part in 0..parts {
+    alone = table.filter(entry => entry % parts == part)
+    add_tallies(edit total, tally_within(alone, most_places), 1 - others)
+  }
+
+  total
+}
+
+fn add_tallies(edit total: [List<Tally>], more: [List<Tally>], times: Int) {
+  for a, row in more {
+    for b, counts in row {
+      edit sum = total[a][b]
+      sum.alike += times * counts.alike
+      sum.reversed += times * counts.reversed
+      sum.tied_by_first += times * counts.tied_by_first
+      sum.tied_by_second += times * counts.tied_by_second
+      sum.tied_by_both += times * counts.tied_by_both
+    }
+  }
 }
 
 data Counts {

@@ -60,3 +60,9 @@ test "a show that's cut into several jobs matches the plain count" {
   rankings = random_rankings(1, 2, 1100, each(3, 1000))
   expect tally_all(rankings)[0][1] == plain_tally(rankings[0], rankings[1])
 }
+
+test "a show with too many different places for one table matches the plain count" {
+  rankings = random_rankings(1, 3, each(7, 12, 13, 40), 9)
+    .map(places => places.map(place => Place(place * 70_000)))
+  expect tally_within(PlaceTable.of(rankings), each(2, 5, 6, 8)) == plain_tally_all(rankings)
+}

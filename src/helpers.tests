@@ -1,8 +1,15 @@
 import ./counting
 import ./findings { Findings }
-import ./place_table { Rankings }
+import ./place_table { PlaceTable, Rankings }
 import ./plain_scorecards
 import ./scorecards { Parser, Scorecards, Show }
+
+pub fn rankings_in(table: PlaceTable) -> Rankings {
+  List.filled_by(
+    table.judge_count,
+    judge => List.filled_by(table.entry_count, entry => table.place(entry, judge)),
+  )
+}
 
 pub fn findings_of(rankings: Rankings) -> Findings { Findings.of(counting.tally_all(rankings)) }
 
@@ -32,6 +39,6 @@ pub fn parse(bytes: [u8], piece_size: Int = 4096) -> Show {
   }
 
   expect cards.judges == show.judges
-  expect cards.places.rankings() == show.rankings
+  expect rankings_in(cards.places) == show.rankings
   show
 }

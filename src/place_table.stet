@@ -1,5 +1,7 @@
 // Every judge's place for every entry, in little more than two bytes each.
 import masks
+import parallel
+import ./scale { Scale }
 import ./tally { Place }
 
 pub const group_size = 32  // how many judges' 16-bit places fill a vector
@@ -36,14 +38,17 @@ pub fn PlaceTable.of(rankings: Rankings) -> PlaceTable {
 
 pub fn PlaceTable.group_count(self) -> Size { @judge_count.ceil_div(group_size) }
 
-pub fn PlaceTable.place(self, entry: Size, judge: Size) -> Place {
-  var place = Int(@low[entry * @judge_count + judge])
-  for bit, words in @high {
-    word = words[entry * @group_count() + judge / group_size]
-    place |= Int((word >> (judge % group_size)) & 1) << (low_bits + bit)
+pub inline fn PlaceTable.place(self, entry: Size, judge: Size) -> Place {
+  whole_place(@low[entry * @judge_count + judge], @high, entry * @group_count(), judge)
+}
+
+inline fn whole_place(low: u16, high: [List<u32>], first_word: Size, judge: Size) -> Place {
+  var upper: u32 = 0
+  for words in reverse high {
+    upper = upper << 1 | (words[first_word + judge / group_size] >> (judge % group_size)) & 1
   }
 
-  Place(place)
+  Place(upper << low_bits | u32(low))
 }
 
 // True if every place fits in 16 bits, so that `low` has all there is.
@@ -76,8 +81,45 @@ pub simd fn PlaceTable.last_places(self) -> List<u16> {
   found
 }
 
-pub fn PlaceTable.rankings(self) -> Rankings {
-  List.filled_by(@judge_count, judge => List.filled_by(@entry_count, entry => @place(entry, judge)))
+// Numbers each judge's places from 1 with no gaps, which makes the table narrow. If a judge has
+// more than `most_places` different ones, it returns false and changes nothing.
+pub fn PlaceTable.renumber(edit self, most_places: u16) -> Bool {
+  end = 1 << (low_bits + @high.size)
+  scales = parallel.filled_by(@judge_count, judge => {
+    Scale.of(@entry_count, end, entry => @place(entry, judge))
+  })
+
+  if scales.any(scale => scale.place_count() > most_places) { return false }
+  if scales.is_empty() { return true }
+
+  (high, group_count) = (@high.take(), @group_count())
+  @low[..@entry_count * scales.size].parallel_chunks(256 * scales.size, (start, edit cells) => {
+    renumber_entries(scales, high, start / scales.size * group_count, edit cells)
+  })
+
+  true
+}
+
+// This is `simd` so that it can use the popcount instruction.
+simd fn renumber_entries(scales: [Scale], high: [List<u32>], first_word: Size, edit cells: [u16]) {
+  for row in 0..cells.size / scales.size {
+    word = first_word + row * scales.size.ceil_div(group_size)
+    for judge, edit low in cells.chunk(row, scales.size) {
+      low = u16(scales[judge].number_of(whole_place(low, high, word, judge)))
+    }
+  }
+}
+
+// Returns a table of just the entries that are wanted.
+pub fn PlaceTable.filter(self, is_wanted: fn(Size) -> Bool) -> PlaceTable {
+  var table = PlaceTable.new(@judge_count)
+  for entry in 0..@entry_count {
+    if is_wanted(entry) {
+      table.add_entry(List.filled_by(@judge_count, judge => @place(entry, judge)))
+    }
+  }
+
+  table
 }
 
 // Makes room for this many entries in all.

@@ -7,6 +7,7 @@ import csv
 import itertools
 import math
 import os
+import random
 import subprocess
 from collections import Counter
 
@@ -73,3 +74,8 @@ assert report.endswith("Furthest from the rest\n" + verdict), verdict
 
 # This has more entries than 16 bits can count, and more pairs than 32 bits can.
 check_tallies(run("invent", "--judges", "2", "--entries", "100001"))
+
+# These judges use more different places than 16 bits can hold, with a few ties.
+rng = random.Random(1)
+rows = (f"E{entry},{rng.randint(1, 10**6)},{rng.randint(1, 2**31 - 1)}\n" for entry in range(70001))
+check_tallies("Entry,A,B\n" + "".join(rows))
