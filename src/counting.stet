@@ -11,7 +11,17 @@ import ./tiles { TieBreak, slot }
 const least_job_bands = 30          // A job has to be worth setting up.
 const least_parallel_work = 30_000  // Below this many bands times slots, threads cost more.
 
-type Job = bands(first: Size, end: Size, TieBreak) | shared_ties(judge: Size)
+type Job =
+  | bands(first: Size, end: Size, TieBreak)
+  | tie_outcomes(judge: Size)
+  | shared_ties(judge: Size)
+
+// What a job found. Each job leaves some of the lists empty.
+data Found {
+  differing: List<Size> = [],    // by slot
+  tied: List<Size> = [],         // by the other judge
+  later_ahead: List<Size> = [],  // by the other judge
+}
 
 // Returns the tally of judges a and b as `result[a][b]`.
 pub fn tally_all(rankings: Rankings) -> List<List<Tally>> {
@@ -35,7 +45,7 @@ fn tally_within(take table: PlaceTable, most_places: u16) -> List<List<Tally>> {
     return tally_in_parts(table, most_places)
   }
 
-  counts = count(table)
+  counts = if ties.are_few(table) { count_once(table) } else { count_twice(table) }
   List.filled_by(table.judge_count, a => {
     List.filled_by(table.judge_count, b => counts.tally(a, b, table.entry_count))
   })
@@ -76,39 +86,49 @@ fn add_tallies(edit total: [List<Tally>], more: [List<Tally>], times: Int) {
 }
 
 data Counts {
-  reversed: List<Int>,     // by slot
-  tied: List<List<Size>>,  // by both judges, with the later one first
+  reversed: List<Int>,  // by slot
+  by_judge: List<Found>,
 }
 
 fn Counts.tally(self, a: Size, b: Size, entry_count: Size) -> Tally {
   (high, low) = (max(a, b), min(a, b))
   reversed = if a == b { 0 } else { @reversed[slot(high, low)] }
-  tied_by_both = @tied[high][low]
-  tied_by_first = @tied[a][a] - tied_by_both
-  tied_by_second = @tied[b][b] - tied_by_both
+  tied_by_both = @by_judge[high].tied[low]
+  tied_by_first = @by_judge[a].tied[a] - tied_by_both
+  tied_by_second = @by_judge[b].tied[b] - tied_by_both
   pair_count = entry_count * (entry_count - 1) / 2
   alike = pair_count - reversed - tied_by_first - tied_by_second - tied_by_both
   Tally { alike, reversed, tied_by_first, tied_by_second, tied_by_both }
 }
 
-// The verdicts are counted twice, with ties broken each way. A reversal differs both times, and a
-// pair that just one of the judges tied differs once.
-fn count(table: PlaceTable) -> Counts {
-  var jobs = band_jobs(table, :earlier_ahead) + band_jobs(table, :later_ahead)
-  band_job_count = jobs.size
-  for judge in reverse 0..table.judge_count { jobs.push(:shared_ties(judge)) }
-
-  var results = run_all(table, jobs)
-  tied = results.split_off(band_job_count).reversed()
-  var reversed = sum_by_slot(table.judge_count, results)
+// Ties are broken in favor of the earlier entry. So beside the reversals, the verdicts differ on
+// the pairs that one judge tied and the other has with the later entry ahead.
+fn count_once(table: PlaceTable) -> Counts {
+  judge_jobs = List<Job>.filled_by(table.judge_count, judge => :tie_outcomes(judge))
+  var (reversed, by_judge) = run_all(table, band_jobs(table, :earlier_ahead), judge_jobs)
   for a in 0..table.judge_count {
     for b in 0..a {
-      tied_by_one = tied[a][a] + tied[b][b] - 2 * tied[a][b]
+      reversed[slot(a, b)] -= by_judge[a].later_ahead[b] + by_judge[b].later_ahead[a]
+    }
+  }
+
+  Counts { reversed, by_judge }
+}
+
+// Ties are broken each way in turn. A reversal differs both times, and a pair that just one of the
+// judges tied differs once.
+fn count_twice(table: PlaceTable) -> Counts {
+  both_ways = band_jobs(table, :earlier_ahead) + band_jobs(table, :later_ahead)
+  judge_jobs = List<Job>.filled_by(table.judge_count, judge => :shared_ties(judge))
+  var (reversed, by_judge) = run_all(table, both_ways, judge_jobs)
+  for a in 0..table.judge_count {
+    for b in 0..a {
+      tied_by_one = by_judge[a].tied[a] + by_judge[b].tied[b] - 2 * by_judge[a].tied[b]
       reversed[slot(a, b)] = (reversed[slot(a, b)] - tied_by_one) / 2
     }
   }
 
-  Counts { reversed, tied }
+  Counts { reversed, by_judge }
 }
 
 // Cuts the bands finely enough to keep the cores busy. But every job's counts are kept until the
@@ -120,26 +140,35 @@ fn band_jobs(table: PlaceTable, tie_break: TieBreak) -> List<Job> {
   List.filled_by(count, job => :bands(bands * job / count, bands * (job + 1) / count, tie_break))
 }
 
-fn run_all(table: PlaceTable, jobs: [Job]) -> List<List<Size>> {
+// Returns the sum of the bands' counts, by slot, and what each judge's job found.
+fn run_all(table: PlaceTable, for_bands: [Job], for_judges: [Job]) -> (List<Int>, List<Found>) {
   last_places = table.last_places()
+  jobs = for_bands + for_judges
   work = tiles.band_count(table.entry_count) * slot(table.judge_count + 4, 0)
-  if work < least_parallel_work { return jobs.map(job => run(table, last_places, job)) }
-  parallel.map(jobs, job => run(table, last_places, job))
+  var results = if work < least_parallel_work {
+    jobs.map(job => run(table, last_places, job))
+  } else {
+    parallel.map(jobs, job => run(table, last_places, job))
+  }
+
+  var differing = List.filled(slot(table.judge_count, 0), 0)
+  for found in results[..for_bands.size] {
+    for index, count in found.differing { differing[index] += count }
+  }
+
+  (differing, results.split_off(for_bands.size))
 }
 
-fn run(table: PlaceTable, last_places: [u16], job: Job) -> List<Size> {
+fn run(table: PlaceTable, last_places: [u16], job: Job) -> Found {
   match job {
-    :bands(first, end, tie_break) =>
-      tiles.count_bands(table, last_places.max() else 0, first, end, tie_break)
-    :shared_ties(judge) => ties.count_shared(table, last_places, judge)
+    :bands(first, end, tie_break) => {
+      last_place = last_places.max() else 0
+      Found { differing: tiles.count_bands(table, last_place, first, end, tie_break) }
+    }
+    :tie_outcomes(judge) => {
+      ties.Outcomes { tied, later_ahead } = ties.count_outcomes(table, last_places[judge], judge)
+      Found { tied, later_ahead }
+    }
+    :shared_ties(judge) => Found { tied: ties.count_shared(table, last_places, judge) }
   }
-}
-
-fn sum_by_slot(judge_count: Size, results: [List<Size>]) -> List<Int> {
-  var sums = List.filled(slot(judge_count, 0), 0)
-  for counts in results {
-    for index, count in counts { sums[index] += count }
-  }
-
-  sums
 }
