@@ -3,12 +3,14 @@
 // ./tiles compares the entries with SIMD, and counts the pairs on which two judges' verdicts differ
 // once their ties are broken. ./ties finds what it takes to put those ties back.
 import parallel
+import ./consensus
 import ./place_table { PlaceTable, Rankings }
 import ./tally { Tally, plain_tally }
 import ./ties
 import ./tiles { TieBreak, slot }
 
-const least_job_bands = 30          // A job has to be worth setting up.
+const large_show = 6000  // From this many entries, putting them in order saves more than it costs.
+const least_job_bands = 30  // A job has to be worth setting up.
 const least_parallel_work = 30_000  // Below this many bands times slots, threads cost more.
 
 type Job =
@@ -41,9 +43,12 @@ pub fn tally_table(take table: PlaceTable) -> List<List<Tally>> {
 
 // `most_places` is how many different places fit in a narrow table. Tests pass fewer.
 fn tally_within(take table: PlaceTable, most_places: u16) -> List<List<Tally>> {
-  if not table.is_narrow() and not table.renumber(most_places) {
-    return tally_in_parts(table, most_places)
+  is_large = table.entry_count >= large_show
+  if is_large or not table.is_narrow() {
+    if not table.renumber(most_places) { return tally_in_parts(table, most_places) }
   }
+
+  if is_large { consensus.sort(edit table) }
 
   counts = if ties.are_few(table) { count_once(table) } else { count_twice(table) }
   List.filled_by(table.judge_count, a => {

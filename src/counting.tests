@@ -100,3 +100,20 @@ test "the quicker way is chosen" {
     PlaceTable.of(random_rankings(1, 29, 200, 9999) + random_rankings(1, 1, 200, 1))
   )
 }
+
+// Places rise or fall with the entry's number, give or take some error.
+fn orderly_rankings(judge_count: Size, entry_count: Size, seed: Int) -> Rankings {
+  var rng = random.new(seed)
+  most_tied = each(1, 200)
+  List.filled_by(judge_count, judge => {
+    (error, coarseness) = (1 + rng.below(60), 1 + rng.below(most_tied))
+    List.filled_by(entry_count, entry => {
+      merit = if judge % 3 == 2 { entry_count - entry } else { entry }
+      Place(1 + (merit + rng.below(error)) / coarseness)
+    })
+  })
+}
+
+test "bands that some judges have settled match the plain count" {
+  expect_both_ways_to_match(orderly_rankings(4, 600, each(0..2)))
+}

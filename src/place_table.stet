@@ -110,6 +110,30 @@ simd fn renumber_entries(scales: [Scale], high: [List<u32>], first_word: Size, e
   }
 }
 
+// Moves each entry to its destination, in place. No two may have the same one.
+pub fn PlaceTable.move_entries(edit self, take destinations: List<u32>) {
+  require @is_narrow(), destinations.size == @entry_count
+
+  size = @judge_count
+  for entry in 0..@entry_count {
+    while Int(destinations[entry]) != entry {
+      // The entries before this one are in place, so it can only belong further on.
+      other = Int(destinations[entry])
+      swap_places(
+        edit @low[..other * size][entry * size..][..size],
+        edit @low[other * size..][..size],
+      )
+      destinations.swap(entry, other)
+    }
+  }
+}
+
+fn swap_places(edit first: [u16], edit second: [u16]) {
+  require first.size == second.size
+
+  for judge in 0..first.size { swap(edit first[judge], edit second[judge]) }
+}
+
 // Returns a table of just the entries that are wanted.
 pub fn PlaceTable.filter(self, is_wanted: fn(Size) -> Bool) -> PlaceTable {
   var table = PlaceTable.new(@judge_count)

@@ -5,7 +5,8 @@
 // the bits do. A verdict is a single bit, so a tie is broken by the order of the entries.
 //
 // Entries are compared with a tile 16 at a time, which is called a band. A tile's bands cover its
-// pairs with every later entry, and its own pairs.
+// pairs with every later entry, and its own pairs. A judge who has a whole band on one side of the
+// tile has *settled* it. Their verdicts are all the same, so they needn't be worked out.
 import masks
 import ./place_table { PlaceTable, group_size }
 
@@ -77,26 +78,62 @@ pub fn count_bands(
   counter.totals()
 }
 
+// The best and the worst place that each of a group of judges gave to some entries.
+data Spread {
+  best: [u16; group_size] = [u16.max_value(); group_size],
+  worst: [u16; group_size] = [0; group_size],
+}
+
 type Counter {
+  judge_count: Size,
   step_count: Size where it > top_steps,  // for each judge
-  steps: List<Bits>,                      // the tile's, judge after judge
-  places: List<BandPlaces>,               // the band's, by group
-  verdicts: List<BandBits>,               // the band's, by judge
-  sums: List<Bits>,                       // by slot, each in eight parts
+
+  // About the tile
+  steps: List<Bits>,      // judge after judge
+  spreads: List<Spread>,  // by group
+
+  // About the band
+  places: List<BandPlaces>,  // by group
+  unsettled: List<Size> = [],  // judges
+  settled: List<(Size, Bool)> = [],  // judges, and whether they have the tile behind the band
+  verdicts: List<BandBits>,  // in the order of `unsettled`
+  against_ahead: List<u64>,  // by judge, how many verdicts differ from the tile being all ahead
+  against_behind: List<u64>,
+
+  // The pairs on which two judges differed
+  sums: List<Bits>,         // by slot, each in eight parts
+  settled_sums: List<u64>,  // by a judge who had settled the band, and then by the other
 }
 
 fn Counter.new(table: PlaceTable, last_place: u16) -> Counter {
+  judge_count = table.judge_count
   step_count = top_steps + Int(last_place) / (radix * radix) + 2
   Counter {
+    judge_count,
     step_count,
-    steps: List.filled(table.judge_count * step_count, [0; words]),
+    steps: List.filled(judge_count * step_count, [0; words]),
+    spreads: List.filled(table.group_count(), Spread {}),
     places: List.filled(table.group_count(), [[0; group_size]; band_size]),
-    verdicts: List.filled(table.judge_count, [[0; words]; band_size]),
-    sums: List.filled(slot(table.judge_count, 0), [0; words]),
+    verdicts: List.filled(judge_count, [[0; words]; band_size]),
+    against_ahead: List.filled(judge_count, u64(0)),
+    against_behind: List.filled(judge_count, u64(0)),
+    sums: List.filled(slot(judge_count, 0), [0; words]),
+    settled_sums: List.filled(judge_count * judge_count, u64(0)),
   }
 }
 
-fn Counter.totals(self) -> List<Size> { @sums.map(parts => Size(parts.sum())) }
+fn Counter.totals(self) -> List<Size> {
+  var totals = List<Size>()
+  totals.reserve_exact(@sums.size)
+  for a in 0..@judge_count {
+    for b in 0..a {
+      settled = @settled_sums[a * @judge_count + b] + @settled_sums[b * @judge_count + a]
+      totals.push(Size(@sums[slot(a, b)].sum() + settled))
+    }
+  }
+
+  totals
+}
 
 fn Counter.count_tile(
   edit self,
@@ -110,6 +147,8 @@ fn Counter.count_tile(
   for judge in 0..table.judge_count {
     find_steps(table, start, size, judge, edit @steps[judge * @step_count..][..@step_count])
   }
+
+  find_spreads(table, start, size, edit @spreads)
 
   own = own_bands(size)
   for band in first_band..min(end_band, own) {
@@ -128,7 +167,9 @@ fn Counter.count_tile(
     entry = start + tile_size + (band - own) * band_size
     copy_band(table, entry, edit @places)
     if entry + band_size <= table.entry_count {
+      @find_settled(tie_break)
       @count_whole_band(tie_break)
+      if not @settled.is_empty() { @count_settled() }
     } else {
       @verdicts.fill([[0; words]; band_size])
       @compare_in_shape(later_shape(table.entry_count - entry, tie_break))
@@ -198,6 +239,18 @@ inline fn find_digit_steps(digits: [u8; tile_size], edit steps: [Bits]) {
   }
 }
 
+simd fn find_spreads(table: PlaceTable, start: Size, size: Size, edit spreads: [Spread]) {
+  for number, edit spread in spreads {
+    spread = Spread {}
+    for entry in start..start + size { spread.include(table.low_group(entry, number)) }
+  }
+}
+
+inline fn Spread.include(edit self, places: [u16; group_size]) {
+  for k in 0..group_size { @best[k] = min(@best[k], places[k]) }
+  for k in 0..group_size { @worst[k] = max(@worst[k], places[k]) }
+}
+
 // Rows past the last entry keep what they had, since no shape wants them.
 simd fn copy_band(table: PlaceTable, first: Size, edit groups: [BandPlaces]) {
   for number, edit places in groups {
@@ -207,12 +260,67 @@ simd fn copy_band(table: PlaceTable, first: Size, edit groups: [BandPlaces]) {
   }
 }
 
+simd fn Counter.find_settled(edit self, tie_break: TieBreak) {
+  @unsettled.clear()
+  @settled.clear()
+  for number, tile in @spreads {
+    var band = Spread {}
+    for row in 0..band_size { band.include(@places[number][row]) }
+
+    var behind = masks.bitmask_x32(k => tile.best[k] > band.worst[k])
+    var ahead = masks.bitmask_x32(k => tile.worst[k] < band.best[k])
+    match tie_break {
+      :earlier_ahead => ahead |= masks.bitmask_x32(k => tile.worst[k] == band.best[k])
+      :later_ahead => behind |= masks.bitmask_x32(k => tile.best[k] == band.worst[k])
+    }
+
+    first = number * group_size
+    judges = (u64(1) << min(@judge_count - first, group_size)) - 1
+    for_each_bit(judges & ~u64(ahead | behind), k => @unsettled.push(first + k))
+    for_each_bit(
+      judges & u64(ahead | behind),
+      k => @settled.push((first + k, (u64(behind) >> k) & 1 == 1)),
+    )
+  }
+}
+
+inline fn for_each_bit(mask: u64, visit: fn(Size)) {
+  var left = mask
+  while left != 0 {
+    visit(left.trailing_zeros())
+    left = masks.clear_first_set_bit(left)
+  }
+}
+
+// Counts the band for each two judges of whom at least one has settled it.
+simd fn Counter.count_settled(edit self) {
+  pair_count = u64(band_size * tile_size)
+  for index, judge in @unsettled {
+    var behind: u64 = 0
+    parts = differences([[0; words]; band_size], @verdicts[index])
+    for k in 0..words { behind = behind +% parts[k] }
+    (@against_ahead[judge], @against_behind[judge]) = (behind, pair_count - behind)
+  }
+
+  // Two settled judges meet twice below, so each time counts for half.
+  for (judge, is_behind) in @settled {
+    behind = if is_behind { pair_count / 2 } else { 0 }
+    (@against_ahead[judge], @against_behind[judge]) = (behind, pair_count / 2 - behind)
+  }
+
+  for (judge, is_behind) in @settled {
+    against = if is_behind { @against_behind[..] } else { @against_ahead[..] }
+    for other, edit sum in @settled_sums.chunk(judge, against.size) { sum = sum +% against[other] }
+  }
+}
+
 // Compares and counts a band in which every pair is wanted. That's nearly all of them.
+// It leaves out the settled judges.
 //
 // Comparing mostly loads, and counting mostly computes, so they take turns and overlap.
 simd fn Counter.count_whole_band(edit self, tie_break: TieBreak) {
   past_ties = Int(tie_break is :earlier_ahead)
-  for judge in 0..@verdicts.size {
+  for index, judge in @unsettled {
     steps = @steps[judge * @step_count..][..@step_count]
     places = @places[judge / group_size]
     var verdicts: BandBits = [[0; words]; band_size], running: Bits = [0; words]
@@ -227,10 +335,12 @@ simd fn Counter.count_whole_band(edit self, tie_break: TieBreak) {
     }
 
     for row in 0..band_size {
-      for k in 0..words { @verdicts[judge][row][k] = verdicts[row][k] }
+      for k in 0..words { @verdicts[index][row][k] = verdicts[row][k] }
     }
 
-    add_differences(verdicts, @verdicts[..judge], edit @sums[slot(judge, 0)..][..judge])
+    edit sums = @sums[slot(judge, 0)..][..judge]
+    others = @unsettled[..index]
+    for i, second in @verdicts[..index] { add_differences(verdicts, second, edit sums[others[i]]) }
   }
 }
 
@@ -271,7 +381,8 @@ simd fn Counter.count_verdicts(edit self) {
       for k in 0..words { verdicts[row][k] = @verdicts[judge][row][k] }
     }
 
-    add_differences(verdicts, @verdicts[..judge], edit @sums[slot(judge, 0)..][..judge])
+    edit sums = @sums[slot(judge, 0)..][..judge]
+    for other, second in @verdicts[..judge] { add_differences(verdicts, second, edit sums[other]) }
   }
 }
 
@@ -289,11 +400,9 @@ inline fn compare_digit(steps: [Bits], step: Size, edit behind: Bits) {
   }
 }
 
-inline fn add_differences(first: BandBits, others: [BandBits], edit sums: [Bits]) {
-  for other, second in others {
-    found = differences(first, second)
-    for k in 0..words { sums[other][k] = sums[other][k] +% found[k] }
-  }
+inline fn add_differences(first: BandBits, second: BandBits, edit sum: Bits) {
+  found = differences(first, second)
+  for k in 0..words { sum[k] = sum[k] +% found[k] }
 }
 
 // Counts the verdicts that differ, in eight parts.

@@ -79,3 +79,10 @@ check_tallies(run("invent", "--judges", "2", "--entries", "100001"))
 rng = random.Random(1)
 rows = (f"E{entry},{rng.randint(1, 10**6)},{rng.randint(1, 2**31 - 1)}\n" for entry in range(70001))
 check_tallies("Entry,A,B\n" + "".join(rows))
+
+# These are large enough to be put in order first. One has more judges than fill a vector, and the
+# other has so many ties that it's counted twice.
+check_tallies(run("invent", "--judges", "33", "--entries", "6001"))
+header, *rows = csv.reader(run("invent", "--judges", "6", "--entries", "20000").splitlines())
+coarse = ([name, *(str(1 + int(place) // 2000) for place in places)] for name, *places in rows)
+check_tallies("".join(",".join(row) + "\n" for row in [header, *coarse]))
