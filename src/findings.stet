@@ -20,8 +20,9 @@ pub data Findings {
 }
 
 pub fn Findings.of(tallies: [List<Tally>]) -> Findings {
-  scores = tallies.map(row => row.map(counts => tau.score(counts)))
+  scores = score_all(tallies)
   var pairs = List<Pair>(), averages = List<Average>(), tied_everything = List<Size>()
+  pairs.reserve_exact(scores.size * (scores.size - 1) / 2)
   for judge, row in scores {
     if row[judge] is none { tied_everything.push(judge) }
     if average_with_others(judge, row) is some(score) { averages.push(Average { judge, score }) }
@@ -39,6 +40,16 @@ pub fn Findings.of(tallies: [List<Tally>]) -> Findings {
     furthest: furthest(averages),
     tied_everything,
   }
+}
+
+// A score is the same whichever judge comes first, so each is only worked out once.
+fn score_all(tallies: [List<Tally>]) -> List<List<Score?>> {
+  var scores = List<List<Score?>>()
+  for a, row in tallies {
+    scores.push(List.filled_by(row.size, b => if b < a { scores[b][a] } else { tau.score(row[b]) }))
+  }
+
+  scores
 }
 
 // Returns none if the judge has no score with anyone else.

@@ -7,6 +7,7 @@ import ./scorecards { Scorecards }
 import ./tau { Score }
 
 const panel_width = 8  // how many judges' columns fit across a terminal
+const score_width = 6  // as in -1.000
 
 type Thousandths = Decimal(3)
 
@@ -41,27 +42,61 @@ fn rounded(score: Score) -> Thousandths {
 
 // Columns are headed by the judges' numbers, and continue in further panels if there are many.
 fn agreement_table(judges: [Text], found: Findings) -> Text {
-  var panels = List<Text>()
+  labels = row_labels(judges)
+  var table = Text()
   for start in 0..judges.size by panel_width {
-    columns = List.filled_by(min(panel_width, judges.size - start), i => start + i)
-    var rows: List<List<Text>> = [["", ""]]
-    rows[0].append(columns.map(other => "{other + 1}".pad_start("-1.000".size)))
-    for judge, name in judges {
-      var row: List<Text> = ["{judge + 1}", name]
-      row.append(columns.map(other => table_cell(found, judge, other)))
-      rows.push(row)
+    end = min(start + panel_width, judges.size)
+    if start > 0 { table.add("\n") }
+    table.add(labels[0])
+    for other in start..end { add_cell(edit table, other, "{other + 1}") }
+    for judge, scores in found.scores {
+      table.add("\n")
+      table.add(labels[judge + 1])
+      for other in start..end {
+        match scores[other] {
+          _ if judge == other => add_cell(edit table, other, ".")
+          none => add_cell(edit table, other, "n/a")
+          some(score) =>
+            add_cell(edit table, other, digits_of(rounded(score))[..].as_str().trim_start())
+        }
+      }
     }
 
-    panels.push(indented_table(rows, left_aligned: [1]))
+    table.add("\n")
   }
 
-  panels.join("\n")
+  table
 }
 
-fn table_cell(found: Findings, judge: Size, other: Size) -> Text {
-  if judge == other { return "." }
-  if found.scores[judge][other] is some(score) { "{rounded(score)}" } else { "n/a" }
+// Returns what the heading and then each judge's row begin with, padded to the same width.
+fn row_labels(judges: [Text]) -> List<Text> {
+  // The last column is only there to get the names padded.
+  var rows: List<List<Text>> = [["", "", "|"]]
+  for judge, name in judges { rows.push(["{judge + 1}", name, "|"]) }
+  indented_table(rows, left_aligned: [1]).lines().map(line => line.trim_suffix("  |"))
 }
+
+// A column is as wide as a score or its judge's number, and has two spaces before it.
+inline fn add_cell(edit table: Text, column: Size, cell: Str) {
+  width = if column + 1 < 1_000_000 { score_width } else { "{column + 1}".size }
+  for _ in cell.size..width + 2 { table.push(' ') }
+  table.add(cell)
+}
+
+// Returns the score's text, with a space in place of a plus sign.
+inline fn digits_of(score: Thousandths) -> [Ascii; score_width] {
+  size = score.units.abs()
+  [
+    if score < 0 { '-' } else { ' ' },
+    digit(size / 1000),
+    '.',
+    digit(size / 100),
+    digit(size / 10),
+    digit(size),
+  ]
+}
+
+inline fn digit(number: Size) -> Ascii { Ascii(u8(number % 10) + '0') }
 
 fn unscored_judges(judges: [Text], found: Findings) -> Text {
   found.tied_everything

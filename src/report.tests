@@ -1,4 +1,6 @@
-import ./helpers { read_cards }
+import random
+import ./helpers { findings_of, read_cards }
+import ./tally
 
 fn report_of(cards: Str) -> Text { write(read_cards(cards)) }
 
@@ -45,4 +47,55 @@ test "a show with no scores says so" {
 test "a ninth judge's column begins another panel, and wide letters line up" {
   cards = "Entry,花子,B,C,D,E,F,G,H,I\nRose,1,1,1,1,1,1,1,1,2\nIris,2,2,2,2,2,2,2,2,1"
   expect report_of(cards).contains("\n\n                9\n  1  花子  -1.000\n  2  B     -1.000\n")
+}
+
+// The plain way to lay out the table, with a Text for each cell.
+fn plain_agreement_table(judges: [Text], found: Findings) -> Text {
+  var panels = List<Text>()
+  for start in 0..judges.size by panel_width {
+    columns = List.filled_by(min(panel_width, judges.size - start), i => start + i)
+    var rows: List<List<Text>> = [["", ""]]
+    rows[0].append(columns.map(other => "{other + 1}".pad_start("-1.000".size)))
+    for judge, name in judges {
+      var row: List<Text> = ["{judge + 1}", name]
+      row.append(columns.map(other => table_cell(found, judge, other)))
+      rows.push(row)
+    }
+
+    panels.push(indented_table(rows, left_aligned: [1]))
+  }
+
+  panels.join("\n")
+}
+
+fn table_cell(found: Findings, judge: Size, other: Size) -> Text {
+  if judge == other { return "." }
+  if found.scores[judge][other] is some(score) { "{rounded(score)}" } else { "n/a" }
+}
+
+test "every rounded score is written as a Decimal would be" {
+  for units in -1000..=1000 {
+    score = Thousandths.units(units)
+    expect digits_of(score)[..].as_str() == "{score}".pad_start(score_width)
+  }
+}
+
+const names: List<Text> = [
+  "A",
+  "花子",
+  "Zoe\u{308}",
+  "A long name |",
+  "a  |",
+  "\u{200b}",
+  "👩‍🌾",
+  "\u{fffd}",
+]
+
+type JudgeCount = Int where 2 <= it <= 18
+
+test "the table is laid out as the plain way would" (seed: Int, judge_count: JudgeCount) {
+  var rng = random.new(seed)
+  judges = List.filled_by(judge_count, _ => names[rng.below(names.size)])
+  found = findings_of(judges.map(_ => List.filled_by(3, _ => tally.Place(1 + rng.below(3)))))
+  expect agreement_table(judges, found) == plain_agreement_table(judges, found)
 }
