@@ -15,7 +15,8 @@ const least_parallel_work = 30_000  // Below this many bands times slots, thread
 
 type Job =
   | bands(first: Size, end: Size, TieBreak)
-  | tie_outcomes(judge: Size)
+  | rare_ties(judge: Size)
+  | few_ties(judge: Size)
   | shared_ties(judge: Size)
 
 // What a job found. Each job leaves some of the lists empty.
@@ -23,6 +24,10 @@ data Found {
   differing: List<Size> = [],    // by slot
   tied: List<Size> = [],         // by the other judge
   later_ahead: List<Size> = [],  // by the other judge
+}
+
+fn Found.of(take outcomes: ties.Outcomes) -> Found {
+  Found { tied: take outcomes.tied, later_ahead: take outcomes.later_ahead }
 }
 
 // Returns the tally of judges a and b as `result[a][b]`.
@@ -50,7 +55,12 @@ fn tally_within(take table: PlaceTable, most_places: u16) -> List<List<Tally>> {
 
   if is_large { consensus.sort(edit table) }
 
-  counts = if ties.are_few(table) { count_once(table) } else { count_twice(table) }
+  counts = match ties.frequency(table) {
+    :rare if not is_large => count_once(table, judge => :rare_ties(judge))  // It takes more memory.
+    :rare | :few => count_once(table, judge => :few_ties(judge))
+    :many => count_twice(table)
+  }
+
   List.filled_by(table.judge_count, a => {
     List.filled_by(table.judge_count, b => counts.tally(a, b, table.entry_count))
   })
@@ -108,8 +118,8 @@ fn Counts.tally(self, a: Size, b: Size, entry_count: Size) -> Tally {
 
 // Ties are broken in favor of the earlier entry. So beside the reversals, the verdicts differ on
 // the pairs that one judge tied and the other has with the later entry ahead.
-fn count_once(table: PlaceTable) -> Counts {
-  judge_jobs = List<Job>.filled_by(table.judge_count, judge => :tie_outcomes(judge))
+fn count_once(table: PlaceTable, job_for: fn(Size) -> Job) -> Counts {
+  judge_jobs = List<Job>.filled_by(table.judge_count, judge => job_for(judge))
   var (reversed, by_judge) = run_all(table, band_jobs(table, :earlier_ahead), judge_jobs)
   for a in 0..table.judge_count {
     for b in 0..a {
@@ -170,10 +180,8 @@ fn run(table: PlaceTable, last_places: [u16], job: Job) -> Found {
       last_place = last_places.max() else 0
       Found { differing: tiles.count_bands(table, last_place, first, end, tie_break) }
     }
-    :tie_outcomes(judge) => {
-      ties.Outcomes { tied, later_ahead } = ties.count_outcomes(table, last_places[judge], judge)
-      Found { tied, later_ahead }
-    }
+    :rare_ties(judge) => Found.of(ties.count_rare(table, last_places[judge], judge))
+    :few_ties(judge) => Found.of(ties.count_few(table, last_places[judge], judge))
     :shared_ties(judge) => Found { tied: ties.count_shared(table, last_places, judge) }
   }
 }

@@ -67,38 +67,42 @@ test "a show with too many different places for one table matches the plain coun
   expect tally_within(PlaceTable.of(rankings), each(2, 5, 6, 8)) == plain_tally_all(rankings)
 }
 
-fn expect_both_ways_to_match(rankings: Rankings) {
+fn expect_every_way_to_match(rankings: Rankings) {
   table = PlaceTable.of(rankings)
-  (once, twice) = (count_once(table), count_twice(table))
+  ways = [
+    count_once(table, judge => :rare_ties(judge)),
+    count_once(table, judge => :few_ties(judge)),
+    count_twice(table),
+  ]
   for a in 0..rankings.size {
     for b in 0..a {
       expected = plain_tally(rankings[a], rankings[b])
-      expect once.tally(a, b, table.entry_count) == expected
-      expect twice.tally(a, b, table.entry_count) == expected
+      for counts in ways { expect counts.tally(a, b, table.entry_count) == expected }
     }
   }
 }
 
-test "either way of putting ties back is right, however many there are" (
+test "every way of putting ties back is right, however many there are" (
   seed: Int,
   judge_count: JudgeCount,
   entry_count: EntryCount,
   places: u8,
 ) {
-  expect_both_ways_to_match(random_rankings(seed, judge_count, entry_count, Int(places) + 1))
+  expect_every_way_to_match(random_rankings(seed, judge_count, entry_count, Int(places) + 1))
 }
 
-test "either way is right for a tie of more pairs than 16 bits can count, or for many judges" {
-  expect_both_ways_to_match(random_rankings(1, 2, 600, 1) + random_rankings(2, 1, 600, 2))
-  expect_both_ways_to_match(random_rankings(1, 34, 20, 5))
+test "every way is right for a tie of more pairs than 16 bits can count, or for many judges" {
+  expect_every_way_to_match(random_rankings(1, 2, 600, 1) + random_rankings(2, 1, 600, 2))
+  expect_every_way_to_match(random_rankings(1, 34, 20, 5))
 }
 
-test "the quicker way is chosen" {
-  expect ties.are_few(PlaceTable.of(random_rankings(1, 30, 200, 100)))
-  expect not ties.are_few(PlaceTable.of(random_rankings(1, 30, 200, 10)))
-  expect not ties.are_few(
-    PlaceTable.of(random_rankings(1, 29, 200, 9999) + random_rankings(1, 1, 200, 1))
-  )
+test "the quickest way is chosen" {
+  expect ties.frequency(PlaceTable.of(random_rankings(1, 30, 200, 100))) == :rare
+  expect ties.frequency(PlaceTable.of(random_rankings(1, 30, 800, 40))) == :few
+  expect ties.frequency(PlaceTable.of(random_rankings(1, 30, 200, 10))) == :many
+
+  one_ties_all = random_rankings(1, 29, 200, 9999) + random_rankings(1, 1, 200, 1)
+  expect ties.frequency(PlaceTable.of(one_ties_all)) == :many
 }
 
 // Places rise or fall with the entry's number, give or take some error.
@@ -115,5 +119,5 @@ fn orderly_rankings(judge_count: Size, entry_count: Size, seed: Int) -> Rankings
 }
 
 test "bands that some judges have settled match the plain count" {
-  expect_both_ways_to_match(orderly_rankings(4, 600, each(0..2)))
+  expect_every_way_to_match(orderly_rankings(4, 600, each(0..2)))
 }

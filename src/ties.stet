@@ -2,16 +2,24 @@
 import random
 import ./place_table { PlaceTable, group_size }
 
-const sample_size = 512  // pairs of entries
-const held_size = 256    // entries, which stay in the first cache
+const sample_size = 512   // pairs of entries
+const held_size = 256     // entries, which stay in the first cache
+const rare_partners = 12  // how many others an entry is tied with
+const nobody = u32.max_value()
 
 // What each judge made of the pairs that one judge tied.
 pub data Outcomes { tied: List<Size>, later_ahead: List<Size> }
 
-// Guesses from a sample whether `count_outcomes` would be quicker than counting all the verdicts
-// again. For thirty judges it is, if they tie under 4% of the pairs and none of them ties 18%.
-pub simd fn are_few(table: PlaceTable) -> Bool {
-  if table.entry_count < 2 { return true }
+// How common ties are, which only decides the quickest way to count them.
+pub type Frequency =
+  | rare  // An entry is tied with just a few others.
+  | few
+  | many  // It's quicker to count all the verdicts again than to go through the tied pairs.
+
+// Guesses from a sample. For thirty judges, ties are many if they come to 4% of the pairs, or to
+// 18% of any one judge's.
+pub simd fn frequency(table: PlaceTable) -> Frequency {
+  if table.entry_count < 2 { return :rare }
 
   var rng = random.new(1), total = 0, most = 0
   for number in 0..table.group_count() {
@@ -30,55 +38,105 @@ pub simd fn are_few(table: PlaceTable) -> Bool {
   }
 
   // One judge's ties can't be shared among the cores, so they weigh more.
-  max(total, 6 * most) * table.group_count() * 2 < table.judge_count * (table.judge_count + 10)
+  cost = max(total, 6 * most) * table.group_count() * 2
+  if cost >= table.judge_count * (table.judge_count + 10) { return :many }
+  if total * table.entry_count < rare_partners * sample_size * table.judge_count {
+    :rare
+  } else {
+    :few
+  }
 }
 
 // Goes through the pairs that `judge` tied, and compares each under a group of judges at once.
-pub simd fn count_outcomes(table: PlaceTable, last_place: u16, judge: Size) -> Outcomes {
+pub simd fn count_few(table: PlaceTable, last_place: u16, judge: Size) -> Outcomes {
   found = Ties.of(table, judge, last_place)
-  var outcomes = Outcomes { tied: [], later_ahead: [] }
-  var held = [[u16(0); group_size]; held_size]
+  var outcomes = Outcomes.new(table), held = [[u16(0); group_size]; held_size]
   for number in 0..table.group_count() {
-    // The small counts are emptied into the outcomes before they could wrap.
-    var tied = [u16(0); group_size], later_ahead = [u16(0); group_size], pending: Size = 0
-    outcomes.tied.grow_by(group_size, 0)
-    outcomes.later_ahead.grow_by(group_size, 0)
+    var counts = SmallCounts {}, pending: Size = 0
     for (first, end) in found.spans {
       for start in Int(first)..Int(end) by held_size {
         for index, entry in found.entries[start..Int(end)] {
           later = table.low_group(entry, number)
-          for earlier in held.first_items(index) {
-            for k in 0..group_size { tied[k] = tied[k] +% u16(earlier[k] == later[k]) }
-            for k in 0..group_size {
-              later_ahead[k] = later_ahead[k] +% u16(later[k] < earlier[k])
-            }
-          }
-
+          for earlier in held.first_items(index) { counts.add(earlier, later) }
           if index < held_size { held[index] = later }
+
           pending += min(index, held_size)
           if pending > u16.max_value() - held_size {
-            outcomes.add_to_last_group(tied, later_ahead)
-            (tied, later_ahead, pending) = ([0; group_size], [0; group_size], 0)
+            outcomes.add(number, counts)
+            (counts, pending) = (SmallCounts {}, 0)
           }
         }
       }
     }
 
-    outcomes.add_to_last_group(tied, later_ahead)
+    outcomes.add(number, counts)
   }
 
-  outcomes.tied.truncate(table.judge_count)
-  outcomes.later_ahead.truncate(table.judge_count)
   outcomes
 }
 
-inline fn Outcomes.add_to_last_group(
-  edit self,
-  tied: [u16; group_size],
-  later_ahead: [u16; group_size],
-) {
-  for k, edit sum in @tied.last_items(group_size) { sum += tied[k] }
-  for k, edit sum in @later_ahead.last_items(group_size) { sum += later_ahead[k] }
+// Does the same as `count_few`. A loop over each small tie would mostly be mispredicted, so this
+// pairs every entry with the last one that it's tied with, then with the one before that, and so
+// on.
+pub simd fn count_rare(table: PlaceTable, last_place: u16, judge: Size) -> Outcomes {
+  require table.is_narrow()
+
+  var latest = List.filled(Int(last_place) + 1, nobody)  // by place
+  var previous = List.filled(table.entry_count, nobody)  // by entry
+  var pairs = List.filled(table.entry_count, (nobody, nobody)), pair_count: Size = 0
+  places = table.low[judge..]
+  for entry, edit earlier in previous {
+    earlier = replace(edit latest[Int(places[entry * table.judge_count])], u32(entry))
+    pairs[pair_count] = (earlier, u32(entry))
+    pair_count += Int(earlier != nobody)
+  }
+
+  var outcomes = Outcomes.new(table)
+  while pair_count > 0 {
+    for number in 0..table.group_count() {
+      for batch in pairs[..pair_count].chunks(u16.max_value()) {
+        var counts = SmallCounts {}
+        for (earlier, later) in batch {
+          counts.add(table.low_group(earlier, number), table.low_group(later, number))
+        }
+
+        outcomes.add(number, counts)
+      }
+    }
+
+    for index in 0..replace(edit pair_count, 0) {
+      (earlier, later) = (previous[Int(pairs[index].0)], pairs[index].1)
+      pairs[pair_count] = (earlier, later)
+      pair_count += Int(earlier != nobody)
+    }
+  }
+
+  outcomes
+}
+
+// A group of judges' outcomes. They have to be moved to an Outcomes before they could wrap.
+data SmallCounts {
+  tied: [u16; group_size] = [0; group_size],
+  later_ahead: [u16; group_size] = [0; group_size],
+}
+
+inline fn SmallCounts.add(edit self, earlier: [u16; group_size], later: [u16; group_size]) {
+  for k in 0..group_size { @tied[k] = @tied[k] +% u16(earlier[k] == later[k]) }
+  for k in 0..group_size {
+    @later_ahead[k] = @later_ahead[k] +% u16(later[k] < earlier[k])
+  }
+}
+
+fn Outcomes.new(table: PlaceTable) -> Outcomes {
+  Outcomes {
+    tied: List.filled(table.judge_count, 0),
+    later_ahead: List.filled(table.judge_count, 0),
+  }
+}
+
+inline fn Outcomes.add(edit self, number: Size, counts: SmallCounts) {
+  for k, edit sum in @tied.chunk_up_to(number, group_size) { sum += counts.tied[k] }
+  for k, edit sum in @later_ahead.chunk_up_to(number, group_size) { sum += counts.later_ahead[k] }
 }
 
 // Returns how many of the pairs that `judge` tied were also tied by each judge up to that one.
