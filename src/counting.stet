@@ -41,6 +41,12 @@ fn plain_tally_all(rankings: Rankings) -> List<List<Tally>> {
   rankings.map(first => rankings.map(second => plain_tally(first, second)))
 }
 
+// Threads take a while to start, and are kept for later loops. After this they start in the
+// background, and are ready by the time that there's something to count.
+pub fn start_threads() {
+  parallel.each_index(4, _ => {})
+}
+
 // Like `tally_all`, for places that are in a table already.
 pub fn tally_table(take table: PlaceTable) -> List<List<Tally>> {
   tally_within(table, u16.max_value())

@@ -2,10 +2,13 @@
 import cli
 import io
 import system
+import ./counting
 import ./invented
 import ./report
 import ./scorecards { Mistake, Parser, Scorecards }
 import ./tally_sheet
+
+const large_file_size = 100_000  // Counting a show of this many bytes takes threads.
 
 // Shows which of a flower show's judges rank the entries alike, and who stands apart.
 // The scorecards are a CSV file. Its first row is "Entry" and the judges' names, and each
@@ -26,6 +29,8 @@ Invention is cli.Cli
 
 fn read_show(file: cli.FileOrDash) -> Scorecards {
   var input = io.reader_or_stdin(file.path())
+  if (input.size() else 0) >= large_file_size { counting.start_threads() }
+
   var parser = Parser.new(input.size()), wanted = 1
   while input.fill(wanted) >= wanted {
     input.skip(parser.read_lines(input.buffered()))

@@ -62,6 +62,12 @@ pub inline fn PlaceTable.low_group(self, entry: Size, number: Size) -> [u16; gro
   places
 }
 
+pub inline fn PlaceTable.prefetch(self, entry: Size, number: Size) {
+  start = entry * @judge_count + number * group_size
+  @low.prefetch(start)
+  @low.prefetch(start + group_size - 1)
+}
+
 // Returns the worst place that each judge gave.
 pub simd fn PlaceTable.last_places(self) -> List<u16> {
   require @is_narrow()

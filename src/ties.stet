@@ -56,6 +56,7 @@ pub simd fn count_few(table: PlaceTable, last_place: u16, judge: Size) -> Outcom
     for (first, end) in found.spans {
       for start in Int(first)..Int(end) by held_size {
         for index, entry in found.entries[start..Int(end)] {
+          if found.entries.get(start + index + 8) is some(coming) { table.prefetch(coming, number) }
           later = table.low_group(entry, number)
           for earlier in held.first_items(index) { counts.add(earlier, later) }
           if index < held_size { held[index] = later }
