@@ -5,12 +5,12 @@
 import parallel
 import ./consensus
 import ./place_table { PlaceTable, Rankings }
+import ./settling { TieBreak }
 import ./tally { Tally, plain_tally }
 import ./ties
-import ./tiles { TieBreak, slot }
+import ./tiles { large_show, slot }
 
-const large_show = 6000  // From this many entries, putting them in order saves more than it costs.
-const least_job_bands = 30  // A job has to be worth setting up.
+const least_job_bands = 30          // A job has to be worth setting up.
 const least_parallel_work = 30_000  // Below this many bands times slots, threads cost more.
 
 type Job =
@@ -182,9 +182,8 @@ fn run_all(table: PlaceTable, for_bands: [Job], for_judges: [Job]) -> (List<Int>
 
 fn run(table: PlaceTable, last_places: [u16], job: Job) -> Found {
   match job {
-    :bands(first, end, tie_break) => {
-      last_place = last_places.max() else 0
-      Found { differing: tiles.count_bands(table, last_place, first, end, tie_break) }
+    :bands(first, end, tie_break) => Found {
+      differing: tiles.count_bands(table, last_places, first, end, tie_break),
     }
     :rare_ties(judge) => Found.of(ties.count_rare(table, last_places[judge], judge))
     :few_ties(judge) => Found.of(ties.count_few(table, last_places[judge], judge))

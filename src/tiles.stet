@@ -5,10 +5,14 @@
 // the bits do. A verdict is a single bit, so a tie is broken by the order of the entries.
 //
 // Entries are compared with a tile 16 at a time, which is called a band. A tile's bands cover its
-// pairs with every later entry, and its own pairs. A judge who has a whole band on one side of the
-// tile has *settled* it. Their verdicts are all the same, so they needn't be worked out.
+// pairs with every later entry, and its own pairs.
 import masks
 import ./place_table { PlaceTable, group_size }
+import ./settling { Spread, TieBreak }
+
+// From this many entries, it pays to put them in an order in which judges settle more bands.
+pub const large_show = 6000
+const window_size = 4096  // how many entries are reordered for a tile at a time
 
 const tile_size = 512
 const half_tile = 256
@@ -30,9 +34,6 @@ const top_steps = 2 * (radix + 1)
 
 // The places of a band's entries, from one group of judges.
 type BandPlaces = [[u16; group_size]; band_size]
-
-// Which entry of a tied pair is taken to be ahead.
-pub type TieBreak = earlier_ahead | later_ahead
 
 // The pairs that a band has to count, and what a tie comes to in each.
 data BandShape { wanted: BandBits, on_tie: BandBits }
@@ -60,28 +61,25 @@ fn own_bands(entries_left: Size) -> Size { min(entries_left, half_tile).ceil_div
 // Returns, by slot, how many pairs in these bands each two judges' verdicts differ on.
 pub fn count_bands(
   table: PlaceTable,
-  last_place: u16,
+  last_places: [u16],
   first: Size,
   end: Size,
   tie_break: TieBreak,
 ) -> List<Size> {
   require table.is_narrow()
 
-  var counter = Counter.new(table, last_place), passed: Size = 0
+  var counter = Counter.new(table, last_places.max() else 0), passed: Size = 0
   for start in 0..table.entry_count by tile_size {
     count = bands_in_tile(table.entry_count - start)
     (from, to) = (max(first - passed, 0), min(end - passed, count))
-    if from < to { counter.count_tile(table, start, from, to, tie_break) }
+    if from < to {
+      counter.count_tile(table, last_places, start, from, to, tie_break)
+    }
+
     passed += count
   }
 
   counter.totals()
-}
-
-// The best and the worst place that each of a group of judges gave to some entries.
-data Spread {
-  best: [u16; group_size] = [u16.max_value(); group_size],
-  worst: [u16; group_size] = [0; group_size],
 }
 
 type Counter {
@@ -89,8 +87,9 @@ type Counter {
   step_count: Size where it > top_steps,  // for each judge
 
   // About the tile
-  steps: List<Bits>,      // judge after judge
-  spreads: List<Spread>,  // by group
+  steps: List<Bits>,        // judge after judge
+  spreads: List<Spread>,    // by group
+  entries: List<u64> = [],  // a window of the later ones, in the order that they're counted
 
   // About the band
   places: List<BandPlaces>,  // by group
@@ -138,6 +137,7 @@ fn Counter.totals(self) -> List<Size> {
 fn Counter.count_tile(
   edit self,
   table: PlaceTable,
+  last_places: [u16],
   start: Size,
   first_band: Size,
   end_band: Size,
@@ -148,7 +148,7 @@ fn Counter.count_tile(
     find_steps(table, start, size, judge, edit @steps[judge * @step_count..][..@step_count])
   }
 
-  find_spreads(table, start, size, edit @spreads)
+  for number, edit spread in @spreads { spread = Spread.of(table, start, start + size, number) }
 
   own = own_bands(size)
   for band in first_band..min(end_band, own) {
@@ -163,18 +163,29 @@ fn Counter.count_tile(
     @count_verdicts()
   }
 
-  for band in max(first_band, own)..end_band {
-    entry = start + tile_size + (band - own) * band_size
-    copy_band(table, entry, edit @places)
-    if entry + band_size <= table.entry_count {
+  first = start + tile_size + max(first_band - own, 0) * band_size
+  end = start + tile_size + (end_band - own) * band_size
+  whole_end = if end > table.entry_count { end - band_size } else { end }
+  for window in first..whole_end by window_size {
+    @entries.clear()
+    for entry in window..min(window + window_size, whole_end) { @entries.push(u64(entry)) }
+    if table.entry_count >= large_show {
+      settling.gather_alike(table, last_places, @spreads[0], tie_break, edit @entries)
+    }
+
+    for band in 0..@entries.size / band_size {
+      copy_entries(table, @entries.chunk(band, band_size), edit @places)
       @find_settled(tie_break)
       @count_whole_band(tie_break)
       if not @settled.is_empty() { @count_settled() }
-    } else {
-      @verdicts.fill([[0; words]; band_size])
-      @compare_in_shape(later_shape(table.entry_count - entry, tie_break))
-      @count_verdicts()
     }
+  }
+
+  if first <= whole_end < end {
+    copy_band(table, whole_end, edit @places)
+    @verdicts.fill([[0; words]; band_size])
+    @compare_in_shape(later_shape(table.entry_count - whole_end, tie_break))
+    @count_verdicts()
   }
 }
 
@@ -239,24 +250,18 @@ inline fn find_digit_steps(digits: [u8; tile_size], edit steps: [Bits]) {
   }
 }
 
-simd fn find_spreads(table: PlaceTable, start: Size, size: Size, edit spreads: [Spread]) {
-  for number, edit spread in spreads {
-    spread = Spread {}
-    for entry in start..start + size { spread.include(table.low_group(entry, number)) }
-  }
-}
-
-inline fn Spread.include(edit self, places: [u16; group_size]) {
-  for k in 0..group_size { @best[k] = min(@best[k], places[k]) }
-  for k in 0..group_size { @worst[k] = max(@worst[k], places[k]) }
-}
-
 // Rows past the last entry keep what they had, since no shape wants them.
 simd fn copy_band(table: PlaceTable, first: Size, edit groups: [BandPlaces]) {
   for number, edit places in groups {
     for row in 0..min(band_size, table.entry_count - first) {
       places[row] = table.low_group(first + row, number)
     }
+  }
+}
+
+simd fn copy_entries(table: PlaceTable, entries: [u64], edit groups: [BandPlaces]) {
+  for number, edit places in groups {
+    for row, entry in entries { places[row] = table.low_group(Size(entry), number) }
   }
 }
 
@@ -267,13 +272,7 @@ simd fn Counter.find_settled(edit self, tie_break: TieBreak) {
     var band = Spread {}
     for row in 0..band_size { band.include(@places[number][row]) }
 
-    var behind = masks.bitmask_x32(k => tile.best[k] > band.worst[k])
-    var ahead = masks.bitmask_x32(k => tile.worst[k] < band.best[k])
-    match tie_break {
-      :earlier_ahead => ahead |= masks.bitmask_x32(k => tile.worst[k] == band.best[k])
-      :later_ahead => behind |= masks.bitmask_x32(k => tile.best[k] == band.worst[k])
-    }
-
+    (ahead, behind) = settling.sides(tile, band, tie_break)
     first = number * group_size
     judges = (u64(1) << min(@judge_count - first, group_size)) - 1
     for_each_bit(judges & ~u64(ahead | behind), k => @unsettled.push(first + k))

@@ -1,0 +1,85 @@
+// A judge who has a whole band on one side of a tile has *settled* it. Their verdicts on it are all
+// the same, so they needn't be worked out.
+import masks
+import sorted/numbers
+import ./place_table { PlaceTable, group_size }
+
+// Which entry of a tied pair is taken to be ahead.
+pub type TieBreak = earlier_ahead | later_ahead
+
+// The best and the worst place that each of a group of judges gave to some entries.
+pub data Spread {
+  best: [u16; group_size] = [u16.max_value(); group_size],
+  worst: [u16; group_size] = [0; group_size],
+}
+
+pub simd fn Spread.of(table: PlaceTable, start: Size, end: Size, number: Size) -> Spread {
+  var spread = Spread {}
+  for entry in start..end { spread.include(table.low_group(entry, number)) }
+  spread
+}
+
+pub inline fn Spread.include(edit self, places: [u16; group_size]) {
+  for k in 0..group_size { @best[k] = min(@best[k], places[k]) }
+  for k in 0..group_size { @worst[k] = max(@worst[k], places[k]) }
+}
+
+// Returns a bit for each judge who has the whole tile ahead of the later entries, and one for each
+// who has it behind them.
+pub inline fn sides(tile: Spread, later: Spread, tie_break: TieBreak) -> (u32, u32) {
+  match tie_break {
+    :earlier_ahead => (
+      masks.bitmask_x32(k => tile.worst[k] <= later.best[k]),
+      masks.bitmask_x32(k => tile.best[k] > later.worst[k]),
+    )
+    :later_ahead => (
+      masks.bitmask_x32(k => tile.worst[k] < later.best[k]),
+      masks.bitmask_x32(k => tile.best[k] >= later.worst[k]),
+    )
+  }
+}
+
+// Reorders entries that come after a tile, so that those which the same judges have settled are
+// together. Bands that are cut from them are then settled by more judges. It only goes by the first
+// group of judges, and `tile` is their Spread.
+pub simd fn gather_alike(
+  table: PlaceTable,
+  last_places: [u16],
+  tile: Spread,
+  tie_break: TieBreak,
+  edit entries: [u64],
+) {
+  // Each entry gets its unsettled judges above its number, to be sorted by.
+  key_parts = key_parts(last_places.first_items(group_size), tile)
+  for edit entry in entries {
+    places = table.low_group(Size(entry), 0)
+    (ahead, behind) = sides(tile, Spread { best: places, worst: places }, tie_break)
+    var key: u32 = 0
+    for byte in 0..4 {
+      key |= key_parts[byte][Int(~(ahead | behind) >> (8 * byte)) & 255]
+    }
+
+    entry = u64(key) << 32 | u64(u32(entry))
+  }
+
+  numbers.sort_u64s(edit entries)
+  for edit entry in entries { entry &= u64(u32.max_value()) }
+}
+
+// For each byte of a set of judges, and each value of it, returns those judges' bits of a sort key.
+// Whoever has the tile closest together settles the most entries, and so gets the highest bit.
+fn key_parts(last_places: [u16], tile: Spread) -> [[u32; 256]; 4] {
+  judges = List.filled_by(last_places.size, judge => judge).sorted_by(judge => {
+    F64(tile.worst[judge] - tile.best[judge]) / F64(last_places[judge])
+  })
+
+  var bits = [u32(0); group_size], parts = [[u32(0); 256]; 4]
+  for rank, judge in judges { bits[judge] = u32(1) << (group_size - 1 - rank) }
+  for byte, edit part in parts {
+    for value in 1..256 {
+      part[value] = part[value & (value - 1)] | bits[8 * byte + value.trailing_zeros()]
+    }
+  }
+
+  parts
+}
