@@ -5,30 +5,19 @@
 import parallel
 import ./consensus
 import ./place_table { PlaceTable, Rankings }
-import ./settling { TieBreak }
 import ./tally { Tally, plain_tally }
-import ./ties
+import ./ties { Outcomes }
 import ./tiles { large_show, slot }
 
 const least_job_bands = 30          // A job has to be worth setting up.
 const least_parallel_work = 30_000  // Below this many bands times slots, threads cost more.
 
-type Job =
-  | bands(first: Size, end: Size, TieBreak)
-  | rare_ties(judge: Size)
-  | few_ties(judge: Size)
-  | shared_ties(judge: Size)
+// How many others an entry is usually tied with
+const few_partners = 12
+const many_partners = 100
 
-// What a job found. Each job leaves some of the lists empty.
-data Found {
-  differing: List<Size> = [],    // by slot
-  tied: List<Size> = [],         // by the other judge
-  later_ahead: List<Size> = [],  // by the other judge
-}
-
-fn Found.of(take outcomes: ties.Outcomes) -> Found {
-  Found { tied: take outcomes.tied, later_ahead: take outcomes.later_ahead }
-}
+type Job = bands(first: Size, end: Size) | rare_ties(judge: Size) | common_ties(judge: Size)
+type Found = differing(by_slot: List<Size>) | ties(Outcomes)
 
 // Returns the tally of judges a and b as `result[a][b]`.
 pub fn tally_all(rankings: Rankings) -> List<List<Tally>> {
@@ -55,18 +44,15 @@ pub fn tally_table(take table: PlaceTable) -> List<List<Tally>> {
 // `most_places` is how many different places fit in a narrow table. Tests pass fewer.
 fn tally_within(take table: PlaceTable, most_places: u16) -> List<List<Tally>> {
   is_large = table.entry_count >= large_show
-  if is_large or not table.is_narrow() {
+  partners = ties.usual_partners(table)
+  if is_large or partners >= many_partners or not table.is_narrow() {
     if not table.renumber(most_places) { return tally_in_parts(table, most_places) }
   }
 
   if is_large { consensus.sort(edit table) }
 
-  counts = match ties.frequency(table) {
-    :rare if not is_large => count_once(table, judge => :rare_ties(judge))  // It takes more memory.
-    :rare | :few => count_once(table, judge => :few_ties(judge))
-    :many => count_twice(table)
-  }
-
+  // The way for rare ties takes more memory, which wouldn't pay in a large show.
+  counts = count(table, not is_large and partners < few_partners)
   List.filled_by(table.judge_count, a => {
     List.filled_by(table.judge_count, b => counts.tally(a, b, table.entry_count))
   })
@@ -108,7 +94,7 @@ fn add_tallies(edit total: [List<Tally>], more: [List<Tally>], times: Int) {
 
 data Counts {
   reversed: List<Int>,  // by slot
-  by_judge: List<Found>,
+  by_judge: List<Outcomes>,
 }
 
 fn Counts.tally(self, a: Size, b: Size, entry_count: Size) -> Tally {
@@ -122,11 +108,22 @@ fn Counts.tally(self, a: Size, b: Size, entry_count: Size) -> Tally {
   Tally { alike, reversed, tied_by_first, tied_by_second, tied_by_both }
 }
 
-// Ties are broken in favor of the earlier entry. So beside the reversals, the verdicts differ on
-// the pairs that one judge tied and the other has with the later entry ahead.
-fn count_once(table: PlaceTable, job_for: fn(Size) -> Job) -> Counts {
-  judge_jobs = List<Job>.filled_by(table.judge_count, judge => job_for(judge))
-  var (reversed, by_judge) = run_all(table, band_jobs(table, :earlier_ahead), judge_jobs)
+fn count(table: PlaceTable, are_ties_rare: Bool) -> Counts {
+  var jobs = band_jobs(table)
+  for judge in 0..table.judge_count {
+    jobs.push(if are_ties_rare { :rare_ties(judge) } else { :common_ties(judge) })
+  }
+
+  var reversed = List.filled(slot(table.judge_count, 0), 0), by_judge = List<Outcomes>()
+  for found in take run_all(table, jobs) {
+    match take found {
+      :differing(by_slot) => for index, pairs in by_slot { reversed[index] += pairs }
+      :ties(outcomes) => by_judge.push(outcomes)
+    }
+  }
+
+  // Ties were broken in favor of the earlier entry. So beside the reversals, the verdicts differed
+  // on the pairs that one judge tied and the other has with the later entry ahead.
   for a in 0..table.judge_count {
     for b in 0..a {
       reversed[slot(a, b)] -= by_judge[a].later_ahead[b] + by_judge[b].later_ahead[a]
@@ -136,57 +133,26 @@ fn count_once(table: PlaceTable, job_for: fn(Size) -> Job) -> Counts {
   Counts { reversed, by_judge }
 }
 
-// Ties are broken each way in turn. A reversal differs both times, and a pair that just one of the
-// judges tied differs once.
-fn count_twice(table: PlaceTable) -> Counts {
-  both_ways = band_jobs(table, :earlier_ahead) + band_jobs(table, :later_ahead)
-  judge_jobs = List<Job>.filled_by(table.judge_count, judge => :shared_ties(judge))
-  var (reversed, by_judge) = run_all(table, both_ways, judge_jobs)
-  for a in 0..table.judge_count {
-    for b in 0..a {
-      tied_by_one = by_judge[a].tied[a] + by_judge[b].tied[b] - 2 * by_judge[a].tied[b]
-      reversed[slot(a, b)] = (reversed[slot(a, b)] - tied_by_one) / 2
-    }
-  }
-
-  Counts { reversed, by_judge }
-}
-
 // Cuts the bands finely enough to keep the cores busy. But every job's counts are kept until the
 // end, so there are fewer jobs if there are very many judges.
-fn band_jobs(table: PlaceTable, tie_break: TieBreak) -> List<Job> {
+fn band_jobs(table: PlaceTable) -> List<Job> {
   bands = tiles.band_count(table.entry_count)
   most = (30_000 / (slot(table.judge_count, 0) + 1)).clamp(8, 64)
-  count = (bands / least_job_bands).clamp(1, most)
-  List.filled_by(count, job => :bands(bands * job / count, bands * (job + 1) / count, tie_break))
+  job_count = (bands / least_job_bands).clamp(1, most)
+  List.filled_by(job_count, job => :bands(bands * job / job_count, bands * (job + 1) / job_count))
 }
 
-// Returns the sum of the bands' counts, by slot, and what each judge's job found.
-fn run_all(table: PlaceTable, for_bands: [Job], for_judges: [Job]) -> (List<Int>, List<Found>) {
+fn run_all(table: PlaceTable, jobs: [Job]) -> List<Found> {
   last_places = table.last_places()
-  jobs = for_bands + for_judges
   work = tiles.band_count(table.entry_count) * slot(table.judge_count + 4, 0)
-  var results = if work < least_parallel_work {
-    jobs.map(job => run(table, last_places, job))
-  } else {
-    parallel.map(jobs, job => run(table, last_places, job))
-  }
-
-  var differing = List.filled(slot(table.judge_count, 0), 0)
-  for found in results[..for_bands.size] {
-    for index, count in found.differing { differing[index] += count }
-  }
-
-  (differing, results.split_off(for_bands.size))
+  if work < least_parallel_work { return jobs.map(job => run(table, last_places, job)) }
+  parallel.map(jobs, job => run(table, last_places, job))
 }
 
 fn run(table: PlaceTable, last_places: [u16], job: Job) -> Found {
   match job {
-    :bands(first, end, tie_break) => Found {
-      differing: tiles.count_bands(table, last_places, first, end, tie_break),
-    }
-    :rare_ties(judge) => Found.of(ties.count_rare(table, last_places[judge], judge))
-    :few_ties(judge) => Found.of(ties.count_few(table, last_places[judge], judge))
-    :shared_ties(judge) => Found { tied: ties.count_shared(table, last_places, judge) }
+    :bands(first, end) => :differing(tiles.count_bands(table, last_places, first, end))
+    :rare_ties(judge) => :ties(ties.count_rare(table, last_places[judge], judge))
+    :common_ties(judge) => :ties(ties.count_common(table, last_places, judge))
   }
 }

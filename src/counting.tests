@@ -10,6 +10,7 @@ fn random_rankings(seed: Int, judge_count: Size, entry_count: Size, places: Int)
 
 expect tally_all([]) == []
 expect tally_all([[], []]) == [[Tally {}, Tally {}], [Tally {}, Tally {}]]
+expect tally_all(List.filled(34, [])) == List.filled(34, List.filled(34, Tally {}))
 expect tally_all([[1, 2, 3], [2, 1, 2]])[0][1] == Tally { alike: 1, reversed: 1, tied_by_second: 1 }
 
 test "the first and last possible places compare properly" {
@@ -69,11 +70,7 @@ test "a show with too many different places for one table matches the plain coun
 
 fn expect_every_way_to_match(rankings: Rankings) {
   table = PlaceTable.of(rankings)
-  ways = [
-    count_once(table, judge => :rare_ties(judge)),
-    count_once(table, judge => :few_ties(judge)),
-    count_twice(table),
-  ]
+  ways = [count(table, true), count(table, false)]
   for a in 0..rankings.size {
     for b in 0..a {
       expected = plain_tally(rankings[a], rankings[b])
@@ -96,13 +93,19 @@ test "every way is right for a tie of more pairs than 16 bits can count, or for 
   expect_every_way_to_match(random_rankings(1, 34, 20, 5))
 }
 
-test "the quickest way is chosen" {
-  expect ties.frequency(PlaceTable.of(random_rankings(1, 30, 200, 100))) == :rare
-  expect ties.frequency(PlaceTable.of(random_rankings(1, 30, 800, 40))) == :few
-  expect ties.frequency(PlaceTable.of(random_rankings(1, 30, 200, 10))) == :many
+test "the sample tells roughly how common ties are" {
+  expect ties.usual_partners(PlaceTable.of(random_rankings(1, 30, 200, 100))) < few_partners
+  expect few_partners
+    < ties.usual_partners(PlaceTable.of(random_rankings(1, 30, 800, 40)))
+    < many_partners
+  expect ties.usual_partners(PlaceTable.of(random_rankings(1, 30, 400, 2))) > many_partners
+}
 
-  one_ties_all = random_rankings(1, 29, 200, 9999) + random_rankings(1, 1, 200, 1)
-  expect ties.frequency(PlaceTable.of(one_ties_all)) == :many
+test "ties at the size where they're cut into runs match the plain count" {
+  (entry_count, places) = each((96, 9), (97, 9), (256, 65_535), (257, 65_535))
+  expect_every_way_to_match(
+    random_rankings(1, 1, entry_count, 1) + random_rankings(2, 1, entry_count, places)
+  )
 }
 
 // Places rise or fall with the entry's number, give or take some error.

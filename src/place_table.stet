@@ -39,7 +39,7 @@ pub fn PlaceTable.of(rankings: Rankings) -> PlaceTable {
 pub fn PlaceTable.group_count(self) -> Size { @judge_count.ceil_div(group_size) }
 
 pub inline fn PlaceTable.place(self, entry: Size, judge: Size) -> Place {
-  whole_place(@low[entry * @judge_count + judge], @high, entry * @group_count(), judge)
+  whole_place(@low_place(entry, judge), @high, entry * @group_count(), judge)
 }
 
 inline fn whole_place(low: u16, high: [List<u32>], first_word: Size, judge: Size) -> Place {
@@ -53,6 +53,10 @@ inline fn whole_place(low: u16, high: [List<u32>], first_word: Size, judge: Size
 
 // True if every place fits in 16 bits, so that `low` has all there is.
 pub fn PlaceTable.is_narrow(self) -> Bool { @high.is_empty() }
+
+pub inline fn PlaceTable.low_place(self, entry: Size, judge: Size) -> u16 {
+  @low[entry * @judge_count + judge]
+}
 
 // Returns the low bits of an entry's places. Any lanes past the last judge hold other places.
 pub inline fn PlaceTable.low_group(self, entry: Size, number: Size) -> [u16; group_size] {

@@ -4,9 +4,6 @@ import masks
 import sorted/numbers
 import ./place_table { PlaceTable, group_size }
 
-// Which entry of a tied pair is taken to be ahead.
-pub type TieBreak = earlier_ahead | later_ahead
-
 // The best and the worst place that each of a group of judges gave to some entries.
 pub data Spread {
   best: [u16; group_size] = [u16.max_value(); group_size],
@@ -26,34 +23,20 @@ pub inline fn Spread.include(edit self, places: [u16; group_size]) {
 
 // Returns a bit for each judge who has the whole tile ahead of the later entries, and one for each
 // who has it behind them.
-pub inline fn sides(tile: Spread, later: Spread, tie_break: TieBreak) -> (u32, u32) {
-  match tie_break {
-    :earlier_ahead => (
-      masks.bitmask_x32(k => tile.worst[k] <= later.best[k]),
-      masks.bitmask_x32(k => tile.best[k] > later.worst[k]),
-    )
-    :later_ahead => (
-      masks.bitmask_x32(k => tile.worst[k] < later.best[k]),
-      masks.bitmask_x32(k => tile.best[k] >= later.worst[k]),
-    )
-  }
+pub inline fn sides(tile: Spread, later: Spread) -> (u32, u32) {
+  ahead = masks.bitmask_x32(k => tile.worst[k] <= later.best[k])
+  (ahead, masks.bitmask_x32(k => tile.best[k] > later.worst[k]))
 }
 
 // Reorders entries that come after a tile, so that those which the same judges have settled are
 // together. Bands that are cut from them are then settled by more judges. It only goes by the first
 // group of judges, and `tile` is their Spread.
-pub simd fn gather_alike(
-  table: PlaceTable,
-  last_places: [u16],
-  tile: Spread,
-  tie_break: TieBreak,
-  edit entries: [u64],
-) {
+pub simd fn gather_alike(table: PlaceTable, last_places: [u16], tile: Spread, edit entries: [u64]) {
   // Each entry gets its unsettled judges above its number, to be sorted by.
   key_parts = key_parts(last_places.first_items(group_size), tile)
   for edit entry in entries {
     places = table.low_group(Size(entry), 0)
-    (ahead, behind) = sides(tile, Spread { best: places, worst: places }, tie_break)
+    (ahead, behind) = sides(tile, Spread { best: places, worst: places })
     var key: u32 = 0
     for byte in 0..4 {
       key |= key_parts[byte][Int(~(ahead | behind) >> (8 * byte)) & 255]

@@ -2,71 +2,70 @@
 import random
 import ./place_table { PlaceTable, group_size }
 
-const sample_size = 512   // pairs of entries
-const held_size = 256     // entries, which stay in the first cache
-const rare_partners = 12  // how many others an entry is tied with
+const sample_size = 512  // pairs of entries
+const held_size = 256    // entries, which stay in the first cache
+const few_places = 64    // Up to this many, a pass for each place is quicker than a lane at a time.
 const nobody = u32.max_value()
 
 // What each judge made of the pairs that one judge tied.
 pub data Outcomes { tied: List<Size>, later_ahead: List<Size> }
 
-// How common ties are, which only decides the quickest way to count them.
-pub type Frequency =
-  | rare  // An entry is tied with just a few others.
-  | few
-  | many  // It's quicker to count all the verdicts again than to go through the tied pairs.
+// Guesses from a sample how many others an entry is tied with, on average. That only decides the
+// quickest way to count them.
+pub simd fn usual_partners(table: PlaceTable) -> Size {
+  if table.entry_count < 2 { return 0 }
 
-// Guesses from a sample. For thirty judges, ties are many if they come to 4% of the pairs, or to
-// 18% of any one judge's.
-pub simd fn frequency(table: PlaceTable) -> Frequency {
-  if table.entry_count < 2 { return :rare }
-
-  var rng = random.new(1), total = 0, most = 0
+  var rng = random.new(1), total: Size = 0
   for number in 0..table.group_count() {
-    var tied = [u16(0); group_size]
+    var counts = SmallCounts {}
     for _ in 0..sample_size {
       entry = rng.below(table.entry_count)
       other = (entry + 1 + rng.below(table.entry_count - 1)) % table.entry_count
-      (first, second) = (table.low_group(entry, number), table.low_group(other, number))
-      for k in 0..group_size { tied[k] += u16(first[k] == second[k]) }
+      counts.add(table.low_group(entry, number), table.low_group(other, number))
     }
 
-    for count in tied.first_items(table.judge_count - number * group_size) {
-      total += count
-      most = max(most, count)
-    }
+    for count in counts.tied.first_items(table.judge_count - number * group_size) { total += count }
   }
 
-  // One judge's ties can't be shared among the cores, so they weigh more.
-  cost = max(total, 6 * most) * table.group_count() * 2
-  if cost >= table.judge_count * (table.judge_count + 10) { return :many }
-  if total * table.entry_count < rare_partners * sample_size * table.judge_count {
-    :rare
-  } else {
-    :few
-  }
+  total * table.entry_count / (sample_size * max(table.judge_count, 1))
 }
 
 // Goes through the pairs that `judge` tied, and compares each under a group of judges at once.
-pub simd fn count_few(table: PlaceTable, last_place: u16, judge: Size) -> Outcomes {
-  found = Ties.of(table, judge, last_place)
+//
+// A large tie is taken a run of entries at a time. Only the pairs inside a run are compared, and
+// the earlier runs are kept as counts by place.
+pub simd fn count_common(table: PlaceTable, last_places: [u16], judge: Size) -> Outcomes {
+  found = Ties.of(table, judge, last_places[judge])
   var outcomes = Outcomes.new(table), held = [[u16(0); group_size]; held_size]
+  var passed = Passed {}
+
+  // Ending a run takes time for each place, so runs are longer if there are more places.
+  last_place = last_places.max() else 0
+  run_size = (4 * Int(last_place).isqrt()).clamp(32, held_size)
+  large_tie = min(2 * run_size + 32, held_size)
   for number in 0..table.group_count() {
     var counts = SmallCounts {}, pending: Size = 0
     for (first, end) in found.spans {
-      for start in Int(first)..Int(end) by held_size {
-        for index, entry in found.entries[start..Int(end)] {
+      is_large = end - first > large_tie
+      if is_large { passed.clear(last_place) }
+
+      step = if is_large { run_size } else { held_size }
+      for start in Int(first)..Int(end) by step {
+        size = min(Int(end) - start, step)
+        if pending + size * size / 2 > u16.max_value() {
+          outcomes.add(number, counts)
+          (counts, pending) = (SmallCounts {}, 0)
+        }
+
+        for index, entry in found.entries[start..][..size] {
           if found.entries.get(start + index + 8) is some(coming) { table.prefetch(coming, number) }
           later = table.low_group(entry, number)
-          for earlier in held.first_items(index) { counts.add(earlier, later) }
-          if index < held_size { held[index] = later }
-
-          pending += min(index, held_size)
-          if pending > u16.max_value() - held_size {
-            outcomes.add(number, counts)
-            (counts, pending) = (SmallCounts {}, 0)
-          }
+          for earlier in held[..index] { counts.add(earlier, later) }
+          held[index] = later
         }
+
+        pending += size * size / 2
+        if is_large { passed.add_run(held[..size], number, edit outcomes) }
       }
     }
 
@@ -76,7 +75,62 @@ pub simd fn count_few(table: PlaceTable, last_place: u16, judge: Size) -> Outcom
   outcomes
 }
 
-// Does the same as `count_few`. A loop over each small tie would mostly be mispredicted, so this
+// How many of a large tie's entries have each place, with a lane for each judge.
+data Passed {
+  earlier: List<[u32; group_size]> = [],  // in the runs so far
+  in_run: List<[u16; group_size]> = [],   // This is all zeros between runs.
+}
+
+fn Passed.clear(edit self, last_place: u16) {
+  @earlier.clear()
+  @earlier.grow_to(Int(last_place) + 1, [0; group_size])
+  @in_run.grow_to(Int(last_place) + 1, [0; group_size])
+}
+
+// Counts the run's pairs with the earlier entries, and then adds it to them. Entries are numbered
+// by a u32, so no count of them, or of their pairs, can wrap.
+simd fn Passed.add_run(edit self, run: [[u16; group_size]], number: Size, edit outcomes: Outcomes) {
+  require run.size <= held_size, @in_run.size == @earlier.size
+
+  count_by_place(run, edit @in_run)
+  var behind = [u32(0); group_size]
+  var tied = [u64(0); group_size], later_ahead = [u64(0); group_size]
+  for place, edit earlier in reverse @earlier {
+    edit later = @in_run[place]
+    for k in 0..group_size { tied[k] = tied[k] +% u64(later[k]) * u64(earlier[k]) }
+    for k in 0..group_size {
+      later_ahead[k] = later_ahead[k] +% u64(later[k]) * u64(behind[k])
+    }
+
+    for k in 0..group_size { behind[k] = behind[k] +% earlier[k] }
+    for k in 0..group_size { earlier[k] = earlier[k] +% u32(later[k]) }
+    later = [0; group_size]
+  }
+
+  for k, edit sum in outcomes.tied.chunk_up_to(number, group_size) { sum += Size(tied[k]) }
+  for k, edit sum in outcomes.later_ahead.chunk_up_to(number, group_size) {
+    sum += Size(later_ahead[k])
+  }
+}
+
+inline fn count_by_place(run: [[u16; group_size]], edit counts: [[u16; group_size]]) {
+  if counts.size <= few_places {
+    for place, edit at_place in counts {
+      var count = [u16(0); group_size]
+      for places in run {
+        for k in 0..group_size { count[k] = count[k] +% u16(places[k] == u16(place)) }
+      }
+
+      at_place = count
+    }
+  } else {
+    for places in run {
+      for k in 0..group_size { counts[Int(places[k])][k] += 1 }
+    }
+  }
+}
+
+// Does the same as `count_common`. A loop over each small tie would mostly be mispredicted, so this
 // pairs every entry with the last one that it's tied with, then with the one before that, and so
 // on.
 pub simd fn count_rare(table: PlaceTable, last_place: u16, judge: Size) -> Outcomes {
@@ -85,9 +139,8 @@ pub simd fn count_rare(table: PlaceTable, last_place: u16, judge: Size) -> Outco
   var latest = List.filled(Int(last_place) + 1, nobody)  // by place
   var previous = List.filled(table.entry_count, nobody)  // by entry
   var pairs = List.filled(table.entry_count, (nobody, nobody)), pair_count: Size = 0
-  places = table.low[judge..]
   for entry, edit earlier in previous {
-    earlier = replace(edit latest[Int(places[entry * table.judge_count])], u32(entry))
+    earlier = replace(edit latest[Int(table.low_place(entry, judge))], u32(entry))
     pairs[pair_count] = (earlier, u32(entry))
     pair_count += Int(earlier != nobody)
   }
@@ -140,37 +193,6 @@ inline fn Outcomes.add(edit self, number: Size, counts: SmallCounts) {
   for k, edit sum in @later_ahead.chunk_up_to(number, group_size) { sum += counts.later_ahead[k] }
 }
 
-// Returns how many of the pairs that `judge` tied were also tied by each judge up to that one.
-// Its time doesn't grow with the number of those pairs.
-pub fn count_shared(table: PlaceTable, last_places: [u16], judge: Size) -> List<Size> {
-  var shared = List<Size>.filled(judge + 1, 0)
-  var seen = List.filled(Int(last_places.max() else 0) + 1, u32(0))  // by place
-  found = Ties.of(table, judge, last_places[judge])
-  for (first, end) in found.spans {
-    entries = found.entries[Int(first)..Int(end)]
-    for other in 0..judge {
-      places = table.low[other..]
-      var pairs: Size = 0
-      for entry in entries {
-        edit count = seen[Int(places[Int(entry) * table.judge_count])]
-        pairs += count
-        count += 1
-      }
-
-      shared[other] += pairs
-      if last_places[other] / 32 < entries.size {
-        seen[..Int(last_places[other]) + 1].fill(0)
-      } else {
-        for entry in entries { seen[Int(places[Int(entry) * table.judge_count])] = 0 }
-      }
-    }
-
-    shared[judge] += entries.size * (entries.size - 1) / 2
-  }
-
-  shared
-}
-
 data Ties {
   entries: List<u32>,       // by one judge's place, and then in their own order
   spans: List<(u32, u32)>,  // where each tie begins and ends among them
@@ -180,14 +202,13 @@ fn Ties.of(table: PlaceTable, judge: Size, last_place: u16) -> Ties {
   require table.is_narrow()
 
   // This is a counting sort. Each place's count becomes its start, and then its end.
-  places = table.low[judge..]
   var ends = List.filled(Int(last_place) + 1, u32(0)), total: u32 = 0
-  for entry in 0..table.entry_count { ends[Int(places[entry * table.judge_count])] += 1 }
+  for entry in 0..table.entry_count { ends[Int(table.low_place(entry, judge))] += 1 }
   for edit end in ends { total += replace(edit end, total) }
 
   var entries = List.filled(table.entry_count, u32(0))
   for entry in 0..table.entry_count {
-    edit end = ends[Int(places[entry * table.judge_count])]
+    edit end = ends[Int(table.low_place(entry, judge))]
     entries[Int(end)] = u32(entry)
     end += 1
   }

@@ -2,13 +2,13 @@
 //
 // A tile is 512 entries, with one bit of a vector for each. An entry is compared with a whole tile
 // at once, which gives a vector of verdicts for each judge, and two judges' verdicts differ where
-// the bits do. A verdict is a single bit, so a tie is broken by the order of the entries.
+// the bits do. A verdict is a single bit, so in a tie the earlier entry is taken to be ahead.
 //
 // Entries are compared with a tile 16 at a time, which is called a band. A tile's bands cover its
 // pairs with every later entry, and its own pairs.
 import masks
 import ./place_table { PlaceTable, group_size }
-import ./settling { Spread, TieBreak }
+import ./settling { Spread }
 
 // From this many entries, it pays to put them in an order in which judges settle more bands.
 pub const large_show = 6000
@@ -59,22 +59,14 @@ fn bands_in_tile(entries_left: Size) -> Size {
 fn own_bands(entries_left: Size) -> Size { min(entries_left, half_tile).ceil_div(band_size) }
 
 // Returns, by slot, how many pairs in these bands each two judges' verdicts differ on.
-pub fn count_bands(
-  table: PlaceTable,
-  last_places: [u16],
-  first: Size,
-  end: Size,
-  tie_break: TieBreak,
-) -> List<Size> {
+pub fn count_bands(table: PlaceTable, last_places: [u16], first: Size, end: Size) -> List<Size> {
   require table.is_narrow()
 
   var counter = Counter.new(table, last_places.max() else 0), passed: Size = 0
   for start in 0..table.entry_count by tile_size {
     count = bands_in_tile(table.entry_count - start)
     (from, to) = (max(first - passed, 0), min(end - passed, count))
-    if from < to {
-      counter.count_tile(table, last_places, start, from, to, tie_break)
-    }
+    if from < to { counter.count_tile(table, last_places, start, from, to) }
 
     passed += count
   }
@@ -141,7 +133,6 @@ fn Counter.count_tile(
   start: Size,
   first_band: Size,
   end_band: Size,
-  tie_break: TieBreak,
 ) {
   size = min(table.entry_count - start, tile_size)
   for judge in 0..table.judge_count {
@@ -157,7 +148,7 @@ fn Counter.count_tile(
     @verdicts.fill([[0; words]; band_size])
     for lane in [band * band_size, band * band_size + half_tile] {
       copy_band(table, start + lane, edit @places)
-      @compare_in_shape(own_shape(lane, size, tie_break))
+      @compare_in_shape(own_shape(lane, size))
     }
 
     @count_verdicts()
@@ -170,13 +161,13 @@ fn Counter.count_tile(
     @entries.clear()
     for entry in window..min(window + window_size, whole_end) { @entries.push(u64(entry)) }
     if table.entry_count >= large_show {
-      settling.gather_alike(table, last_places, @spreads[0], tie_break, edit @entries)
+      settling.gather_alike(table, last_places, @spreads[0], edit @entries)
     }
 
     for band in 0..@entries.size / band_size {
       copy_entries(table, @entries.chunk(band, band_size), edit @places)
-      @find_settled(tie_break)
-      @count_whole_band(tie_break)
+      @find_settled()
+      @count_whole_band()
       if not @settled.is_empty() { @count_settled() }
     }
   }
@@ -184,23 +175,21 @@ fn Counter.count_tile(
   if first <= whole_end < end {
     copy_band(table, whole_end, edit @places)
     @verdicts.fill([[0; words]; band_size])
-    @compare_in_shape(later_shape(table.entry_count - whole_end, tie_break))
+    @compare_in_shape(later_shape(table.entry_count - whole_end))
     @count_verdicts()
   }
 }
 
 // The shape of a band that has `count` entries, all later than the tile's.
-fn later_shape(count: Size, tie_break: TieBreak) -> BandShape {
+fn later_shape(count: Size) -> BandShape {
   var wanted: BandBits = [[0; words]; band_size]
   for row in 0..count { wanted[row] = lanes_below(tile_size) }
-  on_tie = lanes_below(if tie_break is :later_ahead { tile_size } else { 0 })
-  BandShape { wanted, on_tie: [on_tie; band_size] }
+  BandShape { wanted, on_tie: [[0; words]; band_size] }
 }
 
 // The shape of a band that begins at lane `first` of a tile with `size` entries.
-simd fn own_shape(first: Size, size: Size, tie_break: TieBreak) -> BandShape {
+simd fn own_shape(first: Size, size: Size) -> BandShape {
   var shape = BandShape { wanted: [[0; words]; band_size], on_tie: [[0; words]; band_size] }
-  flip = if tie_break is :later_ahead { 0 } else { u64.max_value() }
   for lane in first..min(first + band_size, size) {
     earlier = lanes_below(lane + 1)
     followers = lanes_below(lane + 1 + half_tile)
@@ -209,7 +198,7 @@ simd fn own_shape(first: Size, size: Size, tie_break: TieBreak) -> BandShape {
       shape.wanted[lane - first][k] = (followers[k] & ~earlier[k]) | wrapped[k]
     }
 
-    for k in 0..words { shape.on_tie[lane - first][k] = earlier[k] ^ flip }
+    for k in 0..words { shape.on_tie[lane - first][k] = ~earlier[k] }
   }
 
   shape
@@ -228,9 +217,7 @@ inline fn lanes_below(end: Int) -> Bits {
 // Lanes past the last entry get place 0, so that no judge has them behind anything.
 simd fn find_steps(table: PlaceTable, start: Size, size: Size, judge: Size, edit steps: [Bits]) {
   var places = [u16(0); tile_size], digits = [u8(0); tile_size]
-  for lane in 0..size {
-    places[lane] = table.low[(start + lane) * table.judge_count + judge]
-  }
+  for lane in 0..size { places[lane] = table.low_place(start + lane, judge) }
 
   for lane in 0..tile_size { digits[lane] = u8(places[lane] % radix) }
   find_digit_steps(digits, edit steps[..middle_steps])
@@ -265,14 +252,14 @@ simd fn copy_entries(table: PlaceTable, entries: [u64], edit groups: [BandPlaces
   }
 }
 
-simd fn Counter.find_settled(edit self, tie_break: TieBreak) {
+simd fn Counter.find_settled(edit self) {
   @unsettled.clear()
   @settled.clear()
   for number, tile in @spreads {
     var band = Spread {}
     for row in 0..band_size { band.include(@places[number][row]) }
 
-    (ahead, behind) = settling.sides(tile, band, tie_break)
+    (ahead, behind) = settling.sides(tile, band)
     first = number * group_size
     judges = (u64(1) << min(@judge_count - first, group_size)) - 1
     for_each_bit(judges & ~u64(ahead | behind), k => @unsettled.push(first + k))
@@ -317,8 +304,7 @@ simd fn Counter.count_settled(edit self) {
 // It leaves out the settled judges.
 //
 // Comparing mostly loads, and counting mostly computes, so they take turns and overlap.
-simd fn Counter.count_whole_band(edit self, tie_break: TieBreak) {
-  past_ties = Int(tie_break is :earlier_ahead)
+simd fn Counter.count_whole_band(edit self) {
   for index, judge in @unsettled {
     steps = @steps[judge * @step_count..][..@step_count]
     places = @places[judge / group_size]
@@ -326,7 +312,7 @@ simd fn Counter.count_whole_band(edit self, tie_break: TieBreak) {
     for row in 0..band_size {
       place = Int(places[row][judge % group_size])
       var behind: Bits = [0; words]
-      for k in 0..words { behind[k] = steps[past_ties..][place % radix][k] }
+      for k in 0..words { behind[k] = steps[place % radix + 1][k] }
       compare_upper_digits(steps, place, edit behind)
       if row == band_size - 1 { running = [0; words] }
       for k in 0..words { running[k] ^= behind[k] }

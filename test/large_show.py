@@ -81,8 +81,12 @@ rows = (f"E{entry},{rng.randint(1, 10**6)},{rng.randint(1, 2**31 - 1)}\n" for en
 check_tallies("Entry,A,B\n" + "".join(rows))
 
 # These are large enough to be put in order first. One has more judges than fill a vector, and the
-# other has so many ties that it's counted twice.
+# other has very large ties.
 check_tallies(run("invent", "--judges", "33", "--entries", "6001"))
 header, *rows = csv.reader(run("invent", "--judges", "6", "--entries", "20000").splitlines())
 coarse = ([name, *(str(1 + int(place) // 2000) for place in places)] for name, *places in rows)
 check_tallies("".join(",".join(row) + "\n" for row in [header, *coarse]))
+
+# One judge's tie has more entries than 16 bits can count.
+rows = (f"E{entry},{1 + (entry == 9)},{rng.randint(1, 3)},{1 + (entry == 5)}\n" for entry in range(70001))
+check_tallies("Entry,A,B,C\n" + "".join(rows))
