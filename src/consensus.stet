@@ -15,18 +15,23 @@ pub fn sort(edit table: PlaceTable) {
   weights = weigh_judges(table, sample)
   merits = sample.map(entry => merit(table, weights, entry))
   (lowest, highest) = (merits.min() else 0.0, merits.max() else 0.0)
-  shelves = List.filled_by(table.entry_count, entry => {
+  var shelves = List.filled_by(table.entry_count, entry => {
     share = (merit(table, weights, entry) - lowest) / (highest - lowest)
-    u16((share * F64(shelf_count)).to_int_clamped(0, shelf_count - 1))
+    u32((share * F64(shelf_count)).to_int_clamped(0, shelf_count - 1))
   })
 
   var starts = List.filled(shelf_count, u32(0)), total: u32 = 0
   for shelf in shelves { starts[Int(shelf)] += 1 }
   for edit start in starts { total += replace(edit start, total) }
-  table.move_entries(shelves.map(shelf => {
-    starts[Int(shelf)] += 1
-    starts[Int(shelf)] - 1
-  }))
+
+  // Each entry's shelf becomes its destination.
+  for edit shelf in shelves {
+    edit next = starts[Int(shelf)]
+    shelf = next
+    next += 1
+  }
+
+  table.move_entries(shelves)
 }
 
 fn merit(table: PlaceTable, weights: [F64], entry: Size) -> F64 {

@@ -35,6 +35,7 @@ pub simd fn gather_alike(table: PlaceTable, last_places: [u16], tile: Spread, ed
   // Each entry gets its unsettled judges above its number, to be sorted by.
   key_parts = key_parts(last_places.first_items(group_size), tile)
   for edit entry in entries {
+    table.prefetch(Size(entry) + 32, 0)
     places = table.low_group(Size(entry), 0)
     (ahead, behind) = sides(tile, Spread { best: places, worst: places })
     var key: u32 = 0

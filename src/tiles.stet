@@ -32,8 +32,17 @@ const radix = 16
 const middle_steps = radix + 1  // where the middle digit's steps begin
 const top_steps = 2 * (radix + 1)
 
-// The places of a band's entries, from one group of judges.
-type BandPlaces = [[u16; group_size]; band_size]
+type Digit = u8 where it < radix
+
+// An entry's places from one group of judges.
+data Digits {
+  low: [Digit; group_size] = [0; group_size],
+  middle: [Digit; group_size] = [0; group_size],
+  top: [u8; group_size] = [0; group_size],
+}
+
+// A band's places from one group of judges.
+data BandPlaces { rows: [Digits; band_size] = [Digits {}; band_size], spread: Spread = Spread {} }
 
 // The pairs that a band has to count, and what a tie comes to in each.
 data BandShape { wanted: BandBits, on_tie: BandBits }
@@ -104,7 +113,7 @@ fn Counter.new(table: PlaceTable, last_place: u16) -> Counter {
     step_count,
     steps: List.filled(judge_count * step_count, [0; words]),
     spreads: List.filled(table.group_count(), Spread {}),
-    places: List.filled(table.group_count(), [[0; group_size]; band_size]),
+    places: List.filled(table.group_count(), BandPlaces {}),
     verdicts: List.filled(judge_count, [[0; words]; band_size]),
     against_ahead: List.filled(judge_count, u64(0)),
     against_behind: List.filled(judge_count, u64(0)),
@@ -164,8 +173,8 @@ fn Counter.count_tile(
       settling.gather_alike(table, last_places, @spreads[0], edit @entries)
     }
 
-    for band in 0..@entries.size / band_size {
-      copy_entries(table, @entries.chunk(band, band_size), edit @places)
+    for band_start in 0..@entries.size by band_size {
+      copy_entries(table, @entries[band_start..], edit @places)
       @find_settled()
       @count_whole_band()
       if not @settled.is_empty() { @count_settled() }
@@ -239,27 +248,39 @@ inline fn find_digit_steps(digits: [u8; tile_size], edit steps: [Bits]) {
 
 // Rows past the last entry keep what they had, since no shape wants them.
 simd fn copy_band(table: PlaceTable, first: Size, edit groups: [BandPlaces]) {
-  for number, edit places in groups {
+  for number, edit band in groups {
     for row in 0..min(band_size, table.entry_count - first) {
-      places[row] = table.low_group(first + row, number)
+      band.rows[row].set(table.low_group(first + row, number))
     }
   }
 }
 
+// Makes a band of the first of these entries, and starts to fetch the next band's.
 simd fn copy_entries(table: PlaceTable, entries: [u64], edit groups: [BandPlaces]) {
-  for number, edit places in groups {
-    for row, entry in entries { places[row] = table.low_group(Size(entry), number) }
+  for number, edit band in groups {
+    var spread = Spread {}
+    for row, entry in entries[..band_size] {
+      places = table.low_group(Size(entry), number)
+      band.rows[row].set(places)
+      spread.include(places)
+    }
+
+    band.spread = spread
+    for entry in entries[band_size..].first_items(band_size) { table.prefetch(Size(entry), number) }
   }
+}
+
+inline fn Digits.set(edit self, places: [u16; group_size]) {
+  for k in 0..group_size { @low[k] = Digit(places[k] % radix) }
+  for k in 0..group_size { @middle[k] = Digit(places[k] / radix % radix) }
+  for k in 0..group_size { @top[k] = u8(places[k] / (radix * radix)) }
 }
 
 simd fn Counter.find_settled(edit self) {
   @unsettled.clear()
   @settled.clear()
   for number, tile in @spreads {
-    var band = Spread {}
-    for row in 0..band_size { band.include(@places[number][row]) }
-
-    (ahead, behind) = settling.sides(tile, band)
+    (ahead, behind) = settling.sides(tile, @places[number].spread)
     first = number * group_size
     judges = (u64(1) << min(@judge_count - first, group_size)) - 1
     for_each_bit(judges & ~u64(ahead | behind), k => @unsettled.push(first + k))
@@ -308,19 +329,21 @@ simd fn Counter.count_whole_band(edit self) {
   for index, judge in @unsettled {
     steps = @steps[judge * @step_count..][..@step_count]
     places = @places[judge / group_size]
+    column = judge % group_size
     var verdicts: BandBits = [[0; words]; band_size], running: Bits = [0; words]
     for row in 0..band_size {
-      place = Int(places[row][judge % group_size])
+      digits = places.rows[row]
       var behind: Bits = [0; words]
-      for k in 0..words { behind[k] = steps[place % radix + 1][k] }
-      compare_upper_digits(steps, place, edit behind)
+      for k in 0..words { behind[k] = steps[Int(digits.low[column]) + 1][k] }
+      compare_upper_digits(steps, digits, column, edit behind)
       if row == band_size - 1 { running = [0; words] }
       for k in 0..words { running[k] ^= behind[k] }
       for k in 0..words { verdicts[row][k] = running[k] }
     }
 
+    edit stored = @verdicts[index]
     for row in 0..band_size {
-      for k in 0..words { @verdicts[index][row][k] = verdicts[row][k] }
+      for k in 0..words { stored[row][k] = verdicts[row][k] }
     }
 
     edit sums = @sums[slot(judge, 0)..][..judge]
@@ -339,20 +362,20 @@ fn Counter.compare_in_shape(edit self, shape: BandShape) {
 
 simd fn compare_in_lanes(
   places: BandPlaces,
-  judge: Size,
+  column: Size,
   steps: [Bits],
   shape: BandShape,
   edit verdicts: BandBits,
 ) {
-  require judge < group_size, steps.size > top_steps
+  require column < group_size, steps.size > top_steps
 
   var running: Bits = [0; words]
   for row in 0..band_size {
-    place = Int(places[row][judge])
+    digits = places.rows[row]
     var behind: Bits = [0; words]
     for k in 0..words { behind[k] = shape.on_tie[row][k] }
-    compare_digit(steps, place % radix, edit behind)
-    compare_upper_digits(steps, place, edit behind)
+    compare_digit(steps, digits.low[column], edit behind)
+    compare_upper_digits(steps, digits, column, edit behind)
     if row == band_size - 1 { running = [0; words] }
     for k in 0..words { running[k] ^= behind[k] & shape.wanted[row][k] }
     for k in 0..words { verdicts[row][k] ^= running[k] }
@@ -371,9 +394,9 @@ simd fn Counter.count_verdicts(edit self) {
   }
 }
 
-inline fn compare_upper_digits(steps: [Bits], place: Int, edit behind: Bits) {
-  compare_digit(steps, middle_steps + place / radix % radix, edit behind)
-  compare_digit(steps, top_steps + place / (radix * radix), edit behind)
+inline fn compare_upper_digits(steps: [Bits], digits: Digits, column: Size, edit behind: Bits) {
+  compare_digit(steps, middle_steps + Int(digits.middle[column]), edit behind)
+  compare_digit(steps, top_steps + Int(digits.top[column]), edit behind)
 }
 
 // An entry is behind if this digit is greater, or if it's equal and the lower digits put it behind.
