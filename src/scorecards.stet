@@ -10,7 +10,8 @@ import ./tally { Place }
 
 const corner_label = "Entry"
 const byte_order_mark = "\u{feff}"
-const ends_plain_cell = ascii_set(",\"\r\n")
+const ends_bare_cell = ascii_set(",\"\r\n")
+const ends_quoted_cell = ascii_set("\"\r\n")
 const short_name_size = 32
 
 pub data Show { judges: List<Text>, entries: List<Text>, rankings: Rankings }
@@ -118,22 +119,23 @@ simd fn Parser.read_simple_rows(edit self, bytes: [u8], start: Size) -> Size {
   var at = start
   while at + short_name_size <= bytes.size {
     window = bytes[at..][..short_name_size]
-    var name_size = masks.bitmask_x32(k => not is_simple(window[k])).trailing_zeros()
-    is_short_and_simple = 0 < name_size < short_name_size
-      and window[name_size] == ','
+    short_size = masks.bitmask_x32(k => not is_simple(window[k])).trailing_zeros()
+    is_short_and_simple = 0 < short_size < short_name_size
+      and window[short_size] == ','
       and window[0] != ' '
-      and window[name_size - 1] != ' '
-    if not is_short_and_simple {
-      name_size = bytes[at..].find_in(ends_plain_cell) else break
-      if bytes[at + name_size] != ',' { break }
+      and window[short_size - 1] != ' '
+    cell_size = if is_short_and_simple {
+      short_size
+    } else {
+      first_cell_size(bytes[at..]) else break
     }
 
-    next_line = @simple_places.read(bytes, at + name_size) else break
+    next_line = @simple_places.read(bytes, at + cell_size) else break
     if is_short_and_simple {
       var key = [u8(0); short_name_size]
       for k in 0..short_name_size { key[k] = window[k].lower_ascii() }
-      if not @names.add(key[..name_size], @lines_read + 1) { break }
-    } else if not @add_name(bytes[at..][..name_size]) {
+      if not @names.add(key[..short_size], @lines_read + 1) { break }
+    } else if not @add_name(bytes[at..][..cell_size]) {
       break
     }
 
@@ -148,9 +150,20 @@ simd fn Parser.read_simple_rows(edit self, bytes: [u8], start: Size) -> Size {
 // True for printable ASCII that means nothing in CSV.
 inline fn is_simple(byte: u8) -> Bool { (byte -% ' ' < 95) & (byte != ',') & (byte != '"') }
 
+// Returns none unless a comma follows the cell, and it has no line break or quote inside it.
+fn first_cell_size(line: [u8]) -> Size? {
+  var size = try line.find_in(ends_bare_cell)
+  if line[0] == '"' {
+    size = 2 + (try line[1..].find_in(ends_quoted_cell))
+    if line[size - 1] != '"' { return none }
+  }
+
+  if line.get(size) == ',' { size } else { none }
+}
+
 // Adds the name on the next line, unless there's anything wrong with it.
 fn Parser.add_name(edit self, cell: [u8]) -> Bool {
-  name = cell.utf8() else return false
+  name = cell.trim_chars("\"").utf8() else return false
   not unicode.trim(name).is_empty() and @names.add(unicode.name_key(name), @lines_read + 1)
 }
 

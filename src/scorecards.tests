@@ -79,6 +79,13 @@ const odd_names: List<Text> = [
   " ROSE 2",
   "Zoë",
   "ZOE\u{308}",
+  "\" rose 1\"",
+  "\"a,b\"",
+  "\"a\"\"b\"",
+  "\"a\" ",
+  "\"a\rb\"",
+  "\"\"",
+  "\"a",
   "\"Rose 3\"",
   "\"a,\nb\"",
   "a\"b",
@@ -139,6 +146,6 @@ test "each odd name and place is read as the plain reader reads it" {
 test "usual rows are read with SIMD" {
   var parser = Parser.new(none)
   parser.read_header(["Entry", "Ann", "Bo"])
-  rows = "Rose,1,2\nZoë's iris,20,1\r\n{"Long ".repeat(20)},3,80000\n"
+  rows = "Rose,1,2\nZoë's iris,20,1\r\n{"Long ".repeat(20)},3,80000\n\"Lily, red\",4,4\n"
   expect parser.read_simple_rows(rows + "\n".repeat(80), 0) == rows.size
 }

@@ -17,9 +17,10 @@ const window_size = 4096  // how many entries are reordered for a tile at a time
 const tile_size = 512
 const half_tile = 256
 const band_size = 16
-const words = 8  // in a vector
+const words = 16                 // in a vector
+const most_bands_in_sums = 2000  // far fewer than would fill a u32
 
-type Bits = [u64; words]
+type Bits = [u32; words]
 
 // A row of lanes for each entry of a band. In a judge's verdicts, a bit is set if the lane's entry
 // is behind the row's, and each row but the last is then xored with all those above it.
@@ -80,7 +81,7 @@ pub fn count_bands(table: PlaceTable, last_places: [u16], first: Size, end: Size
     passed += count
   }
 
-  counter.totals()
+  counter.finish()
 }
 
 type Counter {
@@ -101,8 +102,9 @@ type Counter {
   against_behind: List<u64>,
 
   // The pairs on which two judges differed
-  sums: List<Bits>,         // by slot, each in eight parts
-  settled_sums: List<u64>,  // by a judge who had settled the band, and then by the other
+  sums: List<Bits>,  // by slot, in a part for each word
+  bands_in_sums: Size = 0,
+  totals: List<u64>,  // the rest, by both judges, in either order
 }
 
 fn Counter.new(table: PlaceTable, last_place: u16) -> Counter {
@@ -118,21 +120,38 @@ fn Counter.new(table: PlaceTable, last_place: u16) -> Counter {
     against_ahead: List.filled(judge_count, u64(0)),
     against_behind: List.filled(judge_count, u64(0)),
     sums: List.filled(slot(judge_count, 0), [0; words]),
-    settled_sums: List.filled(judge_count * judge_count, u64(0)),
+    totals: List.filled(judge_count * judge_count, u64(0)),
   }
 }
 
-fn Counter.totals(self) -> List<Size> {
-  var totals = List<Size>()
-  totals.reserve_exact(@sums.size)
+fn Counter.finish(take self) -> List<Size> {
+  @empty_sums()
+  var found = List<Size>()
+  found.reserve_exact(@sums.size)
   for a in 0..@judge_count {
     for b in 0..a {
-      settled = @settled_sums[a * @judge_count + b] + @settled_sums[b * @judge_count + a]
-      totals.push(Size(@sums[slot(a, b)].sum() + settled))
+      found.push(Size(@totals[a * @judge_count + b] + @totals[b * @judge_count + a]))
     }
   }
 
-  totals
+  found
+}
+
+simd fn Counter.empty_sums(edit self) {
+  for a in 0..@judge_count {
+    for b, edit parts in @sums[slot(a, 0)..][..a] {
+      @totals[a * @judge_count + b] += sum_of(parts)
+      parts = [0; words]
+    }
+  }
+
+  @bands_in_sums = 0
+}
+
+inline fn sum_of(parts: Bits) -> u64 {
+  var sum: u32 = 0
+  for k in 0..words { sum = sum +% parts[k] }
+  sum
 }
 
 fn Counter.count_tile(
@@ -179,6 +198,9 @@ fn Counter.count_tile(
       @count_whole_band()
       if not @settled.is_empty() { @count_settled() }
     }
+
+    @bands_in_sums += @entries.size / band_size
+    if @bands_in_sums >= most_bands_in_sums { @empty_sums() }
   }
 
   if first <= whole_end < end {
@@ -216,8 +238,8 @@ simd fn own_shape(first: Size, size: Size) -> BandShape {
 inline fn lanes_below(end: Int) -> Bits {
   var bits: Bits = [0; words]
   for k in 0..words {
-    count = end - 64 * k
-    bits[k] = if count >= 64 { u64.max_value() } else { (u64(1) << max(count, 0)) - 1 }
+    count = end - 32 * k
+    bits[k] = if count >= 32 { u32.max_value() } else { (u32(1) << max(count, 0)) - 1 }
   }
 
   bits
@@ -237,11 +259,11 @@ simd fn find_steps(table: PlaceTable, start: Size, size: Size, judge: Size, edit
 }
 
 inline fn find_digit_steps(digits: [u8; tile_size], edit steps: [Bits]) {
-  steps[0] = [u64.max_value(); words]
+  steps[0] = [u32.max_value(); words]
   for value in 1..steps.size {
     below = u8(value - 1)
     for k in 0..words {
-      steps[value][k] = masks.bitmask_x64(lane => digits[k * 64 + lane] > below)
+      steps[value][k] = masks.bitmask_x32(lane => digits[k * 32 + lane] > below)
     }
   }
 }
@@ -303,9 +325,7 @@ inline fn for_each_bit(mask: u64, visit: fn(Size)) {
 simd fn Counter.count_settled(edit self) {
   pair_count = u64(band_size * tile_size)
   for index, judge in @unsettled {
-    var behind: u64 = 0
-    parts = differences([[0; words]; band_size], @verdicts[index])
-    for k in 0..words { behind = behind +% parts[k] }
+    behind = sum_of(differences([[0; words]; band_size], @verdicts[index]))
     (@against_ahead[judge], @against_behind[judge]) = (behind, pair_count - behind)
   }
 
@@ -317,7 +337,7 @@ simd fn Counter.count_settled(edit self) {
 
   for (judge, is_behind) in @settled {
     against = if is_behind { @against_behind[..] } else { @against_ahead[..] }
-    for other, edit sum in @settled_sums.chunk(judge, against.size) { sum = sum +% against[other] }
+    for other, edit sum in @totals.chunk(judge, against.size) { sum = sum +% against[other] }
   }
 }
 
@@ -413,14 +433,14 @@ inline fn add_differences(first: BandBits, second: BandBits, edit sum: Bits) {
   for k in 0..words { sum[k] = sum[k] +% found[k] }
 }
 
-// Counts the verdicts that differ, in eight parts.
+// Counts the verdicts that differ, in a part for each word.
 //
 // The xor of two judges' stored rows says whether a lane has had an odd number of differences so
 // far. That falls from 1 to 0 at every second one, and at most once in two rows. So counting the
 // falls takes half as many popcounts as counting the differences would.
 //
-// The sums here and in the caller count pairs of entries, so they never wrap. A guard on each would
-// cost more than the count.
+// A band has 8,192 pairs and the sums are emptied in time, so nothing wraps. A guard on each sum
+// would cost more than the count.
 inline fn differences(first: BandBits, second: BandBits) -> Bits {
   var is_odd: Bits = [0; words], count: Bits = [0; words]
   for k in 0..words { is_odd[k] = first[0][k] ^ second[0][k] }
@@ -429,14 +449,14 @@ inline fn differences(first: BandBits, second: BandBits) -> Bits {
       middle = first[row][k] ^ second[row][k]
       after = first[row + 1][k] ^ second[row + 1][k]
       falls = (is_odd[k] & ~middle) | (middle & ~after)
-      count[k] = count[k] +% u64(falls.count_ones())
+      count[k] = count[k] +% u32(falls.count_ones())
       is_odd[k] = after
     }
   }
 
   for k in 0..words {
     last = first[band_size - 1][k] ^ second[band_size - 1][k]
-    count[k] = count[k] +% count[k] +% u64(is_odd[k].count_ones()) +% u64(last.count_ones())
+    count[k] = count[k] +% count[k] +% u32(is_odd[k].count_ones()) +% u32(last.count_ones())
   }
 
   count
