@@ -124,3 +124,11 @@ fn orderly_rankings(judge_count: Size, entry_count: Size, seed: Int) -> Rankings
 test "bands that some judges have settled match the plain count" {
   expect_every_way_to_match(orderly_rankings(4, 600, each(0..2)))
 }
+
+test "a large tie is counted for the judges of a second group too" {
+  rankings = random_rankings(1, 33, 120, each(3, 70)) + random_rankings(2, 1, 120, 1)
+  counts = count(PlaceTable.of(rankings), false)
+  for other, places in rankings {
+    expect counts.tally(33, other, 120) == plain_tally(rankings[33], places)
+  }
+}

@@ -34,15 +34,15 @@ def tally(first, second):
     return [math.comb(len(first), 2) - reversals - sum(ties), reversals, *ties]
 
 
-def check_tallies(cards):
-    """Returns each pair of judges' score."""
+def check_tallies(cards, step=1):
+    """Checks every step-th pair of judges, and returns their scores."""
     _, *columns = zip(*csv.reader(cards.splitlines()))
     places = {name: [int(cell) for cell in cells] for name, *cells in columns}
     _, *rows = csv.reader(run("tallies", "-", cards=cards).splitlines())
     assert [tuple(row[:2]) for row in rows] == list(itertools.combinations(places, 2))
 
     scores = {}
-    for first, second, *counts, printed_score in rows:
+    for first, second, *counts, printed_score in rows[::step]:
         expected = tally(places[first], places[second])
         assert [int(count) for count in counts] == expected, (first, second, counts, expected)
         alike, reversals, first_tied, second_tied, _ = expected
@@ -90,3 +90,6 @@ check_tallies("".join(",".join(row) + "\n" for row in [header, *coarse]))
 # One judge's tie has more entries than 16 bits can count.
 rows = (f"E{entry},{1 + (entry == 9)},{rng.randint(1, 3)},{1 + (entry == 5)}\n" for entry in range(70001))
 check_tallies("Entry,A,B,C\n" + "".join(rows))
+
+# The largest show that the program is timed on. Checking all 435 tallies here would take minutes.
+check_tallies(run("invent", "--judges", "30", "--entries", "80000"), step=87)
