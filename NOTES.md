@@ -3,6 +3,9 @@
 ## Open questions about the spec
 - The spec doesn't say what to do with a judge who left an entry unranked. Such a scorecard is
   refused, since a guessed place would change who seems to stand apart.
+- The spec asks for counting by SIMD comparisons of one entry with many, so tuning kept that method,
+  and the time still grows with the square of the entries. A count that sorts would be much quicker
+  for tens of thousands of entries. Would it be acceptable for shows that large?
 
 ## Rules that must always hold
 1. The tallies are exactly those that I'd get by going through the pairs of entries one by one.

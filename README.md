@@ -69,12 +69,28 @@ score is tau-b, which corrects for ties:
   or -1.000.
 
 ## Speed
-Each entry is compared with 256 others at a time, one in each SIMD lane, and a judge's verdict on a
-pair is kept as two bits. The reversals between two judges are then a count of the bits that differ.
-src/counting.stet has the details.
+Each entry is compared with 512 others at a time, one in each bit of a vector, under every judge.
+The reversals between two judges are then a count of the bits that differ.
 
-On four cores, the whole report for 30 judges and 2,000 entries takes 9 ms with AVX-512 and 14 ms
-with AVX2. The time grows with the square of the entries, and 250,000 of them take 41 s.
+| File in src/ | Its part |
+|-|-|
+| scorecards, simple_places, entry_names | Reading the file as it arrives, with SIMD for the usual rows |
+| place_table, scale | Keeping each place in about two bytes |
+| counting | Sharing the work among the cores, and adding it up |
+| tiles | The comparison and the count, with ties broken |
+| ties | Putting the ties back |
+| consensus, settling | In a large show, passing over a judge who has 16 entries all on one side of 512 others |
+
+The whole report for an invented show of 30 judges, on four cores:
+
+| Entries | With AVX-512 | With AVX2 | Memory |
+|-|-|-|-|
+| 2,000 | 3.2 ms | 4.8 ms | 3.6 MB |
+| 80,000 | 0.5 s | 1.5 s | 13 MB |
+| 250,000 | 6.6 s | | 28 MB |
+
+The time grows with the square of the entries. A large show takes up to four times as long if the
+judges don't agree and one of them uses more than 65,535 different places.
 
 ## What's proved, and what's tested
 **Proved of the plain pair-by-pair count, and of the score:**
@@ -86,8 +102,9 @@ with AVX2. The time grows with the square of the entries, and 250,000 of them ta
   less than 0.001, and never makes it perfect.
 
 **The program runs the SIMD count, and that this equals the plain count is only tested.** The tests
-compare them on generated shows and at the edges of the vector blocks. A script also checks every
-tally of the 30 by 2,000 show against an independent count in Python.
+compare them on generated shows and at the edges of the vector blocks. A script also checks the built
+program against an independent count in Python: every tally of the 30 by 2,000 show and of five
+larger or odder ones, and five tallies of a 30 by 80,000 show.
 
 **Proved of the choices, given the scores and averages:**
 - At least three pairs are chosen as closest, if there are that many. None has three pairs ahead of
@@ -95,6 +112,8 @@ tally of the 30 by 2,000 show against an independent count in Python.
 - Whoever is chosen as furthest has the lowest average, to within two billionths, and nobody who is
   as far or further is left out. Someone is chosen unless all the averages are that close.
 
-**Only tested:** reading and refusing scorecards, listing the pairs of judges, working out the
-averages, the wording and layout of the output, and inventing shows. Indexes and sums that the
-compiler couldn't prove safe are checked as the program runs.
+**Only tested:** reading and refusing scorecards, listing the pairs of judges and their scores,
+working out the averages, the wording and layout of the output, and inventing shows. The tests hold
+the reader and the table's layout to plain versions of each. Indexes and sums that the compiler
+couldn't prove safe are checked as the program runs, apart from the sums in vector lanes. Those are
+kept too small to wrap, which isn't proved.
