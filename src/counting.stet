@@ -4,7 +4,7 @@
 // once their ties are broken. ./ties finds what it takes to put those ties back.
 import parallel
 import ./consensus
-import ./place_table { PlaceTable, Rankings }
+import ./place_table { PlaceTable }
 import ./tally { Tally, plain_tally }
 import ./ties { Outcomes }
 import ./tiles { large_show, slot }
@@ -19,26 +19,22 @@ const many_partners = 100
 type Job = bands(first: Size, end: Size) | rare_ties(judge: Size) | common_ties(judge: Size)
 type Found = differing(by_slot: List<Size>) | ties(Outcomes)
 
-// Returns the tally of judges a and b as `result[a][b]`.
-pub fn tally_all(rankings: Rankings) -> List<List<Tally>> {
-  tested claim same as plain_tally_all
-
-  tally_table(PlaceTable.of(rankings))
-}
-
-fn plain_tally_all(rankings: Rankings) -> List<List<Tally>> {
-  rankings.map(first => rankings.map(second => plain_tally(first, second)))
-}
-
 // Threads take a while to start, and are kept for later loops. After this they start in the
 // background, and are ready by the time that there's something to count.
 pub fn start_threads() {
   parallel.each_index(4, _ => {})
 }
 
-// Like `tally_all`, for places that are in a table already.
+// Returns the tally of judges a and b as `result[a][b]`.
 pub fn tally_table(take table: PlaceTable) -> List<List<Tally>> {
+  tested claim same as plain_tally_table
+
   tally_within(table, u16.max_value())
+}
+
+fn plain_tally_table(take table: PlaceTable) -> List<List<Tally>> {
+  rankings = List.filled_by(table.judge_count, judge => table.ranking(judge))
+  rankings.map(first => rankings.map(second => plain_tally(first, second)))
 }
 
 // `most_places` is how many different places fit in a narrow table. Tests pass fewer.

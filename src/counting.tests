@@ -1,4 +1,6 @@
 import random
+import ./helpers { tally_all }
+import ./place_table { Rankings }
 import ./tally { Place }
 
 const last_place: Place = 2_147_483_647
@@ -6,6 +8,11 @@ const last_place: Place = 2_147_483_647
 fn random_rankings(seed: Int, judge_count: Size, entry_count: Size, places: Int) -> Rankings {
   var rng = random.new(seed)
   List.filled_by(judge_count, _ => List.filled_by(entry_count, _ => Place(1 + rng.below(places))))
+}
+
+// This starts from the rankings, so it doesn't rely on the table to keep them.
+fn plain_tally_all(rankings: Rankings) -> List<List<Tally>> {
+  rankings.map(first => rankings.map(second => plain_tally(first, second)))
 }
 
 expect tally_all([]) == []

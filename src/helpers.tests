@@ -3,15 +3,17 @@ import ./findings { Findings }
 import ./place_table { PlaceTable, Rankings }
 import ./plain_scorecards
 import ./scorecards { Parser, Scorecards, Show }
+import ./tally { Tally }
 
 pub fn rankings_in(table: PlaceTable) -> Rankings {
-  List.filled_by(
-    table.judge_count,
-    judge => List.filled_by(table.entry_count, entry => table.place(entry, judge)),
-  )
+  List.filled_by(table.judge_count, judge => table.ranking(judge))
 }
 
-pub fn findings_of(rankings: Rankings) -> Findings { Findings.of(counting.tally_all(rankings)) }
+pub fn tally_all(rankings: Rankings) -> List<List<Tally>> {
+  counting.tally_table(PlaceTable.of(rankings))
+}
+
+pub fn findings_of(rankings: Rankings) -> Findings { Findings.of(tally_all(rankings)) }
 
 // Gives the parser the input as main does, `piece_size` more bytes at a time.
 pub fn read_cards(bytes: [u8], piece_size: Int = 4096) -> Scorecards {

@@ -24,6 +24,10 @@ pub type PlaceTable {
   // has a bit for each judge.
   high: List<List<u32>> = [],
 }
+  claim @low.size == @entry_count * @judge_count + group_size
+  claim every words in @high {
+    words.size == @entry_count * @judge_count.ceil_div(group_size)
+  }
 
 pub fn PlaceTable.new(judge_count: Size) -> PlaceTable { PlaceTable { judge_count } }
 
@@ -34,6 +38,11 @@ pub fn PlaceTable.of(rankings: Rankings) -> PlaceTable {
   }
 
   table
+}
+
+// Returns one judge's place for each entry.
+pub fn PlaceTable.ranking(self, judge: Size) -> List<Place> {
+  List.filled_by(@entry_count, entry => @place(entry, judge))
 }
 
 pub fn PlaceTable.group_count(self) -> Size { @judge_count.ceil_div(group_size) }
@@ -173,18 +182,27 @@ pub fn PlaceTable.add_entry(edit self, places: [Place]) {
 }
 
 pub inline fn PlaceTable.add_groups(edit self, groups: [PlaceGroup]) {
+  require groups.size == @group_count()
+
   @low.truncate(@entry_count * @judge_count)
+  spec first_word = @entry_count * groups.size
   for number, places in groups {
+    invariant every words in @high { words.size == first_word + number }
+
     var low = [u16(0); group_size], all_bits: u32 = 0
     for k in 0..group_size { low[k] = u16.wrap(places[k]) }
     for k in 0..group_size { all_bits |= places[k] }
     @low.extend(low)
 
     while all_bits.bit_width() > low_bits + @high.size {
+      invariant every words in @high { words.size == first_word + number }
+
       @high.push(List.filled(@entry_count * groups.size + number, u32(0)))
     }
 
     for bit, edit words in @high {
+      invariant every i, list in @high { list.size == first_word + number + Int(i < bit) }
+
       flag = u32(1) << (low_bits + bit)
       words.push(masks.bitmask_x32(k => places[k] & flag != 0))
     }
