@@ -7,7 +7,7 @@ import ./consensus
 import ./place_table { PlaceTable }
 import ./tally { Tally, plain_tally }
 import ./ties { Outcomes }
-import ./tiles { large_show, slot }
+import ./tiles { slot }
 
 const least_job_bands = 30          // A job has to be worth setting up.
 const least_parallel_work = 30_000  // Below this many bands times slots, threads cost more.
@@ -15,6 +15,12 @@ const least_parallel_work = 30_000  // Below this many bands times slots, thread
 // How many others an entry is usually tied with
 const few_partners = 12
 const many_partners = 100
+
+// The sizes at which the way of counting changes. Tests pass small ones.
+data Limits {
+  most_places: u16 = u16.max_value(),  // how many different places fit in a narrow table
+  large_show: Size = 6000,             // From this many entries, it pays to put them in order.
+}
 
 type Job = bands(first: Size, end: Size) | rare_ties(judge: Size) | common_ties(judge: Size)
 type Found = differing(by_slot: List<Size>) | ties(Outcomes)
@@ -29,7 +35,7 @@ pub fn start_threads() {
 pub fn tally_table(take table: PlaceTable) -> List<List<Tally>> {
   tested claim same as plain_tally_table
 
-  tally_within(table, u16.max_value())
+  tally_within(table, Limits {})
 }
 
 fn plain_tally_table(take table: PlaceTable) -> List<List<Tally>> {
@@ -37,18 +43,17 @@ fn plain_tally_table(take table: PlaceTable) -> List<List<Tally>> {
   rankings.map(first => rankings.map(second => plain_tally(first, second)))
 }
 
-// `most_places` is how many different places fit in a narrow table. Tests pass fewer.
-fn tally_within(take table: PlaceTable, most_places: u16) -> List<List<Tally>> {
-  is_large = table.entry_count >= large_show
+fn tally_within(take table: PlaceTable, limits: Limits) -> List<List<Tally>> {
+  is_large = table.entry_count >= limits.large_show
   partners = ties.usual_partners(table)
   if is_large or partners >= many_partners or not table.is_narrow() {
-    if not table.renumber(most_places) { return tally_in_parts(table, most_places) }
+    if not table.renumber(limits.most_places) { return tally_in_parts(table, limits) }
   }
 
   if is_large { consensus.sort(edit table) }
 
   // The way for rare ties takes more memory, which wouldn't pay in a large show.
-  counts = count(table, not is_large and partners < few_partners)
+  counts = count(table, is_large, not is_large and partners < few_partners)
   List.filled_by(table.judge_count, a => {
     List.filled_by(table.judge_count, b => counts.tally(a, b, table.entry_count))
   })
@@ -56,20 +61,20 @@ fn tally_within(take table: PlaceTable, most_places: u16) -> List<List<Tally>> {
 
 // Deals the entries into parts so small that any two of them fit in a narrow table. Tallying each
 // two together counts a pair from different parts once, and a pair from one part `others` times.
-fn tally_in_parts(table: PlaceTable, most_places: u16) -> List<List<Tally>> {
-  parts = table.entry_count.ceil_div(most_places / 2)
+fn tally_in_parts(table: PlaceTable, limits: Limits) -> List<List<Tally>> {
+  parts = table.entry_count.ceil_div(limits.most_places / 2)
   others = parts - 1
   var total = List.filled(table.judge_count, List.filled(table.judge_count, Tally {}))
   for first in 0..parts {
     for second in 0..first {
       both = table.filter(entry => entry % parts == first or entry % parts == second)
-      add_tallies(edit total, tally_within(both, most_places), 1)
+      add_tallies(edit total, tally_within(both, limits), 1)
     }
   }
 
   for part in 0..parts {
     alone = table.filter(entry => entry % parts == part)
-    add_tallies(edit total, tally_within(alone, most_places), 1 - others)
+    add_tallies(edit total, tally_within(alone, limits), 1 - others)
   }
 
   total
@@ -104,14 +109,14 @@ fn Counts.tally(self, a: Size, b: Size, entry_count: Size) -> Tally {
   Tally { alike, reversed, tied_by_first, tied_by_second, tied_by_both }
 }
 
-fn count(table: PlaceTable, are_ties_rare: Bool) -> Counts {
+fn count(table: PlaceTable, is_large: Bool, are_ties_rare: Bool) -> Counts {
   var jobs = band_jobs(table)
   for judge in 0..table.judge_count {
     jobs.push(if are_ties_rare { :rare_ties(judge) } else { :common_ties(judge) })
   }
 
   var reversed = List.filled(slot(table.judge_count, 0), 0), by_judge = List<Outcomes>()
-  for found in take run_all(table, jobs) {
+  for found in take run_all(table, is_large, jobs) {
     match take found {
       :differing(by_slot) => for index, pairs in by_slot { reversed[index] += pairs }
       :ties(outcomes) => by_judge.push(outcomes)
@@ -138,16 +143,19 @@ fn band_jobs(table: PlaceTable) -> List<Job> {
   List.filled_by(job_count, job => :bands(bands * job / job_count, bands * (job + 1) / job_count))
 }
 
-fn run_all(table: PlaceTable, jobs: [Job]) -> List<Found> {
+fn run_all(table: PlaceTable, is_large: Bool, jobs: [Job]) -> List<Found> {
   last_places = table.last_places()
   work = tiles.band_count(table.entry_count) * slot(table.judge_count + 4, 0)
-  if work < least_parallel_work { return jobs.map(job => run(table, last_places, job)) }
-  parallel.map(jobs, job => run(table, last_places, job))
+  if work < least_parallel_work {
+    return jobs.map(job => run(table, last_places, is_large, job))
+  }
+
+  parallel.map(jobs, job => run(table, last_places, is_large, job))
 }
 
-fn run(table: PlaceTable, last_places: [u16], job: Job) -> Found {
+fn run(table: PlaceTable, last_places: [u16], is_large: Bool, job: Job) -> Found {
   match job {
-    :bands(first, end) => :differing(tiles.count_bands(table, last_places, first, end))
+    :bands(first, end) => :differing(tiles.count_bands(table, last_places, is_large, first, end))
     :rare_ties(judge) => :ties(ties.count_rare(table, last_places[judge], judge))
     :common_ties(judge) => :ties(ties.count_common(table, last_places, judge))
   }

@@ -1,4 +1,5 @@
 import random
+import sim
 import ./helpers { tally_all }
 import ./place_table { Rankings }
 import ./tally { Place }
@@ -72,12 +73,13 @@ test "a show that's cut into several jobs matches the plain count" {
 test "a show with too many different places for one table matches the plain count" {
   rankings = random_rankings(1, 3, each(7, 12, 13, 40), 9)
     .map(places => places.map(place => Place(place * 70_000)))
-  expect tally_within(PlaceTable.of(rankings), each(2, 5, 6, 8)) == plain_tally_all(rankings)
+  expect tally_within(PlaceTable.of(rankings), Limits { most_places: each(2, 5, 6, 8) })
+    == plain_tally_all(rankings)
 }
 
 fn expect_every_way_to_match(rankings: Rankings) {
   table = PlaceTable.of(rankings)
-  ways = [count(table, true), count(table, false)]
+  ways = [count(table, false, true), count(table, false, false)]
   for a in 0..rankings.size {
     for b in 0..a {
       expected = plain_tally(rankings[a], rankings[b])
@@ -134,8 +136,46 @@ test "bands that some judges have settled match the plain count" {
 
 test "a large tie is counted for the judges of a second group too" {
   rankings = random_rankings(1, 33, 120, each(3, 70)) + random_rankings(2, 1, 120, 1)
-  counts = count(PlaceTable.of(rankings), false)
+  counts = count(PlaceTable.of(rankings), false, false)
   for other, places in rankings {
     expect counts.tally(33, other, 120) == plain_tally(rankings[33], places)
   }
+}
+
+// Each judge follows the entries' merits, or goes against them, with their own error, ties and
+// gaps between places. The entries come in no order.
+fn any_rankings(judge_count: Size, entry_count: Size, seed: Int) -> Rankings {
+  var rng = random.new(seed)
+  merits = List.filled_by(entry_count, _ => rng.below(1000))
+  List.filled_by(judge_count, _ => {
+    (error, coarseness) = (sim.one_of([1, 30, 5000]), sim.one_of([1, 1, 20, 400, 6000]))
+    (gap, is_contrary) = (sim.one_of([1, 1, 60, 300_000]), Sim.below(3) == 0)
+    merits.map(merit => {
+      mark = (if is_contrary { 1000 - merit } else { merit }) + rng.below(error)
+      Place(1 + mark / coarseness * gap)
+    })
+  })
+}
+
+test "small generated shows match the plain count when they're taken as large, or in parts" (
+  seed: Int,
+  judge_count: JudgeCount,
+  entry_count: EntryCount,
+) {
+  rankings = any_rankings(judge_count, entry_count, seed)
+  limits = Limits { most_places: sim.one_of([30, 65_535]), large_show: sim.one_of([1, 25, 6000]) }
+  expect tally_within(PlaceTable.of(rankings), limits) == plain_tally_all(rankings)
+}
+
+// Bands are only reordered and settled if there's a whole one after the first tile.
+test "generated shows of more than a tile match the plain count when they're taken as large" (
+  seed: Int,
+) {
+  set_time_limit(120s)
+  judge_count = sim.one_of([2, 3, 5])
+  rankings = any_rankings(judge_count, 528 + Sim.below(200), seed)
+  tallies = tally_within(PlaceTable.of(rankings), Limits { large_show: 1 })
+  a = 1 + Sim.below(judge_count - 1)
+  b = Sim.below(a)
+  expect tallies[a][b] == plain_tally(rankings[a], rankings[b])
 }

@@ -10,8 +10,6 @@ import masks
 import ./place_table { PlaceTable, group_size }
 import ./settling { Spread }
 
-// From this many entries, it pays to put them in an order in which judges settle more bands.
-pub const large_show = 6000
 const window_size = 4096  // how many entries are reordered for a tile at a time
 
 const tile_size = 512
@@ -68,15 +66,24 @@ fn bands_in_tile(entries_left: Size) -> Size {
 
 fn own_bands(entries_left: Size) -> Size { min(entries_left, half_tile).ceil_div(band_size) }
 
-// Returns, by slot, how many pairs in these bands each two judges' verdicts differ on.
-pub fn count_bands(table: PlaceTable, last_places: [u16], first: Size, end: Size) -> List<Size> {
+// Returns, by slot, how many pairs in these bands each two judges' verdicts differ on. In a large
+// show, it pays to make up the bands so that judges settle more of them.
+pub fn count_bands(
+  table: PlaceTable,
+  last_places: [u16],
+  is_large: Bool,
+  first: Size,
+  end: Size,
+) -> List<Size> {
   require table.is_narrow()
 
   var counter = Counter.new(table, last_places.max() else 0), passed: Size = 0
   for start in 0..table.entry_count by tile_size {
     count = bands_in_tile(table.entry_count - start)
     (from, to) = (max(first - passed, 0), min(end - passed, count))
-    if from < to { counter.count_tile(table, last_places, start, from, to) }
+    if from < to {
+      counter.count_tile(table, last_places, is_large, start, from, to)
+    }
 
     passed += count
   }
@@ -158,6 +165,7 @@ fn Counter.count_tile(
   edit self,
   table: PlaceTable,
   last_places: [u16],
+  is_large: Bool,
   start: Size,
   first_band: Size,
   end_band: Size,
@@ -188,7 +196,7 @@ fn Counter.count_tile(
   for window in first..whole_end by window_size {
     @entries.clear()
     for entry in window..min(window + window_size, whole_end) { @entries.push(u64(entry)) }
-    if table.entry_count >= large_show {
+    if is_large {
       settling.gather_alike(table, last_places, @spreads[0], edit @entries)
     }
 
