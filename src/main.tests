@@ -1,4 +1,5 @@
 // These tests run the real main on a simulated machine.
+import tasks
 import server/scenarios { CommandResult, run_command, start_command }
 import ./helpers { read_cards }
 
@@ -57,5 +58,23 @@ test "a reader that goes away ends the tool with 141" with scenarios {
     process = start_command("tallies cards.csv")
     process.close_output()
     expect process.wait_for_exit(1m) == 141
+  })
+}
+
+test "the answer is the same however slowly a pipe brings the scorecards" with scenarios {
+  rows = List.filled_by(30, i => "Zoë {i},{1 + i % 7},{30 - i}\r\n").join("")
+  input = "Entry,Ann,Bo\n{rows}{each("Iris,1,1", "ZOË 3,1,1\n")}"
+  piece_size = each(1, 7, 150)
+  with_tool(() => {
+    process = start_command("tallies -")
+    for piece in input.bytes.chunks(piece_size) {
+      process.type_bytes(piece)
+      _ = tasks.sleep(1ms)
+    }
+
+    process.close_input()
+    at_once = run_command("tallies -", input: input)
+    expect process.wait_for_exit(1m) == at_once.exit_code
+    expect process.stdout() == at_once.stdout and process.stderr() == at_once.stderr
   })
 }

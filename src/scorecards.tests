@@ -1,5 +1,6 @@
 import sim
-import ./helpers { parse }
+import ./helpers { parse, rankings_in }
+import ./plain_scorecards
 
 fn refusal(bytes: [u8], piece_size: Int = 4096) -> Text {
   _ = parse(bytes, piece_size) catch mistake { return mistake.message() }
@@ -148,4 +149,90 @@ test "usual rows are read with SIMD" {
   parser.read_header(["Entry", "Ann", "Bo"])
   rows = "Rose,1,2\nZoë's iris,20,1\r\n{"Long ".repeat(20)},3,80000\n\"Lily, red\",4,4\n"
   expect parser.read_simple_rows(rows + "\n".repeat(80), 0) == rows.size
+}
+
+type Answer = read(judges: List<Text>, rankings: Rankings) | refused(Mistake)
+
+fn plain_answer(bytes: [u8]) -> Answer {
+  show = plain_scorecards.parse(bytes) catch mistake { return :refused(mistake) }
+  :read(show.judges, show.rankings)
+}
+
+// The input arrives in pieces of these sizes. Whatever is left over goes to the CSV reader.
+fn answer_in_pieces(bytes: [u8], input_size: Size?, piece_sizes: [Int]) -> Answer {
+  var parser = Parser.new(input_size), at: Size = 0, end: Size = 0
+  for size in piece_sizes {
+    end = min(end + size, bytes.size)
+    at += parser.read_lines(bytes[at..end])
+  }
+
+  cards = parser.finish(bytes[at..]) catch mistake { return :refused(mistake) }
+  :read(cards.judges, rankings_in(cards.places))
+}
+
+// The blank lines let even the last entry be read with SIMD.
+const short_cards = "Entry,A,B\nr,1,20\nR r,3,4\r\n\"r,\",70000,6\nrr,7,8\n" + "\n".repeat(80)
+
+test "the answer is the same wherever the input is cut" {
+  last_row = each("s,1,1", "RR,1,1", "s,1", "\"s\nt\",1,1", "\u{feff}é,1,1")
+  cards = "Entry,A,B\n{"Long".repeat(30)},1,2\nrr,7,8\r\n{last_row}\r\n" + "\n".repeat(80)
+  expected = plain_answer(cards)
+  for cut in 0..=cards.size {
+    expect answer_in_pieces(cards, none, [cut, cards.size]) == expected
+  }
+}
+
+test "the answer is the same by either route, whatever byte is in a name or a place" {
+  var cards = copy short_cards.bytes
+  at = each(17, 18, 20, 21, 23, 24, 25, 26, 28, 29)
+  for byte in 0..256 {
+    cards[at] = u8(byte)
+    expect answer_in_pieces(cards, cards.size, [cards.size]) == plain_answer(cards)
+  }
+}
+
+// Each route works out a name's key in its own way.
+test "a repeated entry is found whichever route reads each of the two" {
+  stem = "rose".pad_end(each(4, 30, 31, 32), 'x')
+  (first, second) = (each("{stem}z", " {stem}Z", "\"{stem}z\""), each("{stem}Z", "\"{stem}z \""))
+  (first_places, second_places) = (each("1,2", "1, 2"), each("2,1", "\"2\",1"))
+  cards = "Entry,A,B\n{first},{first_places}\nIris,3,3\n{second},{second_places}" + "\n".repeat(80)
+  expect answer_in_pieces(cards, none, [cards.size])
+    is :refused(Mistake { line: 4, problem: :repeated_entry(_, 2) })
+}
+
+const scraps: List<Text> = [
+  "",
+  ",",
+  ",",
+  "\n",
+  "\r",
+  "\r\n",
+  "\"",
+  "\"\"",
+  " ",
+  "0",
+  "9",
+  "0000000",
+  "r",
+  "R",
+  "é",
+  "\u{feff}",
+  "\u{a0}",
+  "\u{85}",
+  "\u{0}",
+  "\nr,1,1",
+]
+
+test "damaged scorecards get the plain reader's answer, in any pieces" (piece_sizes: List<u8>) {
+  var cards = copy (if Sim.below(2) == 0 { short_cards } else { any_cards(3, 1000) }).bytes
+  for _ in 0..=Sim.below(4) {
+    at = Sim.below(max(cards.size - 70, 1))
+    cards = concat([cards[..at], sim.one_of(scraps), cards[min(at + Sim.below(3), cards.size)..]])
+  }
+
+  // A file may grow or shrink while it's read, so its size is only a hint.
+  input_size: Size? = if Sim.below(2) == 0 { Sim.below(2 * cards.size + 1) } else { none }
+  sizes = piece_sizes.map(size => Int(size)) + [sim.one_of([0, cards.size])]
+  expect answer_in_pieces(cards, input_size, sizes) == plain_answer(cards)
 }

@@ -26,6 +26,14 @@ printf 'Entry,Ann,Bo\nRose,1,first\n' > wrong.csv
 expect_exit 1 "$PROGRAM" tallies wrong.csv
 expect_text err 'line 2'
 
+# A repeat is found across many reads of the input, and after the table of names has grown.
+"$PROGRAM" invent --judges 2 --entries 80000 > long.csv
+echo 'ROSE 9,1,1' >> long.csv
+expect_exit 1 "$PROGRAM" tallies long.csv
+expect_text err 'line 80002: the entry "ROSE 9" is also on line 10'
+cat long.csv | expect_exit 1 "$PROGRAM" tallies -
+expect_text err 'line 80002: the entry "ROSE 9" is also on line 10'
+
 expect_exit 2 "$PROGRAM" tallies missing
 expect_text err 'no such file or folder'
 
