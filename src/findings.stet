@@ -20,49 +20,238 @@ pub data Findings {
 }
 
 pub fn Findings.of(tallies: [List<Tally>]) -> Findings {
-  scores = score_all(tallies)
-  var pairs = List<Pair>(), averages = List<Average>(), tied_everything = List<Size>()
-  pairs.reserve_exact(scores.size * (scores.size - 1) / 2)
-  for judge, row in scores {
-    if row[judge] is none { tied_everything.push(judge) }
-    if average_with_others(judge, row) is some(score) { averages.push(Average { judge, score }) }
-    for other in judge + 1..row.size {
-      score = row[other] else continue
-      pairs.push(Pair { first: judge, second: other, tally: tallies[judge][other], score })
+  require is_square(tallies)
+
+  // Two judges have the score of their tally, whichever of them comes first.
+  claim result.scores.size == tallies.size and is_square(result.scores)
+  claim every b in 0..tallies.size {
+    every a in 0..=b {
+      result.scores[a][b] == tau.score(tallies[a][b]) and result.scores[b][a] == result.scores[a][b]
     }
   }
 
-  averages.sort_by_int(average => -average.score.units)
+  // The closest pairs are real ones, and no two judges who agree as well are left out.
+  claim every named in result.closest { is_pair(named, tallies, result.scores) }
+  claim every b in 0..tallies.size {
+    every a in 0..b {
+      if result.scores[a][b] is some(score) and not has_pair(result.closest, a, b) {
+        result.closest.size >= closest_count
+          and every named in result.closest { score < named.score }
+      }
+    }
+  }
+
+  claim has_no_repeats(result.closest)
+
+  // Whoever has a score with another judge is listed, with the mean of those scores.
+  claim every average in result.averages { is_average(average, result.scores) }
+  claim every judge, row in result.scores {
+    if scored_count(judge, row) > 0 { has_judge(result.averages, judge) }
+  }
+
+  // Nobody is singled out while a judge whose mean is as low, or lower, goes unnamed.
+  claim every named in result.furthest { is_average(named, result.scores) }
+  claim every named in result.furthest {
+    every judge, row in result.scores {
+      if scored_count(judge, row) > 0 and mean(judge, row) <= named.score.units {
+        has_judge(result.furthest, judge)
+      }
+    }
+  }
+
+  // Whoever is singled out has the lowest average, and someone is unless they're all level.
+  claim every other in result.averages {
+    every named in result.furthest { named.score <= other.score + rounding_error }
+  }
+
+  claim result.furthest.is_empty() == are_level(result.averages)
+
+  claim every judge, row in result.scores {
+    result.tied_everything.has(judge) == (row[judge] is none)
+  }
+
+  scores = score_all(tallies)
+  averages = list_averages(scores)
   Findings {
-    scores,
-    closest: closest(pairs),
-    averages,
+    closest: closest(list_pairs(tallies, scores)),
     furthest: furthest(averages),
-    tied_everything,
+    averages,
+    tied_everything: unscored(scores),
+    scores,
+  }
+}
+
+fn is_square<T>(rows: [List<T>]) -> Bool { rows.all(row => row.size == rows.size) }
+
+spec fn is_pair(pair: Pair, tallies: [List<Tally>], scores: [List<Score?>]) -> Bool {
+  pair.first < pair.second
+    and tallies.get(pair.first) is some(counts)
+    and counts.get(pair.second) == pair.tally
+    and scores.get(pair.first) is some(row)
+    and pair.second < row.size
+    and row[pair.second] == pair.score
+}
+
+spec fn has_pair(pairs: [Pair], first: Int, second: Int) -> Bool {
+  any pair in pairs { pair.first == first and pair.second == second }
+}
+
+spec fn has_no_repeats(pairs: [Pair]) -> Bool {
+  every j, later in pairs {
+    every i in 0..j {
+      pairs[i].first != later.first or pairs[i].second != later.second
+    }
+  }
+}
+
+// How many other judges this one has a score with.
+spec fn scored_count(judge: Int, row: [Score?]) -> Int {
+  range_list(0, row.size).sum(other => Int(other != judge and row.get(other) is some(some(_))))
+}
+
+// The mean of those scores in billionths, cut to a whole number.
+spec fn mean(judge: Int, row: [Score?]) -> Int {
+  total = range_list(0, row.size).sum(other => {
+    if other != judge and row.get(other) is some(some(score)) { score.units } else { 0 }
+  })
+
+  total / max(scored_count(judge, row), 1)
+}
+
+spec fn is_average(average: Average, scores: [List<Score?>]) -> Bool {
+  scores.get(average.judge) is some(row)
+    and scored_count(average.judge, row) > 0
+    and average.score.units == mean(average.judge, row)
+}
+
+spec fn has_judge(averages: [Average], judge: Int) -> Bool {
+  any average in averages { average.judge == judge }
+}
+
+spec fn are_level(averages: [Average]) -> Bool {
+  every a in averages {
+    every b in averages { a.score <= b.score + rounding_error }
   }
 }
 
 // A score is the same whichever judge comes first, so each is only worked out once.
 fn score_all(tallies: [List<Tally>]) -> List<List<Score?>> {
+  require is_square(tallies)
+  claim result.size == tallies.size and is_square(result)
+  claim every b in 0..tallies.size {
+    every a in 0..=b {
+      result[a][b] == tau.score(tallies[a][b]) and result[b][a] == result[a][b]
+    }
+  }
+
   var scores = List<List<Score?>>()
   for a, row in tallies {
+    invariant scores.size == a and every done in scores { done.size == tallies.size }
+    invariant every i in 0..a {
+      every b in 0..tallies.size {
+        scores[i][b] == if b < i { scores[b][i] } else { tau.score(tallies[i][b]) }
+      }
+    }
+
     scores.push(List.filled_by(row.size, b => if b < a { scores[b][a] } else { tau.score(row[b]) }))
   }
 
   scores
 }
 
+// Lists each two judges who have a score.
+fn list_pairs(tallies: [List<Tally>], scores: [List<Score?>]) -> List<Pair> {
+  require is_square(scores)
+  claim every pair in result { is_pair(pair, tallies, scores) }
+  claim every b in 0..scores.size {
+    every a in 0..b { scores[a][b] is none or has_pair(result, a, b) }
+  }
+
+  claim has_no_repeats(result)
+
+  var pairs = List<Pair>()
+  pairs.reserve_exact(scores.size * (scores.size - 1) / 2)
+  for judge, row in scores {
+    invariant has_no_repeats(pairs)
+    invariant every pair in pairs { is_pair(pair, tallies, scores) and pair.first < judge }
+    invariant every b in 0..scores.size {
+      every a in 0..min(b, judge) { scores[a][b] is none or has_pair(pairs, a, b) }
+    }
+
+    for other in judge + 1..row.size {
+      invariant has_no_repeats(pairs)
+      invariant every pair in pairs {
+        is_pair(pair, tallies, scores)
+          and (pair.first < judge or (pair.first == judge and pair.second < other))
+      }
+
+      invariant every b in 0..scores.size {
+        every a in 0..min(b, judge + Int(b < other)) {
+          scores[a][b] is none or has_pair(pairs, a, b)
+        }
+      }
+
+      score = row[other] else continue
+      pairs.push(Pair { first: judge, second: other, tally: tallies[judge][other], score })
+    }
+  }
+
+  pairs
+}
+
+fn list_averages(scores: [List<Score?>]) -> List<Average> {
+  claim every average in result { is_average(average, scores) }
+  claim every judge, row in scores {
+    if scored_count(judge, row) > 0 { has_judge(result, judge) }
+  }
+
+  claim every i in 1..result.size { result[i - 1].score >= result[i].score }
+
+  var averages = List<Average>()
+  for judge, row in scores {
+    invariant every average in averages { is_average(average, scores) }
+    invariant every done in 0..judge {
+      if scored_count(done, scores[done]) > 0 { has_judge(averages, done) }
+    }
+
+    if average_with_others(judge, row) is some(score) { averages.push(Average { judge, score }) }
+  }
+
+  averages.sort_by_int(average => -average.score.units)
+  averages
+}
+
 // Returns none if the judge has no score with anyone else.
 fn average_with_others(judge: Size, row: [Score?]) -> Score? {
-  others = (row[..judge] + row[judge + 1..]).filter_map(score => score)
-  if others.is_empty() { return none }
-  Score.units(others.sum(score => score.units) / others.size)
+  claim (result is not none) == (scored_count(judge, row) > 0)
+  claim if result is some(average) { average.units == mean(judge, row) }
+
+  var total = 0, count = 0
+  for other, cell in row {
+    if other != judge and cell is some(score) { (total, count) = (total + score.units, count + 1) }
+  }
+
+  if count == 0 { none } else { Score.units(total / count) }
+}
+
+// A judge has no score with themselves only if they tied every entry.
+fn unscored(scores: [List<Score?>]) -> List<Size> {
+  require is_square(scores)
+  claim every judge, row in scores { result.has(judge) == (row[judge] is none) }
+
+  var judges = List<Size>()
+  for judge, row in scores {
+    if row[judge] is none { judges.push(judge) }
+  }
+
+  judges
 }
 
 // Returns the three closest pairs, and any that are level with the third.
 fn closest(pairs: [Pair]) -> List<Pair> {
   claim result.size >= min(closest_count, pairs.size)
   claim every named in result { pairs.has(named) }
+  claim if has_no_repeats(pairs) { has_no_repeats(result) }
 
   claim every named in result {
     pairs.count(pair => pair.score > named.score) < closest_count
@@ -96,9 +285,7 @@ fn furthest(averages: [Average]) -> List<Average> {
     }
   }
 
-  claim result.is_empty() == every a in averages {
-    every b in averages { a.score <= b.score + rounding_error }
-  }
+  claim result.is_empty() == are_level(averages)
 
   lowest = averages.min_by(average => average.score.units) else return []
   is_level = averages.all(average => average.score <= lowest.score + rounding_error)
