@@ -3,11 +3,12 @@
 // ./tiles compares the entries with SIMD, and counts the pairs on which two judges' verdicts differ
 // once their ties are broken. ./ties finds what it takes to put those ties back.
 import parallel
+import ./band_sums { slot }
 import ./consensus
 import ./place_table { PlaceTable }
 import ./tally { Tally, plain_tally }
 import ./ties { Outcomes }
-import ./tiles { slot }
+import ./tiles
 
 const least_job_bands = 30          // A job has to be worth setting up.
 const least_parallel_work = 30_000  // Below this many bands times slots, threads cost more.

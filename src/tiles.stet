@@ -7,22 +7,13 @@
 // Entries are compared with a tile 16 at a time, which is called a band. A tile's bands cover its
 // pairs with every later entry, and its own pairs.
 import masks
+import ./band_sums { BandSums }
+import ./bands { BandBits, Bits, band_pairs, band_size, tile_size, words }
 import ./place_table { PlaceTable, group_size }
 import ./settling { Spread }
 
 const window_size = 4096  // how many entries are reordered for a tile at a time
-
-const tile_size = 512
 const half_tile = 256
-const band_size = 16
-const words = 16                 // in a vector
-const most_bands_in_sums = 2000  // far fewer than would fill a u32
-
-type Bits = [u32; words]
-
-// A row of lanes for each entry of a band. In a judge's verdicts, a bit is set if the lane's entry
-// is behind the row's, and each row but the last is then xored with all those above it.
-type BandBits = [Bits; band_size]
 
 // A place is compared as three digits, from the lowest: four bits, four bits, and all the rest.
 // For each judge, the tile is compared with every value of each digit in advance. That gives a
@@ -45,13 +36,6 @@ data BandPlaces { rows: [Digits; band_size] = [Digits {}; band_size], spread: Sp
 
 // The pairs that a band has to count, and what a tie comes to in each.
 data BandShape { wanted: BandBits, on_tie: BandBits }
-
-// Where two judges' count is kept.
-pub fn slot(high: Size, low: Size) -> Size {
-  require low <= high
-
-  high * (high - 1) / 2 + low
-}
 
 // Bands are numbered from 0 through all the tiles, so that any run of them can be a core's job.
 pub fn band_count(entry_count: Size) -> Size {
@@ -88,11 +72,12 @@ pub fn count_bands(
     passed += count
   }
 
-  counter.finish()
+  counter.sums.finish()
 }
 
 type Counter {
   judge_count: Size,
+  everyone: List<Size>,                   // the judges, in order
   step_count: Size where it > top_steps,  // for each judge
 
   // About the tile
@@ -105,13 +90,10 @@ type Counter {
   unsettled: List<Size> = [],  // judges
   settled: List<(Size, Bool)> = [],  // judges, and whether they have the tile behind the band
   verdicts: List<BandBits>,  // in the order of `unsettled`
-  against_ahead: List<u64>,  // by judge, how many verdicts differ from the tile being all ahead
-  against_behind: List<u64>,
+  against_ahead: List<u32>,  // by judge, how many verdicts differ from the tile being all ahead
+  against_behind: List<u32>,
 
-  // The pairs on which two judges differed
-  sums: List<Bits>,  // by slot, in a part for each word
-  bands_in_sums: Size = 0,
-  totals: List<u64>,  // the rest, by both judges, in either order
+  sums: BandSums,
 }
 
 fn Counter.new(table: PlaceTable, last_place: u16) -> Counter {
@@ -119,46 +101,16 @@ fn Counter.new(table: PlaceTable, last_place: u16) -> Counter {
   step_count = top_steps + Int(last_place) / (radix * radix) + 2
   Counter {
     judge_count,
+    everyone: List.filled_by(judge_count, judge => judge),
     step_count,
     steps: List.filled(judge_count * step_count, [0; words]),
     spreads: List.filled(table.group_count(), Spread {}),
     places: List.filled(table.group_count(), BandPlaces {}),
     verdicts: List.filled(judge_count, [[0; words]; band_size]),
-    against_ahead: List.filled(judge_count, u64(0)),
-    against_behind: List.filled(judge_count, u64(0)),
-    sums: List.filled(slot(judge_count, 0), [0; words]),
-    totals: List.filled(judge_count * judge_count, u64(0)),
+    against_ahead: List.filled(judge_count, u32(0)),
+    against_behind: List.filled(judge_count, u32(0)),
+    sums: BandSums.new(judge_count),
   }
-}
-
-fn Counter.finish(take self) -> List<Size> {
-  @empty_sums()
-  var found = List<Size>()
-  found.reserve_exact(@sums.size)
-  for a in 0..@judge_count {
-    for b in 0..a {
-      found.push(Size(@totals[a * @judge_count + b] + @totals[b * @judge_count + a]))
-    }
-  }
-
-  found
-}
-
-simd fn Counter.empty_sums(edit self) {
-  for a in 0..@judge_count {
-    for b, edit parts in @sums[slot(a, 0)..][..a] {
-      @totals[a * @judge_count + b] += sum_of(parts)
-      parts = [0; words]
-    }
-  }
-
-  @bands_in_sums = 0
-}
-
-inline fn sum_of(parts: Bits) -> u64 {
-  var sum: u32 = 0
-  for k in 0..words { sum = sum +% parts[k] }
-  sum
 }
 
 fn Counter.count_tile(
@@ -206,9 +158,6 @@ fn Counter.count_tile(
       @count_whole_band()
       if not @settled.is_empty() { @count_settled() }
     }
-
-    @bands_in_sums += @entries.size / band_size
-    if @bands_in_sums >= most_bands_in_sums { @empty_sums() }
   }
 
   if first <= whole_end < end {
@@ -331,9 +280,9 @@ inline fn for_each_bit(mask: u64, visit: fn(Size)) {
 
 // Counts the band for each two judges of whom at least one has settled it.
 simd fn Counter.count_settled(edit self) {
-  pair_count = u64(band_size * tile_size)
+  pair_count = u32(band_pairs)
   for index, judge in @unsettled {
-    behind = sum_of(differences([[0; words]; band_size], @verdicts[index]))
+    behind = bands.sum_of(bands.differences([[0; words]; band_size], @verdicts[index]))
     (@against_ahead[judge], @against_behind[judge]) = (behind, pair_count - behind)
   }
 
@@ -345,7 +294,7 @@ simd fn Counter.count_settled(edit self) {
 
   for (judge, is_behind) in @settled {
     against = if is_behind { @against_behind[..] } else { @against_ahead[..] }
-    for other, edit sum in @totals.chunk(judge, against.size) { sum = sum +% against[other] }
+    @sums.add_counts(judge, against)
   }
 }
 
@@ -374,9 +323,7 @@ simd fn Counter.count_whole_band(edit self) {
       for k in 0..words { stored[row][k] = verdicts[row][k] }
     }
 
-    edit sums = @sums[slot(judge, 0)..][..judge]
-    others = @unsettled[..index]
-    for i, second in @verdicts[..index] { add_differences(verdicts, second, edit sums[others[i]]) }
+    @sums.add_verdicts(judge, verdicts, @unsettled[..index], @verdicts[..index])
   }
 }
 
@@ -417,8 +364,7 @@ simd fn Counter.count_verdicts(edit self) {
       for k in 0..words { verdicts[row][k] = @verdicts[judge][row][k] }
     }
 
-    edit sums = @sums[slot(judge, 0)..][..judge]
-    for other, second in @verdicts[..judge] { add_differences(verdicts, second, edit sums[other]) }
+    @sums.add_verdicts(judge, verdicts, @everyone[..judge], @verdicts[..judge])
   }
 }
 
@@ -434,38 +380,4 @@ inline fn compare_digit(steps: [Bits], step: Size, edit behind: Bits) {
   for k in 0..words {
     behind[k] = steps[step + 1][k] | (steps[step][k] & behind[k])
   }
-}
-
-inline fn add_differences(first: BandBits, second: BandBits, edit sum: Bits) {
-  found = differences(first, second)
-  for k in 0..words { sum[k] = sum[k] +% found[k] }
-}
-
-// Counts the verdicts that differ, in a part for each word.
-//
-// The xor of two judges' stored rows says whether a lane has had an odd number of differences so
-// far. That falls from 1 to 0 at every second one, and at most once in two rows. So counting the
-// falls takes half as many popcounts as counting the differences would.
-//
-// A band has 8,192 pairs and the sums are emptied in time, so nothing wraps. A guard on each sum
-// would cost more than the count.
-inline fn differences(first: BandBits, second: BandBits) -> Bits {
-  var is_odd: Bits = [0; words], count: Bits = [0; words]
-  for k in 0..words { is_odd[k] = first[0][k] ^ second[0][k] }
-  for row in 1..band_size - 1 by 2 {
-    for k in 0..words {
-      middle = first[row][k] ^ second[row][k]
-      after = first[row + 1][k] ^ second[row + 1][k]
-      falls = (is_odd[k] & ~middle) | (middle & ~after)
-      count[k] = count[k] +% u32(falls.count_ones())
-      is_odd[k] = after
-    }
-  }
-
-  for k in 0..words {
-    last = first[band_size - 1][k] ^ second[band_size - 1][k]
-    count[k] = count[k] +% count[k] +% u32(is_odd[k].count_ones()) +% u32(last.count_ones())
-  }
-
-  count
 }
