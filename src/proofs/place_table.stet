@@ -1,0 +1,107 @@
+// Why a table gives back the places that were put in it.
+part of place_table
+
+spec fn keeps_bits(high: [List<u32>], earlier: [List<u32>], word_count: Int) -> Bool {
+  high.size >= earlier.size and every word in 0..word_count {
+    every lane in 0..group_size {
+      every bit in 0..high.size {
+        is_set(high, word, lane, bit) == is_set(earlier, word, lane, bit)
+      }
+    }
+  }
+}
+
+spec fn keeps_words(high: [List<u32>], earlier: [List<u32>], word_count: Int) -> Bool {
+  every word in 0..word_count {
+    every lane in 0..group_size { upper(high, word, lane, 0) == upper(earlier, word, lane, 0) }
+  }
+}
+
+proof fn same_bits_same_number(
+  high: [List<u32>],
+  earlier: [List<u32>],
+  word: Int,
+  lane: Int,
+  bit: Int,
+) {
+  require high.size >= earlier.size, bit >= 0
+  require every i in 0..high.size {
+    is_set(high, word, lane, i) == is_set(earlier, word, lane, i)
+  }
+
+  decreases high.size - bit
+  claim upper(high, word, lane, bit) == upper(earlier, word, lane, bit)
+
+  if bit < high.size { same_bits_same_number(high, earlier, word, lane, bit + 1) }
+}
+
+proof fn same_bits_keep_words(high: [List<u32>], earlier: [List<u32>], word_count: Int) {
+  require keeps_bits(high, earlier, word_count)
+  claim keeps_words(high, earlier, word_count)
+
+  prove every word in 0..word_count {
+    every lane in 0..group_size { upper(high, word, lane, 0) == upper(earlier, word, lane, 0) }
+  } by {
+    same_bits_same_number(high, earlier, word, lane, 0)
+  }
+}
+
+proof fn flag_tests_bit(places: PlaceGroup, bit: Int) {
+  require 0 <= bit < 32
+  claim every k in 0..group_size {
+    (places[k] & (u32(1) << bit) != 0) == has_bit32(places[k], bit)
+  }
+}
+
+spec fn above(place: u32, bit: Int) -> Int {
+  if 0 <= bit < 32 { place >> bit } else { 0 }
+}
+
+proof fn one_bit_more(place: u32, bit: Int) {
+  require bit >= 0
+  claim above(place, bit) == Int(has_bit32(place, bit)) + 2 * above(place, bit + 1)
+}
+
+proof fn nothing_above_width(place: u32, all_bits: u32, bit: Int) {
+  require place <= all_bits, all_bits.bit_width() <= bit
+  claim above(place, bit) == 0
+}
+
+proof fn bits_make_place(
+  high: [List<u32>],
+  word: Int,
+  lane: Int,
+  place: u32,
+  all_bits: u32,
+  bit: Int,
+) {
+  require 0 <= bit <= high.size, place <= all_bits, all_bits.bit_width() <= low_bits + high.size
+  require every i in 0..high.size {
+    is_set(high, word, lane, i) == has_bit32(place, low_bits + i)
+  }
+
+  decreases high.size - bit
+  claim upper(high, word, lane, bit) == above(place, low_bits + bit)
+
+  if bit < high.size {
+    bits_make_place(high, word, lane, place, all_bits, bit + 1)
+    one_bit_more(place, low_bits + bit)
+  } else {
+    nothing_above_width(place, all_bits, low_bits + bit)
+  }
+}
+
+proof fn earlier_entries_are_kept(before: PlaceTable, low: [u16], high: [List<u32>]) {
+  require low.size >= before.entry_count * before.judge_count
+  require every i in 0..before.entry_count * before.judge_count { low[i] == before.low.get(i) }
+  require keeps_words(
+    high,
+    before.high,
+    before.entry_count * before.judge_count.ceil_div(group_size),
+  )
+  claim every entry in 0..before.entry_count {
+    every judge in 0..before.judge_count {
+      place_in(low, high, before.judge_count, entry, judge) == before.at(entry, judge)
+    }
+  }
+}
