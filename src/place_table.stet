@@ -175,52 +175,153 @@ pub spec fn PlaceTable.is_within(self, last_places: [u16]) -> Bool {
 // Numbers each judge's places from 1 with no gaps, which makes the table narrow. If a judge has
 // more than `most_places` different ones, it returns false and changes nothing.
 pub fn PlaceTable.renumber(edit self, most_places: u16) -> Bool {
+  claim if result { @is_narrow() and @keeps_order(old self) } else { self == old self }
+
   end = 1 << (low_bits + @high.size)
-  scales = parallel.filled_by(@judge_count, judge => {
-    Scale.of(@entry_count, end, entry => @place(entry, judge))
-  })
-
+  scales = parallel.filled_by(@judge_count, judge => @scale_of(judge, end))
   if scales.any(scale => scale.place_count() > most_places) { return false }
-  if scales.is_empty() { return true }
+  if scales.is_empty() {
+    @high.clear()
+    return true
+  }
 
-  (high, group_count) = (@high.take(), @group_count())
-  @low[..@entry_count * scales.size].parallel_chunks(256 * scales.size, (start, edit cells) => {
-    renumber_entries(scales, high, start / scales.size * group_count, edit cells)
-  })
+  spec before = self
+  renumber_all(scales, @high.take(), edit @low[..@entry_count * scales.size])
+  prove every entry in 0..@entry_count {
+    every judge in 0..@judge_count {
+      place_in(@low, @high, @judge_count, entry, judge)
+        == scales[judge].number(before.at(entry, judge))
+    }
+  } by {
+    cell_is_renumbered(scales, before, entry, judge)
+  }
 
   true
 }
 
-// This is `simd` so that it can use the popcount instruction.
-simd fn renumber_entries(scales: [Scale], high: [List<u32>], first_word: Size, edit cells: [u16]) {
-  for row in 0..cells.size / scales.size {
-    word = first_word + row * scales.size.ceil_div(group_size)
-    for judge, edit low in cells.chunk(row, scales.size) {
-      low = u16(scales[judge].number_of(whole_place(low, high, word, judge)))
+// True if each judge has the entries in the same order as before, with the same ties.
+pub spec fn PlaceTable.keeps_order(self, earlier: PlaceTable) -> Bool {
+  @judge_count == earlier.judge_count
+    and @entry_count == earlier.entry_count
+    and every judge in 0..@judge_count {
+      every a in 0..@entry_count {
+        every b in 0..@entry_count {
+          (@at(a, judge) < @at(b, judge)) == (earlier.at(a, judge) < earlier.at(b, judge))
+        }
+      }
     }
+}
+
+fn PlaceTable.scale_of(self, judge: Size, end: Size) -> Scale {
+  claim every entry in 0..@entry_count { result.counts(@at(entry, judge)) }
+
+  Scale.of(@entry_count, end, entry => @place(entry, judge))
+}
+
+fn renumber_all(scales: [Scale], high: [List<u32>], edit cells: [u16]) {
+  claim every i, cell in cells { cell == renumbered(scales, high, i, (old cells)[i]) }
+
+  cells.parallel_chunks(256 * scales.size, (start, edit chunk) => {
+    renumber_entries(scales, high, start, edit chunk)
+  })
+}
+
+// This is `simd` so that it can use the popcount instruction.
+simd fn renumber_entries(scales: [Scale], high: [List<u32>], start: Size, edit cells: [u16]) {
+  require scales.size > 0, start % scales.size == 0, cells.size % scales.size == 0
+  claim every i, cell in cells { cell == renumbered(scales, high, start + i, (old cells)[i]) }
+
+  first_entry = start / scales.size
+  for row in 0..cells.size / scales.size {
+    invariant every i in 0..row * scales.size {
+      cells[i] == renumbered(scales, high, start + i, (old cells)[i])
+    }
+
+    invariant every i in row * scales.size..cells.size { cells[i] == (old cells)[i] }
+
+    renumber_entry(scales, high, first_entry + row, edit cells[row * scales.size..][..scales.size])
   }
+}
+
+inline fn renumber_entry(scales: [Scale], high: [List<u32>], entry: Size, edit cells: [u16]) {
+  proved require cells.size == scales.size
+  claim every i, cell in cells {
+    cell == renumbered(scales, high, entry * scales.size + i, (old cells)[i])
+  }
+
+  word = entry * scales.size.ceil_div(group_size)
+  for judge, edit low in cells {
+    invariant every i in 0..judge {
+      cells[i] == renumbered(scales, high, entry * scales.size + i, (old cells)[i])
+    }
+
+    invariant every i in judge..cells.size { cells[i] == (old cells)[i] }
+
+    proof cell_has_its_entry(entry, judge, scales.size)
+    low = u16(scales[judge].number_of(whole_place(low, high, word, judge)))
+  }
+}
+
+// Each entry's places from two judges.
+pub spec fn PlaceTable.points(self, a: Int, b: Int) -> List<(Int, Int)> {
+  range_list(0, @entry_count).map(entry => (@at(entry, a), @at(entry, b)))
+}
+
+// True if the table has the same entries as before, in any order.
+pub spec fn PlaceTable.reorders(self, earlier: PlaceTable) -> Bool {
+  @judge_count == earlier.judge_count
+    and @entry_count == earlier.entry_count
+    and every a in 0..@judge_count {
+      every b in 0..@judge_count { is_permutation(@points(a, b), earlier.points(a, b)) }
+    }
 }
 
 // Moves each entry to its destination, in place. No two may have the same one.
 pub fn PlaceTable.move_entries(edit self, take destinations: List<u32>) {
   require @is_narrow(), destinations.size == @entry_count
+  claim @is_narrow() and @reorders(old self)
 
-  size = @judge_count
   for entry in 0..@entry_count {
+    invariant @is_narrow() and @reorders(old self) and destinations.size == @entry_count
+
     while Int(destinations[entry]) != entry {
+      invariant @is_narrow() and @reorders(old self) and destinations.size == @entry_count
+
       // The entries before this one are in place, so it can only belong further on.
       other = Int(destinations[entry])
-      swap_places(
-        edit @low[..other * size][entry * size..][..size],
-        edit @low[other * size..][..size],
-      )
+      spec before = self
+      @swap_entries(entry, other)
+      proof swap_reorders(self, before, old self, entry, other)
       destinations.swap(entry, other)
     }
   }
 }
 
+inline fn PlaceTable.swap_entries(edit self, first: Size, second: Size) {
+  require first < second < @entry_count
+  proved require @is_narrow()
+  claim @is_narrow() and swaps(self, old self, first, second)
+
+  spec before = self
+  size = @judge_count
+  swap_places(
+    edit @low[..second * size][first * size..][..size],
+    edit @low[second * size..][..size],
+  )
+  prove every entry in 0..@entry_count {
+    every judge in 0..size {
+      place_in(@low, @high, size, entry, judge) == before.at(source(entry, first, second), judge)
+    }
+  } by {
+    rows_are_apart(entry, first, size)
+    rows_are_apart(entry, second, size)
+    rows_are_apart(first, second, size)
+  }
+}
+
 fn swap_places(edit first: [u16], edit second: [u16]) {
   require first.size == second.size
+  claim first == old second and second == old first
 
   for judge in 0..first.size { swap(edit first[judge], edit second[judge]) }
 }

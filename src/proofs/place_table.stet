@@ -105,3 +105,68 @@ proof fn earlier_entries_are_kept(before: PlaceTable, low: [u16], high: [List<u3
     }
   }
 }
+
+// What the cell at this index becomes, if it held `low`.
+spec fn renumbered(scales: [Scale], high: [List<u32>], index: Int, low: u16) -> Int {
+  if scales.size == 0 or index < 0 { return 0 }
+  (entry, judge) = (index / scales.size, index % scales.size)
+  word = entry * scales.size.ceil_div(group_size) + judge / group_size
+  scales[judge].number(low + 65_536 * upper(high, word, judge % group_size, 0))
+}
+
+proof fn cell_has_its_entry(entry: Int, judge: Int, judge_count: Int) {
+  require 0 <= entry, 0 <= judge < judge_count
+  claim (entry * judge_count + judge) / judge_count == entry
+  claim (entry * judge_count + judge) % judge_count == judge
+}
+
+proof fn cell_is_renumbered(scales: [Scale], table: PlaceTable, entry: Int, judge: Int) {
+  require scales.size == table.judge_count, 0 <= entry < table.entry_count, 0 <= judge < scales.size
+
+  spec index = entry * scales.size + judge
+  claim 0 <= index < table.entry_count * scales.size
+  claim renumbered(scales, table.high, index, table.low[index])
+    == scales[judge].number(table.at(entry, judge))
+
+  cell_has_its_entry(entry, judge, scales.size)
+}
+
+proof fn rows_are_apart(first: Int, second: Int, size: Size) {
+  claim if first < second { first * size + size <= second * size }
+  claim if second < first { second * size + size <= first * size }
+}
+
+// Where an entry was before two were swapped.
+spec fn source(entry: Int, first: Int, second: Int) -> Int {
+  if entry == first { second } else if entry == second { first } else { entry }
+}
+
+spec fn swaps(table: PlaceTable, earlier: PlaceTable, first: Int, second: Int) -> Bool {
+  table.judge_count == earlier.judge_count
+    and table.entry_count == earlier.entry_count
+    and 0 <= first < second < table.entry_count
+    and every entry in 0..table.entry_count {
+      every judge in 0..table.judge_count {
+        table.at(entry, judge) == earlier.at(source(entry, first, second), judge)
+      }
+    }
+}
+
+proof fn swap_reorders(
+  table: PlaceTable,
+  before: PlaceTable,
+  start: PlaceTable,
+  first: Int,
+  second: Int,
+) {
+  require swaps(table, before, first, second), before.reorders(start)
+  claim table.reorders(start)
+
+  prove every a in 0..table.judge_count {
+    every b in 0..table.judge_count { is_permutation(table.points(a, b), start.points(a, b)) }
+  } by {
+    prove table.points(a, b) == before.points(a, b).swapped(first, second)
+    permutation_swapped(before.points(a, b), first, second)
+    permutation_transitive(table.points(a, b), before.points(a, b), start.points(a, b))
+  }
+}
