@@ -17,6 +17,26 @@ pub spec fn bit(bits: Bits, lane: Int) -> Bool {
   0 <= lane < tile_size and has_bit32(bits[lane / 32], lane % 32)
 }
 
+pub inline fn copy_bits(bits: Bits, edit target: Bits) {
+  claim target == bits
+
+  for k in 0..words { target[k] = bits[k] }
+}
+
+pub inline fn flip(lanes: Bits, edit bits: Bits) {
+  claim every lane in 0..tile_size { bit(bits, lane) == (bit(old bits, lane) != bit(lanes, lane)) }
+
+  for k in 0..words { bits[k] ^= lanes[k] }
+}
+
+pub inline fn keep(lanes: Bits, edit bits: Bits) {
+  claim every lane in 0..tile_size {
+    bit(bits, lane) == (bit(old bits, lane) and bit(lanes, lane))
+  }
+
+  for k in 0..words { bits[k] &= lanes[k] }
+}
+
 // Reads one verdict back.
 pub spec fn verdict(band: BandBits, row: Int, lane: Int) -> Bool {
   0 <= row < band_size

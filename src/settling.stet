@@ -10,13 +10,41 @@ pub data Spread {
   worst: [u16; group_size] = [0; group_size],
 }
 
+pub spec fn Spread.includes(self, table: PlaceTable, entry: Int, number: Int) -> Bool {
+  every k in 0..group_size {
+    @best[k] <= table.at(entry, number * group_size + k) <= @worst[k]
+  }
+}
+
+// The same for one judge, given each group's Spread.
+pub spec fn covers(spreads: [Spread], judge: Int, place: Int) -> Bool {
+  judge >= 0
+    and spreads.get(judge / group_size) is some(spread)
+    and spread.best[judge % group_size] <= place <= spread.worst[judge % group_size]
+}
+
 pub simd fn Spread.of(table: PlaceTable, start: Size, end: Size, number: Size) -> Spread {
+  claim if table.is_narrow() {
+    every entry in start..end { result.includes(table, entry, number) }
+  }
+
   var spread = Spread {}
-  for entry in start..end { spread.include(table.low_group(entry, number)) }
+  for entry in start..end {
+    invariant if table.is_narrow() {
+      every done in start..entry { spread.includes(table, done, number) }
+    }
+
+    spread.include(table.low_group(entry, number))
+  }
+
   spread
 }
 
 pub inline fn Spread.include(edit self, places: [u16; group_size]) {
+  claim every k in 0..group_size {
+    @best[k] == min((old @best)[k], places[k]) and @worst[k] == max((old @worst)[k], places[k])
+  }
+
   for k in 0..group_size { @best[k] = min(@best[k], places[k]) }
   for k in 0..group_size { @worst[k] = max(@worst[k], places[k]) }
 }

@@ -9,33 +9,12 @@
 import masks
 import ./band_sums { BandSums }
 import ./bands { BandBits, Bits, band_pairs, band_size, tile_size, words }
+import ./comparing { Band, BandShape, Tile }
 import ./place_table { PlaceTable, group_size }
-import ./settling { Spread }
+import ./settling
 
 const window_size = 4096  // how many entries are reordered for a tile at a time
 const half_tile = 256
-
-// A place is compared as three digits, from the lowest: four bits, four bits, and all the rest.
-// For each judge, the tile is compared with every value of each digit in advance. That gives a
-// *step* for each value, which marks the entries whose digit is at least that.
-const radix = 16
-const middle_steps = radix + 1  // where the middle digit's steps begin
-const top_steps = 2 * (radix + 1)
-
-type Digit = u8 where it < radix
-
-// An entry's places from one group of judges.
-data Digits {
-  low: [Digit; group_size] = [0; group_size],
-  middle: [Digit; group_size] = [0; group_size],
-  top: [u8; group_size] = [0; group_size],
-}
-
-// A band's places from one group of judges.
-data BandPlaces { rows: [Digits; band_size] = [Digits {}; band_size], spread: Spread = Spread {} }
-
-// The pairs that a band has to count, and what a tie comes to in each.
-data BandShape { wanted: BandBits, on_tie: BandBits }
 
 // Bands are numbered from 0 through all the tiles, so that any run of them can be a core's job.
 pub fn band_count(entry_count: Size) -> Size {
@@ -77,16 +56,12 @@ pub fn count_bands(
 
 type Counter {
   judge_count: Size,
-  everyone: List<Size>,                   // the judges, in order
-  step_count: Size where it > top_steps,  // for each judge
+  everyone: List<Size>,  // the judges, in order
 
-  // About the tile
-  steps: List<Bits>,        // judge after judge
-  spreads: List<Spread>,    // by group
-  entries: List<u64> = [],  // a window of the later ones, in the order that they're counted
+  tile: Tile,
+  entries: List<u64> = [],  // a window of those after the tile, in the order that they're counted
 
-  // About the band
-  places: List<BandPlaces>,  // by group
+  band: Band,
   unsettled: List<Size> = [],  // judges
   settled: List<(Size, Bool)> = [],  // judges, and whether they have the tile behind the band
   verdicts: List<BandBits>,  // in the order of `unsettled`
@@ -98,14 +73,11 @@ type Counter {
 
 fn Counter.new(table: PlaceTable, last_place: u16) -> Counter {
   judge_count = table.judge_count
-  step_count = top_steps + Int(last_place) / (radix * radix) + 2
   Counter {
     judge_count,
     everyone: List.filled_by(judge_count, judge => judge),
-    step_count,
-    steps: List.filled(judge_count * step_count, [0; words]),
-    spreads: List.filled(table.group_count(), Spread {}),
-    places: List.filled(table.group_count(), BandPlaces {}),
+    tile: Tile.new(table, last_place),
+    band: Band.new(table),
     verdicts: List.filled(judge_count, [[0; words]; band_size]),
     against_ahead: List.filled(judge_count, u32(0)),
     against_behind: List.filled(judge_count, u32(0)),
@@ -123,19 +95,14 @@ fn Counter.count_tile(
   end_band: Size,
 ) {
   size = min(table.entry_count - start, tile_size)
-  for judge in 0..table.judge_count {
-    find_steps(table, start, size, judge, edit @steps[judge * @step_count..][..@step_count])
-  }
-
-  for number, edit spread in @spreads { spread = Spread.of(table, start, start + size, number) }
-
+  @tile.load(table, start)
   own = own_bands(size)
   for band in first_band..min(end_band, own) {
     // In a circle, each entry takes the half of the tile that follows it. Two opposite entries
     // then want different lanes, so they can share a vector.
     @verdicts.fill([[0; words]; band_size])
     for lane in [band * band_size, band * band_size + half_tile] {
-      copy_band(table, start + lane, edit @places)
+      @band.copy_from(table, start + lane)
       @compare_in_shape(own_shape(lane, size))
     }
 
@@ -149,11 +116,11 @@ fn Counter.count_tile(
     @entries.clear()
     for entry in window..min(window + window_size, whole_end) { @entries.push(u64(entry)) }
     if is_large {
-      settling.gather_alike(table, last_places, @spreads[0], edit @entries)
+      settling.gather_alike(table, last_places, @tile.spreads[0], edit @entries)
     }
 
     for band_start in 0..@entries.size by band_size {
-      copy_entries(table, @entries[band_start..], edit @places)
+      @band.copy_entries(table, @entries[band_start..])
       @find_settled()
       @count_whole_band()
       if not @settled.is_empty() { @count_settled() }
@@ -161,7 +128,7 @@ fn Counter.count_tile(
   }
 
   if first <= whole_end < end {
-    copy_band(table, whole_end, edit @places)
+    @band.copy_from(table, whole_end)
     @verdicts.fill([[0; words]; band_size])
     @compare_in_shape(later_shape(table.entry_count - whole_end))
     @count_verdicts()
@@ -202,64 +169,11 @@ inline fn lanes_below(end: Int) -> Bits {
   bits
 }
 
-// Lanes past the last entry get place 0, so that no judge has them behind anything.
-simd fn find_steps(table: PlaceTable, start: Size, size: Size, judge: Size, edit steps: [Bits]) {
-  var places = [u16(0); tile_size], digits = [u8(0); tile_size]
-  for lane in 0..size { places[lane] = table.low_place(start + lane, judge) }
-
-  for lane in 0..tile_size { digits[lane] = u8(places[lane] % radix) }
-  find_digit_steps(digits, edit steps[..middle_steps])
-  for lane in 0..tile_size { digits[lane] = u8(places[lane] / radix % radix) }
-  find_digit_steps(digits, edit steps[middle_steps..top_steps])
-  for lane in 0..tile_size { digits[lane] = u8(places[lane] / (radix * radix)) }
-  find_digit_steps(digits, edit steps[top_steps..])
-}
-
-inline fn find_digit_steps(digits: [u8; tile_size], edit steps: [Bits]) {
-  steps[0] = [u32.max_value(); words]
-  for value in 1..steps.size {
-    below = u8(value - 1)
-    for k in 0..words {
-      steps[value][k] = masks.bitmask_x32(lane => digits[k * 32 + lane] > below)
-    }
-  }
-}
-
-// Rows past the last entry keep what they had, since no shape wants them.
-simd fn copy_band(table: PlaceTable, first: Size, edit groups: [BandPlaces]) {
-  for number, edit band in groups {
-    for row in 0..min(band_size, table.entry_count - first) {
-      band.rows[row].set(table.low_group(first + row, number))
-    }
-  }
-}
-
-// Makes a band of the first of these entries, and starts to fetch the next band's.
-simd fn copy_entries(table: PlaceTable, entries: [u64], edit groups: [BandPlaces]) {
-  for number, edit band in groups {
-    var spread = Spread {}
-    for row, entry in entries[..band_size] {
-      places = table.low_group(Size(entry), number)
-      band.rows[row].set(places)
-      spread.include(places)
-    }
-
-    band.spread = spread
-    for entry in entries[band_size..].first_items(band_size) { table.prefetch(Size(entry), number) }
-  }
-}
-
-inline fn Digits.set(edit self, places: [u16; group_size]) {
-  for k in 0..group_size { @low[k] = Digit(places[k] % radix) }
-  for k in 0..group_size { @middle[k] = Digit(places[k] / radix % radix) }
-  for k in 0..group_size { @top[k] = u8(places[k] / (radix * radix)) }
-}
-
 simd fn Counter.find_settled(edit self) {
   @unsettled.clear()
   @settled.clear()
-  for number, tile in @spreads {
-    (ahead, behind) = settling.sides(tile, @places[number].spread)
+  for number, tile in @tile.spreads {
+    (ahead, behind) = settling.sides(tile, @band.spreads[number])
     first = number * group_size
     judges = (u64(1) << min(@judge_count - first, group_size)) - 1
     for_each_bit(judges & ~u64(ahead | behind), k => @unsettled.push(first + k))
@@ -304,20 +218,7 @@ simd fn Counter.count_settled(edit self) {
 // Comparing mostly loads, and counting mostly computes, so they take turns and overlap.
 simd fn Counter.count_whole_band(edit self) {
   for index, judge in @unsettled {
-    steps = @steps[judge * @step_count..][..@step_count]
-    places = @places[judge / group_size]
-    column = judge % group_size
-    var verdicts: BandBits = [[0; words]; band_size], running: Bits = [0; words]
-    for row in 0..band_size {
-      digits = places.rows[row]
-      var behind: Bits = [0; words]
-      for k in 0..words { behind[k] = steps[Int(digits.low[column]) + 1][k] }
-      compare_upper_digits(steps, digits, column, edit behind)
-      if row == band_size - 1 { running = [0; words] }
-      for k in 0..words { running[k] ^= behind[k] }
-      for k in 0..words { verdicts[row][k] = running[k] }
-    }
-
+    verdicts = @tile.compare(@band, judge)
     edit stored = @verdicts[index]
     for row in 0..band_size {
       for k in 0..words { stored[row][k] = verdicts[row][k] }
@@ -330,30 +231,7 @@ simd fn Counter.count_whole_band(edit self) {
 // Adds a band's verdicts to any that are there, which must be in other lanes.
 fn Counter.compare_in_shape(edit self, shape: BandShape) {
   for judge, edit verdicts in @verdicts {
-    steps = @steps[judge * @step_count..][..@step_count]
-    compare_in_lanes(@places[judge / group_size], judge % group_size, steps, shape, edit verdicts)
-  }
-}
-
-simd fn compare_in_lanes(
-  places: BandPlaces,
-  column: Size,
-  steps: [Bits],
-  shape: BandShape,
-  edit verdicts: BandBits,
-) {
-  require column < group_size, steps.size > top_steps
-
-  var running: Bits = [0; words]
-  for row in 0..band_size {
-    digits = places.rows[row]
-    var behind: Bits = [0; words]
-    for k in 0..words { behind[k] = shape.on_tie[row][k] }
-    compare_digit(steps, digits.low[column], edit behind)
-    compare_upper_digits(steps, digits, column, edit behind)
-    if row == band_size - 1 { running = [0; words] }
-    for k in 0..words { running[k] ^= behind[k] & shape.wanted[row][k] }
-    for k in 0..words { verdicts[row][k] ^= running[k] }
+    @tile.compare_in_shape(@band, judge, shape, edit verdicts)
   }
 }
 
@@ -365,19 +243,5 @@ simd fn Counter.count_verdicts(edit self) {
     }
 
     @sums.add_verdicts(judge, verdicts, @everyone[..judge], @verdicts[..judge])
-  }
-}
-
-inline fn compare_upper_digits(steps: [Bits], digits: Digits, column: Size, edit behind: Bits) {
-  compare_digit(steps, middle_steps + Int(digits.middle[column]), edit behind)
-  compare_digit(steps, top_steps + Int(digits.top[column]), edit behind)
-}
-
-// An entry is behind if this digit is greater, or if it's equal and the lower digits put it behind.
-inline fn compare_digit(steps: [Bits], step: Size, edit behind: Bits) {
-  require step + 1 < steps.size
-
-  for k in 0..words {
-    behind[k] = steps[step + 1][k] | (steps[step][k] & behind[k])
   }
 }
