@@ -48,6 +48,13 @@ pub spec fn BandSums.found(self, a: Int, b: Int) -> Int {
     + (@settled.get(b * @judge_count + a) else 0)
 }
 
+// True if each two judges have this much more than they had earlier.
+pub spec fn BandSums.gains(self, earlier: BandSums, more: fn(Int, Int) -> Int) -> Bool {
+  @judge_count == earlier.judge_count and every a in 0..@judge_count {
+    every b in 0..a { @found(a, b) == earlier.found(a, b) + more(a, b) }
+  }
+}
+
 pub fn BandSums.new(judge_count: Size) -> BandSums {
   claim result.judge_count == judge_count
   claim every a in 0..judge_count {

@@ -23,6 +23,12 @@ pub inline fn copy_bits(bits: Bits, edit target: Bits) {
   for k in 0..words { target[k] = bits[k] }
 }
 
+pub inline fn copy_band(band: BandBits, edit target: BandBits) {
+  claim target == band
+
+  for row in 0..band_size { copy_bits(band[row], edit target[row]) }
+}
+
 pub inline fn flip(lanes: Bits, edit bits: Bits) {
   claim every lane in 0..tile_size { bit(bits, lane) == (bit(old bits, lane) != bit(lanes, lane)) }
 

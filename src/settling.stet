@@ -49,9 +49,24 @@ pub inline fn Spread.include(edit self, places: [u16; group_size]) {
   for k in 0..group_size { @worst[k] = max(@worst[k], places[k]) }
 }
 
+// Where a judge has a tile, compared with some later entries.
+pub type Side = ahead | behind | unsettled
+
+pub spec fn side_of(tile: [Spread], later: [Spread], judge: Int) -> Side {
+  (number, k) = (judge / group_size, judge % group_size)
+  if not (judge >= 0 and number < min(tile.size, later.size)) { return :unsettled }
+  if tile[number].best[k] > later[number].worst[k] { return :behind }
+  if tile[number].worst[k] <= later[number].best[k] { :ahead } else { :unsettled }
+}
+
 // Returns a bit for each judge who has the whole tile ahead of the later entries, and one for each
 // who has it behind them.
 pub inline fn sides(tile: Spread, later: Spread) -> (u32, u32) {
+  claim every k in 0..group_size {
+    has_bit32(result.0, k) == (tile.worst[k] <= later.best[k])
+      and has_bit32(result.1, k) == (tile.best[k] > later.worst[k])
+  }
+
   ahead = masks.bitmask_x32(k => tile.worst[k] <= later.best[k])
   (ahead, masks.bitmask_x32(k => tile.best[k] > later.worst[k]))
 }
