@@ -75,9 +75,14 @@ pub inline fn sides(tile: Spread, later: Spread) -> (u32, u32) {
 // together. Bands that are cut from them are then settled by more judges. It only goes by the first
 // group of judges, and `tile` is their Spread.
 pub simd fn gather_alike(table: PlaceTable, last_places: [u16], tile: Spread, edit entries: [u64]) {
+  claim is_permutation(entries, old entries)
+
   // Each entry gets its unsettled judges above its number, to be sorted by.
   key_parts = key_parts(last_places.first_items(group_size), tile)
-  for edit entry in entries {
+  for index, edit entry in entries {
+    invariant every i in 0..index { number_in(entries[i]) == (old entries)[i] }
+    invariant every i in index..entries.size { entries[i] == (old entries)[i] }
+
     table.prefetch(Size(entry) + 32, 0)
     places = table.low_group(Size(entry), 0)
     (ahead, behind) = sides(tile, Spread { best: places, worst: places })
@@ -89,9 +94,16 @@ pub simd fn gather_alike(table: PlaceTable, last_places: [u16], tile: Spread, ed
     entry = u64(key) << 32 | u64(u32(entry))
   }
 
+  spec keyed = entries
   numbers.sort_u64s(edit entries)
-  for edit entry in entries { entry &= u64(u32.max_value()) }
+  spec by_key = entries
+  for edit entry in entries { entry = number_in(entry) }
+  proof permutation_map(by_key, keyed, entry => number_in(entry))
+  prove entries == by_key.map(entry => number_in(entry))
+  prove old entries == keyed.map(entry => number_in(entry))
 }
+
+inline fn number_in(keyed_entry: u64) -> u64 { keyed_entry & u64(u32.max_value()) }
 
 // For each byte of a set of judges, and each value of it, returns those judges' bits of a sort key.
 // Whoever has the tile closest together settles the most entries, and so gets the highest bit.
