@@ -7,7 +7,9 @@ import ./band_sums { slot }
 import ./consensus
 import ./place_table { PlaceTable }
 import ./tally { Tally, plain_tally }
-import ./ties { Outcomes }
+import ./outcomes { Outcomes }
+import ./rare_ties
+import ./ties
 import ./tiles
 
 const least_job_bands = 30          // A job has to be worth setting up.
@@ -120,7 +122,7 @@ fn count(table: PlaceTable, is_large: Bool, are_ties_rare: Bool) -> Counts {
   for found in take run_all(table, is_large, jobs) {
     match take found {
       :differing(by_slot) => for index, pairs in by_slot { reversed[index] += pairs }
-      :ties(outcomes) => by_judge.push(outcomes)
+      :ties(of_judge) => by_judge.push(of_judge)
     }
   }
 
@@ -157,7 +159,7 @@ fn run_all(table: PlaceTable, is_large: Bool, jobs: [Job]) -> List<Found> {
 fn run(table: PlaceTable, last_places: [u16], is_large: Bool, job: Job) -> Found {
   match job {
     :bands(first, end) => :differing(tiles.count_bands(table, last_places, is_large, first, end))
-    :rare_ties(judge) => :ties(ties.count_rare(table, last_places[judge], judge))
+    :rare_ties(judge) => :ties(rare_ties.count(table, last_places[judge], judge))
     :common_ties(judge) => :ties(ties.count_common(table, last_places, judge))
   }
 }

@@ -1,14 +1,11 @@
 // Counts what the other judges made of the pairs of entries that one judge tied.
 import random
+import ./outcomes { Outcomes, SmallCounts }
 import ./place_table { PlaceTable, group_size }
 
 const sample_size = 512  // pairs of entries
 const held_size = 256    // entries, which stay in the first cache
 const few_places = 64    // Up to this many, a pass for each place is quicker than a lane at a time.
-const nobody = u32.max_value()
-
-// What each judge made of the pairs that one judge tied.
-pub data Outcomes { tied: List<Size>, later_ahead: List<Size> }
 
 // Guesses from a sample how many others an entry is tied with, on average. That only decides the
 // quickest way to count them.
@@ -18,7 +15,9 @@ pub simd fn usual_partners(table: PlaceTable) -> Size {
   var rng = random.new(1), total: Size = 0
   for number in 0..table.group_count() {
     var counts = SmallCounts {}
-    for _ in 0..sample_size {
+    for sampled in 0..sample_size {
+      invariant counts.are_at_most(sampled)
+
       entry = rng.below(table.entry_count)
       other = (entry + 1 + rng.below(table.entry_count - 1)) % table.entry_count
       counts.add(table.low_group(entry, number), table.low_group(other, number))
@@ -36,7 +35,7 @@ pub simd fn usual_partners(table: PlaceTable) -> Size {
 // the earlier runs are kept as counts by place.
 pub simd fn count_common(table: PlaceTable, last_places: [u16], judge: Size) -> Outcomes {
   found = Ties.of(table, judge, last_places[judge])
-  var outcomes = Outcomes.new(table), held = [[u16(0); group_size]; held_size]
+  var sums = Outcomes.new(table), held = [[u16(0); group_size]; held_size]
   var passed = Passed {}
 
   // Ending a run takes time for each place, so runs are longer if there are more places.
@@ -53,7 +52,7 @@ pub simd fn count_common(table: PlaceTable, last_places: [u16], judge: Size) -> 
       for start in Int(first)..Int(end) by step {
         size = min(Int(end) - start, step)
         if pending + size * size / 2 > u16.max_value() {
-          outcomes.add(number, counts)
+          sums.add(number, counts)
           (counts, pending) = (SmallCounts {}, 0)
         }
 
@@ -65,14 +64,14 @@ pub simd fn count_common(table: PlaceTable, last_places: [u16], judge: Size) -> 
         }
 
         pending += size * size / 2
-        if is_large { passed.add_run(held[..size], number, edit outcomes) }
+        if is_large { passed.add_run(held[..size], number, edit sums) }
       }
     }
 
-    outcomes.add(number, counts)
+    sums.add(number, counts)
   }
 
-  outcomes
+  sums
 }
 
 // How many of a large tie's entries have each place, with a lane for each judge.
@@ -89,7 +88,7 @@ fn Passed.clear(edit self, last_place: u16) {
 
 // Counts the run's pairs with the earlier entries, and then adds it to them. Entries are numbered
 // by a u32, so no count of them, or of their pairs, can wrap.
-simd fn Passed.add_run(edit self, run: [[u16; group_size]], number: Size, edit outcomes: Outcomes) {
+simd fn Passed.add_run(edit self, run: [[u16; group_size]], number: Size, edit sums: Outcomes) {
   require run.size <= held_size, @in_run.size == @earlier.size
 
   count_by_place(run, edit @in_run)
@@ -107,8 +106,8 @@ simd fn Passed.add_run(edit self, run: [[u16; group_size]], number: Size, edit o
     later = [0; group_size]
   }
 
-  for k, edit sum in outcomes.tied.chunk_up_to(number, group_size) { sum += Size(tied[k]) }
-  for k, edit sum in outcomes.later_ahead.chunk_up_to(number, group_size) {
+  for k, edit sum in sums.tied.chunk_up_to(number, group_size) { sum += Size(tied[k]) }
+  for k, edit sum in sums.later_ahead.chunk_up_to(number, group_size) {
     sum += Size(later_ahead[k])
   }
 }
@@ -128,69 +127,6 @@ inline fn count_by_place(run: [[u16; group_size]], edit counts: [[u16; group_siz
       for k in 0..group_size { counts[Int(places[k])][k] += 1 }
     }
   }
-}
-
-// Does the same as `count_common`. A loop over each small tie would mostly be mispredicted, so this
-// pairs every entry with the last one that it's tied with, then with the one before that, and so
-// on.
-pub simd fn count_rare(table: PlaceTable, last_place: u16, judge: Size) -> Outcomes {
-  require table.is_narrow()
-
-  var latest = List.filled(Int(last_place) + 1, nobody)  // by place
-  var previous = List.filled(table.entry_count, nobody)  // by entry
-  var pairs = List.filled(table.entry_count, (nobody, nobody)), pair_count: Size = 0
-  for entry, edit earlier in previous {
-    earlier = replace(edit latest[Int(table.low_place(entry, judge))], u32(entry))
-    pairs[pair_count] = (earlier, u32(entry))
-    pair_count += Int(earlier != nobody)
-  }
-
-  var outcomes = Outcomes.new(table)
-  while pair_count > 0 {
-    for number in 0..table.group_count() {
-      for batch in pairs[..pair_count].chunks(u16.max_value()) {
-        var counts = SmallCounts {}
-        for (earlier, later) in batch {
-          counts.add(table.low_group(earlier, number), table.low_group(later, number))
-        }
-
-        outcomes.add(number, counts)
-      }
-    }
-
-    for index in 0..replace(edit pair_count, 0) {
-      (earlier, later) = (previous[Int(pairs[index].0)], pairs[index].1)
-      pairs[pair_count] = (earlier, later)
-      pair_count += Int(earlier != nobody)
-    }
-  }
-
-  outcomes
-}
-
-// A group of judges' outcomes. They have to be moved to an Outcomes before they could wrap.
-data SmallCounts {
-  tied: [u16; group_size] = [0; group_size],
-  later_ahead: [u16; group_size] = [0; group_size],
-}
-
-inline fn SmallCounts.add(edit self, earlier: [u16; group_size], later: [u16; group_size]) {
-  for k in 0..group_size { @tied[k] = @tied[k] +% u16(earlier[k] == later[k]) }
-  for k in 0..group_size {
-    @later_ahead[k] = @later_ahead[k] +% u16(later[k] < earlier[k])
-  }
-}
-
-fn Outcomes.new(table: PlaceTable) -> Outcomes {
-  Outcomes {
-    tied: List.filled(table.judge_count, 0),
-    later_ahead: List.filled(table.judge_count, 0),
-  }
-}
-
-inline fn Outcomes.add(edit self, number: Size, counts: SmallCounts) {
-  for k, edit sum in @tied.chunk_up_to(number, group_size) { sum += counts.tied[k] }
-  for k, edit sum in @later_ahead.chunk_up_to(number, group_size) { sum += counts.later_ahead[k] }
 }
 
 data Ties {
