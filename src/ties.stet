@@ -2,6 +2,7 @@
 import random
 import ./outcomes { Outcomes, SmallCounts }
 import ./place_table { PlaceTable, group_size }
+import ./tie_order { Ties }
 
 const sample_size = 512  // pairs of entries
 const held_size = 256    // entries, which stay in the first cache
@@ -127,37 +128,4 @@ inline fn count_by_place(run: [[u16; group_size]], edit counts: [[u16; group_siz
       for k in 0..group_size { counts[Int(places[k])][k] += 1 }
     }
   }
-}
-
-data Ties {
-  entries: List<u32>,       // by one judge's place, and then in their own order
-  spans: List<(u32, u32)>,  // where each tie begins and ends among them
-}
-
-fn Ties.of(table: PlaceTable, judge: Size, last_place: u16) -> Ties {
-  require table.is_narrow()
-
-  // This is a counting sort. Each place's count becomes its start, and then its end.
-  var ends = List.filled(Int(last_place) + 1, u32(0)), total: u32 = 0
-  for entry in 0..table.entry_count { ends[Int(table.low_place(entry, judge))] += 1 }
-  for edit end in ends { total += replace(edit end, total) }
-
-  var entries = List.filled(table.entry_count, u32(0))
-  for entry in 0..table.entry_count {
-    edit end = ends[Int(table.low_place(entry, judge))]
-    entries[Int(end)] = u32(entry)
-    end += 1
-  }
-
-  // Most places have no tie, and leaving them out first saves a hard branch on each.
-  var spans = List.filled(min(ends.size, table.entry_count / 2) + 1, (u32(0), u32(0)))
-  var tie_count: Size = 0, start: u32 = 0
-  for end in ends {
-    spans[tie_count] = (start, end)
-    tie_count += Int(end - start > 1)
-    start = end
-  }
-
-  spans.truncate(tie_count)
-  Ties { entries, spans }
 }
