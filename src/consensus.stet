@@ -10,6 +10,7 @@ const shelf_count = 4096  // Entries on the same shelf stay in the order that th
 
 pub fn sort(edit table: PlaceTable) {
   require table.is_narrow(), table.entry_count > 0
+  claim table.reorders(old table)
 
   sample = List.filled_by(sample_size, i => i * table.entry_count / sample_size)
   weights = weigh_judges(table, sample)

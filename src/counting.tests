@@ -83,7 +83,7 @@ fn expect_every_way_to_match(rankings: Rankings) {
   for a in 0..rankings.size {
     for b in 0..a {
       expected = plain_tally(rankings[a], rankings[b])
-      for counts in ways { expect counts.tally(a, b, table.entry_count) == expected }
+      for counts in ways { expect counts.tally(table, a, b) == expected }
     }
   }
 }
@@ -136,9 +136,10 @@ test "bands that some judges have settled match the plain count" {
 
 test "a large tie is counted for the judges of a second group too" {
   rankings = random_rankings(1, 33, 120, each(3, 70)) + random_rankings(2, 1, 120, 1)
-  counts = count(PlaceTable.of(rankings), false, false)
+  table = PlaceTable.of(rankings)
+  counts = count(table, false, false)
   for other, places in rankings {
-    expect counts.tally(33, other, 120) == plain_tally(rankings[33], places)
+    expect counts.tally(table, 33, other) == plain_tally(rankings[33], places)
   }
 }
 
