@@ -26,6 +26,12 @@ pub spec fn is_key(key: [u8]) -> Bool {
   key.size > 0 and every byte in key { byte != separator }
 }
 
+pub proof fn text_has_no_separator(text: Str) {
+  claim every byte in text.bytes { byte != separator }
+
+  prove is_utf8(text.bytes)
+}
+
 // The line that a key was added with.
 pub spec fn EntryNames.line_for(self, key: [u8]) -> Int? { line_in(@keys, key) }
 

@@ -3,9 +3,9 @@ import csv
 import masks
 import printf
 import unicode
-import ./entry_names { EntryNames }
+import ./entry_names { EntryNames, is_key }
 import ./place_table { PlaceTable, Rankings }
-import ./simple_places { SimplePlaces }
+import ./simple_places { SimplePlaces, spells }
 import ./tally { Place }
 
 const corner_label = "Entry"
@@ -86,6 +86,10 @@ pub type Parser {
   names: EntryNames = EntryNames.new(),
   simple_places: SimplePlaces = SimplePlaces.new(0),
 }
+  claim @places.judge_count == @judges.size and @simple_places.judge_count == @judges.size
+
+  // Whichever route reads it, no entry gets into the table without a key that no other has.
+  claim @places.entry_count == @names.count and (@names.count == 0 or not @judges.is_empty())
 
 pub fn Parser.new(input_size: Size?) -> Parser { Parser { input_size } }
 
@@ -116,35 +120,123 @@ pub fn Parser.read_lines(edit self, bytes: [u8]) -> Size {
 
 // Reads entries for as long as they're written in the usual way, and returns where it stopped.
 simd fn Parser.read_simple_rows(edit self, bytes: [u8], start: Size) -> Size {
+  proved require not @judges.is_empty()
+
   var at = start
   while at + short_name_size <= bytes.size {
-    window = bytes[at..][..short_name_size]
-    short_size = masks.bitmask_x32(k => not is_simple(window[k])).trailing_zeros()
-    is_short_and_simple = 0 < short_size < short_name_size
-      and window[short_size] == ','
-      and window[0] != ' '
-      and window[short_size - 1] != ' '
-    cell_size = if is_short_and_simple {
-      short_size
-    } else {
-      first_cell_size(bytes[at..]) else break
-    }
+    invariant not @judges.is_empty()
 
-    next_line = @simple_places.read(bytes, at + cell_size) else break
-    if is_short_and_simple {
-      var key = [u8(0); short_name_size]
-      for k in 0..short_name_size { key[k] = window[k].lower_ascii() }
-      if not @names.add(key[..short_size], @lines_read + 1) { break }
-    } else if not @add_name(bytes[at..][..cell_size]) {
-      break
-    }
-
-    @places.add_groups(@simple_places.groups)
-    @lines_read += 1
-    at = next_line
+    at = @read_simple_row(bytes, at) else break
   }
 
   at
+}
+
+// Reads one entry, and returns where the next line begins.
+inline fn Parser.read_simple_row(edit self, bytes: [u8], start: Size) -> Size? {
+  proved require not @judges.is_empty()
+  claim @judges == old @judges
+
+  // A row that's left to the CSV reader changes nothing.
+  claim if result is none {
+    @places == old @places and @names == old @names and @lines_read == old @lines_read
+  }
+
+  // Otherwise it's one line, whose name is new, and whose numbers are the new entry's places.
+  claim if result is some(next_line) {
+    @places.extends(old @places)
+      and @lines_read == old @lines_read + 1
+      and any comma in start..next_line {
+        is_one_line(bytes[start..comma])
+          and adds_name(@names, old @names, bytes[start..comma], @lines_read)
+          and spells(
+            bytes,
+            comma,
+            next_line,
+            @judges.size,
+            judge => @places.at(old @places.entry_count, judge),
+          )
+      }
+  }
+
+  window = bytes[start..][..short_name_size]
+  short_size = short_name_in(window)
+  cell_size = short_size else try first_cell_size(bytes[start..])
+  next_line = try @simple_places.read(bytes, start + cell_size)
+  spec cell = bytes[start..start + cell_size]
+  is_new = if short_size is none {
+    add_name(bytes[start..][..cell_size], @lines_read + 1, edit @names)
+  } else {
+    add_short_name(window, cell_size, @lines_read + 1, edit @names)
+  }
+
+  if not is_new { return none }
+  @places.add_groups(@simple_places.groups)
+  @lines_read += 1
+  prove is_one_line(cell) and adds_name(@names, old @names, cell, @lines_read)
+  proof simple_places.same_places(
+    bytes,
+    start + cell_size,
+    next_line,
+    @judges.size,
+    judge => place_table.lane_of(@simple_places.groups, judge),
+    judge => @places.at(@places.entry_count - 1, judge),
+  )
+  next_line
+}
+
+spec fn is_one_line(cell: [u8]) -> Bool {
+  every byte in cell { byte != '\n' and byte != '\r' }
+}
+
+// True if the cell's key has been added. A name of plain ASCII only needs to be put in lower case.
+spec fn adds_name(names: EntryNames, earlier: EntryNames, cell: [u8], line: Int) -> Bool {
+  any key: List<u8> {
+    (is_short_key(key, cell) or is_full_key(key, cell)) and names.adds(earlier, key, line)
+  }
+}
+
+spec fn is_short_key(key: [u8], cell: [u8]) -> Bool {
+  is_trimmed_ascii(cell)
+    and key.size == cell.size
+    and every k, byte in cell { key[k] == byte.lower_ascii() }
+}
+
+spec fn is_full_key(key: [u8], cell: [u8]) -> Bool {
+  cell.size <= Size.max_items() and full_key(cell) is some(text) and text.bytes == key
+}
+
+spec fn is_trimmed_ascii(cell: [u8]) -> Bool {
+  cell.size > 0
+    and cell[0] != ' '
+    and cell[cell.size - 1] != ' '
+    and every byte in cell { is_simple(byte) }
+}
+
+// Returns the size of the first cell, if it ends in the window and needs no trimming or decoding.
+inline fn short_name_in(window: [u8]) -> Size? {
+  require window.size == short_name_size
+  claim if result is some(size) {
+    size < short_name_size and window[size] == ',' and is_trimmed_ascii(window[..size])
+  }
+
+  size = masks.first_set_bit(masks.bitmask_x32(k => not is_simple(window[k])))
+  is_short_and_simple = 0 < size < short_name_size
+    and window[size] == ','
+    and window[0] != ' '
+    and window[size - 1] != ' '
+  if is_short_and_simple { size } else { none }
+}
+
+inline fn add_short_name(window: [u8], size: Size, line: Size, edit names: EntryNames) -> Bool {
+  require window.size == short_name_size
+  proved require size < short_name_size and is_trimmed_ascii(window[..size])
+  claim if result { adds_name(names, old names, window[..size], line) } else { names == old names }
+
+  var key = [u8(0); short_name_size]
+  for k in 0..short_name_size { key[k] = window[k].lower_ascii() }
+  prove is_short_key(key[..size], window[..size])
+  names.add(key[..size], line)
 }
 
 // True for printable ASCII that means nothing in CSV.
@@ -152,6 +244,10 @@ inline fn is_simple(byte: u8) -> Bool { (byte -% ' ' < 95) & (byte != ',') & (by
 
 // Returns none unless a comma follows the cell, and it has no line break or quote inside it.
 fn first_cell_size(line: [u8]) -> Size? {
+  claim if result is some(size) {
+    size < line.size and line[size] == ',' and is_one_line(line[..size])
+  }
+
   var size = try line.find_in(ends_bare_cell)
   if line[0] == '"' {
     size = 2 + (try line[1..].find_in(ends_quoted_cell))
@@ -161,10 +257,19 @@ fn first_cell_size(line: [u8]) -> Size? {
   if line.get(size) == ',' { size } else { none }
 }
 
-// Adds the name on the next line, unless there's anything wrong with it.
-fn Parser.add_name(edit self, cell: [u8]) -> Bool {
-  name = cell.trim_chars("\"").utf8() else return false
-  not unicode.trim(name).is_empty() and @names.add(unicode.name_key(name), @lines_read + 1)
+// Adds the name, unless there's anything wrong with it.
+fn add_name(cell: [u8], line: Size, edit names: EntryNames) -> Bool {
+  claim if result { adds_name(names, old names, cell, line) } else { names == old names }
+
+  key = full_key(cell) else return false
+  proof entry_names.text_has_no_separator(key)
+  prove is_full_key(key, cell)
+  names.add(key, line)
+}
+
+fn full_key(cell: [u8]) -> Text? {
+  name = try cell.trim_chars("\"").utf8()
+  if unicode.trim(name).is_empty() { none } else { unicode.name_key(name) }
 }
 
 // Reads all the rest of the input.
@@ -213,21 +318,62 @@ fn Parser.read_rows(edit self, text: Str) {
 }
 
 fn Parser.read_header(edit self, row: [Text]) {
+  proved require @judges.is_empty()
+
   @judges = read_judges(row)
   @places = PlaceTable.new(@judges.size)
   @simple_places = SimplePlaces.new(@judges.size)
 }
 
 fn Parser.read_entry(edit self, row: [Text], line: Size) {
+  proved require not @judges.is_empty() and not row.is_empty()
+  spec key_bytes = unicode.name_key(row[0]).bytes
+
+  // A row is only taken if its name is new, and it has a place from every judge and no more.
+  claim if succeeds {
+    @names.adds(old @names, key_bytes, line) and @places.extends(old @places)
+  }
+
+  claim if succeeds {
+    row.size == @judges.size + 1 and every judge in 0..@judges.size {
+      is_number(unicode.trim(row[judge + 1]), @places.at(old @places.entry_count, judge))
+    }
+  }
+
+  // A repeated entry is refused, with the line that it was first on.
+  claim if not clean(row[0]).is_empty()
+      and is_key(key_bytes)
+      and (old @names).line_for(key_bytes) is some(first) {
+    fails Problem.repeated_entry(_, found) and found == first
+  }
+
+  claim if fails { @places == old @places and @names == old @names }
+
   name = clean(row[0])
   if name.is_empty() { fail Problem.unnamed_entry }
   key = unicode.name_key(row[0])
+  proof entry_names.text_has_no_separator(key)
   if @names.line_of(key) is some(first_line) { fail Problem.repeated_entry(name, first_line) }
 
   cells = row[1..]
   if cells.size != @judges.size { fail Problem.wrong_place_count(cells.size, @judges.size) }
-  @places.add_entry(List.filled_by(cells.size, judge => read_place(@judges[judge], cells[judge])))
+  var places = List<Place>()
+  places.reserve_exact(cells.size)
+  for judge, cell in cells {
+    invariant places.size == judge
+      and every done, place in places { is_number(unicode.trim(cells[done]), place) }
+
+    places.push(read_place(@judges[judge], cell))
+  }
+
+  @places.add_entry(places)
   _ = @names.add(key, line)
+}
+
+spec fn is_number(digits: [u8], number: Int) -> Bool {
+  digits.size > 0
+    and (every byte in digits { '0' <= byte <= '9' })
+    and number == value_of_digits(digits, 10)
 }
 
 // A spreadsheet saves an empty row as a line of commas, which this skips.
@@ -255,6 +401,8 @@ fn read_judges(header: [Text]) -> List<Text> {
 }
 
 fn read_place(judge: Str, cell: Str) -> Place {
+  claim if succeeds { is_number(unicode.trim(cell), result) }
+
   digits = unicode.trim(cell)
   if digits.is_empty() { fail Problem.missing_place(judge) }
   to_place(digits) else fail Problem.bad_place(judge, clean(cell))

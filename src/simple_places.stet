@@ -43,6 +43,31 @@ pub spec fn spells(
     }
 }
 
+pub proof fn same_places(
+  bytes: [u8],
+  start: Int,
+  next_line: Int,
+  judge_count: Int,
+  first: fn(Int) -> Int,
+  second: fn(Int) -> Int,
+) {
+  require spells(bytes, start, next_line, judge_count, first),
+    every judge in 0..judge_count { first(judge) == second(judge) }
+  claim spells(bytes, start, next_line, judge_count, second)
+
+  end = if next_line - start > 1 and bytes[next_line - 2] == '\r' {
+    next_line - 2
+  } else {
+    next_line - 1
+  }
+
+  prove every at in start..end {
+    if bytes[at] == ',' { commas_in(bytes, start, at) < judge_count }
+  } by {
+    commas_rise(bytes, start, at + 1, end)
+  }
+}
+
 spec fn is_digit(byte: u8) -> Bool { '0' <= byte <= '9' }
 
 spec fn commas_in(bytes: [u8], from: Int, to: Int) -> Int {

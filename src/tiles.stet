@@ -10,7 +10,7 @@ part proofs/tiles
 
 import ./band_sums { slot_of }
 import ./bands { band_size, tile_size }
-import ./counter { Counter, against_tile, differs, later_entries, own_lanes }
+import ./counter { Counter, against_tile, differs, later_entries, own_lanes, own_pair, own_pairs }
 import ./pair_sums { pair_sum }
 import ./place_table { PlaceTable }
 import ./settling

@@ -69,24 +69,35 @@ proof fn circle_has_every_pair(table: PlaceTable, a: Int, b: Int, start: Int) {
   require start < table.entry_count
 
   spec size = min(table.entry_count - start, tile_size)
-  claim range_list(0, tile_size).sum(lane => counter.own_pairs(table, a, b, start, lane))
+  claim range_list(0, tile_size).sum(lane => own_pairs(table, a, b, start, lane))
     == pair_sum(start, start + size, (earlier, later) => differs(table, a, b, earlier, later))
 
-  pair_sums.square_is_pairs(tile_size, (x, y) => counter.own_pair(table, a, b, start, x, y))
-  prove range_list(0, tile_size).sum(x => counter.own_pair(table, a, b, start, x, x)) == 0
-  pair_sums.cut_short(
-    size,
-    tile_size,
-    (x, y) => counter.own_pair(table, a, b, start, x, y)
-      + counter.own_pair(table, a, b, start, y, x),
-  )
+  lanes_make_a_square(table, a, b, start, tile_size)
+  pair_sums.cut_short(size, tile_size, (x, y) => either_way(table, a, b, start, x, y))
   pair_sums.same_terms(
     size,
-    (x, y) => counter.own_pair(table, a, b, start, x, y)
-      + counter.own_pair(table, a, b, start, y, x),
+    (x, y) => either_way(table, a, b, start, x, y),
     (x, y) => differs(table, a, b, start + x, start + y),
   )
   pair_sums.shift(start, size, (earlier, later) => differs(table, a, b, earlier, later))
+}
+
+spec fn either_way(table: PlaceTable, a: Int, b: Int, start: Int, x: Int, y: Int) -> Int {
+  own_pair(table, a, b, start, x, y) + own_pair(table, a, b, start, y, x)
+}
+
+proof fn lanes_make_a_square(table: PlaceTable, a: Int, b: Int, start: Int, size: Int) {
+  claim range_list(0, size)
+      .sum(x => range_list(0, size).sum(y => own_pair(table, a, b, start, x, y)))
+    == pair_sum(0, size, (x, y) => either_way(table, a, b, start, x, y))
+
+  pair_sums.square_is_pairs(size, (x, y) => own_pair(table, a, b, start, x, y))
+  prove range_list(0, size).sum(x => own_pair(table, a, b, start, x, x)) == 0
+  pair_sums.same_terms(
+    size,
+    (x, y) => either_way(table, a, b, start, x, y),
+    (x, y) => own_pair(table, a, b, start, x, y) + own_pair(table, a, b, start, y, x),
+  )
 }
 
 proof fn own_bands_have_every_lane(table: PlaceTable, a: Int, b: Int, start: Int) {
@@ -94,17 +105,16 @@ proof fn own_bands_have_every_lane(table: PlaceTable, a: Int, b: Int, start: Int
 
   spec end = own_in_tile(table.entry_count - start) * band_size
   claim own_lanes(table, a, b, start, 0, end)
-    == range_list(0, tile_size).sum(lane => counter.own_pairs(table, a, b, start, lane))
+    == range_list(0, tile_size).sum(lane => own_pairs(table, a, b, start, lane))
 
   prove every lane in table.entry_count - start..tile_size {
-    counter.own_pairs(table, a, b, start, lane) == 0
+    own_pairs(table, a, b, start, lane) == 0
   }
 
   prove own_lanes(table, a, b, start, end, half_tile) == 0
   prove own_lanes(table, a, b, start, 0, end) == own_lanes(table, a, b, start, 0, half_tile)
-  prove range_list(0, half_tile)
-      .sum(lane => counter.own_pairs(table, a, b, start, lane + half_tile))
-    == range_list(half_tile, tile_size).sum(lane => counter.own_pairs(table, a, b, start, lane))
+  prove range_list(0, half_tile).sum(lane => own_pairs(table, a, b, start, lane + half_tile))
+    == range_list(half_tile, tile_size).sum(lane => own_pairs(table, a, b, start, lane))
 }
 
 proof fn tiles_cover_the_pairs(table: PlaceTable, a: Int, b: Int, start: Int) {
