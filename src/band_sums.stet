@@ -97,10 +97,6 @@ pub inline fn BandSums.add_verdicts(
   add_to_row(verdicts, others, theirs, edit @lanes[slot(judge, 0)..][..judge])
   @additions += 1
   proof slots_are_apart(judge)
-  proof slots_are_apart(@judge_count)
-  prove every a in judge + 1..@judge_count { slot_of(judge, judge) <= slot_of(a, 0) } by {
-    slots_are_apart(a)
-  }
 }
 
 inline fn add_to_row(verdicts: BandBits, others: [Size], theirs: [BandBits], edit row: [Bits]) {
@@ -117,10 +113,6 @@ inline fn add_to_row(verdicts: BandBits, others: [Size], theirs: [BandBits], edi
   claim every b in 0..row.size { others.has(b) or row[b] == (old row)[b] }
 
   for i, second in theirs {
-    invariant every j in 0..i {
-      total(row[others[j]]) == total((old row)[others[j]]) + differing(verdicts, theirs[j])
-    }
-
     invariant every b in 0..row.size { others[..i].has(b) or row[b] == (old row)[b] }
 
     bands.add_differences(verdicts, second, edit row[others[i]])
@@ -173,9 +165,6 @@ simd fn BandSums.empty(edit self) {
   var at: Size = 0
   for a in 0..@judge_count {
     invariant at == slot_of(a, 0) and @totals.size == before.totals.size
-    invariant every i in 0..a {
-      every j in 0..i { @totals.get(slot_of(i, j)) == before.found(i, j) }
-    }
 
     invariant every i in at..@totals.size { @totals[i] == before.totals[i] }
 
@@ -187,7 +176,6 @@ simd fn BandSums.empty(edit self) {
       }
 
       invariant every j in 0..b { @totals.get(slot_of(a, j)) == before.found(a, j) }
-      invariant every i in at..@totals.size { @totals[i] == before.totals[i] }
 
       settled = Int(@settled[a * @judge_count + b]) + @settled[b * @judge_count + a]
       @totals[at] += settled + bands.sum_of(@lanes[at])

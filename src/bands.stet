@@ -93,11 +93,7 @@ pub inline fn differences(first: BandBits, second: BandBits) -> Bits {
   claim total(result) == differing(first, second)
 
   var is_odd: Bits = [0; words], count: Bits = [0; words]
-  for k in 0..words {
-    invariant every i in 0..k { is_odd[i] == first[0][i] ^ second[0][i] }
-
-    is_odd[k] = first[0][k] ^ second[0][k]
-  }
+  for k in 0..words { is_odd[k] = first[0][k] ^ second[0][k] }
 
   for pair in 0..band_size / 2 - 1 {
     invariant every k in 0..words {
@@ -121,9 +117,6 @@ pub inline fn differences(first: BandBits, second: BandBits) -> Bits {
 
   for k in 0..words {
     invariant every i in 0..k { count[i] == differing_in_word(first, second, band_size, i) }
-    invariant every i in k..words {
-      is_counted_to(first, second, band_size - 2, i, is_odd[i], count[i])
-    }
 
     last = first[band_size - 1][k] ^ second[band_size - 1][k]
     proof last_row(first, second, k, is_odd[k], count[k])

@@ -96,7 +96,6 @@ pub simd fn Band.copy_entries(edit self, table: PlaceTable, entries: [u64]) {
   }
 
   for number, edit group in @groups {
-    invariant @spreads.size == table.group_count()
     invariant every done in 0..number {
       every row in 0..band_size {
         has_places(@groups[done].rows[row], table, entries[row], done)
@@ -106,11 +105,6 @@ pub simd fn Band.copy_entries(edit self, table: PlaceTable, entries: [u64]) {
 
     var spread = Spread {}
     for row, entry in entries[..band_size] {
-      invariant every done in 0..row {
-        has_places(group.rows[done], table, entries[done], number)
-          and spread.includes(table, entries[done], number)
-      }
-
       places = table.low_group(Size(entry), number)
       group.rows[row].set(places)
       spread.include(places)
@@ -178,11 +172,7 @@ pub fn Tile.load(edit self, table: PlaceTable, start: Size) {
       are_steps(steps_of(@steps, @step_count, done), table, start, done)
     }
 
-    spec before = @steps
     find_steps(table, start, size, judge, edit @steps[judge * @step_count..][..@step_count])
-    prove every done in 0..judge {
-      steps_of(@steps, @step_count, done) == steps_of(before, @step_count, done)
-    }
   }
 
   for number, edit spread in @spreads {
@@ -217,10 +207,6 @@ inline fn find_digit_steps(digits: [u8; tile_size], edit steps: [Bits]) {
 
   steps[0] = [u32.max_value(); words]
   for value in 1..steps.size {
-    invariant every done in 0..value {
-      every lane in 0..tile_size { bit(steps[done], lane) == (digits[lane] >= done) }
-    }
-
     below = u8(value - 1)
     edit step = steps[value]
     for k in 0..words {

@@ -161,15 +161,7 @@ fn compare_in_shape(tile: Tile, band: Band, shape: BandShape, edit verdicts: [Ba
     adds_shape(added, (old verdicts)[judge], tile, band, shape, judge)
   }
 
-  for judge, edit added in verdicts {
-    invariant every done in 0..judge {
-      adds_shape(verdicts[done], (old verdicts)[done], tile, band, shape, done)
-    }
-
-    invariant every later in judge..verdicts.size { verdicts[later] == (old verdicts)[later] }
-
-    tile.compare_in_shape(band, judge, shape, edit added)
-  }
+  for judge, edit added in verdicts { tile.compare_in_shape(band, judge, shape, edit added) }
 }
 
 simd fn count_verdicts(everyone: [Size], verdicts: [BandBits], edit sums: BandSums) {
@@ -233,6 +225,7 @@ simd fn Counter.find_settled(edit self) {
   @behind.clear()
   @unsettled.clear()
   for number, tile in @tile.spreads {
+    // Each list is complete for the groups so far.
     invariant lists(@ahead, @tile, @band, :ahead, min(number * group_size, @everyone.size))
     invariant lists(@behind, @tile, @band, :behind, min(number * group_size, @everyone.size))
     invariant lists(@unsettled, @tile, @band, :unsettled, min(number * group_size, @everyone.size))
@@ -289,11 +282,6 @@ simd fn Counter.count_unsettled(edit self) {
 
   proof rising_list_fits(@unsettled, @everyone.size)
   for index, judge in @unsettled {
-    invariant @verdicts.size == @everyone.size
-    invariant every done in 0..index {
-      are_verdicts(@verdicts[done], @tile, @band, @unsettled[done])
-    }
-
     invariant @sums.gains(old @sums, (a, b) => {
       if @unsettled[..index].has(a) and @unsettled.has(b) { in_band(@tile, @band, a, b) } else { 0 }
     })
@@ -340,13 +328,8 @@ simd fn Counter.count_settled(edit self) {
   }
 
   // Two settled judges meet twice below, so each time counts for half.
-  for index, judge in @ahead {
-    invariant @against_ahead.size == @everyone.size and @against_behind.size == @everyone.size
+  for judge in @ahead {
     invariant every done in @unsettled {
-      has_shares(@against_ahead, @against_behind, @tile, @band, done)
-    }
-
-    invariant every done in @ahead[..index] {
       has_shares(@against_ahead, @against_behind, @tile, @band, done)
     }
 
@@ -354,7 +337,6 @@ simd fn Counter.count_settled(edit self) {
   }
 
   for index, judge in @behind {
-    invariant @against_ahead.size == @everyone.size and @against_behind.size == @everyone.size
     invariant every done in 0..@everyone.size {
       @behind[index..].has(done) or has_shares(@against_ahead, @against_behind, @tile, @band, done)
     }

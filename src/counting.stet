@@ -145,12 +145,6 @@ fn add_tallies(edit total: [List<Tally>], more: [List<Tally>], times: Int) {
   claim every a, row in total { adds_to_row(row, (old total)[a], more[a], times) }
 
   for a, edit row in total {
-    invariant every done in 0..a {
-      adds_to_row(total[done], (old total)[done], more[done], times)
-    }
-
-    invariant every later in a..total.size { total[later] == (old total)[later] }
-
     row = List.filled_by(row.size, b => plus(row[b], more[a][b], times))
   }
 }
@@ -229,9 +223,7 @@ fn count(table: PlaceTable, is_large: Bool, are_ties_rare: Bool) -> Counts {
   spec (first_jobs, jobs) = (for_bands, for_bands + for_ties)
   answers = run_all(table, is_large, for_bands + for_ties)
   var differing = List.filled(slot(table.judge_count, 0), 0), by_judge = List<Outcomes>()
-  proof band_sums.slots_are_apart(table.judge_count)
   for index, found in take answers {
-    invariant differing.size == slot_of(table.judge_count, 0)
     invariant every a in 0..table.judge_count {
       every b in 0..a {
         differing.get(slot_of(a, b)) is some(pairs)
@@ -242,7 +234,6 @@ fn count(table: PlaceTable, is_large: Bool, are_ties_rare: Bool) -> Counts {
     invariant by_judge.size == max(index - first_jobs.size, 0)
     invariant every judge, of_judge in by_judge { of_judge.are_for(table, judge) }
 
-    prove answers_job(found, table, jobs[index])
     match take found {
       :differing(by_slot) => add_counts(by_slot, edit differing)
       :ties(of_judge) => by_judge.push(of_judge)

@@ -122,8 +122,6 @@ inline fn slot_for(table: [u32], print: u32) -> Size {
 
   var slot = home_of(print, table.size)
   while table[slot] != vacant and table[slot] != print {
-    invariant passes_over(table, print, slot)
-
     slot = if slot + 1 == table.size { 0 } else { slot + 1 }
   }
 
@@ -143,9 +141,7 @@ fn grow_table(size: Size, edit table: List<u32>) {
 
   if size <= table.size { return }
   var larger = List.filled(size, vacant)
-  for index, print in table {
-    invariant is_probed(larger) and keeps_prints(larger, table[..index])
-
+  for print in table {
     if print != vacant { put(slot_for(larger, print), print, edit larger) }
   }
 

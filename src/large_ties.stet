@@ -70,14 +70,8 @@ pub simd fn Passed.add_run(edit self, run: [Row], number: Size, edit sums: Outco
   var behind = [u32(0); group_size]
   var tied = [u64(0); group_size], later_ahead = [u64(0); group_size]
   for place in reverse 0..@earlier.size {
-    invariant @earlier.size == size and @in_run.size == size
     invariant every p in 0..place {
       @earlier[p] == (old @earlier)[p] and has_counts(@in_run[p], run, p)
-    }
-
-    invariant every p in place..size {
-      is_zero(@in_run[p])
-        and every k in 0..group_size { @earlier[p][k] == in_places(old @rows + run, k, p, p + 1) }
     }
 
     invariant every k in 0..group_size {
@@ -141,8 +135,6 @@ inline fn count_by_place(run: [Row], edit counts: [Row]) {
 
   if counts.size <= few_places {
     for place, edit at_place in counts {
-      invariant every done in 0..place { has_counts(counts[done], run, done) }
-
       var count = [u16(0); group_size]
       for index, places in run {
         invariant has_counts(count, run[..index], place)
@@ -154,8 +146,6 @@ inline fn count_by_place(run: [Row], edit counts: [Row]) {
     }
   } else {
     for index, places in run {
-      invariant every place, at_place in counts { has_counts(at_place, run[..index], place) }
-
       for k in 0..group_size {
         invariant every place, at_place in counts {
           every i in 0..group_size {

@@ -100,15 +100,7 @@ pub inline fn add_to_group(number: Size, count: fn(masks.Lane32) -> Size, edit s
   }
 
   first = number * group_size
-  for k in 0..min(sums.size - first, group_size) {
-    invariant every other, sum in sums {
-      sum
-        == (old sums)[other]
-          + if first <= other < first + k { count(other % group_size) } else { 0 }
-    }
-
-    sums[first + k] += count(k)
-  }
+  for k in 0..min(sums.size - first, group_size) { sums[first + k] += count(k) }
 }
 
 // A group of judges' outcomes. They have to be moved to an Outcomes before they could wrap.

@@ -86,7 +86,6 @@ pub proof fn add_multiple(
     row_has_multiple(last, x => sum(x, last), x => first(x, last), times, x => second(x, last))
     last_row(size, sum)
     last_row(size, first)
-    last_row(size, second)
   }
 }
 
@@ -127,8 +126,6 @@ pub proof fn by_index<T: Exact>(items: [T], term: fn(T, T) -> Int, indexed: fn(I
   if items.last() is some(last) {
     rest = items[..items.size - 1]
     by_index(rest, term, indexed)
-    prove range_list(0, rest.size).sum(i => indexed(i, rest.size))
-      == rest.sum(item => term(item, last))
   }
 }
 
@@ -160,9 +157,6 @@ proof fn square_is_twice<T: Exact>(items: [T], term: fn(T, T) -> Int) {
   if items.last() is some(last) {
     rest = items[..items.size - 1]
     square_is_twice(rest, term)
-    prove every x in items {
-      items.sum(y => term(x, y)) == rest.sum(y => term(x, y)) + term(x, last)
-    }
 
     prove rest.sum(x => items.sum(y => term(x, y)))
       == rest.sum(x => rest.sum(y => term(x, y))) + rest.sum(x => term(x, last))
@@ -177,7 +171,6 @@ pub proof fn reordered<T: Exact>(items: [T], others: [T], term: fn(T, T) -> Int)
 
   square_is_twice(items, term)
   square_is_twice(others, term)
-  permutation_sum(items, others, x => term(x, x))
   permutation_sum(items, others, x => others.sum(y => term(x, y)))
   prove every x in items { items.sum(y => term(x, y)) == others.sum(y => term(x, y)) } by {
     permutation_sum(items, others, y => term(x, y))

@@ -101,9 +101,7 @@ inline fn whole_place(low: u16, high: [List<u32>], first_word: Size, judge: Size
   claim result == low + 65_536 * upper(high, word, judge % group_size, 0)
 
   var bits: u32 = 0
-  for bit, words in reverse high {
-    invariant bits == upper(high, word, judge % group_size, bit)
-
+  for words in reverse high {
     bits = bits << 1 | (words[first_word + judge / group_size] >> (judge % group_size)) & 1
   }
 
@@ -144,17 +142,12 @@ pub simd fn PlaceTable.last_places(self) -> List<u16> {
 
   var found = List<u16>()
   for number in 0..@group_count() {
-    invariant found.size == number * group_size
     invariant every judge, worst in found {
       every entry in 0..@entry_count { @at(entry, judge) <= worst }
     }
 
     var last = [u16(0); group_size]
     for entry in 0..@entry_count {
-      invariant every k in 0..group_size {
-        every done in 0..entry { @at(done, number * group_size + k) <= last[k] }
-      }
-
       places = @low_group(entry, number)
       for k in 0..group_size { last[k] = max(last[k], places[k]) }
     }
@@ -233,12 +226,6 @@ simd fn renumber_entries(scales: [Scale], high: [List<u32>], start: Size, edit c
 
   first_entry = start / scales.size
   for row in 0..cells.size / scales.size {
-    invariant every i in 0..row * scales.size {
-      cells[i] == renumbered(scales, high, start + i, (old cells)[i])
-    }
-
-    invariant every i in row * scales.size..cells.size { cells[i] == (old cells)[i] }
-
     renumber_entry(scales, high, first_entry + row, edit cells[row * scales.size..][..scales.size])
   }
 }
@@ -251,13 +238,6 @@ inline fn renumber_entry(scales: [Scale], high: [List<u32>], entry: Size, edit c
 
   word = entry * scales.size.ceil_div(group_size)
   for judge, edit low in cells {
-    invariant every i in 0..judge {
-      cells[i] == renumbered(scales, high, entry * scales.size + i, (old cells)[i])
-    }
-
-    invariant every i in judge..cells.size { cells[i] == (old cells)[i] }
-
-    proof cell_has_its_entry(entry, judge, scales.size)
     low = u16(scales[judge].number_of(whole_place(low, high, word, judge)))
   }
 }
@@ -282,11 +262,7 @@ pub fn PlaceTable.move_entries(edit self, take destinations: List<u32>) {
   claim @is_narrow() and @reorders(old self)
 
   for entry in 0..@entry_count {
-    invariant @is_narrow() and @reorders(old self) and destinations.size == @entry_count
-
     while Int(destinations[entry]) != entry {
-      invariant @is_narrow() and @reorders(old self) and destinations.size == @entry_count
-
       // The entries before this one are in place, so it can only belong further on.
       other = Int(destinations[entry])
       spec before = self
@@ -312,10 +288,6 @@ inline fn PlaceTable.swap_entries(edit self, first: Size, second: Size) {
     every judge in 0..size {
       place_in(@low, @high, size, entry, judge) == before.at(source(entry, first, second), judge)
     }
-  } by {
-    rows_are_apart(entry, first, size)
-    rows_are_apart(entry, second, size)
-    rows_are_apart(first, second, size)
   }
 }
 
@@ -367,11 +339,7 @@ pub fn PlaceTable.add_entry(edit self, places: [Place]) {
   claim every judge, place in places { @at(@entry_count - 1, judge) == place }
 
   var groups = List<PlaceGroup>.filled(@group_count(), [0; group_size])
-  for judge, place in places {
-    invariant every done in 0..judge { lane_of(groups, done) == places[done] }
-
-    groups[judge / group_size][judge % group_size] = u32(place)
-  }
+  for judge, place in places { groups[judge / group_size][judge % group_size] = u32(place) }
 
   @add_groups(groups)
 }
@@ -430,11 +398,7 @@ inline fn add_high_bits(places: PlaceGroup, word_count: Size, edit high: List<Li
   claim every k in 0..group_size { upper(high, word_count, k, 0) == places[k] / 65_536 }
 
   var all_bits: u32 = 0
-  for k in 0..group_size {
-    invariant every i in 0..k { places[i] <= all_bits }
-
-    all_bits |= places[k]
-  }
+  for k in 0..group_size { all_bits |= places[k] }
 
   while all_bits.bit_width() > low_bits + high.size {
     invariant every words in high { words.size == word_count }
@@ -443,14 +407,7 @@ inline fn add_high_bits(places: PlaceGroup, word_count: Size, edit high: List<Li
     high.push(List.filled(word_count, u32(0)))
   }
 
-  spec widened = high
   for bit, edit words in high {
-    invariant every i in bit..high.size { high[i] == widened[i] }
-    invariant every i in 0..bit {
-      high[i].size == word_count + 1
-        and every word in 0..word_count { high[i][word] == widened[i][word] }
-    }
-
     invariant every i in 0..bit {
       every k in 0..group_size {
         is_set(high, word_count, k, i) == has_bit32(places[k], low_bits + i)
@@ -458,7 +415,6 @@ inline fn add_high_bits(places: PlaceGroup, word_count: Size, edit high: List<Li
     }
 
     flag = u32(1) << (low_bits + bit)
-    proof flag_tests_bit(places, low_bits + bit)
     words.push(masks.bitmask_x32(k => places[k] & flag != 0))
   }
 

@@ -21,22 +21,18 @@ pub simd fn count(table: PlaceTable, last_place: u16, judge: Size) -> Outcomes {
   var previous = List.filled(table.entry_count, nobody)  // by entry
   var pairs = List.filled(table.entry_count, (nobody, nobody)), pair_count: Size = 0
   for entry in 0..table.entry_count {
-    invariant previous.size == table.entry_count
-      and pairs.size == table.entry_count
-      and pair_count <= entry
     invariant every place, last in latest { is_last_at(table, judge, place, entry, last) }
+
+    // Each entry so far is linked to the last one that it's tied with.
     invariant are_previous(previous[..entry], table, judge)
     invariant pairs[..pair_count] == first_pairs(previous[..entry])
 
-    spec before = previous
     earlier = replace(edit latest[Int(table.low_place(entry, judge))], u32(entry))
     previous[entry] = earlier
     pairs[pair_count] = (earlier, u32(entry))
     pair_count += Int(earlier != nobody)
-    prove previous[..entry + 1][..entry] == before[..entry]
   }
 
-  prove previous[..table.entry_count] == previous
   proof first_pairs_are_tied(previous, table, judge)
   prove every other in 0..table.judge_count {
     every kind: Kind {
@@ -49,7 +45,6 @@ pub simd fn count(table: PlaceTable, last_place: u16, judge: Size) -> Outcomes {
 
   var found = Outcomes.new(table)
   while pair_count > 0 {
-    invariant pair_count <= pairs.size and are_tied(pairs[..pair_count], table, judge)
     invariant found.are(table.judge_count, (other, kind) => {
       in_ties(table, judge, other, kind)
         - still_to_count(pairs[..pair_count], table, judge, other, kind)
@@ -112,6 +107,7 @@ inline fn count_batch(table: PlaceTable, pairs: [Pair], number: Size) -> SmallCo
 
   var counts = SmallCounts {}
   for index, (earlier, later) in pairs {
+    // A pair adds at most one to a lane, so a batch can't wrap it.
     invariant counts.are_at_most(index)
     invariant every k in 0..group_size {
       every kind: Kind {
@@ -131,9 +127,6 @@ inline fn step_back(previous: [u32], edit pairs: [Pair]) -> Size {
 
   var kept: Size = 0
   for index in 0..pairs.size {
-    invariant kept <= index and pairs[..kept] == next_pairs(previous, (old pairs)[..index])
-    invariant every i in index..pairs.size { pairs[i] == (old pairs)[i] }
-
     (earlier, later) = (previous[Int(pairs[index].0)], pairs[index].1)
     pairs[kept] = (earlier, later)
     kept += Int(earlier != nobody)

@@ -123,11 +123,7 @@ simd fn Parser.read_simple_rows(edit self, bytes: [u8], start: Size) -> Size {
   proved require not @judges.is_empty()
 
   var at = start
-  while at + short_name_size <= bytes.size {
-    invariant not @judges.is_empty()
-
-    at = @read_simple_row(bytes, at) else break
-  }
+  while at + short_name_size <= bytes.size { at = @read_simple_row(bytes, at) else break }
 
   at
 }
@@ -163,7 +159,6 @@ inline fn Parser.read_simple_row(edit self, bytes: [u8], start: Size) -> Size? {
   short_size = short_name_in(window)
   cell_size = short_size else try first_cell_size(bytes[start..])
   next_line = try @simple_places.read(bytes, start + cell_size)
-  spec cell = bytes[start..start + cell_size]
   is_new = if short_size is none {
     add_name(bytes[start..][..cell_size], @lines_read + 1, edit @names)
   } else {
@@ -173,7 +168,6 @@ inline fn Parser.read_simple_row(edit self, bytes: [u8], start: Size) -> Size? {
   if not is_new { return none }
   @places.add_groups(@simple_places.groups)
   @lines_read += 1
-  prove is_one_line(cell) and adds_name(@names, old @names, cell, @lines_read)
   proof simple_places.same_places(
     bytes,
     start + cell_size,
@@ -235,7 +229,6 @@ inline fn add_short_name(window: [u8], size: Size, line: Size, edit names: Entry
 
   var key = [u8(0); short_name_size]
   for k in 0..short_name_size { key[k] = window[k].lower_ascii() }
-  prove is_short_key(key[..size], window[..size])
   names.add(key[..size], line)
 }
 
@@ -263,7 +256,6 @@ fn add_name(cell: [u8], line: Size, edit names: EntryNames) -> Bool {
 
   key = full_key(cell) else return false
   proof entry_names.text_has_no_separator(key)
-  prove is_full_key(key, cell)
   names.add(key, line)
 }
 

@@ -29,13 +29,7 @@ pub simd fn Spread.of(table: PlaceTable, start: Size, end: Size, number: Size) -
   }
 
   var spread = Spread {}
-  for entry in start..end {
-    invariant if table.is_narrow() {
-      every done in start..entry { spread.includes(table, done, number) }
-    }
-
-    spread.include(table.low_group(entry, number))
-  }
+  for entry in start..end { spread.include(table.low_group(entry, number)) }
 
   spread
 }
@@ -81,7 +75,6 @@ pub simd fn gather_alike(table: PlaceTable, last_places: [u16], tile: Spread, ed
   key_parts = key_parts(last_places.first_items(group_size), tile)
   for index, edit entry in entries {
     invariant every i in 0..index { number_in(entries[i]) == (old entries)[i] }
-    invariant every i in index..entries.size { entries[i] == (old entries)[i] }
 
     table.prefetch(Size(entry) + 32, 0)
     places = table.low_group(Size(entry), 0)
@@ -98,7 +91,6 @@ pub simd fn gather_alike(table: PlaceTable, last_places: [u16], tile: Spread, ed
   numbers.sort_u64s(edit entries)
   spec by_key = entries
   for edit entry in entries { entry = number_in(entry) }
-  proof permutation_map(by_key, keyed, entry => number_in(entry))
   prove entries == by_key.map(entry => number_in(entry))
   prove old entries == keyed.map(entry => number_in(entry))
 }

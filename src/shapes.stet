@@ -19,13 +19,7 @@ pub fn later(count: Size) -> BandShape {
   }
 
   var wanted: BandBits = [[0; words]; band_size]
-  for row in 0..count {
-    invariant row <= band_size and every i in 0..band_size {
-      every lane in 0..tile_size { bit(wanted[i], lane) == (i < row) }
-    }
-
-    wanted[row] = lanes_below(tile_size)
-  }
+  for row in 0..count { wanted[row] = lanes_below(tile_size) }
 
   BandShape { wanted, on_tie: [[0; words]; band_size] }
 }
@@ -68,11 +62,7 @@ inline fn lanes_below(end: Int) -> Bits {
   claim every lane in 0..tile_size { bit(result, lane) == (lane < end) }
 
   var bits: Bits = [0; words]
-  for k in 0..words {
-    invariant every lane in 0..32 * k { bit(bits, lane) == (lane < end) }
-
-    bits[k] = bits_below(end - 32 * k)
-  }
+  for k in 0..words { bits[k] = bits_below(end - 32 * k) }
 
   bits
 }

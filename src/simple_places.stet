@@ -54,18 +54,6 @@ pub proof fn same_places(
   require spells(bytes, start, next_line, judge_count, first),
     every judge in 0..judge_count { first(judge) == second(judge) }
   claim spells(bytes, start, next_line, judge_count, second)
-
-  end = if next_line - start > 1 and bytes[next_line - 2] == '\r' {
-    next_line - 2
-  } else {
-    next_line - 1
-  }
-
-  prove every at in start..end {
-    if bytes[at] == ',' { commas_in(bytes, start, at) < judge_count }
-  } by {
-    commas_rise(bytes, start, at + 1, end)
-  }
 }
 
 spec fn is_digit(byte: u8) -> Bool { '0' <= byte <= '9' }
@@ -143,11 +131,7 @@ inline fn read_words(words: [u64], judge_count: Size, edit groups: [PlaceGroup])
 
     batch = words[number * group_size..][..group_size]
     var places = [u32(0); group_size]
-    for k in 0..group_size {
-      invariant every i in 0..k { begins_with(batch[i], places[i]) }
-
-      places[k] = leading_number(batch[k])
-    }
+    for k in 0..group_size { places[k] = leading_number(batch[k]) }
 
     count = min(judge_count - number * group_size, group_size)
     if masks.first_set_bit(masks.bitmask_x32(k => places[k] == 0)) < count { return false }
@@ -183,9 +167,6 @@ inline fn collect_words(bytes: [u8], start: Size, wanted: Size, edit words: [u64
     commas = before_first(all_commas, others)
     spec size = masks.first_set_bit(others)
     spec before = words
-    prove every k in 0..size { bytes[at + k] == ',' or is_digit(bytes[at + k]) } by {
-      prove not has_bit(others, k)
-    }
 
     take_words(block, commas, count, edit words)
     proof block_is_collected(before, words, bytes, start, at, size, commas)
@@ -217,9 +198,6 @@ inline fn take_words(block: [u8], commas: u64, first: Size, edit words: [u64]) {
   var left = commas, slot = first
   spec var from = 0
   while left != 0 {
-    invariant is_left(left, commas, from, slot - first)
-      and has_words(words, old words, block, commas, first, from)
-
     edit batch = words[slot..][..8]
     for k in 0..8 {
       invariant is_left(left, commas, from, slot + k - first)

@@ -132,8 +132,9 @@ pub proof fn entries_can_move(table: PlaceTable, earlier: PlaceTable) {
       every kind: Outcome { pairs_in(table, a, b, kind) == pairs_in(earlier, a, b, kind) }
     }
   } by {
-    pairs_of_points(table, a, b, kind)
+    // Both counts are sums over the same points, in different orders.
     pairs_of_points(earlier, a, b, kind)
+    pairs_of_points(table, a, b, kind)
     pair_sums.reordered(table.points(a, b), earlier.points(a, b), (x, y) => has_outcome(kind, x, y))
   }
 }
@@ -260,10 +261,7 @@ pub proof fn every_pair_has_an_outcome(table: PlaceTable, a: Int, b: Int) {
 proof fn outcomes_in_row(table: PlaceTable, a: Int, b: Int, later: Int, end: Size) {
   claim all_outcomes(kind => range_list(0, end).sum(x => term(table, a, b, kind, x, later))) == end
 
-  if end > 0 {
-    outcomes_in_row(table, a, b, later, end - 1)
-    prove all_outcomes(kind => term(table, a, b, kind, end - 1, later)) == 1
-  }
+  if end > 0 { outcomes_in_row(table, a, b, later, end - 1) }
 }
 
 proof fn outcomes_so_far(table: PlaceTable, a: Int, b: Int, end: Size) {
@@ -273,10 +271,5 @@ proof fn outcomes_so_far(table: PlaceTable, a: Int, b: Int, end: Size) {
   if end > 0 {
     outcomes_so_far(table, a, b, end - 1)
     outcomes_in_row(table, a, b, end - 1, end - 1)
-    prove every kind: Outcome {
-      pair_sum(0, end, (x, y) => term(table, a, b, kind, x, y))
-        == pair_sum(0, end - 1, (x, y) => term(table, a, b, kind, x, y))
-          + range_list(0, end - 1).sum(x => term(table, a, b, kind, x, end - 1))
-    }
   }
 }

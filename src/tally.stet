@@ -116,6 +116,8 @@ pub proof fn judges_can_swap(first: [Place], second: [Place]) {
   swapped_counts(first, second, :alike, first.size)
   swapped_counts(first, second, :reversed, first.size)
   swapped_counts(first, second, :tied_by_both, first.size)
+
+  // These are the two counts that change places.
   swapped_counts(first, second, :tied_by_first, first.size)
 
   // The total would settle this last count too, but it follows in the same way as the others.

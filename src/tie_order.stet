@@ -55,10 +55,6 @@ pub fn Ties.of(table: PlaceTable, judge: Size, last_place: u16) -> Ties {
   var ends = count_places(table, judge, last_place), total: u32 = 0
   for place, edit end in ends {
     invariant total == start_of(table, judge, place)
-    invariant every p in 0..place { ends[p] == start_of(table, judge, p) }
-    invariant every p in place..ends.size {
-      ends[p] == at_place(table, judge, p, table.entry_count)
-    }
 
     total += replace(edit end, total)
   }
@@ -84,13 +80,7 @@ inline fn count_places(table: PlaceTable, judge: Size, last_place: u16) -> List<
   claim every place, count in result { count == at_place(table, judge, place, table.entry_count) }
 
   var counts = List.filled(Int(last_place) + 1, u32(0))
-  for entry in 0..table.entry_count {
-    invariant counts.size == last_place + 1
-      and every done in 0..entry { 0 <= table.at(done, judge) < counts.size }
-    invariant every place, count in counts { count == at_place(table, judge, place, entry) }
-
-    counts[Int(table.low_place(entry, judge))] += 1
-  }
+  for entry in 0..table.entry_count { counts[Int(table.low_place(entry, judge))] += 1 }
 
   counts
 }
@@ -105,13 +95,9 @@ inline fn deal(table: PlaceTable, judge: Size, edit ends: [u32]) -> List<u32> {
 
   var entries = List.filled(table.entry_count, u32(0))
   for entry in 0..table.entry_count {
-    invariant entries.size == table.entry_count
-      and every dealt in entries { dealt < table.entry_count }
     invariant every place, end in ends {
       end == start_of(table, judge, place) + at_place(table, judge, place, entry)
     }
-
-    invariant are_dealt(entries, table, judge, entry)
 
     edit end = ends[Int(table.low_place(entry, judge))]
     prove every done in 0..entry {

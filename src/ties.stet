@@ -89,7 +89,8 @@ inline fn count_group(
 
     var start = Int(first)
     while start < end {
-      invariant first <= start <= end and counts.are_at_most(pending)
+      // `pending` is a limit on every lane, so they're emptied before they could wrap.
+      invariant counts.are_at_most(pending)
       invariant if is_large {
         passed.place_count() > last_place
           and are_rows(passed.rows, table, found.entries, number, first, start)

@@ -51,8 +51,6 @@ pub fn band_count(entry_count: Size) -> Size {
 
   var count: Size = 0
   for tile in 0..entry_count.ceil_div(tile_size) {
-    invariant count + bands_for(entry_count - tile * tile_size) == bands_for(entry_count)
-
     count += bands_in_tile(entry_count - tile * tile_size)
   }
 
@@ -81,7 +79,6 @@ pub fn count_bands(
 
   var counting = Counter.new(table, last_places.max() else 0), passed: Size = 0
   for tile in 0..table.entry_count.ceil_div(tile_size) {
-    invariant counting.sums.judge_count == table.judge_count
     invariant every a in 0..table.judge_count {
       every b in 0..a {
         counting.sums.found(a, b)
@@ -222,7 +219,6 @@ fn count_window(table: PlaceTable, start: Size, entries: [u64], edit counting: C
   )
 
   for band in 0..entries.size / band_size {
-    invariant counting.holds(table, start)
     invariant counting.sums.gains((old counting).sums, (a, b) => {
       entries[..band * band_size].sum(entry => against_tile(table, a, b, start, entry))
     })

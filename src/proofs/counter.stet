@@ -104,8 +104,6 @@ proof fn last_band_differs(
 
   prove every row in count..band_size { bands.differing_in_row(of_a, of_b, row) == 0 }
   prove range_list(count, band_size).sum(row => bands.differing_in_row(of_a, of_b, row)) == 0
-  prove range_list(0, count).sum(row => bands.differing_in_row(of_a, of_b, row))
-    == later_entries(table, a, b, start, first, table.entry_count)
 }
 
 spec fn is_behind(tile: Tile, band: Band, judge: Int, row: Int, lane: Int) -> Bool {
@@ -188,10 +186,6 @@ proof fn rising_list_fits(judges: [Size], end: Size) {
   }
 
   prove every i in 0..judges.size { i <= judges[i] }
-  prove every i in 0..judges.size { judges[judges.size - 1 - i] <= end - 1 - i }
-  prove every i in 0..judges.size { judges[i] <= end - judges.size + i } by {
-    prove judges[judges.size - 1 - (judges.size - 1 - i)] <= end - 1 - (judges.size - 1 - i)
-  }
 }
 
 // True if these are the judges before `end` who are on this side, in order.

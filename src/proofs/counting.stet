@@ -8,11 +8,6 @@ proof fn tally_is_plain(table: PlaceTable, a: Size, b: Size, counts: Tally) {
 
   if table.ranking(a) returns first and table.ranking(b) returns second {
     table_pairs.pairs_are_plain(table, a, b, first, second)
-    prove if plain_tally(first, second) returns plain {
-      [Outcome.alike, :reversed, :tied_by_first, :tied_by_second, :tied_by_both].all(
-        kind => count_of(counts, kind) == count_of(plain, kind)
-      )
-    }
   }
 }
 

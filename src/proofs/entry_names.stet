@@ -74,20 +74,6 @@ proof fn only_the_key_is_new(before: [u8], padded: [u8], key: [u8], other: [u8],
   spec after = padded + key + [separator]
   claim appears_at(after, framed(other), at)
     == (appears_at(before, framed(other), at) or (at == padded.size - 1 and other == key))
-
-  if appears_at(after, framed(other), at) and at + other.size + 2 > before.size {
-    prove after[at] == framed(other)[0]
-      and after[at + other.size + 1] == framed(other)[other.size + 1]
-    prove every i in at + 1..at + 1 + other.size {
-      after[i] == framed(other)[i - at] and after[i] != separator
-    }
-
-    prove after[at + other.size] != separator and after[padded.size - 1] == separator
-    prove at == padded.size - 1
-    prove other.size == key.size
-    prove every i in 0..key.size { other[i] == after[at + 1 + i] }
-    prove other == key
-  }
 }
 
 proof fn key_is_added(before: [u8], padded: [u8], key: [u8], other: [u8]) {
@@ -100,16 +86,7 @@ proof fn key_is_added(before: [u8], padded: [u8], key: [u8], other: [u8]) {
   prove every at in 0..after.size + 1 {
     appears_at(after, framed(other), at)
       == (appears_at(before, framed(other), at) or (at == padded.size - 1 and other == key))
-  } by {
-    only_the_key_is_new(before, padded, key, other, at)
   }
 
   only_the_key_is_new(before, padded, key, other, padded.size - 1)
-  if position_of(before, other) is some(at) {
-    only_the_key_is_new(before, padded, key, other, at)
-    prove after[..at + 1] == before[..at + 1]
-  }
-
-  prove after[..padded.size] == padded
-  prove separators_in(key) == 0
 }

@@ -82,7 +82,5 @@ proof fn all_places_are_across(earlier: [Row], later: [Row], k: Int, kind: Kind,
   prove every second in later {
     partners(earlier, k, kind, lane(second, k), end)
       == earlier.sum(first => of_kind(kind, lane(first, k), lane(second, k)))
-  } by {
-    cases kind
   }
 }

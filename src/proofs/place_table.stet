@@ -17,40 +17,9 @@ spec fn keeps_words(high: [List<u32>], earlier: [List<u32>], word_count: Int) ->
   }
 }
 
-proof fn same_bits_same_number(
-  high: [List<u32>],
-  earlier: [List<u32>],
-  word: Int,
-  lane: Int,
-  bit: Int,
-) {
-  require high.size >= earlier.size, bit >= 0
-  require every i in 0..high.size {
-    is_set(high, word, lane, i) == is_set(earlier, word, lane, i)
-  }
-
-  decreases high.size - bit
-  claim upper(high, word, lane, bit) == upper(earlier, word, lane, bit)
-
-  if bit < high.size { same_bits_same_number(high, earlier, word, lane, bit + 1) }
-}
-
 proof fn same_bits_keep_words(high: [List<u32>], earlier: [List<u32>], word_count: Int) {
   require keeps_bits(high, earlier, word_count)
   claim keeps_words(high, earlier, word_count)
-
-  prove every word in 0..word_count {
-    every lane in 0..group_size { upper(high, word, lane, 0) == upper(earlier, word, lane, 0) }
-  } by {
-    same_bits_same_number(high, earlier, word, lane, 0)
-  }
-}
-
-proof fn flag_tests_bit(places: PlaceGroup, bit: Int) {
-  require 0 <= bit < 32
-  claim every k in 0..group_size {
-    (places[k] & (u32(1) << bit) != 0) == has_bit32(places[k], bit)
-  }
 }
 
 spec fn above(place: u32, bit: Int) -> Int {
@@ -60,11 +29,6 @@ spec fn above(place: u32, bit: Int) -> Int {
 proof fn one_bit_more(place: u32, bit: Int) {
   require bit >= 0
   claim above(place, bit) == Int(has_bit32(place, bit)) + 2 * above(place, bit + 1)
-}
-
-proof fn nothing_above_width(place: u32, all_bits: u32, bit: Int) {
-  require place <= all_bits, all_bits.bit_width() <= bit
-  claim above(place, bit) == 0
 }
 
 proof fn bits_make_place(
@@ -86,8 +50,6 @@ proof fn bits_make_place(
   if bit < high.size {
     bits_make_place(high, word, lane, place, all_bits, bit + 1)
     one_bit_more(place, low_bits + bit)
-  } else {
-    nothing_above_width(place, all_bits, low_bits + bit)
   }
 }
 
@@ -114,12 +76,6 @@ spec fn renumbered(scales: [Scale], high: [List<u32>], index: Int, low: u16) -> 
   scales[judge].number(low + 65_536 * upper(high, word, judge % group_size, 0))
 }
 
-proof fn cell_has_its_entry(entry: Int, judge: Int, judge_count: Int) {
-  require 0 <= entry, 0 <= judge < judge_count
-  claim (entry * judge_count + judge) / judge_count == entry
-  claim (entry * judge_count + judge) % judge_count == judge
-}
-
 proof fn cell_is_renumbered(scales: [Scale], table: PlaceTable, entry: Int, judge: Int) {
   require scales.size == table.judge_count, 0 <= entry < table.entry_count, 0 <= judge < scales.size
 
@@ -127,13 +83,6 @@ proof fn cell_is_renumbered(scales: [Scale], table: PlaceTable, entry: Int, judg
   claim 0 <= index < table.entry_count * scales.size
   claim renumbered(scales, table.high, index, table.low[index])
     == scales[judge].number(table.at(entry, judge))
-
-  cell_has_its_entry(entry, judge, scales.size)
-}
-
-proof fn rows_are_apart(first: Int, second: Int, size: Size) {
-  claim if first < second { first * size + size <= second * size }
-  claim if second < first { second * size + size <= first * size }
 }
 
 // Where an entry was before two were swapped.
@@ -166,7 +115,5 @@ proof fn swap_reorders(
     every b in 0..table.judge_count { is_permutation(table.points(a, b), start.points(a, b)) }
   } by {
     prove table.points(a, b) == before.points(a, b).swapped(first, second)
-    permutation_swapped(before.points(a, b), first, second)
-    permutation_transitive(table.points(a, b), before.points(a, b), start.points(a, b))
   }
 }

@@ -18,8 +18,6 @@ spec fn adds_up(used: [u64], used_before: [u32]) -> Bool {
 proof fn next_bit_is_counted(word: u64, bit: Int) {
   require 0 <= bit < 64
   claim ones_to(word, bit) == ones_to(word, bit - 1) + Int(has_bit(word, bit))
-
-  prove ones_to(word, bit) == ones_to(word, bit - 1) + Int(has_bit(word, bit)) by { cases bit }
 }
 
 proof fn dense_rises(used: List<u64>, used_before: List<u32>, better: Int, place: Int) {

@@ -50,12 +50,6 @@ spec fn eight_digits(digits: u64) -> Int {
     + byte_in(digits, 7)
 }
 
-proof fn digits_are_moved(word: u64, count: Int, index: Int) {
-  require 0 <= count < 8, 0 <= index < 8, has_digits(word, count)
-  claim byte_in(at_top(word, count), index)
-    == if index < 8 - count { 0 } else { byte_in(word, index - 8 + count) - '0' }
-}
-
 proof fn aligned_digits_have_the_value(word: u64, count: Int, digits: u64) {
   require 0 <= count < 8, has_digits(word, count), digits == at_top(word, count)
   claim eight_digits(digits) == value_in(word, count)
@@ -63,14 +57,9 @@ proof fn aligned_digits_have_the_value(word: u64, count: Int, digits: u64) {
   prove every index in 0..8 {
     byte_in(digits, index)
       == if index < 8 - count { 0 } else { byte_in(word, index - 8 + count) - '0' }
-  } by {
-    digits_are_moved(word, count, index)
   }
 
-  prove eight_digits(digits) == value_in(word, count) by {
-    cases count
-    unfold value_in(word, count) 8
-  }
+  prove eight_digits(digits) == value_in(word, count) by { unfold value_in(word, count) 8 }
 }
 
 spec fn word_at(bytes: [u8], at: Int) -> u64 {
@@ -115,9 +104,6 @@ proof fn word_has_the_number(bytes: [u8], at: Int, end: Int, place: Int) {
   (word, count) = (word_at(bytes, at), digits_at(bytes, at))
   word_has_the_bytes(bytes, at)
   digits_are_counted(bytes, at)
-  prove has_digits(word, count)
-  prove count < 8
-  prove has_number(word, count)
   same_digits_same_value(bytes, at, word, count)
 }
 
@@ -185,23 +171,9 @@ proof fn next_comma(commas: u64, from: Int, comma: Int) {
   claim every k in 0..from {
     if has_bit(commas, k) { ones_below(commas, k) < ones_below(commas, from) }
   }
-
-  ones_rise(commas, from, comma)
-  prove every k in 0..from {
-    if has_bit(commas, k) { ones_below(commas, k) < ones_below(commas, from) }
-  } by {
-    ones_rise(commas, k + 1, from)
-  }
 }
 
-proof fn all_ones_are_counted(mask: u64) {
-  claim mask.count_ones() == ones_below(mask, 64)
-
-  prove mask.count_ones() == range_list(0, 64).sum(k => Int(has_bit(mask, k)))
-  prove every end in 0..65 {
-    ones_below(mask, end) == range_list(0, end).sum(k => Int(has_bit(mask, k)))
-  }
-}
+proof fn all_ones_are_counted(mask: u64) { claim mask.count_ones() == ones_below(mask, 64) }
 
 proof fn block_is_collected(
   before: [u64],

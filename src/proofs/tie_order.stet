@@ -47,11 +47,6 @@ proof fn counts_rise(table: PlaceTable, judge: Int, place: Int, from: Int, to: I
   claim at_place(table, judge, place, from) <= at_place(table, judge, place, to)
 }
 
-proof fn starts_rise(table: PlaceTable, judge: Int, from: Int, to: Int) {
-  require from <= to
-  claim start_of(table, judge, from) <= start_of(table, judge, to)
-}
-
 proof fn positions_differ(table: PlaceTable, judge: Int, earlier: Int, later: Int) {
   require 0 <= earlier < later < table.entry_count
   require table.at(earlier, judge) >= 0, table.at(later, judge) >= 0
@@ -59,9 +54,7 @@ proof fn positions_differ(table: PlaceTable, judge: Int, earlier: Int, later: In
 
   (first, second) = (table.at(earlier, judge), table.at(later, judge))
   counts_rise(table, judge, first, earlier + 1, later)
-  counts_rise(table, judge, first, earlier + 1, table.entry_count)
   counts_rise(table, judge, second, later + 1, table.entry_count)
-  starts_rise(table, judge, min(first, second) + Int(first != second), max(first, second))
 }
 
 proof fn places_share_the_entries(table: PlaceTable, judge: Int, place_count: Int, end: Int) {
@@ -82,18 +75,12 @@ proof fn places_share_the_entries(table: PlaceTable, judge: Int, place_count: In
   }
 }
 
-proof fn starts_are_sums(table: PlaceTable, judge: Int, end: Int) {
-  claim start_of(table, judge, end)
-    == range_list(0, end).sum(place => at_place(table, judge, place, table.entry_count))
-}
-
 proof fn spans_are_inside(table: PlaceTable, judge: Int, ends: [u32]) {
   require are_ends(ends, table, judge)
   claim every span in wide_spans(ends) { span.0 <= span.1 <= table.entry_count }
 
   if ends.size > 0 {
     spans_are_inside(table, judge, ends[..ends.size - 1])
-    starts_are_sums(table, judge, ends.size)
     places_share_the_entries(table, judge, ends.size, table.entry_count)
   }
 }
@@ -151,7 +138,6 @@ proof fn place_has_the_partners(
 
   if end > 0 {
     place_has_the_partners(table, judge, other, kind, entries, later, end - 1)
-    prove entry_at(entries, position(table, judge, end - 1)) == end - 1
   }
 }
 

@@ -44,8 +44,6 @@ proof fn first_tile_is_taken(table: PlaceTable, a: Int, b: Int, start: Int, firs
       } else {
         0
       }
-
-  prove in_tile_bands(table, a, b, start, 0) == 0
 }
 
 proof fn window_has_its_entries(
@@ -60,8 +58,6 @@ proof fn window_has_its_entries(
   require is_permutation(entries, in_order), every i, entry in in_order { entry == first + i }
   claim entries.sum(entry => against_tile(table, a, b, start, entry))
     == later_entries(table, a, b, start, first, first + in_order.size)
-
-  permutation_sum(entries, in_order, entry => against_tile(table, a, b, start, entry))
 }
 
 // Of two lanes, just one is followed by the other.
@@ -92,7 +88,6 @@ proof fn lanes_make_a_square(table: PlaceTable, a: Int, b: Int, start: Int, size
     == pair_sum(0, size, (x, y) => either_way(table, a, b, start, x, y))
 
   pair_sums.square_is_pairs(size, (x, y) => own_pair(table, a, b, start, x, y))
-  prove range_list(0, size).sum(x => own_pair(table, a, b, start, x, x)) == 0
   pair_sums.same_terms(
     size,
     (x, y) => either_way(table, a, b, start, x, y),
@@ -112,7 +107,6 @@ proof fn own_bands_have_every_lane(table: PlaceTable, a: Int, b: Int, start: Int
   }
 
   prove own_lanes(table, a, b, start, end, half_tile) == 0
-  prove own_lanes(table, a, b, start, 0, end) == own_lanes(table, a, b, start, 0, half_tile)
   prove range_list(0, half_tile).sum(lane => own_pairs(table, a, b, start, lane + half_tile))
     == range_list(half_tile, tile_size).sum(lane => own_pairs(table, a, b, start, lane))
 }
