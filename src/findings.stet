@@ -41,7 +41,8 @@ pub fn Findings.of(tallies: [List<Tally>]) -> Findings {
     }
   }
 
-  claim has_no_repeats(result.closest)
+  // None is named twice, or has three ahead of it.
+  claim has_no_repeats(result.closest) and are_among_the_best(result.closest)
 
   // Whoever has a score with another judge is listed, with the mean of those scores.
   claim every average in result.averages { is_average(average, result.scores) }
@@ -101,6 +102,12 @@ spec fn has_no_repeats(pairs: [Pair]) -> Bool {
     every i in 0..j {
       pairs[i].first != later.first or pairs[i].second != later.second
     }
+  }
+}
+
+spec fn are_among_the_best(pairs: [Pair]) -> Bool {
+  every named in pairs {
+    pairs.count(pair => pair.score > named.score) < closest_count
   }
 }
 
@@ -252,6 +259,7 @@ fn closest(pairs: [Pair]) -> List<Pair> {
   claim result.size >= min(closest_count, pairs.size)
   claim every named in result { pairs.has(named) }
   claim if has_no_repeats(pairs) { has_no_repeats(result) }
+  claim are_among_the_best(result)
 
   claim every named in result {
     pairs.count(pair => pair.score > named.score) < closest_count
