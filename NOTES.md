@@ -20,7 +20,8 @@
 - Two judges, or two entries, can't have names that differ only in case or in the spaces around them.
 - Spaces around a cell, empty rows and a byte-order mark are ignored. `Entry` can be in any case.
 - Only commas separate cells, and a place such as 2.5 is refused.
-- Reading stops at the first mistake, and then no results are printed.
+- Only the first mistake is reported, and then no results are printed. Text that isn't UTF-8 is
+  reported ahead of any other mistake, wherever it is.
 - A control character in a name is shown as U+FFFD.
 - Averages within two billionths of the lowest count as level with it, since cutting scores to nine
   places can part equal averages by that much. Two that only look equal at three places aren't level.

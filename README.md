@@ -77,9 +77,11 @@ The reversals between two judges are then a count of the bits that differ.
 | scorecards, simple_places, entry_names | Reading the file as it arrives, with SIMD for the usual rows |
 | place_table, scale | Keeping each place in about two bytes |
 | counting | Sharing the work among the cores, and adding it up |
-| tiles | The comparison and the count, with ties broken |
-| ties | Putting the ties back |
+| tiles, shapes | Cutting the pairs of entries into bands |
+| comparing, counter, bands, band_sums | The comparison and the count, with ties broken |
+| ties, rare_ties, large_ties, tie_order, outcomes | Putting the ties back |
 | consensus, settling | In a large show, passing over a judge who has 16 entries all on one side of 512 others |
+| table_pairs, pair_sums, proofs/ | Only for the proofs |
 
 The whole report for an invented show of 30 judges, on four cores:
 
@@ -93,7 +95,15 @@ The time grows with the square of the entries. A large show takes up to four tim
 judges don't agree and one of them uses more than 65,535 different places.
 
 ## What's proved, and what's tested
-**Proved of the plain pair-by-pair count, and of the score:**
+The proofs are about runs that give an answer. That the program doesn't crash or hang is only
+tested, and an index or a sum that the compiler couldn't prove safe is checked as it runs.
+
+**Proved of the count that both commands run** (`counting.tally_table`):
+- For any table of places, every tally equals the plain pair-by-pair count. That covers every way
+  of counting: places renumbered, entries reordered, ties put back, and a show dealt into parts.
+- No sum in a vector lane wraps.
+
+**Proved of the plain count, and so of that one too, and of the score:**
 - A pair counts as reversed exactly when each judge strictly prefers a different entry, so a tie
   never does.
 - The tallies and the score are the same whichever judge comes first, apart from whose ties are whose.
@@ -101,19 +111,33 @@ judges don't agree and one of them uses more than 65,535 different places.
 - A tally's score is the formula above, cut to nine places. Rounding it for the report moves it by
   less than 0.001, and never makes it perfect.
 
-**The program runs the SIMD count, and that this equals the plain count is only tested.** The tests
-compare them on generated shows and at the edges of the vector blocks. A script also checks the built
-program against an independent count in Python: every tally of the 30 by 2,000 show and of five
-larger or odder ones, and five tallies of a 30 by 80,000 show.
-
-**Proved of the choices, given the scores and averages:**
-- At least three pairs are chosen as closest, if there are that many. None has three pairs ahead of
-  it, and no pair that's left out scores as well as one that's chosen.
+**Proved of the findings, given the tallies** (`Findings.of`):
+- The table of scores has each two judges' score, both ways round.
+- Every judge who has a score with another has an average, which is the mean of those scores, cut to
+  nine places.
+- At least three pairs are chosen as closest, if there are that many. None is chosen twice or has
+  three pairs ahead of it, and no pair that's left out scores as well as one that's chosen.
 - Whoever is chosen as furthest has the lowest average, to within two billionths, and nobody who is
   as far or further is left out. Someone is chosen unless all the averages are that close.
 
-**Only tested:** reading and refusing scorecards, listing the pairs of judges and their scores,
-working out the averages, the wording and layout of the output, and inventing shows. The tests hold
-the reader and the table's layout to plain versions of each. Indexes and sums that the compiler
-couldn't prove safe are checked as the program runs, apart from the sums in vector lanes. Those are
-kept too small to wrap, which isn't proved.
+**Proved of the reader, one row at a time.** A usual row is read with SIMD, and any other by the CSV
+library. By either route:
+- A row that's taken has one whole number for each judge. The table gets exactly those numbers, in
+  that order, and the earlier entries keep theirs. For the CSV route, this starts from the cells that
+  the library found.
+- A row is never taken if an earlier one had the same key, which is its name trimmed and in lower
+  case. The CSV route then refuses it, with the line that was recorded for the earlier one.
+- A row that isn't taken adds no place and no name.
+
+**Only tested in the reader:** that the whole file is cut into the right rows, and each is read once,
+whatever pieces it arrives in; that both routes give a name the same key; that good scorecards are
+accepted; the header; and the other refusals, with their wording and line numbers. The tests hold the
+reader to a plain one, on generated and damaged scorecards, cut at any point.
+
+**Also only tested:** the wording and layout of the report and of `tallies`, including that they
+print the numbers which were worked out; the exit codes; and inventing shows.
+
+The tests also compare the count with the plain one, with the limits lowered so that small generated
+shows are counted as large ones. Scripts check the built program against an independent count in
+Python: every tally of the 30 by 2,000 show and of five larger or odder ones, five tallies of a 30 by
+80,000 show, and 40 generated shows of about 6,000 to 14,000 entries.
