@@ -19,6 +19,9 @@ import ./tiles { differing_before, differing_pairs }
 const least_job_bands = 30          // A job has to be worth setting up.
 const least_parallel_work = 30_000  // Below this many bands times slots, threads cost more.
 
+// A list couldn't hold a count for each two of more judges than this.
+const most_judges = 1 << 24
+
 // How many others an entry is usually tied with
 const few_partners = 12
 const many_partners = 100
@@ -40,6 +43,8 @@ pub fn start_threads() {
 
 // Returns the tally of judges a and b as `result[a][b]`.
 pub fn tally_table(take table: PlaceTable) -> List<List<Tally>> {
+  require table.judge_count <= most_judges
+
   // Each tally is the one that going through the pairs of entries one by one gives.
   claim are_tallies(result, old table)
   claim every a, row in result {
@@ -67,6 +72,8 @@ pub fn tally_table(take table: PlaceTable) -> List<List<Tally>> {
 }
 
 fn plain_tally_table(take table: PlaceTable) -> List<List<Tally>> {
+  require table.judge_count <= most_judges
+
   rankings = List.filled_by(table.judge_count, judge => table.ranking(judge))
   rankings.map(first => rankings.map(second => plain_tally(first, second)))
 }
