@@ -41,6 +41,32 @@ test "one judge who prefers anything has nobody to be compared with" {
   expect found.tied_everything == [0]
 }
 
+// Judges 1, 2 and 4 each have nine reversals with the others, but their scores are cut differently.
+test "judges with equal averages are listed in the order of their columns" {
+  rankings: Rankings = [[1, 2, 3], [1, 3, 2], [3, 1, 2], [1, 2, 3], [3, 1, 2], [1, 2, 3]]
+  expect findings_of(rankings).averages.map(average => average.judge) == [0, 3, 5, 1, 2, 4]
+  expect furthest_judges(rankings) == [1, 2, 4]
+}
+
+// The tallies of a show with no ties, given how many pairs each two judges reversed.
+fn untied_tallies(entry_count: Size, reversals: [List<Size>]) -> List<List<Tally>> {
+  pair_count = entry_count * (entry_count - 1) / 2
+  reversals.map(row => row.map(reversed => Tally { alike: pair_count - reversed, reversed }))
+}
+
+// Judges 1, 2 and 4 have ten reversals each, and the averages are only a billionth or so apart.
+test "of judges who are equally far from the rest, all are named or none" {
+  reversals: List<List<Size>> = [
+    [0, 2, 4, 2, 4],
+    [2, 0, 2, 4, 2],
+    [4, 2, 0, 4, 0],
+    [2, 4, 4, 0, 4],
+    [4, 2, 0, 4, 0],
+  ]
+  named = Findings.of(untied_tallies(40_000, reversals)).furthest.map(average => average.judge)
+  expect named.has(1) == named.has(2) and named.has(1) == named.has(4)
+}
+
 type JudgeCount = Int where 2 <= it <= 7
 
 // Without ties, all scores have the same denominator, so the furthest judges are exactly those with

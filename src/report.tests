@@ -35,6 +35,18 @@ test "judges who are equally far from the rest are all named" {
     """)
 }
 
+// A and H both average exactly -0.0625, which is halfway between two thousandths.
+test "equal averages are shown as the same number" {
+  shown = report_of("""
+    Entry,A,B,C,D,E,F,G,H,I,J,K,L,M,N,O,P,Q
+    Rose,1,3,3,4,4,4,4,4,2,3,2,4,2,3,2,2,3
+    Iris,1,1,3,1,1,1,3,4,2,1,2,2,1,1,1,3,4
+    Lily,4,4,2,2,4,4,1,3,2,1,2,2,4,1,2,2,3
+    Aster,4,4,1,1,4,1,4,3,3,1,3,3,2,1,3,1,3
+    """)
+  expect shown.contains("\n  A  -0.063\n  H  -0.063\n")
+}
+
 test "a show with no scores says so" {
   expect report_of("Entry,Ann,Bo\nRose,1,1\nIris,2,1").ends_with("""
     Bo tied every entry, so has no scores and is left out below.
