@@ -50,13 +50,21 @@ pub fn Findings.of(tallies: [List<Tally>]) -> Findings {
     if scored_count(judge, row) > 0 { has_judge(result.averages, judge) }
   }
 
-  // Nobody is singled out while a judge whose mean is as low, or lower, goes unnamed.
+  // Nobody is ranked above a judge whose mean may really be as high, so equal means are never told
+  // apart. Those who are level are in the order of their columns.
+  claim every average in result.averages {
+    every other in result.averages {
+      if may_be_as_low(average.judge, other.judge, result.scores) { average.score <= other.score }
+    }
+  }
+
+  claim are_in_order(result.averages)
+
+  // Nobody is singled out while a judge whose mean may really be as low, or lower, goes unnamed.
   claim every named in result.furthest { is_average(named, result.scores) }
   claim every named in result.furthest {
-    every judge, row in result.scores {
-      if scored_count(judge, row) > 0 and mean(judge, row) <= named.score.units {
-        has_judge(result.furthest, judge)
-      }
+    every judge in 0..result.scores.size {
+      if may_be_as_low(judge, named.judge, result.scores) { has_judge(result.furthest, judge) }
     }
   }
 
@@ -129,6 +137,24 @@ spec fn is_average(average: Average, scores: [List<Score?>]) -> Bool {
   scores.get(average.judge) is some(row)
     and scored_count(average.judge, row) > 0
     and average.score.units == mean(average.judge, row)
+}
+
+// True if the judge's mean is no higher than the other's, or higher by no more than cutting
+// explains.
+spec fn may_be_as_low(judge: Int, other: Int, scores: [List<Score?>]) -> Bool {
+  scores.get(judge) is some(row)
+    and scores.get(other) is some(theirs)
+    and scored_count(judge, row) > 0
+    and mean(judge, row) <= mean(other, theirs) + rounding_error.units
+}
+
+spec fn are_in_order(averages: [Average]) -> Bool {
+  every j, later in averages {
+    every i in 0..j {
+      averages[i].score > later.score
+        or (averages[i].score == later.score and averages[i].judge < later.judge)
+    }
+  }
 }
 
 spec fn has_judge(averages: [Average], judge: Int) -> Bool {

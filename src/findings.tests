@@ -67,11 +67,11 @@ test "of judges who are equally far from the rest, all are named or none" {
   expect named.has(1) == named.has(2) and named.has(1) == named.has(4)
 }
 
-type JudgeCount = Int where 2 <= it <= 7
+type JudgeCount = Int where 2 <= it <= 12
 
-// Without ties, all scores have the same denominator, so the furthest judges are exactly those with
-// the most reversals. Four entries give scores in thirds, which rounding could wrongly tell apart.
-test "without ties, the furthest judges are those with the most reversals" (
+// Without ties, all scores have the same denominator, so the judges' reversals rank them exactly.
+// Four entries give scores in thirds, which rounding could wrongly tell apart.
+test "without ties, judges are ranked by their reversals, and those with the most are furthest" (
   seed: Int,
   judge_count: JudgeCount,
 ) {
@@ -81,6 +81,15 @@ test "without ties, the furthest judges are those with the most reversals" (
   for edit ranking in rankings { rng.shuffle(edit ranking) }
 
   reversals = rankings.map(a => rankings.sum(b => tally.plain_tally(a, b).reversed))
-  most = List.filled_by(judge_count, i => i).filter(i => reversals[i] == reversals.max())
-  expect furthest_judges(rankings).sorted() == if most.size == judge_count { [] } else { most }
+  judges = List.filled_by(judge_count, i => i)
+  averages = findings_of(rankings).averages
+  expect averages.map(average => average.judge) == judges.sorted_by(i => reversals[i])
+  for a in averages {
+    for b in averages {
+      expect (a.score == b.score) == (reversals[a.judge] == reversals[b.judge])
+    }
+  }
+
+  most = judges.filter(i => reversals[i] == reversals.max())
+  expect furthest_judges(rankings) == if most.size == judge_count { [] } else { most }
 }
