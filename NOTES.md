@@ -23,8 +23,9 @@
 - Only the first mistake is reported, and then no results are printed. Text that isn't UTF-8 is
   reported ahead of any other mistake, wherever it is.
 - A control character in a name is shown as U+FFFD.
-- Averages within two billionths of the lowest count as level with it, since cutting scores to nine
-  places can part equal averages by that much. Two that only look equal at three places aren't level.
+- Averages within two billionths of each other are level, and so is a run of such averages, since
+  cutting scores to nine places can part equal averages by that much. They're all taken to be the
+  lowest of them. Two that only look equal at three places aren't level.
 - Judges and pairs with equal scores are listed in the order of the scorecards' columns.
 - The table has eight judges' columns to a panel, and further panels go below.
 - In `tallies`, "First tied" and "Second tied" leave out the pairs that both tied, so a row's five

@@ -114,11 +114,13 @@ tested, and an index or a sum that the compiler couldn't prove safe is checked a
 **Proved of the findings, given the tallies** (`Findings.of`):
 - The table of scores has each two judges' score, both ways round.
 - Every judge who has a score with another has an average, which is the mean of those scores, cut to
-  nine places.
+  nine places. Means within two billionths of each other, or a run of such means, all become the
+  lowest of them, so that equal averages stay equal.
+- The averages are listed from the highest down, and equal ones in the order of their columns.
 - At least three pairs are chosen as closest, if there are that many. None is chosen twice or has
   three pairs ahead of it, and no pair that's left out scores as well as one that's chosen.
-- Whoever is chosen as furthest has the lowest average, to within two billionths, and nobody who is
-  as far or further is left out. Someone is chosen unless all the averages are that close.
+- Whoever is chosen as furthest has the lowest average, and nobody who is as far or further is left
+  out. Someone is chosen unless all the averages are equal.
 
 **Proved of the reader, one row at a time.** A usual row is read with SIMD, and any other by the CSV
 library. By either route:

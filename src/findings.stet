@@ -5,7 +5,7 @@ import ./tau { Score }
 const closest_count = 3
 
 // Scores are cut to nine places, and so is their average. So averages that are really equal, such
-// as those of 1/3 and 1/3 and of 2/3 and 0, can come out this far apart.
+// as those of 1/3 and 2/3 and of 1 and 0, can come out this far apart.
 const rounding_error: Score = 0.000_000_002
 
 pub data Pair { first: Size, second: Size, tally: Tally, score: Score }
@@ -44,7 +44,8 @@ pub fn Findings.of(tallies: [List<Tally>]) -> Findings {
   // None is named twice, or has three ahead of it.
   claim has_no_repeats(result.closest) and are_among_the_best(result.closest)
 
-  // Whoever has a score with another judge is listed, with the mean of those scores.
+  // Whoever has a score with another judge is listed, with the mean of those scores, or else with
+  // a mean that's level with it.
   claim every average in result.averages { is_average(average, result.scores) }
   claim every judge, row in result.scores {
     if scored_count(judge, row) > 0 { has_judge(result.averages, judge) }
@@ -52,25 +53,15 @@ pub fn Findings.of(tallies: [List<Tally>]) -> Findings {
 
   // Nobody is ranked above a judge whose mean may really be as high, so equal means are never told
   // apart. Those who are level are in the order of their columns.
-  claim every average in result.averages {
-    every other in result.averages {
-      if may_be_as_low(average.judge, other.judge, result.scores) { average.score <= other.score }
-    }
-  }
-
-  claim are_in_order(result.averages)
+  claim are_fair(result.averages, result.scores) and are_in_order(result.averages)
 
   // Nobody is singled out while a judge whose mean may really be as low, or lower, goes unnamed.
   claim every named in result.furthest { is_average(named, result.scores) }
-  claim every named in result.furthest {
-    every judge in 0..result.scores.size {
-      if may_be_as_low(judge, named.judge, result.scores) { has_judge(result.furthest, judge) }
-    }
-  }
+  claim has_all_as_far(result.furthest, result.scores)
 
   // Whoever is singled out has the lowest average, and someone is unless they're all level.
   claim every other in result.averages {
-    every named in result.furthest { named.score <= other.score + rounding_error }
+    every named in result.furthest { named.score <= other.score }
   }
 
   claim result.furthest.is_empty() == are_level(result.averages)
@@ -81,9 +72,11 @@ pub fn Findings.of(tallies: [List<Tally>]) -> Findings {
 
   scores = score_all(tallies)
   averages = list_averages(scores)
+  outliers = furthest(averages)
+  proof nobody_as_far_is_left_out(outliers, averages, scores)
   Findings {
     closest: closest(list_pairs(tallies, scores)),
-    furthest: furthest(averages),
+    furthest: outliers,
     averages,
     tied_everything: unscored(scores),
     scores,
@@ -133,19 +126,55 @@ spec fn mean(judge: Int, row: [Score?]) -> Int {
   total / max(scored_count(judge, row), 1)
 }
 
-spec fn is_average(average: Average, scores: [List<Score?>]) -> Bool {
-  scores.get(average.judge) is some(row)
-    and scored_count(average.judge, row) > 0
-    and average.score.units == mean(average.judge, row)
+spec fn is_mean(judge: Int, units: Int, scores: [List<Score?>]) -> Bool {
+  scores.get(judge) is some(row) and scored_count(judge, row) > 0 and units == mean(judge, row)
 }
 
-// True if the judge's mean is no higher than the other's, or higher by no more than cutting
-// explains.
+// An average is the judge's own mean, or a lower one that the means in between lead down to, in
+// steps that cutting could explain.
+spec fn is_average(average: Average, scores: [List<Score?>]) -> Bool {
+  opaque
+
+  scores.get(average.judge) is some(own)
+    and scored_count(average.judge, own) > 0
+    and average.score.units <= mean(average.judge, own)
+    and (any judge in 0..scores.size { is_mean(judge, average.score.units, scores) })
+    and every judge, row in scores {
+      if scored_count(judge, row) > 0
+          and average.score.units < mean(judge, row) <= mean(average.judge, own) {
+        has_mean_just_below(mean(judge, row), scores)
+      }
+    }
+}
+
+spec fn has_mean_just_below(units: Int, scores: [List<Score?>]) -> Bool {
+  any judge, row in scores {
+    scored_count(judge, row) > 0 and units - rounding_error.units <= mean(judge, row) < units
+  }
+}
+
+// True unless the judge's mean is above the other's by more than cutting could explain.
 spec fn may_be_as_low(judge: Int, other: Int, scores: [List<Score?>]) -> Bool {
   scores.get(judge) is some(row)
     and scores.get(other) is some(theirs)
     and scored_count(judge, row) > 0
     and mean(judge, row) <= mean(other, theirs) + rounding_error.units
+}
+
+spec fn are_fair(averages: [Average], scores: [List<Score?>]) -> Bool {
+  every average in averages {
+    every other in averages {
+      if may_be_as_low(average.judge, other.judge, scores) { average.score <= other.score }
+    }
+  }
+}
+
+spec fn has_all_as_far(outliers: [Average], scores: [List<Score?>]) -> Bool {
+  every named in outliers {
+    every judge in 0..scores.size {
+      if may_be_as_low(judge, named.judge, scores) { has_judge(outliers, judge) }
+    }
+  }
 }
 
 spec fn are_in_order(averages: [Average]) -> Bool {
@@ -157,13 +186,33 @@ spec fn are_in_order(averages: [Average]) -> Bool {
   }
 }
 
+spec fn has_step_below(score: Score, means: [Average]) -> Bool {
+  any other in means { other.score < score <= other.score + rounding_error }
+}
+
+// True if `level` is where the steps down from this score end.
+spec fn is_level_of(level: Score, score: Score, means: [Average]) -> Bool {
+  level <= score
+    and (any found in means { found.score == level })
+    and not has_step_below(level, means)
+    and every found in means {
+      if level < found.score <= score { has_step_below(found.score, means) }
+    }
+}
+
+spec fn are_by_column(averages: [Average]) -> Bool {
+  every j, later in averages {
+    every i in 0..j { averages[i].judge < later.judge }
+  }
+}
+
 spec fn has_judge(averages: [Average], judge: Int) -> Bool {
   any average in averages { average.judge == judge }
 }
 
 spec fn are_level(averages: [Average]) -> Bool {
   every a in averages {
-    every b in averages { a.score <= b.score + rounding_error }
+    every b in averages { a.score == b.score }
   }
 }
 
@@ -238,20 +287,75 @@ fn list_averages(scores: [List<Score?>]) -> List<Average> {
     if scored_count(judge, row) > 0 { has_judge(result, judge) }
   }
 
-  claim every i in 1..result.size { result[i - 1].score >= result[i].score }
+  claim are_fair(result, scores) and are_in_order(result)
 
-  var averages = List<Average>()
-  for judge, row in scores {
-    invariant every average in averages { is_average(average, scores) }
-    invariant every done in 0..judge {
-      if scored_count(done, scores[done]) > 0 { has_judge(averages, done) }
+  means = list_means(scores)
+  prove every judge, row in scores {
+    if scored_count(judge, row) > 0 {
+      any found in means {
+        found.judge == judge and found.score.units == mean(judge, row)
+      }
     }
-
-    if average_with_others(judge, row) is some(score) { averages.push(Average { judge, score }) }
   }
 
+  prove every found in means {
+    if has_step_below(found.score, means) { has_mean_just_below(found.score.units, scores) }
+  }
+
+  rank(means)
+}
+
+fn list_means(scores: [List<Score?>]) -> List<Average> {
+  claim every found in result { is_mean(found.judge, found.score.units, scores) }
+  claim every judge, row in scores {
+    if scored_count(judge, row) > 0 { has_judge(result, judge) }
+  }
+
+  claim are_by_column(result)
+
+  var means = List<Average>()
+  for judge, row in scores {
+    invariant are_by_column(means)
+    invariant every found in means {
+      is_mean(found.judge, found.score.units, scores) and found.judge < judge
+    }
+
+    invariant every done in 0..judge {
+      if scored_count(done, scores[done]) > 0 { has_judge(means, done) }
+    }
+
+    if average_with_others(judge, row) is some(score) { means.push(Average { judge, score }) }
+  }
+
+  means
+}
+
+// Sorts the means from the highest down. Those that may really be equal all become the lowest of
+// them first, so that nothing later can tell them apart.
+fn rank(means: [Average]) -> List<Average> {
+  proved require are_by_column(means)
+  claim are_in_order(result)
+  claim every found in means { has_judge(result, found.judge) }
+  claim every average in result {
+    any found in means {
+      found.judge == average.judge and is_level_of(average.score, found.score, means)
+    }
+  }
+
+  levels = means.map(found => found.score).filter(score => {
+    not means.any(other => other.score < score <= other.score + rounding_error)
+  })
+
+  var averages = means.map(found => Average { ..found, score: level_of(found.score, levels) })
   averages.sort_by_int(average => -average.score.units)
   averages
+}
+
+fn level_of(score: Score, levels: [Score]) -> Score {
+  claim levels.has(result) and result <= score
+  claim every level in levels { level <= result or level > score }
+
+  levels.filter(level => level <= score).max() else panic("the lowest mean is a level")
 }
 
 // Returns none if the judge has no score with anyone else.
@@ -309,7 +413,7 @@ fn closest(pairs: [Pair]) -> List<Pair> {
 // Returns the judges who share the lowest average, or nobody if all of them do.
 fn furthest(averages: [Average]) -> List<Average> {
   claim every named in result {
-    averages.has(named) and every other in averages { named.score <= other.score + rounding_error }
+    averages.has(named) and every other in averages { named.score <= other.score }
   }
 
   // Nobody is singled out while a judge who is as far, or further, goes unnamed.
@@ -322,7 +426,25 @@ fn furthest(averages: [Average]) -> List<Average> {
   claim result.is_empty() == are_level(averages)
 
   lowest = averages.min_by(average => average.score.units) else return []
-  is_level = averages.all(average => average.score <= lowest.score + rounding_error)
-  if is_level { return [] }
-  averages.filter(average => average.score <= lowest.score + rounding_error)
+  if averages.all(average => average.score == lowest.score) { return [] }
+  averages.filter(average => average.score == lowest.score)
+}
+
+proof fn nobody_as_far_is_left_out(
+  outliers: [Average],
+  averages: [Average],
+  scores: [List<Score?>],
+) {
+  require are_fair(averages, scores)
+  require every judge, row in scores {
+    if scored_count(judge, row) > 0 { has_judge(averages, judge) }
+  }
+
+  require every named in outliers {
+    averages.has(named) and every other in averages {
+      if other.score <= named.score { outliers.has(other) }
+    }
+  }
+
+  claim has_all_as_far(outliers, scores)
 }
