@@ -20,6 +20,17 @@ test "a spreadsheet's marks, quotes, spaces and empty rows are understood" {
     == Show { judges: ["Zoë", "Lee, B"], entries: ["Rose", "Iris"], rankings: [[1, 2], [2, 1]] }
 }
 
+test "spaces around a cell are ignored, whether or not it's quoted" {
+  (before, after, quote) = (each("", " ", "\t "), each("", " "), each("", "\""))
+  rows: List<List<Text>> = [["Entry", "Ann", "Bo"], ["Rose", "1", "2"], ["Iris", "2", "1"]]
+  lines = rows.map(row => row.map(cell => "{before}{quote}{cell}{quote}{after}").join(","))
+  cards = each("", byte_order_mark) + lines.join(each("\n", "\r\n")) + each("", "\n".repeat(80))
+  expect parse(cards)
+    == Show { judges: ["Ann", "Bo"], entries: ["Rose", "Iris"], rankings: [[1, 2], [2, 1]] }
+}
+
+expect parse("Entry, Ann, \"Lee, B\"\nRose, 1, 2\nIris, 2, 1\n").judges == ["Ann", "Lee, B"]
+
 expect parse("Entry,A\u{1b}[2J,B\nRose,1,1\nIris,2,2").judges[0] == "A\u{fffd}[2J"
 
 test "mistakes in the header" {
