@@ -10,7 +10,8 @@ const corner_label = "Entry"
 
 pub fn parse(bytes: [u8]) -> Show {
   text = bytes.utf8() else fail Mistake { line: first_line_not_utf8(bytes), problem: :not_utf8 }
-  var reader = csv.reader(text, ',')
+  strict = csv.repair(text, ',', csv.Leniency { trim_around_quotes: true })
+  var reader = csv.reader(strict, ',')
   read_show(edit reader) catch e {
     match e {
       csv.ParseError(error) => fail Mistake { line: error.line, problem: :not_csv(error.kind) }

@@ -13,6 +13,7 @@ const byte_order_mark = "\u{feff}"
 const ends_bare_cell = ascii_set(",\"\r\n")
 const ends_quoted_cell = ascii_set("\"\r\n")
 const short_name_size = 32
+const spaces_allowed = csv.Leniency { trim_around_quotes: true }
 
 pub data Show { judges: List<Text>, entries: List<Text>, rankings: Rankings }
   where judges.size >= 2,
@@ -289,7 +290,8 @@ fn Parser.read_rows(edit self, text: Str) {
     none
   }
 
-  var reader = csv.reader(if marked is some(longer) { longer } else { text }, ',')
+  strict = csv.repair(if marked is some(longer) { longer } else { text }, ',', spaces_allowed)
+  var reader = csv.reader(strict, ',')
   {
     while next_row(edit reader) {
       if @judges.is_empty() {

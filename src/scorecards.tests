@@ -95,6 +95,10 @@ const odd_names: List<Text> = [
   "\"a,b\"",
   "\"a\"\"b\"",
   "\"a\" ",
+  " \"rose 1\"",
+  " \"a,\nb\" ",
+  " \"a",
+  "\u{feff} \"a\"",
   "\"a\rb\"",
   "\"\"",
   "\"a",
@@ -221,6 +225,8 @@ const scraps: List<Text> = [
   "\r\n",
   "\"",
   "\"\"",
+  " \"",
+  "\" ",
   " ",
   "0",
   "9",
