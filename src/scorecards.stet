@@ -139,12 +139,12 @@ inline fn Parser.read_simple_row(edit self, bytes: [u8], start: Size) -> Size? {
     @places == old @places and @names == old @names and @lines_read == old @lines_read
   }
 
-  // Otherwise it's one line, whose name is new, and whose numbers are the new entry's places.
+  // Otherwise it's one line, whose first cell is a new name, and the rest are the entry's places.
   claim if result is some(next_line) {
     @places.extends(old @places)
       and @lines_read == old @lines_read + 1
       and any comma in start..next_line {
-        is_one_line(bytes[start..comma])
+        is_one_cell(bytes[start..comma])
           and adds_name(@names, old @names, bytes[start..comma], @lines_read)
           and spells(
             bytes,
@@ -180,8 +180,18 @@ inline fn Parser.read_simple_row(edit self, bytes: [u8], start: Size) -> Size? {
   next_line
 }
 
-spec fn is_one_line(cell: [u8]) -> Bool {
-  every byte in cell { byte != '\n' and byte != '\r' }
+// True if it's on one line, and any comma is inside quotes, so that it can't swallow a place.
+spec fn is_one_cell(cell: [u8]) -> Bool {
+  is_quoted = cell.size >= 2 and cell[0] == '"' and cell[cell.size - 1] == '"'
+  every k, byte in cell {
+    byte != '\n'
+      and byte != '\r'
+      and if is_quoted {
+        byte != '"' or k == 0 or k == cell.size - 1
+      } else {
+        byte != ',' and byte != '"'
+      }
+  }
 }
 
 // True if the cell's key has been added. A name of plain ASCII only needs to be put in lower case.
@@ -239,7 +249,7 @@ inline fn is_simple(byte: u8) -> Bool { (byte -% ' ' < 95) & (byte != ',') & (by
 // Returns none unless a comma follows the cell, and it has no line break or quote inside it.
 fn first_cell_size(line: [u8]) -> Size? {
   claim if result is some(size) {
-    size < line.size and line[size] == ',' and is_one_line(line[..size])
+    size < line.size and line[size] == ',' and is_one_cell(line[..size])
   }
 
   var size = try line.find_in(ends_bare_cell)
