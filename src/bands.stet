@@ -96,6 +96,7 @@ pub inline fn differences(first: BandBits, second: BandBits) -> Bits {
   for k in 0..words { is_odd[k] = first[0][k] ^ second[0][k] }
 
   for pair in 0..band_size / 2 - 1 {
+    // Each pass takes two more rows into every word's count.
     invariant every k in 0..words {
       is_counted_to(first, second, 2 * pair, k, is_odd[k], count[k])
     }

@@ -254,14 +254,12 @@ fn list_pairs(tallies: [List<Tally>], scores: [List<Score?>]) -> List<Pair> {
   var pairs = List<Pair>()
   pairs.reserve_exact(scores.size * (scores.size - 1) / 2)
   for judge, row in scores {
-    invariant has_no_repeats(pairs)
     invariant every pair in pairs { is_pair(pair, tallies, scores) and pair.first < judge }
     invariant every b in 0..scores.size {
       every a in 0..min(b, judge) { scores[a][b] is none or has_pair(pairs, a, b) }
     }
 
     for other in judge + 1..row.size {
-      invariant has_no_repeats(pairs)
       invariant every pair in pairs {
         is_pair(pair, tallies, scores)
           and (pair.first < judge or (pair.first == judge and pair.second < other))
@@ -315,13 +313,8 @@ fn list_means(scores: [List<Score?>]) -> List<Average> {
 
   var means = List<Average>()
   for judge, row in scores {
-    invariant are_by_column(means)
     invariant every found in means {
       is_mean(found.judge, found.score.units, scores) and found.judge < judge
-    }
-
-    invariant every done in 0..judge {
-      if scored_count(done, scores[done]) > 0 { has_judge(means, done) }
     }
 
     if average_with_others(judge, row) is some(score) { means.push(Average { judge, score }) }

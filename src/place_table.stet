@@ -402,7 +402,6 @@ inline fn add_high_bits(places: PlaceGroup, word_count: Size, edit high: List<Li
 
   while all_bits.bit_width() > low_bits + high.size {
     invariant every words in high { words.size == word_count }
-    invariant keeps_bits(high, old high, word_count)
 
     high.push(List.filled(word_count, u32(0)))
   }

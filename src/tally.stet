@@ -115,6 +115,8 @@ pub proof fn judges_can_swap(first: [Place], second: [Place]) {
 
   swapped_counts(first, second, :alike, first.size)
   swapped_counts(first, second, :reversed, first.size)
+
+  // A tie that both judges made is nobody's own, so it stays where it is too.
   swapped_counts(first, second, :tied_by_both, first.size)
 
   // These are the two counts that change places.

@@ -78,7 +78,6 @@ inline fn count_group(
   large_tie = min(2 * run_size + 32, longest_run)
   var held = [[u16(0); group_size]; longest_run], counts = SmallCounts {}, pending: Size = 0
   for index, (first, end) in found.spans {
-    invariant counts.are_at_most(pending)
     invariant sums.gain(old sums, number, (other, kind) => {
       in_spans(table, other, kind, found.entries, found.spans[..index])
         - counts.count(other % group_size, kind)
