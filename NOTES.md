@@ -6,6 +6,15 @@
 - The spec asks for counting by SIMD comparisons of one entry with many, so tuning kept that method,
   and the time still grows with the square of the entries. A count that sorts would be much quicker
   for tens of thousands of entries. Would it be acceptable for shows that large?
+- Should there be a limit on the judges, and on an invented show? The spec gives none, so there's
+  none, and a show that's too large uses up the machine's memory. A sheet of 20,000 entries that's
+  turned on its side would do that, and so would `invent --entries 2147483647`. More than 16,777,216
+  judges is a panic. A limit would refuse all those at once, with a plain message.
+- Should an entry called "Entry" be refused? If the judges' names are numbers, a repeated header
+  such as `Entry,1,2,3` is counted as one more entry, with no warning. So is a row of totals.
+- Should a name with a line break in it be refused? It's valid CSV, so it's taken. But then a stray
+  quote before one name and another after a later name join the rows between into one entry, with no
+  warning. The report's count of entries is the only sign.
 
 ## Rules that must always hold
 1. The tallies are exactly those that I'd get by going through the pairs of entries one by one.

@@ -40,6 +40,7 @@ Furthest from the rest
 
 `invent` takes `--judges`, `--entries` and `--seed`. The exit code is 1 for a mistake in the
 scorecards, 2 for a wrong command or an unreadable file, and 3 if the output couldn't be written.
+It's 102 if memory runs out, and 141 if the output's pipe is closed early.
 
 ## Scorecards
 They're one CSV file, in UTF-8. The first row is `Entry` and the judges' names. Each other row is an
@@ -92,7 +93,9 @@ The whole report for an invented show of 30 judges, on four cores:
 | 250,000 | 6.6 s | | 28 MB |
 
 The time grows with the square of the entries. A large show takes up to four times as long if the
-judges don't agree and one of them uses more than 65,535 different places.
+judges don't agree and one of them uses more than 65,535 different places. It can take five to ten
+times as long if one judge uses tens of thousands of places while the others have very large ties.
+Memory grows with the square of the judges: 0.6 GB for 2,000, and 3.7 GB for 5,000.
 
 ## What's proved, and what's tested
 The proofs are about runs that give an answer. That the program doesn't crash or hang is only
@@ -124,20 +127,22 @@ tested, and an index or a sum that the compiler couldn't prove safe is checked a
 
 **Proved of the reader, one row at a time.** A usual row is read with SIMD, and any other by the CSV
 library. By either route:
-- A row that's taken has one whole number for each judge. The table gets exactly those numbers, in
-  that order, and the earlier entries keep theirs. For the CSV route, this starts from the cells that
-  the library found.
-- A row is never taken if an earlier one had the same key, which is its name trimmed and in lower
-  case. The CSV route then refuses it, with the line that was recorded for the earlier one.
+- A row that's taken has a name and one whole number for each judge. The table gets exactly those
+  numbers, in that order, and the earlier entries keep theirs. For the CSV route, this starts from
+  the cells that the library found.
+- A row is never taken if an earlier one had the same key, which is what names are compared by. The
+  CSV route then refuses it, with the line that was recorded for the earlier one.
 - A row that isn't taken adds no place and no name.
 
-**Only tested in the reader:** that the whole file is cut into the right rows, and each is read once,
-whatever pieces it arrives in; that both routes give a name the same key; that good scorecards are
-accepted; the header; and the other refusals, with their wording and line numbers. The tests hold the
-reader to a plain one, on generated and damaged scorecards, cut at any point.
+**Only tested in the reader:** that the whole file is cut into the right rows, and each is read
+once, whatever pieces it arrives in; that names which differ only in case or spaces get the same
+key, by either route; that good scorecards are accepted; the header; and the other refusals, with
+their wording and line numbers. The tests hold the reader to a plain one, on generated and damaged
+scorecards, cut at any point.
 
 **Also only tested:** the wording and layout of the report and of `tallies`, including that they
-print the numbers which were worked out; the exit codes; and inventing shows.
+print the numbers which were worked out; the order of the closest pairs and of the furthest judges;
+the exit codes; and inventing shows.
 
 The tests also compare the count with the plain one, with the limits lowered so that small generated
 shows are counted as large ones. Scripts check the built program against an independent count in
