@@ -83,6 +83,18 @@ test "a name may run over several lines" {
     == "line 7: the entry \"lily\" is also on line 6"
 }
 
+const unclosed = "a quote isn't closed on this line, and a cell can't hold a line break"
+
+test "two stray quotes don't join the rows between them" {
+  expect refusal("Entry,Ann,Bob,Cy\n\"Peace rose,1,1,4\nIris,2,2,3\nFern 12\",3,4,1\nLily,4,3,2\n")
+    == "line 2: {unclosed}"
+}
+
+test "a stray quote isn't blamed on a later line" {
+  expect refusal("Entry,Ann,Bob\nRose,1,1\n\"Iris,2,2\nLily,3,3\n\"Fern, tall\",4,4\n")
+    == "line 3: {unclosed}"
+}
+
 const odd_names: List<Text> = [
   "",
   " ",
