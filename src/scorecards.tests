@@ -265,3 +265,42 @@ test "damaged scorecards get the plain reader's answer, in any pieces" (piece_si
   sizes = piece_sizes.map(size => Int(size)) + [sim.one_of([0, cards.size])]
   expect answer_in_pieces(cards, input_size, sizes) == plain_answer(cards)
 }
+
+// Makes the lines of scorecards in which any cell may have a quote at either end, or at both.
+fn lines_with_quotes() -> List<Text> {
+  var rows: List<List<Text>> = [["Entry", "Ann", "Bo"]]
+  for entry in 0..Sim.below(20) {
+    rows.push(if Sim.below(8) == 0 { ["", " ", ""] } else { ["Rose {entry}", "1", "{entry + 1}"] })
+  }
+
+  column = sim.one_of([0, 0, 1, 2])
+  for _ in 0..=Sim.below(2) {
+    opening = Sim.below(rows.size)
+    closing = sim.one_of([opening, Sim.below(rows.size)])
+    rows[opening][column].insert(0, sim.one_of(["\"", " \""]))
+    rows[closing][column].add(sim.one_of(["\"", "\" ", ""]))
+  }
+
+  ending = sim.one_of(["\n", "\r\n"])
+  rows.map(row => row.join(",") + ending)
+}
+
+fn mistake_on_a_line(lines: [Text]) -> Mistake? {
+  :refused(mistake) = answer_in_pieces(lines.join(""), none, []) else return none
+  if mistake.line is none { none } else { mistake }
+}
+
+// This doesn't use the plain reader, which could share a belief about where a row ends.
+test "each line is one row, whatever the other lines hold" (piece_sizes: List<u8>) {
+  lines = lines_with_quotes()
+  match answer_in_pieces(lines.join(""), none, piece_sizes.map(size => Int(size))) {
+    :read(_, rankings) =>
+      expect rankings[0].size == lines[1..].count(line => not is_empty_row(line))
+    :refused(mistake) => if mistake.line is some(line) {
+      expect mistake_on_a_line(lines[..line]) == mistake
+      expect mistake_on_a_line(lines[..line - 1]) is none
+    }
+  }
+}
+
+fn is_empty_row(line: Str) -> Bool { line.bytes.all(byte => byte is ',' | '"' or byte.is_space()) }
