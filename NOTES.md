@@ -12,9 +12,6 @@
   judges is a panic. A limit would refuse all those at once, with a plain message.
 - Should an entry called "Entry" be refused? If the judges' names are numbers, a repeated header
   such as `Entry,1,2,3` is counted as one more entry, with no warning. So is a row of totals.
-- Should a name with a line break in it be refused? It's valid CSV, so it's taken. But then a stray
-  quote before one name and another after a later name join the rows between into one entry, with no
-  warning. The report's count of entries is the only sign.
 
 ## Rules that must always hold
 1. The tallies are exactly those that I'd get by going through the pairs of entries one by one.
@@ -24,11 +21,14 @@
 5. No pair that's left out of the closest pairs agrees as well as one that's named.
 6. Nobody is singled out as furthest from the rest while another judge is as far, or further.
 7. A scorecard with a mistake in it is refused, and I'm told where. Nothing is guessed.
+8. When scorecards are accepted, each line below the header, other than an empty row, is exactly one
+   entry. That's so however long the file is, and wherever the line is in it.
 
 ## Other rules that a user would notice
 - Two judges, or two entries, can't have names that differ only in case or in the spaces around them.
 - Spaces around a cell, empty rows and a byte-order mark are ignored. `Entry` can be in any case.
 - Only commas separate cells, and a place such as 2.5 is refused.
+- A line ends with LF or CR LF. A CR alone doesn't end one, and is refused unless it's inside quotes.
 - Only the first mistake is reported, and then no results are printed. Text that isn't UTF-8 is
   reported ahead of any other mistake, wherever it is.
 - A control character in a name is shown as U+FFFD.

@@ -56,6 +56,8 @@ Parrot tulip,3,3,3
 A place is a whole number from 1 to 2,147,483,647, and equal places are a tie. Only their order
 matters, so 1, 1, 3 means the same as 1, 1, 2.
 
+Each row is one line. A cell may be quoted, but it's refused if the quote isn't closed on that line.
+
 ## Scores
 Two judges put each pair of entries *alike*, or *reversed*, or one or both of them tied it. Their
 score is tau-b, which corrects for ties:

@@ -10,7 +10,8 @@ const corner_label = "Entry"
 
 pub fn parse(bytes: [u8]) -> Show {
   text = bytes.utf8() else fail Mistake { line: first_line_not_utf8(bytes), problem: :not_utf8 }
-  strict = csv.repair(text, ',', csv.Leniency { trim_around_quotes: true })
+  strict =
+    csv.repair(cut_after_unpaired_quote(text), ',', csv.Leniency { trim_around_quotes: true })
   var reader = csv.reader(strict, ',')
   read_show(edit reader) catch e {
     match e {
@@ -19,6 +20,13 @@ pub fn parse(bytes: [u8]) -> Show {
       Mistake(mistake) => fail mistake
     }
   }
+}
+
+// A good line's quotes come in pairs. Nothing after any other line may close its quote.
+fn cut_after_unpaired_quote(text: Str) -> Text {
+  lines = text.split('\n').list()
+  last = lines.find_where(line => line.count("\"") % 2 == 1) else return text
+  lines[..last + 1].join("\n")
 }
 
 fn first_line_not_utf8(bytes: [u8]) -> Size? {

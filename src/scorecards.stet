@@ -44,6 +44,8 @@ pub type Problem =
 pub fn Mistake.message(self) -> Text {
   reason = match @problem {
     :not_utf8 => "this isn't UTF-8 text. Save the scorecards as CSV in UTF-8"
+    :not_csv(:unclosed_quote) =>
+      "a quote isn't closed on this line, and a cell can't hold a line break"
     :not_csv(kind) => "{kind.message()}"
     :no_header =>
       "the first row must be \"{corner_label}\" and the judges' names, with commas between"
@@ -96,7 +98,7 @@ pub fn Parser.new(input_size: Size?) -> Parser { Parser { input_size } }
 
 // Reads as many lines as it can, and returns how many bytes they took. Pass the rest again, with
 // whatever follows it. It leaves a line that's too near the end to read quickly. It also leaves one
-// that has a mistake or ends inside quotes, since only `finish` can tell what those come to.
+// that has a mistake, since only `finish` can tell whether all the rest is UTF-8.
 pub fn Parser.read_lines(edit self, bytes: [u8]) -> Size {
   var at: Size = 0
   loop {
@@ -104,8 +106,7 @@ pub fn Parser.read_lines(edit self, bytes: [u8]) -> Size {
     end = at + (bytes[at..].find('\n') else break) + 1
     if end + simple_places.margin > bytes.size { break }
     text = bytes[at..end].utf8() else break
-    @read_rows(text) catch _ { break }
-    @lines_read += 1
+    @read_line(text) catch _ { break }
     at = end
   }
 
@@ -277,10 +278,15 @@ fn full_key(cell: [u8]) -> Text? {
 
 // Reads all the rest of the input.
 pub fn Parser.finish(take self, rest: [u8]) -> Scorecards {
-  text = rest.utf8()
+  var text = rest.utf8()
     else fail Mistake { line: @lines_read + first_line_not_utf8(rest), problem: :not_utf8 }
 
-  @read_rows(text)
+  while text.find('\n') is some(end) {
+    @read_line(text[..end + 1])
+    text = text[end + 1..]
+  }
+
+  @read_line(text)
   if @judges.is_empty() { fail Mistake { line: none, problem: :no_header } }
   if @places.entry_count < 2 { fail Mistake { line: none, problem: :too_few_entries } }
   Scorecards { judges: take @judges, places: take @places }
@@ -291,8 +297,11 @@ fn first_line_not_utf8(bytes: [u8]) -> Size {
   bytes[..at].count(byte => byte == '\n') + 1
 }
 
-// Reads the text that follows the lines read so far. A row with a mistake changes nothing.
-fn Parser.read_rows(edit self, text: Str) {
+// Reads the next line, with its ending if it has one. A line with a mistake changes nothing.
+fn Parser.read_line(edit self, text: Str) {
+  // The CSV reader never sees a second line, so no quote can join it to this one.
+  proved require every at in 0..text.size - 1 { text[at] != '\n' }
+
   // The CSV reader drops a byte-order mark at its start, so give it a spare one after line 1.
   marked = if @lines_read > 0 and text.starts_with(byte_order_mark) {
     byte_order_mark + text
@@ -302,23 +311,19 @@ fn Parser.read_rows(edit self, text: Str) {
 
   strict = csv.repair(if marked is some(longer) { longer } else { text }, ',', spaces_allowed)
   var reader = csv.reader(strict, ',')
+  line = @lines_read + 1
   {
-    while next_row(edit reader) {
-      if @judges.is_empty() {
-        @read_header(reader.row)
-      } else {
-        @read_entry(reader.row, @lines_read + reader.line)
-      }
+    if reader.next() and not is_empty_row(reader.row) {
+      if @judges.is_empty() { @read_header(reader.row) } else { @read_entry(reader.row, line) }
     }
   } catch e {
     match e {
-      csv.ParseError(error) => fail Mistake {
-        line: @lines_read + error.line,
-        problem: :not_csv(error.kind),
-      }
-      Problem(problem) => fail Mistake { line: @lines_read + reader.line, problem }
+      csv.ParseError(error) => fail Mistake { line, problem: :not_csv(error.kind) }
+      Problem(problem) => fail Mistake { line, problem }
     }
   }
+
+  @lines_read = line
 }
 
 fn Parser.read_header(edit self, row: [Text]) {
@@ -380,14 +385,8 @@ spec fn is_number(digits: [u8], number: Int) -> Bool {
     and number == value_of_digits(digits, 10)
 }
 
-// A spreadsheet saves an empty row as a line of commas, which this skips.
-fn next_row(edit reader: csv.Reader) -> Bool {
-  while reader.next() {
-    if reader.row.any(cell => not unicode.trim(cell).is_empty()) { return true }
-  }
-
-  false
-}
+// A spreadsheet saves an empty row as a line of commas.
+fn is_empty_row(row: [Text]) -> Bool { row.all(cell => unicode.trim(cell).is_empty()) }
 
 // The label in the corner keeps a first entry from being taken for a missing header.
 fn read_judges(header: [Text]) -> List<Text> {

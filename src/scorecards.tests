@@ -2,6 +2,8 @@ import sim
 import ./helpers { parse, rankings_in }
 import ./plain_scorecards
 
+const unclosed = "a quote isn't closed on this line, and a cell can't hold a line break"
+
 fn refusal(bytes: [u8], piece_size: Int = 4096) -> Text {
   _ = parse(bytes, piece_size) catch mistake { return mistake.message() }
   "accepted"
@@ -50,7 +52,7 @@ test "mistakes in an entry's row" {
   expect refusal(start + "Iris,2") == "line 3: found 1 place for 2 judges"
   expect refusal(start + "Iris,2,1,3") == "line 3: found 3 places for 2 judges"
   expect refusal(start + "Iris,2,") == "line 3: Bo gave this entry no place"
-  expect refusal(start + "\"Iris,2,1") == "line 3: a quote isn't closed"
+  expect refusal(start + "\"Iris,2,1") == "line 3: {unclosed}"
   expect refusal(concat([start, "Ir", [0xed], "s,2,1"]))
     == "line 3: this isn't UTF-8 text. Save the scorecards as CSV in UTF-8"
 }
@@ -78,12 +80,23 @@ test "text that isn't UTF-8 is reported ahead of an earlier mistake" {
     .starts_with("line 4: this isn't UTF-8")
 }
 
-test "a name may run over several lines" {
+test "a name can't run over several lines" {
   expect refusal("Entry,A,B\nIris,1,2\n\n\"Red\nrose\",1,2\nLily,1,2\nlily,2,1\n", each(1, 4096))
-    == "line 7: the entry \"lily\" is also on line 6"
+    == "line 4: {unclosed}"
 }
 
-const unclosed = "a quote isn't closed on this line, and a cell can't hold a line break"
+test "a quote has to be closed in the header, in a place and in an empty row, whatever follows" {
+  rest = each("", "\n", "\r\n", "\n\"\nLily,3,3", "\r\n\",3\r\nLily,3,3" + "\n".repeat(80))
+  expect refusal("Entry,Ann,\"Bo{rest}") == "line 1: {unclosed}"
+  row = each("Iris,2,\"1", "Iris, \"2", "\"Iris 12\"\",2,1", ",,\"")
+  expect refusal("Entry,Ann,Bo\nRose,1,2\n{row}{rest}") == "line 3: {unclosed}"
+}
+
+test "an unclosed quote comes after an earlier mistake, and after text that isn't UTF-8" {
+  expect refusal("Entry,A,B\nRose,1\n\"Iris,1,2\n") == "line 2: found 1 place for 2 judges"
+  expect refusal(concat(["Entry,A,B\n\"Rose,1,2", "\n".repeat(80), [0xff]]), each(1, 4096))
+    .starts_with("line 82: this isn't UTF-8")
+}
 
 test "two stray quotes don't join the rows between them" {
   expect refusal("Entry,Ann,Bob,Cy\n\"Peace rose,1,1,4\nIris,2,2,3\nFern 12\",3,4,1\nLily,4,3,2\n")
@@ -294,8 +307,7 @@ fn mistake_on_a_line(lines: [Text]) -> Mistake? {
 test "each line is one row, whatever the other lines hold" (piece_sizes: List<u8>) {
   lines = lines_with_quotes()
   match answer_in_pieces(lines.join(""), none, piece_sizes.map(size => Int(size))) {
-    :read(_, rankings) =>
-      expect rankings[0].size == lines[1..].count(line => not is_empty_row(line))
+    :read(_, rankings) => expect rankings[0].size == lines[1..].count(line => not has_no_text(line))
     :refused(mistake) => if mistake.line is some(line) {
       expect mistake_on_a_line(lines[..line]) == mistake
       expect mistake_on_a_line(lines[..line - 1]) is none
@@ -303,4 +315,4 @@ test "each line is one row, whatever the other lines hold" (piece_sizes: List<u8
   }
 }
 
-fn is_empty_row(line: Str) -> Bool { line.bytes.all(byte => byte is ',' | '"' or byte.is_space()) }
+fn has_no_text(line: Str) -> Bool { line.bytes.all(byte => byte is ',' | '"' or byte.is_space()) }
