@@ -3,6 +3,7 @@ import ./helpers { parse, rankings_in }
 import ./plain_scorecards
 
 const unclosed = "a quote isn't closed on this line, and a cell can't hold a line break"
+const called_entry = "an entry can't be called \"Entry\". Is the first row repeated here?"
 
 fn refusal(bytes: [u8], piece_size: Int = 4096) -> Text {
   _ = parse(bytes, piece_size) catch mistake { return mistake.message() }
@@ -106,6 +107,17 @@ test "two stray quotes don't join the rows between them" {
 test "a stray quote isn't blamed on a later line" {
   expect refusal("Entry,Ann,Bob\nRose,1,1\n\"Iris,2,2\nLily,3,3\n\"Fern, tall\",4,4\n")
     == "line 3: {unclosed}"
+}
+
+test "a repeated header isn't counted as an entry" {
+  expect refusal("Entry,1,2,3\nRose,1,2,1\nIris,2,1,2\nEntry,1,2,3\nTulip,3,3,3\nLily,4,4,4\n")
+    == "line 4: {called_entry}"
+}
+
+test "a repeated header is reported ahead of its places" {
+  places = each(",Ann,Bob", "", ",1", ",1,", ",1,2,3")
+  expect refusal("Entry,Ann,Bob\nRose,1,1\nIris,2,2\n\n\" ENTRY \"{places}\nLily,3,3\n")
+    == "line 5: {called_entry}"
 }
 
 const odd_names: List<Text> = [
