@@ -94,6 +94,9 @@ pub type Parser {
   // Whichever route reads it, no entry gets into the table without a key that no other has.
   claim @places.entry_count == @names.count and (@names.count == 0 or not @judges.is_empty())
 
+  // Nor is any of them called "Entry", as a repeated header would be.
+  claim @names.line_for("entry") is none
+
 pub fn Parser.new(input_size: Size?) -> Parser { Parser { input_size } }
 
 // Reads as many lines as it can, and returns how many bytes they took. Pass the rest again, with
