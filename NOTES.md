@@ -10,8 +10,6 @@
   none, and a show that's too large uses up the machine's memory. A sheet of 20,000 entries that's
   turned on its side would do that, and so would `invent --entries 2147483647`. More than 16,777,216
   judges is a panic. A limit would refuse all those at once, with a plain message.
-- Should an entry called "Entry" be refused? If the judges' names are numbers, a repeated header
-  such as `Entry,1,2,3` is counted as one more entry, with no warning. So is a row of totals.
 
 ## Rules that must always hold
 1. The tallies are exactly those that I'd get by going through the pairs of entries one by one.
@@ -22,7 +20,8 @@
 6. Nobody is singled out as furthest from the rest while another judge is as far, or further.
 7. A scorecard with a mistake in it is refused, and I'm told where. Nothing is guessed.
 8. When scorecards are accepted, each line below the header, other than an empty row, is exactly one
-   entry. That's so however long the file is, and wherever the line is in it.
+   entry, and none is called "Entry". That's so however long the file is, and wherever the line is
+   in it.
 
 ## Other rules that a user would notice
 - Two judges, or two entries, can't have names that differ only in case or in the spaces around them.

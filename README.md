@@ -58,6 +58,9 @@ matters, so 1, 1, 3 means the same as 1, 1, 2.
 
 Each row is one line. A cell may be quoted, but it's refused if the quote isn't closed on that line.
 
+An entry can't be called `Entry`, in any case, since that's probably the first row repeated. A row
+of totals can't be told from an entry, so it's counted as one. Take it out first.
+
 ## Scores
 Two judges put each pair of entries *alike*, or *reversed*, or one or both of them tied it. Their
 score is tau-b, which corrects for ties:

@@ -23,6 +23,19 @@ test "tallies prints a row for each pair of judges, from a file or a pipe" with 
   })
 }
 
+test "every line but an empty row is counted, even a row of totals" with scenarios {
+  input = "Entry,Ann,Bob\r\nEntry 1,1,2\r\n\r\nRe-entry,2,1\r\n,,\r\n"
+    + " \"Fern, 12\"\" pot\" ,3,\"3\"\r\nTotal,4,\"3\""
+  expected = """
+    First judge,Second judge,Alike,Reversed,First tied,Second tied,Both tied,Tau
+    Ann,Bob,4,1,0,1,0,0.547722557
+
+    """
+  with_tool(() => {
+    expect run_command("tallies -", input: input) == CommandResult { stdout: expected }
+  })
+}
+
 test "report prints the report" with scenarios {
   with_tool(() => {
     expect run_command("report cards.csv")

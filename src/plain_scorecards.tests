@@ -44,6 +44,7 @@ fn read_show(edit reader: csv.Reader) -> Show {
     name = clean(reader.row[0])
     if name.is_empty() { fail Problem.unnamed_entry }
     key = unicode.name_key(reader.row[0])
+    if key == unicode.name_key(corner_label) { fail Problem.repeated_header }
     if lines_by_entry.get(key) is some(line) { fail Problem.repeated_entry(name, line) }
     lines_by_entry[key] = reader.line
     entries.push(name)

@@ -9,6 +9,7 @@ import ./simple_places { SimplePlaces, spells }
 import ./tally { Place }
 
 const corner_label = "Entry"
+const corner_key = "entry"  // the label, as names are compared
 const byte_order_mark = "\u{feff}"
 const ends_bare_cell = ascii_set(",\"\r\n")
 const ends_quoted_cell = ascii_set("\"\r\n")
@@ -36,6 +37,7 @@ pub type Problem =
   | repeated_judge(Text)
   | too_few_entries
   | unnamed_entry
+  | repeated_header
   | repeated_entry(Text, first_line: Size)
   | wrong_place_count(found: Size, judges: Size)
   | missing_place(judge: Text)
@@ -54,6 +56,8 @@ pub fn Mistake.message(self) -> Text {
     :repeated_judge(name) => "two judges are called \"{name}\""
     :too_few_entries => "it takes at least two entries to compare rankings"
     :unnamed_entry => "the entry has no name"
+    :repeated_header =>
+      "an entry can't be called \"{corner_label}\". Is the first row repeated here?"
     :repeated_entry(name, first_line) => "the entry \"{name}\" is also on line {first_line}"
     :wrong_place_count(found, judges) => "found {found.with_noun("place")} for {judges} judges"
     :missing_place(judge) => "{judge} gave this entry no place"
@@ -244,7 +248,7 @@ inline fn add_short_name(window: [u8], size: Size, line: Size, edit names: Entry
 
   var key = [u8(0); short_name_size]
   for k in 0..short_name_size { key[k] = window[k].lower_ascii() }
-  names.add(key[..size], line)
+  key[..size] != corner_key.bytes and names.add(key[..size], line)
 }
 
 // True for printable ASCII that means nothing in CSV.
@@ -271,7 +275,7 @@ fn add_name(cell: [u8], line: Size, edit names: EntryNames) -> Bool {
 
   key = full_key(cell) else return false
   proof entry_names.text_has_no_separator(key)
-  names.add(key, line)
+  key != corner_key and names.add(key, line)
 }
 
 fn full_key(cell: [u8]) -> Text? {
@@ -364,6 +368,7 @@ fn Parser.read_entry(edit self, row: [Text], line: Size) {
   name = clean(row[0])
   if name.is_empty() { fail Problem.unnamed_entry }
   key = unicode.name_key(row[0])
+  if key == corner_key { fail Problem.repeated_header }
   proof entry_names.text_has_no_separator(key)
   if @names.line_of(key) is some(first_line) { fail Problem.repeated_entry(name, first_line) }
 

@@ -120,12 +120,29 @@ test "a repeated header is reported ahead of its places" {
     == "line 5: {called_entry}"
 }
 
+test "no entry is called Entry, however that's written and whichever route reads it" {
+  name = each("Entry", "eNTRY", " entry", "\"Entry\"", " \"\tEntry\" ", "\u{3000}Entry\u{a0}")
+  var rows: List<Text> = ["Entry,1,2", "Rose,1,2", "Iris,2,1"]
+  at = each(1..=3)
+  rows.insert(at, "{name}{" ".repeat(each(0, 40))},1,2")
+  expect refusal(rows.join("\n") + each("", "\n".repeat(80))) == "line {at + 1}: {called_entry}"
+}
+
+test "a name may have Entry in it, and a judge may be called that" {
+  name = each("Entry 1", "Re-entry", "Entr", "Entrys", "Éntry")
+  expect parse("Entry,Entry,Bo\nRose,1,2\n{name},2,1" + each("", "\n".repeat(80))).entries
+    == ["Rose", name]
+}
+
 const odd_names: List<Text> = [
   "",
   " ",
   "Rose 1",
   "rose 1 ",
   " ROSE 2",
+  "Entry",
+  "\"eNTRY \"",
+  "Entry 1",
   "Zoë",
   "ZOE\u{308}",
   "\" rose 1\"",

@@ -34,6 +34,13 @@ expect_text err 'line 80002: the entry "ROSE 9" is also on line 10'
 cat long.csv | expect_exit 1 "$PROGRAM" tallies -
 expect_text err 'line 80002: the entry "ROSE 9" is also on line 10'
 
+# So are a repeated header and two stray quotes, far into the file.
+sed '50000s/.*/Entry,1,2/' long.csv | expect_exit 1 "$PROGRAM" report -
+expect_text err "line 50000: an entry can't be called"
+sed -e '50000s/^/"/' -e '70000s/,/",/' long.csv > quotes.csv
+expect_exit 1 "$PROGRAM" report quotes.csv
+expect_text err "line 50000: a quote isn't closed on this line"
+
 expect_exit 2 "$PROGRAM" tallies missing
 expect_text err 'no such file or folder'
 
