@@ -58,6 +58,29 @@ test "a mistake in the scorecards exits with 1, and prints no results" with scen
   })
 }
 
+test "more than 1,000 judges are refused" with scenarios {
+  header = "Entry" + List.filled_by(1001, i => ",J{i + 1}").join("")
+  message = "found 1,001 judges, but the most is 1,000. Judges go across, and entries go down"
+  with_tool(() => {
+    var input = copy header
+    for entry in 1..=2 {
+      input.add("\nRose {entry}" + ",{entry}".repeat(1001))
+      for command in ["report -", "tallies -"] {
+        expect run_command(command, input: input)
+          == CommandResult { exit_code: 1, stderr: "judges: line 1: {message}\n" }
+      }
+    }
+  })
+}
+
+test "invent refuses more than 1,000 judges" with scenarios {
+  with_tool(() => {
+    refused = run_command("invent --judges 1001 --entries 2")
+    expect refused.exit_code == 2 and refused.stdout.is_empty()
+    expect refused.stderr == "judges: --judges must be 2 to 1,000 (see --help)\n"
+  })
+}
+
 test "a missing file or a wrong command exits with 2" with scenarios {
   with_tool(() => {
     expect run_command("tallies x")
