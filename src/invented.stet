@@ -1,15 +1,19 @@
 // Makes up a show, for trying the program at any size.
 import random
-import ./scorecards { Show }
+import ./scorecards { Show, max_judges }
 import ./tally { Place }
 
 pub type Count = Int where 2 <= it <= 2_147_483_647  // There has to be a Place for the last entry.
+
+pub const max_places = 10_000_000  // judges times entries
 
 const flowers: List<Text> = ["Rose", "Dahlia", "Iris", "Peony", "Tulip", "Lily", "Aster", "Orchid"]
 
 // Each entry has a true merit, which each judge marks with more or less error. One judge also likes
 // what the others don't.
 pub fn show(judge_count: Count, entry_count: Count, seed: Int) -> Show {
+  proved require judge_count <= max_judges and judge_count * entry_count <= max_places
+
   var rng = random.new(seed)
   merits = List.filled_by(entry_count, _ => rng.below(1000))
   contrarian = rng.below(judge_count)

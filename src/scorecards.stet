@@ -8,6 +8,8 @@ import ./place_table { PlaceTable, Rankings }
 import ./simple_places { SimplePlaces, spells }
 import ./tally { Place }
 
+pub const max_judges = 1000  // Memory grows with the square of the judges.
+
 const corner_label = "Entry"
 const corner_key = "entry"  // the label, as names are compared
 const byte_order_mark = "\u{feff}"
@@ -93,6 +95,7 @@ pub type Parser {
   names: EntryNames = EntryNames.new(),
   simple_places: SimplePlaces = SimplePlaces.new(0),
 }
+  claim @judges.size <= max_judges
   claim @places.judge_count == @judges.size and @simple_places.judge_count == @judges.size
 
   // Whichever route reads it, no entry gets into the table without a key that no other has.
