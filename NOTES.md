@@ -6,10 +6,6 @@
 - The spec asks for counting by SIMD comparisons of one entry with many, so tuning kept that method,
   and the time still grows with the square of the entries. A count that sorts would be much quicker
   for tens of thousands of entries. Would it be acceptable for shows that large?
-- Should there be a limit on the judges, and on an invented show? The spec gives none, so there's
-  none, and a show that's too large uses up the machine's memory. A sheet of 20,000 entries that's
-  turned on its side would do that, and so would `invent --entries 2147483647`. More than 16,777,216
-  judges is a panic. A limit would refuse all those at once, with a plain message.
 
 ## Rules that must always hold
 1. The tallies are exactly those that I'd get by going through the pairs of entries one by one.
@@ -22,6 +18,7 @@
 8. When scorecards are accepted, each line below the header, other than an empty row, is exactly one
    entry, and none is called "Entry". That's so however long the file is, and wherever the line is
    in it.
+9. Whatever `invent` prints, `report` accepts.
 
 ## Other rules that a user would notice
 - Two judges, or two entries, can't have names that differ only in case or in the spaces around them.

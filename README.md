@@ -38,13 +38,16 @@ Furthest from the rest
   Eze, with an average agreement of -0.497
 ```
 
-`invent` takes `--judges`, `--entries` and `--seed`. The exit code is 1 for a mistake in the
-scorecards, 2 for a wrong command or an unreadable file, and 3 if the output couldn't be written.
-It's 102 if memory runs out, and 141 if the output's pipe is closed early.
+`invent` takes `--judges`, `--entries` and `--seed`. It needs 2 to 1,000 judges and at least two
+entries, and judges times entries may be at most 10,000,000.
+
+The exit code is 1 for a mistake in the scorecards, 2 for a wrong command or an unreadable file, and
+3 if the output couldn't be written. It's 102 if memory runs out, and 141 if the output's pipe is
+closed early.
 
 ## Scorecards
 They're one CSV file, in UTF-8. The first row is `Entry` and the judges' names. Each other row is an
-entry's name and its place from every judge. It takes at least two judges and two entries.
+entry's name and its place from every judge. It takes 2 to 1,000 judges, and at least two entries.
 
 ```text
 Entry,Alder,Birch,Chen

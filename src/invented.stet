@@ -3,9 +3,9 @@ import random
 import ./scorecards { Show, max_judges }
 import ./tally { Place }
 
-pub type Count = Int where 2 <= it <= 2_147_483_647  // There has to be a Place for the last entry.
-
 pub const max_places = 10_000_000  // judges times entries
+
+pub type Count = Int where it >= 2
 
 const flowers: List<Text> = ["Rose", "Dahlia", "Iris", "Peony", "Tulip", "Lily", "Aster", "Orchid"]
 

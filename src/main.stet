@@ -19,13 +19,17 @@ type Command =
   | invent(Invention)                    // print the scorecards of a made-up show
 
 data Invention {
-  judges: invented.Count = 30,     // how many judges
-  entries: invented.Count = 2000,  // how many entries
+  judges: Int = 30,                // how many judges (2 to 1,000)
+  entries: invented.Count = 2000,  // how many entries, up to 10,000,000 divided by the judges
   seed: Int = 1,                   // the same seed gives the same show
 }
+  where 2 <= judges <= scorecards.max_judges, "--judges must be 2 to 1,000",
+    entries <= invented.max_places / judges, "judges times entries may be at most 10,000,000"
 
 Command is cli.Cli
 Invention is cli.Cli
+
+fn Invention.show(self) -> scorecards.Show { invented.show(@judges, @entries, @seed) }
 
 fn read_show(file: cli.FileOrDash) -> Scorecards {
   var input = io.reader_or_stdin(file.path())
@@ -46,7 +50,7 @@ fn output_of(command: Command) -> Text {
   match command {
     :report(file) => report.write(read_show(file))
     :tallies(file) => tally_sheet.write(read_show(file))
-    :invent(wanted) => scorecards.write(invented.show(wanted.judges, wanted.entries, wanted.seed))
+    :invent(wanted) => scorecards.write(wanted.show())
   }
 }
 

@@ -81,6 +81,27 @@ test "invent refuses more than 1,000 judges" with scenarios {
   })
 }
 
+test "invent refuses more than 10,000,000 places" with scenarios {
+  options = each(
+    "--judges 1000 --entries 10001",
+    "--judges 2 --entries 5000001",
+    "--judges 3 --entries 3333334",
+    "--entries 2147483647",
+    "--entries 9223372036854775807",
+  )
+  message = "judges: judges times entries may be at most 10,000,000 (see --help)\n"
+  with_tool(() => {
+    expect run_command("invent {options}") == CommandResult { exit_code: 2, stderr: message }
+  })
+}
+
+test "invent's help gives its limits" with scenarios {
+  with_tool(() => {
+    help = run_command("invent --help").stdout
+    expect help.contains("2 to 1,000") and help.contains("10,000,000")
+  })
+}
+
 test "a missing file or a wrong command exits with 2" with scenarios {
   with_tool(() => {
     expect run_command("tallies x")

@@ -72,6 +72,7 @@ fn read_judges(header: [Text]) -> List<Text> {
   if not unicode.trim(header[0]).equals_no_case_ascii(corner_label) { fail Problem.no_header }
   judges = header[1..].map(cell => clean(cell))
   if judges.size < 2 { fail Problem.too_few_judges }
+  if judges.size > 1000 { fail Problem.too_many_judges(judges.size) }
 
   var seen = Set<Text>()
   for index, name in judges {

@@ -35,6 +35,7 @@ pub type Problem =
   | not_csv(csv.ErrorKind)
   | no_header
   | too_few_judges
+  | too_many_judges(found: Size)
   | unnamed_judge(column: Size)
   | repeated_judge(Text)
   | too_few_entries
@@ -54,6 +55,9 @@ pub fn Mistake.message(self) -> Text {
     :no_header =>
       "the first row must be \"{corner_label}\" and the judges' names, with commas between"
     :too_few_judges => "it takes at least two judges to compare"
+    :too_many_judges(found) =>
+      "found {found.with_commas()} judges, but the most is {max_judges.with_commas()}. "
+        + "Judges go across, and entries go down"
     :unnamed_judge(column) => "the judge in column {column} has no name"
     :repeated_judge(name) => "two judges are called \"{name}\""
     :too_few_entries => "it takes at least two entries to compare rankings"
@@ -402,9 +406,11 @@ fn is_empty_row(row: [Text]) -> Bool { row.all(cell => unicode.trim(cell).is_emp
 // The label in the corner keeps a first entry from being taken for a missing header.
 fn read_judges(header: [Text]) -> List<Text> {
   if not unicode.trim(header[0]).equals_no_case_ascii(corner_label) { fail Problem.no_header }
-  judges = header[1..].map(cell => clean(cell))
-  if judges.size < 2 { fail Problem.too_few_judges }
+  cells = header[1..]
+  if cells.size < 2 { fail Problem.too_few_judges }
+  if cells.size > max_judges { fail Problem.too_many_judges(cells.size) }
 
+  judges = cells.map(cell => clean(cell))
   var seen = Set<Text>()
   for index, name in judges {
     if name.is_empty() { fail Problem.unnamed_judge(index + 2) }

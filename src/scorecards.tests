@@ -45,6 +45,15 @@ test "mistakes in the header" {
   expect refusal("Entry,Ann,Bo,ANN") == "line 1: two judges are called \"ANN\""
 }
 
+test "there may be 1,000 judges, and more are refused ahead of their names" {
+  header = "Entry" + List.filled_by(1000, i => ",J{i + 1}").join("")
+  places = ",1".repeat(1000)
+  expect parse("{header}\nRose{places}\nIris{places}\n").judges.size == 1000
+  expect refusal("{header}\nRose{places}\n") == "it takes at least two entries to compare rankings"
+  expect refusal("\n{header},{each("J1001", "j1", "")}\nRose{places}\n")
+    == "line 2: found 1,001 judges, but the most is 1,000. Judges go across, and entries go down"
+}
+
 test "mistakes in an entry's row" {
   start = "Entry,Ann,Bo\nRose,1,2\n"
   expect refusal(start) == "it takes at least two entries to compare rankings"

@@ -41,6 +41,11 @@ sed -e '50000s/^/"/' -e '70000s/,/",/' long.csv > quotes.csv
 expect_exit 1 "$PROGRAM" report quotes.csv
 expect_text err "line 50000: a quote isn't closed on this line"
 
+# The most judges that invent gives are read. slow/largest_shows.sh has the most places.
+"$PROGRAM" invent --judges 1000 --entries 20 | expect_exit 0 "$PROGRAM" report -
+expect_text out '1000 judges, 20 entries'
+expect_exit 0 "$PROGRAM" invent --judges 1000 --entries 10000
+
 expect_exit 2 "$PROGRAM" tallies missing
 expect_text err 'no such file or folder'
 
