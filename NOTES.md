@@ -1,11 +1,9 @@
 # Notes
 
 ## Open questions about the spec
-- The spec doesn't say what to do with a judge who left an entry unranked. Such a scorecard is
-  refused, since a guessed place would change who seems to stand apart.
-- The spec asks for counting by SIMD comparisons of one entry with many, so tuning kept that method,
-  and the time still grows with the square of the entries. A count that sorts would be much quicker
-  for tens of thousands of entries. Would it be acceptable for shows that large?
+- Should a repeated header be refused if a byte-order mark comes before it? Joining two of Excel's
+  "CSV UTF-8" files with `cat` leaves that unseen mark before the second `Entry`. As entries' names
+  are compared, it's then a different name, so if the judges go by numbers, it counts as an entry.
 
 ## Rules that must always hold
 1. The tallies are exactly those that I'd get by going through the pairs of entries one by one.
@@ -22,8 +20,10 @@
 
 ## Other rules that a user would notice
 - Two judges, or two entries, can't have names that differ only in case or in the spaces around them.
-- Spaces around a cell, empty rows and a byte-order mark are ignored. `Entry` can be in any case.
-- Only commas separate cells, and a place such as 2.5 is refused.
+- Spaces around a cell, empty rows and a byte-order mark at the start of the file are ignored.
+  `Entry` can be in any case.
+- Only commas separate cells. A blank place is refused, and so is one such as 2.5.
+- Even a large show is counted by SIMD comparisons, and not by sorting.
 - A line ends with LF or CR LF. A CR alone doesn't end one, and is refused unless it's inside quotes.
 - Only the first mistake is reported, and then no results are printed. Text that isn't UTF-8 is
   reported ahead of any other mistake, wherever it is.

@@ -103,7 +103,8 @@ The whole report for an invented show of 30 judges, on four cores:
 The time grows with the square of the entries. A large show takes up to four times as long if the
 judges don't agree and one of them uses more than 65,535 different places. It can take five to ten
 times as long if one judge uses tens of thousands of places while the others have very large ties.
-Memory grows with the square of the judges: 0.6 GB for 2,000, and 3.7 GB for 5,000.
+Memory grows with the square of the judges, to about 0.2 GB for 1,000. At `invent`'s limits, the
+report takes about 20 s for 1,000 judges and 10,000 entries, and 150 s for 2 and 5,000,000.
 
 ## What's proved, and what's tested
 The proofs are about runs that give an answer. That the program doesn't crash or hang is only
@@ -140,17 +141,23 @@ library. By either route:
   the cells that the library found.
 - A row is never taken if an earlier one had the same key, which is what names are compared by. The
   CSV route then refuses it, with the line that was recorded for the earlier one.
+- A row is never taken if its key is `entry`.
+- A row never comes from more than one line.
 - A row that isn't taken adds no place and no name.
+
+**Proved of the limits:** the reader never takes more than 1,000 judges, and `invent` never starts on
+a show of more judges than that, or of more than 10,000,000 places.
 
 **Only tested in the reader:** that the whole file is cut into the right rows, and each is read
 once, whatever pieces it arrives in; that names which differ only in case or spaces get the same
-key, by either route; that good scorecards are accepted; the header; and the other refusals, with
-their wording and line numbers. The tests hold the reader to a plain one, on generated and damaged
-scorecards, cut at any point.
+key, by either route; that good scorecards are accepted; the rest of the header's rules; and the
+other refusals, with their wording and line numbers. The tests hold the reader to a plain one, on
+generated and damaged scorecards, cut at any point.
 
 **Also only tested:** the wording and layout of the report and of `tallies`, including that they
 print the numbers which were worked out; the order of the closest pairs and of the furthest judges;
-the exit codes; and inventing shows.
+the exit codes; inventing shows; and that `report` accepts them. slow/largest_shows.sh, which the
+gate doesn't run, tries that at `invent`'s limits.
 
 The tests also compare the count with the plain one, with the limits lowered so that small generated
 shows are counted as large ones. Scripts check the built program against an independent count in
