@@ -1,12 +1,12 @@
 # Notes
 
 ## Open questions about the spec
-- Should a repeated header be refused if a byte-order mark comes before it? Joining two of Excel's
-  "CSV UTF-8" files with `cat` leaves that unseen mark before the second `Entry`. As entries' names
-  are compared, it's then a different name, so if the judges go by numbers, it counts as an entry.
+None.
 
 ## Rules that must always hold
-1. The tallies are exactly those that I'd get by going through the pairs of entries one by one.
+1. Two judges' tallies are exactly those that I'd get by going one by one through the pairs of
+   entries that share a class which both judged. Entries in different classes are never compared.
+   In a file without classes, every pair counts.
 2. A tie never counts as a reversal.
 3. Two judges' agreement is the same whichever of them comes first.
 4. Without ties, identical rankings score 1 and opposite rankings score -1. No score is beyond those.
@@ -17,12 +17,22 @@
    entry, and none is called "Entry". That's so however long the file is, and wherever the line is
    in it.
 9. Whatever `invent` prints, `report` accepts.
+10. Reordering the entries' rows never changes a tally, or whether the scorecards are accepted.
 
 ## Other rules that a user would notice
-- Two judges, or two entries, can't have names that differ only in case or in the spaces around them.
-- Spaces around a cell, empty rows and a byte-order mark at the start of the file are ignored.
-  `Entry` can be in any case.
-- Only commas separate cells. A blank place is refused, and so is one such as 2.5.
+- Two judges, or two entries in one class, can't have names that differ only in case or in the
+  spaces around them. Classes whose names differ only in that way are the same class.
+- Spaces around a cell, empty rows and one byte-order mark at the start of any line are ignored. A
+  mark anywhere else is part of its cell. `Class` and `Entry` can be in any case.
+- Only commas separate cells. A place such as 2.5 is refused. So is a blank one, unless the judge
+  isn't on the class's panel.
+- A row is checked for its class, then its name, then how many places it has, and then each judge's
+  cell from left to right. A class may be called "Class" or "Entry".
+- With `--class`, a mistake anywhere in the file is reported ahead of a missing or small class.
+  Those two messages give NAME as it was typed.
+- In a file with classes, each judge who has no score with any other is said to be left out,
+  whatever the reason.
+- In the report, counts of entries and classes have commas, as in 2,000, and counts of judges don't.
 - Even a large show is counted by SIMD comparisons, and not by sorting.
 - A line ends with LF or CR LF. A CR alone doesn't end one, and is refused unless it's inside quotes.
 - Only the first mistake is reported, and then no results are printed. Text that isn't UTF-8 is
