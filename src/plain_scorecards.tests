@@ -10,8 +10,11 @@ const corner_label = "Entry"
 
 pub fn parse(bytes: [u8]) -> Show {
   text = bytes.utf8() else fail Mistake { line: first_line_not_utf8(bytes), problem: :not_utf8 }
+
+  // The CSV reader drops the first line's byte-order mark.
+  unmarked = text.replace("\n\u{feff}", "\n")
   strict =
-    csv.repair(cut_after_unpaired_quote(text), ',', csv.Leniency { trim_around_quotes: true })
+    csv.repair(cut_after_unpaired_quote(unmarked), ',', csv.Leniency { trim_around_quotes: true })
   var reader = csv.reader(strict, ',')
   read_show(edit reader) catch e {
     match e {

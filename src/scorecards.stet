@@ -285,8 +285,9 @@ fn add_name(cell: [u8], line: Size, edit names: EntryNames) -> Bool {
   key != corner_key and names.add(key, line)
 }
 
+// The cell is the first on its line, so a byte-order mark before it is ignored.
 fn full_key(cell: [u8]) -> Text? {
-  name = try cell.trim_chars("\"").utf8()
+  name = try (cell.strip_prefix(byte_order_mark) else cell).trim_chars("\"").utf8()
   if unicode.trim(name).is_empty() { none } else { unicode.name_key(name) }
 }
 
@@ -316,14 +317,8 @@ fn Parser.read_line(edit self, text: Str) {
   // The CSV reader never sees a second line, so no quote can join it to this one.
   proved require every at in 0..text.size - 1 { text[at] != '\n' }
 
-  // The CSV reader drops a byte-order mark at its start, so give it a spare one after line 1.
-  marked = if @lines_read > 0 and text.starts_with(byte_order_mark) {
-    byte_order_mark + text
-  } else {
-    none
-  }
-
-  strict = csv.repair(if marked is some(longer) { longer } else { text }, ',', spaces_allowed)
+  // The CSV reader drops a byte-order mark at its start, which is the start of the line.
+  strict = csv.repair(text, ',', spaces_allowed)
   var reader = csv.reader(strict, ',')
   line = @lines_read + 1
   {

@@ -80,9 +80,24 @@ test "damaged scorecards are read or refused, without a panic" (position: u16, n
   expect not refusal(input).is_empty()
 }
 
-test "a byte-order mark is only dropped at the very start" {
-  expect parse("Entry,A,B\nRose,1,2\n\u{feff}Rose,2,1\n", each(1, 4096)).entries.size == 2
-  expect refusal("\n\u{feff}Entry,A,B\n").starts_with("line 2: the first row must be")
+test "a byte-order mark is ignored at the start of any line, whichever route reads it" {
+  (mark, end) = (byte_order_mark, each("", "\n".repeat(80)))
+  expect parse("\n{mark}Entry,A,B\n{mark}Rose,1,2\n{mark}\n{mark},,\n{mark}Iris,2,1{end}").entries
+    == ["Rose", "Iris"]
+  expect refusal("Entry,A,B\nRose,1,2\n{mark}{each("Rose", " Rose", " \"Rose\"")},2,1{end}")
+    == "line 3: the entry \"Rose\" is also on line 2"
+  expect refusal("Entry,A,B\nRose,1,2\n{mark},2,1{end}") == "line 3: the entry has no name"
+}
+
+test "a byte-order mark anywhere else is part of its cell" {
+  name = each("\u{feff}\u{feff}Rose", " \u{feff}Rose", "\"\u{feff}Rose\"", "Rose\u{feff}")
+  expect parse("Entry,A,B\nRose,1,2\n{name},2,1" + each("", "\n".repeat(80))).entries.size == 2
+}
+
+test "two of Excel's files that were joined are refused at the second header" {
+  header = "\u{feff}Entry,1,2,3\r\n"
+  cards = "{header}Rose,1,2,1\r\nIris,2,1,2\r\n{header}Fern,3,3,3\r\nLily,4,4,4\r\n"
+  expect refusal(cards + each("", "\n".repeat(80))) == "line 4: {called_entry}"
 }
 
 test "text that isn't UTF-8 is reported ahead of an earlier mistake" {
