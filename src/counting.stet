@@ -156,7 +156,7 @@ fn add_tallies(edit total: [List<Tally>], more: [List<Tally>], times: Int) {
   }
 }
 
-fn plus(sum: Tally, more: Tally, times: Int) -> Tally {
+pub fn plus(sum: Tally, more: Tally, times: Int) -> Tally {
   claim every kind: Outcome {
     count_of(result, kind) == count_of(sum, kind) + times * count_of(more, kind)
   }
