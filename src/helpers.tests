@@ -40,7 +40,25 @@ pub fn parse(bytes: [u8], piece_size: Int = 4096) -> Show {
     panic("the plain reader didn't find this: {found.message()}")
   }
 
-  expect cards.judges == show.judges
-  expect rankings_in(cards.places) == show.rankings
+  :without_classes(contest) = cards else panic("the plain reader found no classes")
+  expect contest.judges == show.judges
+  expect rankings_in(contest.places) == show.rankings
   show
 }
+
+pub const four_classes = """
+  Class,Entry,Ann,Bob,Cy,Di,Eve
+  Roses,1,1,1,4,,
+  Roses,2,2,3,2,,
+  Sweet peas,1,1,1,,2,
+  Roses,3,3,2,3,,
+   ROSES ,4,4,4,1,,
+  Sweet peas,2,2,1,,1,
+  Sweet peas,3,3,3,,3,
+  Ferns,1,1,,,,1
+  Dahlias,1,,1,,1,
+  Dahlias,2,,2,,2,
+  Dahlias,3,,3,,4,
+  Dahlias,4,,4,,3,
+
+  """

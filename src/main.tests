@@ -1,7 +1,7 @@
 // These tests run the real main on a simulated machine.
 import tasks
 import server/scenarios { CommandResult, run_command, start_command }
-import ./helpers { read_cards }
+import ./helpers { four_classes, read_cards }
 
 const cards = "Entry,Ann,\"Lee, B\",=Cy\nRose,1,3,1\nIris,2,1,1\nLily,3,1,1\n"
 
@@ -33,6 +33,26 @@ test "every line but an empty row is counted, even a row of totals" with scenari
     """
   with_tool(() => {
     expect run_command("tallies -", input: input) == CommandResult { stdout: expected }
+  })
+}
+
+test "tallies adds up the classes, and lists judges who share no pair too" with scenarios {
+  expected = """
+    First judge,Second judge,Alike,Reversed,First tied,Second tied,Both tied,Tau
+    Ann,Bob,7,1,0,1,0,0.707106781
+    "Ann","Cy","1","5","0","0","0","-0.666666666"
+    Ann,Di,2,1,0,0,0,0.333333333
+    Ann,Eve,0,0,0,0,0,
+    "Bob","Cy","0","6","0","0","0","-1.000000000"
+    Bob,Di,7,1,1,0,0,0.707106781
+    Bob,Eve,0,0,0,0,0,
+    Cy,Di,0,0,0,0,0,
+    Cy,Eve,0,0,0,0,0,
+    Di,Eve,0,0,0,0,0,
+
+    """
+  with_tool(() => {
+    expect run_command("tallies -", input: four_classes) == CommandResult { stdout: expected }
   })
 }
 

@@ -1,9 +1,10 @@
 // The report for the organizers. Its conclusions come last, so that they stay on the screen below a
 // long table.
 import unicode
+import ./classes { Class }
 import ./counting
 import ./findings { Findings }
-import ./scorecards { Scorecards }
+import ./scorecards { Contest, Scorecards }
 import ./tau { Score }
 
 const panel_width = 8  // how many judges' columns fit across a terminal
@@ -12,21 +13,41 @@ const score_width = 6  // as in -1.000
 type Thousandths = Decimal(3)
 
 pub fn write(take cards: Scorecards) -> Text {
-  Scorecards { judges, places } = take cards
+  match take cards {
+    :without_classes(contest) => without_classes(contest)
+    :with_classes(judges, all) => with_classes(judges, all)
+  }
+}
+
+fn without_classes(take contest: Contest) -> Text {
+  Contest { judges, places } = take contest
+  title = "{judges.size} judges, {places.entry_count.with_commas()} entries"
+  found = Findings.of(counting.tally_table(places))
+  lay_out(title, judges, found, [unscored_judges(judges, found)])
+}
+
+fn with_classes(judges: [Text], all: [Class]) -> Text {
+  entry_count = all.sum(class => class.places.entry_count)
+  title = "{judges.size} judges, {entry_count.with_commas()} entries, "
+    + all.size.with_noun("class", "classes")
+  found = Findings.of(classes.tally_table(judges.size, all, (_, _) => {}))
+  lay_out(title, judges, found, [])
+}
+
+fn lay_out(title: Str, judges: [Text], found: Findings, below_table: [Text]) -> Text {
   heading = """
-    {judges.size} judges, {places.entry_count.with_commas()} entries
+    {title}
 
     Agreement (Kendall's tau-b): 1 is the same order, 0 unrelated, -1 the opposite
 
     """
-  found = Findings.of(counting.tally_table(places))
-  sections = [
-    heading + agreement_table(judges, found),
-    unscored_judges(judges, found),
+  var sections: List<Text> = [heading + agreement_table(judges, found)]
+  sections.extend(below_table)
+  sections.append([
     averages(judges, found),
     closest_pairs(judges, found),
     furthest_judges(judges, found),
-  ]
+  ])
   sections.filter(section => not section.is_empty()).join("\n")
 }
 

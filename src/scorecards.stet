@@ -1,8 +1,11 @@
 // The scorecards: a CSV file with a column for each judge and a row for each entry.
+part class_rows
+
 import csv
 import masks
 import printf
 import unicode
+import ./classes { Class, Panel }
 import ./entry_names { EntryNames, is_key }
 import ./place_table { PlaceTable, Rankings }
 import ./simple_places { SimplePlaces, spells }
@@ -10,6 +13,7 @@ import ./tally { Place }
 
 pub const max_judges = 1000  // Memory grows with the square of the judges.
 
+const class_label = "Class"
 const corner_label = "Entry"
 const corner_key = "entry"  // the label, as names are compared
 const byte_order_mark = "\u{feff}"
@@ -25,7 +29,12 @@ pub data Show { judges: List<Text>, entries: List<Text>, rankings: Rankings }
     rankings[0].size == entries.size
 
 // What's needed to compare the judges. The entries' names are only checked, and not kept.
-pub data Scorecards { judges: List<Text>, places: PlaceTable }
+pub type Scorecards =
+  | without_classes(Contest)
+  | with_classes(judges: List<Text>, classes: List<Class>)
+
+// Entries that are all ranked together, by every one of these judges.
+pub data Contest { judges: List<Text>, places: PlaceTable }
   where judges.size >= 2, places.judge_count == judges.size, places.entry_count >= 2
 
 pub data Mistake { line: Size?, problem: Problem }
@@ -39,11 +48,14 @@ pub type Problem =
   | unnamed_judge(column: Size)
   | repeated_judge(Text)
   | too_few_entries
+  | no_class
   | unnamed_entry
   | repeated_header
   | repeated_entry(Text, first_line: Size)
   | wrong_place_count(found: Size, judges: Size)
+  | unplaced_entry
   | missing_place(judge: Text)
+  | not_on_panel(judge: Text, first_line: Size)
   | bad_place(judge: Text, cell: Text)
 
 pub fn Mistake.message(self) -> Text {
@@ -61,12 +73,16 @@ pub fn Mistake.message(self) -> Text {
     :unnamed_judge(column) => "the judge in column {column} has no name"
     :repeated_judge(name) => "two judges are called \"{name}\""
     :too_few_entries => "it takes at least two entries to compare rankings"
+    :no_class => "the entry has no class"
     :unnamed_entry => "the entry has no name"
     :repeated_header =>
       "an entry can't be called \"{corner_label}\". Is the first row repeated here?"
     :repeated_entry(name, first_line) => "the entry \"{name}\" is also on line {first_line}"
     :wrong_place_count(found, judges) => "found {found.with_noun("place")} for {judges} judges"
+    :unplaced_entry => "nobody placed this entry"
     :missing_place(judge) => "{judge} gave this entry no place"
+    :not_on_panel(judge, first_line) =>
+      "{judge} placed this entry, but not the first of its class, on line {first_line}"
     :bad_place(judge, cell) => {
       last_place = Int(i32.max_value()).with_commas()
       "{judge}'s place is \"{cell}\", but must be a whole number from 1 to {last_place}"
@@ -98,6 +114,7 @@ pub type Parser {
   places: PlaceTable = PlaceTable.new(0),
   names: EntryNames = EntryNames.new(),
   simple_places: SimplePlaces = SimplePlaces.new(0),
+  class_rows: ClassRows? = none,  // If there's a Class column, the entries go here instead.
 }
   claim @judges.size <= max_judges
   claim @places.judge_count == @judges.size and @simple_places.judge_count == @judges.size
@@ -116,7 +133,7 @@ pub fn Parser.new(input_size: Size?) -> Parser { Parser { input_size } }
 pub fn Parser.read_lines(edit self, bytes: [u8]) -> Size {
   var at: Size = 0
   loop {
-    if not @judges.is_empty() { at = @read_simple_rows(bytes, at) }
+    if not @judges.is_empty() and @class_rows is none { at = @read_simple_rows(bytes, at) }
     end = at + (bytes[at..].find('\n') else break) + 1
     if end + simple_places.margin > bytes.size { break }
     text = bytes[at..end].utf8() else break
@@ -303,8 +320,12 @@ pub fn Parser.finish(take self, rest: [u8]) -> Scorecards {
 
   @read_line(text)
   if @judges.is_empty() { fail Mistake { line: none, problem: :no_header } }
-  if @places.entry_count < 2 { fail Mistake { line: none, problem: :too_few_entries } }
-  Scorecards { judges: take @judges, places: take @places }
+  entry_count = if @class_rows is some(rows) { rows.names.count } else { @places.entry_count }
+  if entry_count < 2 { fail Mistake { line: none, problem: :too_few_entries } }
+  match take @class_rows {
+    some(rows) => :with_classes(take @judges, take rows.classes)
+    none => :without_classes(Contest { judges: take @judges, places: take @places })
+  }
 }
 
 fn first_line_not_utf8(bytes: [u8]) -> Size {
@@ -323,7 +344,13 @@ fn Parser.read_line(edit self, text: Str) {
   line = @lines_read + 1
   {
     if reader.next() and not is_empty_row(reader.row) {
-      if @judges.is_empty() { @read_header(reader.row) } else { @read_entry(reader.row, line) }
+      if @judges.is_empty() {
+        @read_header(reader.row)
+      } else if edit @class_rows is some(rows) {
+        rows.read_entry(@judges, reader.row, line)
+      } else {
+        @read_entry(reader.row, line)
+      }
     }
   } catch e {
     match e {
@@ -338,7 +365,9 @@ fn Parser.read_line(edit self, text: Str) {
 fn Parser.read_header(edit self, row: [Text]) {
   proved require @judges.is_empty()
 
-  @judges = read_judges(row)
+  has_classes = is_label(row[0], class_label)
+  @judges = read_judges(row, if has_classes { 1 } else { 0 })
+  if has_classes { @class_rows = ClassRows {} }
   @places = PlaceTable.new(@judges.size)
   @simple_places = SimplePlaces.new(@judges.size)
 }
@@ -367,12 +396,9 @@ fn Parser.read_entry(edit self, row: [Text], line: Size) {
 
   claim if fails { @places == old @places and @names == old @names }
 
-  name = clean(row[0])
-  if name.is_empty() { fail Problem.unnamed_entry }
-  key = unicode.name_key(row[0])
-  if key == corner_key { fail Problem.repeated_header }
+  key = entry_key(row[0])
   proof entry_names.text_has_no_separator(key)
-  if @names.line_of(key) is some(first_line) { fail Problem.repeated_entry(name, first_line) }
+  if @names.line_of(key) is some(first) { fail Problem.repeated_entry(clean(row[0]), first) }
 
   cells = row[1..]
   if cells.size != @judges.size { fail Problem.wrong_place_count(cells.size, @judges.size) }
@@ -389,6 +415,14 @@ fn Parser.read_entry(edit self, row: [Text], line: Size) {
   _ = @names.add(key, line)
 }
 
+// Returns what an entry's name is compared by, unless no entry may have that name.
+fn entry_key(name: Str) -> Text {
+  if clean(name).is_empty() { fail Problem.unnamed_entry }
+  key = unicode.name_key(name)
+  if key == corner_key { fail Problem.repeated_header }
+  key
+}
+
 spec fn is_number(digits: [u8], number: Int) -> Bool {
   digits.size > 0
     and (every byte in digits { '0' <= byte <= '9' })
@@ -396,19 +430,23 @@ spec fn is_number(digits: [u8], number: Int) -> Bool {
 }
 
 // A spreadsheet saves an empty row as a line of commas.
-fn is_empty_row(row: [Text]) -> Bool { row.all(cell => unicode.trim(cell).is_empty()) }
+fn is_empty_row(row: [Text]) -> Bool { row.all(cell => is_blank(cell)) }
+
+fn is_blank(cell: Str) -> Bool { unicode.trim(cell).is_empty() }
+
+fn is_label(cell: Str, label: Str) -> Bool { unicode.trim(cell).equals_no_case_ascii(label) }
 
 // The label in the corner keeps a first entry from being taken for a missing header.
-fn read_judges(header: [Text]) -> List<Text> {
-  if not unicode.trim(header[0]).equals_no_case_ascii(corner_label) { fail Problem.no_header }
-  cells = header[1..]
+fn read_judges(header: [Text], corner: Size) -> List<Text> {
+  if header.size <= corner or not is_label(header[corner], corner_label) { fail Problem.no_header }
+  cells = header[corner + 1..]
   if cells.size < 2 { fail Problem.too_few_judges }
   if cells.size > max_judges { fail Problem.too_many_judges(cells.size) }
 
   judges = cells.map(cell => clean(cell))
   var seen = Set<Text>()
   for index, name in judges {
-    if name.is_empty() { fail Problem.unnamed_judge(index + 2) }
+    if name.is_empty() { fail Problem.unnamed_judge(corner + index + 2) }
     if not seen.add(unicode.name_key(name)) { fail Problem.repeated_judge(name) }
   }
 

@@ -260,7 +260,8 @@ fn answer_in_pieces(bytes: [u8], input_size: Size?, piece_sizes: [Int]) -> Answe
   }
 
   cards = parser.finish(bytes[at..]) catch mistake { return :refused(mistake) }
-  :read(cards.judges, rankings_in(cards.places))
+  :without_classes(contest) = cards else panic("these scorecards have no Class column")
+  :read(contest.judges, rankings_in(contest.places))
 }
 
 // The blank lines let even the last entry be read with SIMD.
@@ -369,3 +370,61 @@ test "each line is one row, whatever the other lines hold" (piece_sizes: List<u8
 }
 
 fn has_no_text(line: Str) -> Bool { line.bytes.all(byte => byte is ',' | '"' or byte.is_space()) }
+
+// The blank lines let each row be read as it arrives, and one with a mistake again at the end.
+fn class_refusal(cards: Str) -> Text {
+  _ = helpers.read_cards(cards + "\n".repeat(80)) catch mistake { return mistake.message() }
+  "accepted"
+}
+
+test "a class's rows needn't be together, and its panel is whoever placed its first entry" {
+  :with_classes(judges, found) =
+    helpers.read_cards(helpers.four_classes, each(1, 4096)) else panic("there are classes")
+  expect judges == ["Ann", "Bob", "Cy", "Di", "Eve"]
+  expect found.map(class => class.name) == ["Roses", "Sweet peas", "Ferns", "Dahlias"]
+  expect found.map(class => class.panel) == [[0, 1, 2], [0, 1, 3], [0, 4], [1, 3]]
+  expect rankings_in(found[0].places) == [[1, 2, 3, 4], [1, 3, 2, 4], [4, 2, 3, 1]]
+}
+
+test "mistakes in a header with classes" {
+  expect class_refusal(each("Class", "Class,Ann,Bob", "Class,Class,Entry,Ann,Bob"))
+    .starts_with("line 1: the first row must be \"Entry\" and")
+  expect class_refusal("Class,Entry,Ann") == "line 1: it takes at least two judges to compare"
+  expect class_refusal("Class,Entry,Ann,,Bo") == "line 1: the judge in column 4 has no name"
+
+  header = " cLASS ,Entry" + List.filled_by(1000, i => ",J{i + 1}").join("")
+  expect class_refusal(header) == "it takes at least two entries to compare rankings"
+  expect class_refusal("{header},J0").starts_with("line 1: found 1,001 judges")
+}
+
+test "a row's class is checked first, then its name, and then its places from left to right" {
+  start = "Class,Entry,Ann,Bob,Cy\nRoses,1,1,,2\n"
+  not_on_panel = "line 3: Bob placed this entry, but not the first of its class, on line 2"
+  expect class_refusal(start) == "it takes at least two entries to compare rankings"
+  expect class_refusal(start + "\u{feff} ,,1") == "line 3: the entry has no class"
+  expect class_refusal(start + each("Roses", "Ferns, ,1")) == "line 3: the entry has no name"
+  expect class_refusal(start + "\u{feff}Class,Entry,1,2,3") == "line 3: {called_entry}"
+  expect class_refusal(start + "Roses,1") == "line 3: the entry \"1\" is also on line 2"
+  expect class_refusal(start + "Ferns,1,,") == "line 3: found 2 places for 3 judges"
+  expect class_refusal(start + "Ferns,1,1,2") == "line 3: found 2 places for 3 judges"
+  expect class_refusal(start + "Ferns,1,, ,\"\"") == "line 3: nobody placed this entry"
+  expect class_refusal(start + "Ferns,1,,x,").starts_with("line 3: Bob's place is \"x\"")
+  expect class_refusal(start + "Roses,2,,,") == "line 3: Ann gave this entry no place"
+  expect class_refusal(start + "Roses,2,,1,1") == "line 3: Ann gave this entry no place"
+  expect class_refusal(start + "Roses,2,1,{each("1", "0", "-")},") == not_on_panel
+}
+
+test "each class keeps to its own panel" {
+  start = "Class,Entry,Ann,Bob,Cy\nRoses,1,1,2,\n"
+  expect class_refusal(start + "Irises,1,1,1,2\nIrises,2,2,2,1\nRoses,2,2,1,1")
+    == "line 5: Cy placed this entry, but not the first of its class, on line 2"
+  expect class_refusal(start + "Irises,1,1,,2\nIrises,2,2,,1\nRoses,2,2,,")
+    == "line 5: Bob gave this entry no place"
+}
+
+test "an entry's name need only be unique in its class" {
+  start = "class,ENTRY,Ann,Bob\nRoses,Peace,1,2\nIrises,Peace,1,1\n"
+  expect class_refusal(start + "Rose,sPeace,,1\nEntry,Class,1,") == "accepted"
+  expect class_refusal(start + each("", byte_order_mark) + "roses,PEACE,2,1")
+    == "line 4: the entry \"PEACE\" is also on line 2"
+}

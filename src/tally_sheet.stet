@@ -1,7 +1,9 @@
 // The counts behind the scores, as CSV, for anyone who wants to check them.
 import csv
+import ./classes
 import ./counting
 import ./scorecards { Scorecards }
+import ./tally { Tally }
 import ./tau
 
 const header: List<Text> = [
@@ -10,8 +12,14 @@ const header: List<Text> = [
 ]
 
 pub fn write(take cards: Scorecards) -> Text {
-  Scorecards { judges, places } = take cards
-  tallies = counting.tally_table(places)
+  match take cards {
+    :without_classes(contest) => sheet_of(contest.judges, counting.tally_table(take contest.places))
+    :with_classes(judges, all) =>
+      sheet_of(judges, classes.tally_table(judges.size, all, (_, _) => {}))
+  }
+}
+
+fn sheet_of(judges: [Text], tallies: [List<Tally>]) -> Text {
   var sheet = csv.Writer.for_people(',', line_ending: :lf)
   sheet.write_row(header)
   for first in 0..judges.size {
