@@ -1,3 +1,9 @@
+import random
+import sim
+import ./helpers { any_class_rows, class_cards, read_cards }
+import ./plain_scorecards { ClassShow, are_same }
+import ./scorecards { Mistake }
+
 fn class_of(panel: Panel, entries: [List<Place>]) -> Class {
   var class = Class.new("Roses", panel)
   for places in entries { class.add_entry(places) }
@@ -30,4 +36,95 @@ test "a class with one entry or one judge is shown, and adds nothing" {
   classes = [class_of([0, 1], [[1, 2]]), class_of([1], [[1], [2]])]
   expect tally_table(2, classes, (_, own) => sizes.push(own.size))[0][1] == Tally {}
   expect sizes == [0, 0]
+}
+
+type Answer = tallied(List<Tally>) | refused(Mistake)
+
+fn for_each_two(judge_count: Size, tally_of: fn(Size, Size) -> Tally) -> List<Tally> {
+  var tallies = List<Tally>()
+  for a in 0..judge_count {
+    for b in 0..judge_count {
+      if a != b { tallies.push(tally_of(a, b)) }
+    }
+  }
+
+  tallies
+}
+
+fn answer(cards: Str, piece_size: Int = 4096) -> Answer {
+  found = read_cards(cards, piece_size) catch mistake { return :refused(mistake) }
+  :with_classes(judges, classes) = found else panic("these scorecards have a Class column")
+  tallies = tally_table(judges.size, classes, (_, _) => {})
+  :tallied(for_each_two(judges.size, (a, b) => tallies[a][b]))
+}
+
+// Goes through every pair of rows in the file, without gathering them into classes.
+fn plain_count(show: ClassShow, a: Size, b: Size) -> Tally {
+  var outcomes = List<Outcome>()
+  for at, y in show.entries {
+    for x in show.entries[..at] {
+      if (x.places[a], y.places[a]) is (some(ax), some(ay))
+          and (x.places[b], y.places[b]) is (some(bx), some(by))
+          and are_same(x.class, y.class) {
+        outcomes.push(tally.outcome((ax, ay), (bx, by)))
+      }
+    }
+  }
+
+  Tally {
+    alike: outcomes.count(found => found is :alike),
+    reversed: outcomes.count(found => found is :reversed),
+    tied_by_first: outcomes.count(found => found is :tied_by_first),
+    tied_by_second: outcomes.count(found => found is :tied_by_second),
+    tied_by_both: outcomes.count(found => found is :tied_by_both),
+  }
+}
+
+fn plain_answer(cards: Str) -> Answer {
+  show = plain_scorecards.parse_classes(cards) catch mistake { return :refused(mistake) }
+  :tallied(for_each_two(show.judges.size, (a, b) => plain_count(show, a, b)))
+}
+
+const odd_cells: List<Text> = [
+  "",
+  "",
+  " ",
+  "1",
+  "1",
+  "0",
+  "x",
+  "Entry",
+  "e0",
+  "ROSES",
+  "\"",
+  "1,1",
+  "\u{feff}",
+  "\u{feff}Roses",
+]
+
+fn damage_some(edit rows: [List<Text>]) {
+  for _ in 0..sim.one_of([0, 1, 1, 3]) {
+    edit row = rows[Sim.below(rows.size)]
+    column = Sim.below(row.size)
+    if Sim.below(10) == 0 { row.truncate(column + 1) } else { row[column] = sim.one_of(odd_cells) }
+  }
+}
+
+test "generated classes get the plain reader's mistake, or the plain count" (piece_size: u8) {
+  judge_count = sim.one_of([2, 3, 5])
+  var rows = any_class_rows(judge_count)
+  damage_some(edit rows)
+  cards = class_cards(judge_count, rows) + sim.one_of(["", "\n".repeat(80)])
+  expect answer(cards, Int(piece_size) + 1) == plain_answer(cards)
+}
+
+// This doesn't use the plain reader, which could share a belief about a class's first entry.
+test "reordering the rows changes no tally, nor whether they're accepted" (seed: Int) {
+  judge_count = sim.one_of([2, 3, 5])
+  var rows = any_class_rows(judge_count), rng = random.new(seed)
+  damage_some(edit rows)
+  before = answer(class_cards(judge_count, rows))
+  rng.shuffle(edit rows)
+  after = answer(class_cards(judge_count, rows))
+  if before is :refused(_) { expect after is :refused(_) } else { expect after == before }
 }

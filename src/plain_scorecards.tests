@@ -8,7 +8,17 @@ import ./tally { Place }
 
 const corner_label = "Entry"
 
-pub fn parse(bytes: [u8]) -> Show {
+pub data ClassShow { judges: List<Text>, entries: List<ClassEntry> }
+pub data ClassEntry { line: Size, class: Text, name: Text, places: List<Place?> }
+
+pub fn parse(bytes: [u8]) -> Show { read_csv(bytes, read_show) }
+
+pub fn parse_classes(bytes: [u8]) -> ClassShow { read_csv(bytes, read_class_show) }
+
+fn read_csv<T: Owned>(
+  bytes: [u8],
+  read_rows: fn(edit csv.Reader) -> T fails csv.ParseError | Problem | Mistake,
+) -> T {
   text = bytes.utf8() else fail Mistake { line: first_line_not_utf8(bytes), problem: :not_utf8 }
 
   // The CSV reader drops the first line's byte-order mark.
@@ -16,7 +26,7 @@ pub fn parse(bytes: [u8]) -> Show {
   strict =
     csv.repair(cut_after_unpaired_quote(unmarked), ',', csv.Leniency { trim_around_quotes: true })
   var reader = csv.reader(strict, ',')
-  read_show(edit reader) catch e {
+  read_rows(edit reader) catch e {
     match e {
       csv.ParseError(error) => fail Mistake { line: error.line, problem: :not_csv(error.kind) }
       Problem(problem) => fail Mistake { line: reader.line, problem }
@@ -39,7 +49,7 @@ fn first_line_not_utf8(bytes: [u8]) -> Size? {
 
 fn read_show(edit reader: csv.Reader) -> Show {
   if not next_row(edit reader) { fail Mistake { line: none, problem: :no_header } }
-  judges = read_judges(reader.row)
+  judges = read_judges(reader.row, [corner_label])
 
   var entries = List<Text>(), lines_by_entry = Map<Text, Size>()
   var rankings = List.filled(judges.size, List<Place>())
@@ -61,6 +71,50 @@ fn read_show(edit reader: csv.Reader) -> Show {
   Show { judges, entries, rankings }
 }
 
+fn read_class_show(edit reader: csv.Reader) -> ClassShow {
+  if not next_row(edit reader) { fail Mistake { line: none, problem: :no_header } }
+  judges = read_judges(reader.row, ["Class", corner_label])
+
+  var entries = List<ClassEntry>()
+  while next_row(edit reader) {
+    entries.push(read_class_entry(reader.row, reader.line, judges, entries))
+  }
+
+  if entries.size < 2 { fail Mistake { line: none, problem: :too_few_entries } }
+  ClassShow { judges, entries }
+}
+
+fn read_class_entry(row: [Text], line: Size, judges: [Text], earlier: [ClassEntry]) -> ClassEntry {
+  if clean(row[0]).is_empty() { fail Problem.no_class }
+  if row.size == 1 or clean(row[1]).is_empty() { fail Problem.unnamed_entry }
+  if are_same(row[1], corner_label) { fail Problem.repeated_header }
+  rivals = earlier.filter(entry => are_same(entry.class, row[0]))
+  for rival in rivals {
+    if are_same(rival.name, row[1]) { fail Problem.repeated_entry(clean(row[1]), rival.line) }
+  }
+
+  cells = row[2..]
+  if cells.size != judges.size { fail Problem.wrong_place_count(cells.size, judges.size) }
+  var places = List<Place?>()
+  for judge, cell in cells {
+    var is_on_panel = not clean(cell).is_empty()
+    if rivals.first() is some(first) {
+      if is_on_panel and first.places[judge] is none {
+        fail Problem.not_on_panel(judges[judge], first.line)
+      }
+
+      is_on_panel = first.places[judge] is not none
+    }
+
+    places.push(if is_on_panel { read_place(judges[judge], cell) } else { none })
+  }
+
+  if places.all(place => place is none) { fail Problem.unplaced_entry }
+  ClassEntry { line, class: row[0], name: row[1], places }
+}
+
+pub fn are_same(name: Str, other: Str) -> Bool { unicode.name_key(name) == unicode.name_key(other) }
+
 // A spreadsheet saves an empty row as a line of commas, which this skips.
 fn next_row(edit reader: csv.Reader) -> Bool {
   while reader.next() {
@@ -71,15 +125,16 @@ fn next_row(edit reader: csv.Reader) -> Bool {
 }
 
 // The label in the corner keeps a first entry from being taken for a missing header.
-fn read_judges(header: [Text]) -> List<Text> {
-  if not unicode.trim(header[0]).equals_no_case_ascii(corner_label) { fail Problem.no_header }
-  judges = header[1..].map(cell => clean(cell))
+fn read_judges(header: [Text], labels: [Text]) -> List<Text> {
+  found = header.first_items(labels.size).map(cell => unicode.trim(cell).lower_ascii())
+  if found != labels.map(label => label.lower_ascii()) { fail Problem.no_header }
+  judges = header[labels.size..].map(cell => clean(cell))
   if judges.size < 2 { fail Problem.too_few_judges }
   if judges.size > 1000 { fail Problem.too_many_judges(judges.size) }
 
   var seen = Set<Text>()
   for index, name in judges {
-    if name.is_empty() { fail Problem.unnamed_judge(index + 2) }
+    if name.is_empty() { fail Problem.unnamed_judge(labels.size + index + 1) }
     if not seen.add(unicode.name_key(name)) { fail Problem.repeated_judge(name) }
   }
 

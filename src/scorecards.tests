@@ -1,3 +1,4 @@
+import random
 import sim
 import ./helpers { parse, rankings_in }
 import ./plain_scorecards
@@ -331,6 +332,22 @@ test "damaged scorecards get the plain reader's answer, in any pieces" (piece_si
   input_size: Size? = if Sim.below(2) == 0 { Sim.below(2 * cards.size + 1) } else { none }
   sizes = piece_sizes.map(size => Int(size)) + [sim.one_of([0, cards.size])]
   expect answer_in_pieces(cards, input_size, sizes) == plain_answer(cards)
+}
+
+// A row's route depends on where it is, so the two have to agree about every odd name and place.
+test "without classes too, reordering rows changes no tally, nor whether they're accepted" (
+  seed: Int,
+) {
+  var lines = any_cards(3, sim.one_of([8, 1000])).split('\n').map(line => line + "\n")
+  before = answer_in_pieces(lines.join(""), none, [4096])
+  var rng = random.new(seed)
+  rng.shuffle(edit lines[1..])
+  after = answer_in_pieces(lines.join(""), none, [4096])
+  match before {
+    :read(_, rankings) =>
+      expect after is :read(_, moved) and helpers.tally_all(moved) == helpers.tally_all(rankings)
+    :refused(_) => expect after is :refused(_)
+  }
 }
 
 // Makes the lines of scorecards in which any cell may have a quote at either end, or at both.
