@@ -83,6 +83,35 @@ pub fn Findings.of(tallies: [List<Tally>]) -> Findings {
   }
 }
 
+// Returns the judges who have no score with any other.
+pub fn Findings.uncompared(self) -> List<Size> {
+  claim every judge, row in @scores { result.has(judge) == (scored_count(judge, row) == 0) }
+
+  var judges = List<Size>()
+  for judge, row in @scores {
+    if average_with_others(judge, row) is none { judges.push(judge) }
+  }
+
+  judges
+}
+
+// Returns the mean of each two judges' scores, cut to nine places, or none if there are none.
+pub fn Findings.mean_score(self) -> Score? {
+  spec found = range_list(0, @scores.size).sum(judge => scored_count(judge, @scores[judge]))
+  spec sum = range_list(0, @scores.size).sum(judge => score_sum(judge, @scores[judge]))
+  claim (result is none) == (found == 0)
+  claim if result is some(score) { found > 0 and score.units == sum / found }
+
+  // Each score is in the table twice, which leaves their mean the same.
+  var total = 0, count = 0
+  for judge, row in @scores {
+    (row_total, row_count) = sum_with_others(judge, row)
+    (total, count) = (total + row_total, count + row_count)
+  }
+
+  if count == 0 { none } else { Score.units(total / count) }
+}
+
 fn is_square<T>(rows: [List<T>]) -> Bool { rows.all(row => row.size == rows.size) }
 
 spec fn is_pair(pair: Pair, tallies: [List<Tally>], scores: [List<Score?>]) -> Bool {
@@ -117,13 +146,16 @@ spec fn scored_count(judge: Int, row: [Score?]) -> Int {
   range_list(0, row.size).sum(other => Int(other != judge and row.get(other) is some(some(_))))
 }
 
-// The mean of those scores in billionths, cut to a whole number.
-spec fn mean(judge: Int, row: [Score?]) -> Int {
-  total = range_list(0, row.size).sum(other => {
+// The sum of those scores, in billionths.
+spec fn score_sum(judge: Int, row: [Score?]) -> Int {
+  range_list(0, row.size).sum(other => {
     if other != judge and row.get(other) is some(some(score)) { score.units } else { 0 }
   })
+}
 
-  total / max(scored_count(judge, row), 1)
+// Their mean, cut to a whole number.
+spec fn mean(judge: Int, row: [Score?]) -> Int {
+  score_sum(judge, row) / max(scored_count(judge, row), 1)
 }
 
 spec fn is_mean(judge: Int, units: Int, scores: [List<Score?>]) -> Bool {
@@ -356,12 +388,20 @@ fn average_with_others(judge: Size, row: [Score?]) -> Score? {
   claim (result is not none) == (scored_count(judge, row) > 0)
   claim if result is some(average) { average.units == mean(judge, row) }
 
+  (total, count) = sum_with_others(judge, row)
+  if count == 0 { none } else { Score.units(total / count) }
+}
+
+// Returns the sum of a judge's scores with the others, in billionths, and how many there are.
+fn sum_with_others(judge: Size, row: [Score?]) -> (Int, Int) {
+  claim result.0 == score_sum(judge, row) and result.1 == scored_count(judge, row)
+
   var total = 0, count = 0
   for other, cell in row {
     if other != judge and cell is some(score) { (total, count) = (total + score.units, count + 1) }
   }
 
-  if count == 0 { none } else { Score.units(total / count) }
+  (total, count)
 }
 
 // A judge has no score with themselves only if they tied every entry.

@@ -30,8 +30,13 @@ fn with_classes(judges: [Text], all: [Class]) -> Text {
   entry_count = all.sum(class => class.places.entry_count)
   title = "{judges.size} judges, {entry_count.with_commas()} entries, "
     + all.size.with_noun("class", "classes")
-  found = Findings.of(classes.tally_table(judges.size, all, (_, _) => {}))
-  lay_out(title, judges, found, [])
+  var rows: List<List<Text>> = [["Class", "Entries", "Judges", "Agreement", "Furthest"]]
+  found = Findings.of(classes.tally_table(judges.size, all, (class, tallies) => {
+    rows.push(class_row(judges, class, Findings.of(tallies)))
+  }))
+
+  by_class = "Agreement by class\n" + indented_table(rows, left_aligned: [0, 4])
+  lay_out(title, judges, found, [uncompared_judges(judges, found), by_class])
 }
 
 fn lay_out(title: Str, judges: [Text], found: Findings, below_table: [Text]) -> Text {
@@ -123,6 +128,23 @@ fn unscored_judges(judges: [Text], found: Findings) -> Text {
   found.tied_everything
     .map(judge => "{judges[judge]} tied every entry, so has no scores and is left out below.\n")
     .join("")
+}
+
+fn uncompared_judges(judges: [Text], found: Findings) -> Text {
+  found.uncompared()
+    .map(judge => "{judges[judge]} can't be compared with anyone, so is left out below.\n")
+    .join("")
+}
+
+// The findings are those of the class alone, so they number the judges by its panel.
+fn class_row(judges: [Text], class: Class, found: Findings) -> List<Text> {
+  [
+    class.name,
+    class.places.entry_count.with_commas(),
+    "{class.panel.size}",
+    if found.mean_score() is some(score) { "{rounded(score)}" } else { "n/a" },
+    found.furthest.map(average => judges[class.panel[average.judge]]).join(", "),
+  ]
 }
 
 fn averages(judges: [Text], found: Findings) -> Text {

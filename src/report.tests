@@ -111,3 +111,70 @@ test "the table is laid out as the plain way would" (seed: Int, judge_count: Jud
   found = findings_of(judges.map(_ => List.filled_by(3, _ => tally.Place(1 + rng.below(3)))))
   expect agreement_table(judges, found) == plain_agreement_table(judges, found)
 }
+
+test "a show with classes has its agreement by class" {
+  expect report_of(helpers.four_classes) == """
+    5 judges, 12 entries, 4 classes
+
+    Agreement (Kendall's tau-b): 1 is the same order, 0 unrelated, -1 the opposite
+                   1       2       3       4       5
+      1  Ann       .   0.707  -0.667   0.333     n/a
+      2  Bob   0.707       .  -1.000   0.707     n/a
+      3  Cy   -0.667  -1.000       .     n/a     n/a
+      4  Di    0.333   0.707     n/a       .     n/a
+      5  Eve     n/a     n/a     n/a     n/a       .
+
+    Eve can't be compared with anyone, so is left out below.
+
+    Agreement by class
+      Class       Entries  Judges  Agreement  Furthest
+      Roses             4       3     -0.333  Cy
+      Sweet peas        3       3      0.655  Ann, Di
+      Ferns             1       2        n/a
+      Dahlias           4       2      0.667
+
+    Average agreement with the others
+      Di    0.520
+      Bob   0.138
+      Ann   0.125
+      Cy   -0.833
+
+    Closest pairs
+      Ann and Bob  0.707  1 of 9 pairs of entries reversed
+      Bob and Di   0.707  1 of 9 pairs of entries reversed
+      Ann and Di   0.333  1 of 3 pairs of entries reversed
+
+    Furthest from the rest
+      Cy, with an average agreement of -0.833
+
+    """
+}
+
+test "with classes, a judge who tied everything is left out in the same words as any other" {
+  shown = report_of("Class,Entry,Ann,Bo\nRoses,1,1,1\nRoses,2,2,1")
+  expect shown.starts_with("2 judges, 2 entries, 1 class\n")
+  expect shown.ends_with("""
+    .
+
+    Ann can't be compared with anyone, so is left out below.
+    Bo can't be compared with anyone, so is left out below.
+
+    Agreement by class
+      Class  Entries  Judges  Agreement  Furthest
+      Roses        2       2        n/a
+
+    No two judges can be compared.
+
+    """)
+}
+
+test "a class's agreement leaves out the missing scores" {
+  expect report_of("Class,Entry,A,B,C,D,E\nRoses,1,,1,1,1,2\nRoses,2,,1,2,2,1")
+    .contains("\n  Roses        2       4     -0.333  E\n")
+}
+
+test "a class's name is cleaned, and no line ends in a space" {
+  shown = report_of("Class,Entry,A,B,C \u{200e}\n R\u{1b} ,1,1,1,2\nr\u{1b},2,2,2,1\n花,1,1,,")
+  expect shown.contains("\n  R\u{fffd}           2       3     -0.333  C")
+  expect shown.contains("\n  花           1       1        n/a\n") and not shown.contains(" \n")
+}
