@@ -21,7 +21,7 @@ fn ClassRows.read_entry(edit self, judges: [Text], row: [Text], line: Size) {
     edit class = @classes[index]
     class.add_entry(read_panel_places(judges, cells, class.panel, @first_lines.value_at(index)))
   } else {
-    var class = Class.new(clean(row[0]), read_panel(cells))
+    var class = Class.new(clean(row[0]), class_key, read_panel(cells))
     class.add_entry(read_panel_places(judges, cells, class.panel, line))
     @classes.push(class)
     @first_lines[class_key] = line

@@ -9,13 +9,14 @@ pub type Panel = List<Size> where every seat in 1..it.size { it[seat - 1] < it[s
 
 pub type Class {
   pub readonly name: Text,
+  pub readonly key: Text,  // what its name is compared by
   pub readonly panel: Panel,
   pub readonly places: PlaceTable,  // from just the panel
 }
   claim @places.judge_count == @panel.size
 
-pub fn Class.new(take name: Text, take panel: Panel) -> Class {
-  Class { name, places: PlaceTable.new(panel.size), panel }
+pub fn Class.new(take name: Text, take key: Text, take panel: Panel) -> Class {
+  Class { name, key, places: PlaceTable.new(panel.size), panel }
 }
 
 pub fn Class.add_entry(edit self, places: [Place]) {

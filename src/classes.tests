@@ -5,7 +5,7 @@ import ./plain_scorecards { ClassShow, are_same }
 import ./scorecards { Mistake }
 
 fn class_of(panel: Panel, entries: [List<Place>]) -> Class {
-  var class = Class.new("Roses", panel)
+  var class = Class.new("Roses", "roses", panel)
   for places in entries { class.add_entry(places) }
   class
 }

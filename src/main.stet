@@ -5,7 +5,7 @@ import system
 import ./counting
 import ./invented
 import ./report
-import ./scorecards { Mistake, Parser, Scorecards }
+import ./scorecards { Mistake, Parser, Scorecards, WrongClass }
 import ./tally_sheet
 
 const large_file_size = 100_000  // Counting a show of this many bytes takes threads.
@@ -13,10 +13,19 @@ const large_file_size = 100_000  // Counting a show of this many bytes takes thr
 // Shows which of a flower show's judges rank the entries alike, and who stands apart.
 // The scorecards are a CSV file. Its first row is "Entry" and the judges' names, and each
 // other row is an entry's name and its place from each judge. Equal places are a tie.
+// For a show in classes, begin the first row with "Class", and each other row with its class.
+// A class's panel is the judges who placed its first entry, and the others leave its cells
+// blank. Entries are only compared within their class. Two judges' counts are added up over
+// the classes that both judged, so larger classes weigh more.
 type Command =
-  | report(scorecards: cli.FileOrDash)   // print the table of agreement, and what it shows
-  | tallies(scorecards: cli.FileOrDash)  // print each pair of judges' counts, as CSV
-  | invent(Invention)                    // print the scorecards of a made-up show
+  // print the table of agreement, and what it shows
+  | report(scorecards: cli.FileOrDash, Selection)
+  | tallies(scorecards: cli.FileOrDash, Selection)  // print each pair of judges' counts, as CSV
+  | invent(Invention)                               // print the scorecards of a made-up show
+
+data Selection {
+  class: Text?,  // only this class, as if it were the whole show
+}
 
 data Invention {
   judges: Int = 30,                // how many judges (2 to 1,000)
@@ -27,6 +36,7 @@ data Invention {
     entries <= invented.max_places / judges, "judges times entries may be at most 10,000,000"
 
 Command is cli.Cli
+Selection is cli.Cli { class as "--class NAME" }
 Invention is cli.Cli
 
 fn Invention.show(self) -> scorecards.Show { invented.show(@judges, @entries, @seed) }
@@ -46,10 +56,14 @@ fn read_show(file: cli.FileOrDash) -> Scorecards {
   parser.finish(input.buffered())
 }
 
+fn Selection.of(self, take cards: Scorecards) -> Scorecards {
+  if @class is some(name) { cards.only_class(name) } else { cards }
+}
+
 fn output_of(command: Command) -> Text {
   match command {
-    :report(file) => report.write(read_show(file))
-    :tallies(file) => tally_sheet.write(read_show(file))
+    :report(file, selection) => report.write(selection.of(read_show(file)))
+    :tallies(file, selection) => tally_sheet.write(selection.of(read_show(file)))
     :invent(wanted) => scorecards.write(wanted.show())
   }
 }
@@ -63,6 +77,7 @@ fn main() -> u8 {
   output = output_of(command) catch e {
     return match e {
       Mistake(mistake) => report_error(1, mistake.message())
+      WrongClass(wrong) => report_error(2, wrong.message())
       io.Error(error) => report_error(2, "{error}")
     }
   }

@@ -63,6 +63,85 @@ test "report prints the report" with scenarios {
   })
 }
 
+test "--class prints what the class would get alone, with only its panel" with scenarios {
+  command = each("report", "tallies")
+  (name, alone) = each(
+    ("sweet PEAS", "Entry,Ann,Bob,Di\n1,1,1,2\n2,2,1,1\n3,3,3,3\n"),
+    (" dahlias ", "Entry,Bob,Di\n1,1,1\n2,2,2\n3,3,4\n4,4,3\n"),
+  )
+  with_tool(() => {
+    expect run_command("{command} --class '{name}' -", input: four_classes)
+      == CommandResult { stdout: run_command("{command} -", input: alone).stdout }
+  })
+}
+
+test "one class's report says nothing of classes" with scenarios {
+  expected = """
+    3 judges, 3 entries
+
+    Agreement (Kendall's tau-b): 1 is the same order, 0 unrelated, -1 the opposite
+                   1       2       3
+      1  Ann       .   0.816   0.333
+      2  Bob   0.816       .   0.816
+      3  Di    0.333   0.816       .
+
+    Average agreement with the others
+      Bob  0.816
+      Ann  0.575
+      Di   0.575
+
+    Closest pairs
+      Ann and Bob  0.816  0 of 3 pairs of entries reversed
+      Bob and Di   0.816  0 of 3 pairs of entries reversed
+      Ann and Di   0.333  1 of 3 pairs of entries reversed
+
+    Furthest from the rest
+      Ann, with an average agreement of 0.575
+      Di, with an average agreement of 0.575
+
+    """
+  with_tool(() => {
+    expect run_command("report --class 'sweet PEAS' -", input: four_classes)
+      == CommandResult { stdout: expected }
+    expect run_command("report --class R -", input: "Class,Entry,A,B\nR,1,1,1\nR,2,2,1").stdout
+      .contains("\nB tied every entry")
+  })
+}
+
+test "a missing class exits with 2, also in a file without classes" with scenarios {
+  (name, input) = (each("Rose", ""), each(four_classes, cards))
+  with_tool(() => {
+    expect run_command("report --class={name} -", input: input)
+      == CommandResult { exit_code: 2, stderr: "judges: there's no class called \"{name}\"\n" }
+  })
+}
+
+test "a class with one entry or one judge exits with 2" with scenarios {
+  name = each("Ferns", "IRISES")
+  input = four_classes + "Irises,1,,1,,,\nIrises,2,,2,,,\n"
+  message = "judges: the class \"{name}\" needs at least two entries and two judges\n"
+  with_tool(() => {
+    expect run_command("tallies --class {name} -", input: input)
+      == CommandResult { exit_code: 2, stderr: message }
+  })
+}
+
+test "--class checks the whole file first" with scenarios {
+  input = "Class,Entry,Ann,Bob,Cy\nRoses,1,1,2,\nIrises,1,1,1,2\nIrises,2,2,2,1\nRoses,2,2,1,1\n"
+  message = "judges: line 5: Cy placed this entry, but not the first of its class, on line 2\n"
+  with_tool(() => {
+    expect run_command("report --class {each("Irises", "Ferns")} -", input: input)
+      == CommandResult { exit_code: 1, stderr: message }
+  })
+}
+
+test "the help explains classes" with scenarios {
+  with_tool(() => {
+    expect run_command("--help").stdout.contains("larger classes weigh more")
+    expect run_command("{each("report", "tallies")} --help").stdout.contains("--class NAME")
+  })
+}
+
 test "invent prints scorecards that report can read" with scenarios {
   with_tool(() => {
     made_up = run_command("invent --judges 3 --entries 5 --seed 7").stdout

@@ -37,6 +37,25 @@ pub type Scorecards =
 pub data Contest { judges: List<Text>, places: PlaceTable }
   where judges.size >= 2, places.judge_count == judges.size, places.entry_count >= 2
 
+pub type WrongClass = missing(name: Text) | too_small(name: Text)
+
+pub fn WrongClass.message(self) -> Text {
+  match self {
+    :missing(name) => "there's no class called \"{name}\""
+    :too_small(name) => "the class \"{name}\" needs at least two entries and two judges"
+  }
+}
+
+// Returns the scorecards that one class would have alone, with only its panel.
+pub fn Scorecards.only_class(self, name: Str) -> Scorecards {
+  :with_classes(judges, all) = self else fail WrongClass.missing(name)
+  key = unicode.name_key(name)
+  class = all.first_where(other => other.key == key) else fail WrongClass.missing(name)
+  if not class.can_be_compared() { fail WrongClass.too_small(name) }
+  panel = class.panel.map(judge => judges[judge])
+  :without_classes(Contest { judges: panel, places: class.places })
+}
+
 pub data Mistake { line: Size?, problem: Problem }
 
 pub type Problem =
