@@ -6,13 +6,33 @@ type ClassRows {
   first_lines: Map<Text, Size> = Map(),  // by the classes' keys, in the same order
   names: EntryNames = EntryNames.new(),  // by `key_in_class`
 }
+  claim @first_lines.size == @classes.size
+    and every index, class in @classes { @first_lines.key_at(index) == class.key }
 
-// A row with a mistake changes nothing, not even by beginning a class, since it's read again.
 fn ClassRows.read_entry(edit self, judges: [Text], row: [Text], line: Size) {
+  // A row with a mistake changes nothing, not even by beginning a class, since it's read again.
+  claim if fails { identical(self, old self) }
+
+  // A row is only taken if its name is new to its class, and isn't "Entry".
+  claim if succeeds {
+    row.size == judges.size + 2
+      and unicode.name_key(row[1]) != "entry"
+      and @names.adds(
+        old @names,
+        key_in_class(unicode.name_key(row[0]), unicode.name_key(row[1])).bytes,
+        line,
+      )
+  }
+
+  claim if succeeds {
+    adds_entry(@classes, old @classes, unicode.name_key(row[0]), row[2..])
+  }
+
   if is_blank(row[0]) { fail Problem.no_class }
   if row.size < 2 { fail Problem.unnamed_entry }
   class_key = unicode.name_key(row[0])
   key = key_in_class(class_key, entry_key(row[1]))
+  proof entry_names.text_has_no_separator(key)
   if @names.line_of(key) is some(first) { fail Problem.repeated_entry(clean(row[1]), first) }
 
   cells = row[2..]
@@ -28,6 +48,30 @@ fn ClassRows.read_entry(edit self, judges: [Text], row: [Text], line: Size) {
   }
 
   _ = @names.add(key, line)
+}
+
+// True if the class with this key has gained these cells as an entry, and no other has changed.
+spec fn adds_entry(all: [Class], earlier: [Class], key: Str, cells: [Text]) -> Bool {
+  any index, class in all {
+    class.key == key
+      and is_entry(cells, class.panel, seat => class.places.at(class.places.entry_count - 1, seat))
+      and (every other, was in earlier {
+        other == index or (was.key != key and all.get(other) == was)
+      })
+      and if earlier.get(index) is some(was) {
+        all.size == earlier.size and class.extends(was)
+      } else {
+        all.size == earlier.size + 1 and class.places.entry_count == 1
+      }
+  }
+}
+
+// True if the panel's cells have these places, and all the others are blank.
+spec fn is_entry(cells: [Text], panel: [Size], place_of: fn(Int) -> Int) -> Bool {
+  (every judge, cell in cells { panel.has(judge) or is_blank(cell) })
+    and every seat, judge in panel {
+      cells.get(judge) is some(cell) and is_number(unicode.trim(cell), place_of(seat))
+    }
 }
 
 // No cell holds a line break, so no other class and entry make the same key.
@@ -46,8 +90,19 @@ fn read_panel(cells: [Text]) -> Panel {
 
 // Returns a place from each judge on the panel. Everyone else has to leave their cell blank.
 fn read_panel_places(judges: [Text], cells: [Text], panel: Panel, first_line: Size) -> List<Place> {
+  require every judge in panel { judge < cells.size }
+  claim if succeeds {
+    result.size == panel.size and is_entry(cells, panel, seat => result.get(seat) else 1)
+  }
+
   var places = List<Place>()
   for judge, cell in cells {
+    invariant if panel.get(places.size) is some(next) { next >= judge }
+    invariant every done in 0..judge { panel.has(done) or is_blank(cells[done]) }
+    invariant places.size <= panel.size and every seat, place in places {
+      panel[seat] < judge and is_number(unicode.trim(cells[panel[seat]]), place)
+    }
+
     if panel.get(places.size) == judge {
       places.push(read_place(judges[judge], cell))
     } else if not is_blank(cell) {
