@@ -98,7 +98,6 @@ fn read_panel_places(judges: [Text], cells: [Text], panel: Panel, first_line: Si
   var places = List<Place>()
   for judge, cell in cells {
     invariant if panel.get(places.size) is some(next) { next >= judge }
-    invariant every done in 0..judge { panel.has(done) or is_blank(cells[done]) }
     invariant places.size <= panel.size and every seat, place in places {
       panel[seat] < judge and is_number(unicode.trim(cells[panel[seat]]), place)
     }

@@ -126,7 +126,6 @@ fn add_row(edit sums: [Tally], class: Class, by_seat: [Tally]) {
   for seat, judge in class.panel {
     invariant gains(sums, old sums, (b, kind) => count_for(class, by_seat[..seat], b, kind))
 
-    proof judge_has_one_seat(class, seat)
     sums[judge] = counting.plus(sums[judge], by_seat[seat], 1)
   }
 }

@@ -345,10 +345,6 @@ fn list_means(scores: [List<Score?>]) -> List<Average> {
 
   var means = List<Average>()
   for judge, row in scores {
-    invariant every found in means {
-      is_mean(found.judge, found.score.units, scores) and found.judge < judge
-    }
-
     if average_with_others(judge, row) is some(score) { means.push(Average { judge, score }) }
   }
 

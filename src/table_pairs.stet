@@ -95,14 +95,6 @@ proof fn plain_so_far(
   }
 }
 
-pub proof fn one_entry_makes_no_pair(table: PlaceTable) {
-  claim every a in 0..table.judge_count {
-    every b in 0..table.judge_count {
-      every kind: Outcome { table.entry_count >= 2 or pairs_in(table, a, b, kind) == 0 }
-    }
-  }
-}
-
 pub proof fn only_order_matters(table: PlaceTable, earlier: PlaceTable) {
   require table.keeps_order(earlier)
   claim have_same_tallies(table, earlier)

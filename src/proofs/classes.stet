@@ -26,8 +26,6 @@ proof fn small_class_has_no_pairs(class: Class) {
       every kind: Outcome { a == b or class.pairs(a, b, kind) == 0 }
     }
   }
-
-  table_pairs.one_entry_makes_no_pair(class.places)
 }
 
 // Reordering the rows can move the entries within each class, and then the classes themselves.
@@ -52,5 +50,6 @@ pub proof fn rows_can_move(
     table_pairs.entries_can_move(class.places, before[index].places)
   }
 
+  // Each class has the same count as before, and a sum is the same in any order.
   permutation_sum(after, within, class => class.pairs(a, b, kind))
 }
