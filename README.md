@@ -41,9 +41,9 @@ Furthest from the rest
 `invent` takes `--judges`, `--entries` and `--seed`. It needs 2 to 1,000 judges and at least two
 entries, and judges times entries may be at most 10,000,000.
 
-The exit code is 1 for a mistake in the scorecards, 2 for a wrong command or an unreadable file, and
-3 if the output couldn't be written. It's 102 if memory runs out, and 141 if the output's pipe is
-closed early.
+The exit code is 1 for a mistake in the scorecards, 2 for a wrong command, an unreadable file or a
+`--class` that's missing or too small, and 3 if the output couldn't be written. It's 102 if memory
+runs out, and 141 if the output's pipe is closed early.
 
 ## Scorecards
 They're one CSV file, in UTF-8. The first row is `Entry` and the judges' names. Each other row is an
@@ -60,6 +60,7 @@ A place is a whole number from 1 to 2,147,483,647, and equal places are a tie. O
 matters, so 1, 1, 3 means the same as 1, 1, 2.
 
 Each row is one line. A cell may be quoted, but it's refused if the quote isn't closed on that line.
+A byte-order mark at the start of any line is ignored.
 
 An entry can't be called `Entry`, in any case, since that's probably the first row repeated. A row
 of totals can't be told from an entry, so it's counted as one. Take it out first.
@@ -77,6 +78,44 @@ score is tau-b, which corrects for ties:
 - Scores are worked out to nine places and shown to three. Only a perfect score is shown as 1.000
   or -1.000.
 
+## Classes
+If the show is judged in classes, begin the first row with `Class`, and each other row with its
+class. Entries in different classes are never compared.
+
+```text
+Class,Entry,Ann,Bob,Cy
+Roses,Peace,1,1,3
+Roses,Iceberg,2,3,2
+Ferns,Maidenhair,1,,1
+Roses,Albertine,3,2,1
+Ferns,Hart's tongue,2,,2
+```
+
+- A class's rows needn't be together. Case, and spaces around its name, don't matter.
+- An entry's name need only be unique in its class.
+- A class's *panel* is the judges who placed its first entry. They have to place all its entries,
+  and the others have to leave its cells blank.
+- A class may have just one entry, or one judge.
+
+Two judges' tallies are added up over the classes that both judged, and their score is tau-b of
+those sums. **So larger classes weigh more:** one of 12 entries has 66 pairs, and one of 3 has only
+three. Two judges with no pair of entries in common have no score, and the report says who has none
+with anyone. It also has a line for each class:
+
+```text
+Agreement by class
+  Class  Entries  Judges  Agreement  Furthest
+  Roses        3       3     -0.333  Cy
+  Ferns        2       2      1.000
+```
+
+A class's agreement is the mean of the scores within it alone, and its furthest is whoever a report
+of it alone would name. For that report, or its tallies, pass `--class`:
+
+    tmp/judges report --class roses show.csv
+
+The whole file is still checked, and the class needs at least two entries and two judges.
+
 ## Speed
 Each entry is compared with 512 others at a time, one in each bit of a vector, under every judge.
 The reversals between two judges are then a count of the bits that differ.
@@ -84,6 +123,7 @@ The reversals between two judges are then a count of the bits that differ.
 | File in src/ | Its part |
 |-|-|
 | scorecards, simple_places, entry_names | Reading the file as it arrives, with SIMD for the usual rows |
+| class_rows, classes | Reading a file with classes, and adding up the classes' counts |
 | place_table, scale | Keeping each place in about two bytes |
 | counting | Sharing the work among the cores, and adding it up |
 | tiles, shapes | Cutting the pairs of entries into bands |
@@ -106,6 +146,10 @@ times as long if one judge uses tens of thousands of places while the others hav
 Memory grows with the square of the judges, to about 0.2 GB for 1,000. At `invent`'s limits, the
 report takes about 20 s for 1,000 judges and 10,000 entries, and 150 s for 2 and 5,000,000.
 
+Each class is counted in the same way, one after another. The report for 30 judges and 2,000 classes
+of 10 entries takes 0.2 s. A small class's time grows with the square of its panel, to about 0.3 s
+each for 1,000 judges.
+
 ## What's proved, and what's tested
 The proofs are about runs that give an answer. That the program doesn't crash or hang is only
 tested, and an index or a sum that the compiler couldn't prove safe is checked as it runs.
@@ -114,6 +158,11 @@ tested, and an index or a sum that the compiler couldn't prove safe is checked a
 - For any table of places, every tally equals the plain pair-by-pair count. That covers every way
   of counting: places renumbered, entries reordered, ties put back, and a show dealt into parts.
 - No sum in a vector lane wraps.
+
+**Proved of the sums over classes** (`classes.tally_table`), given the classes that were read:
+- Two judges' tally is exactly the plain count over the pairs of entries that share a class which
+  both judged.
+- Reordering the classes, or the entries within them, changes no tally.
 
 **Proved of the plain count, and so of that one too, and of the score:**
 - A pair counts as reversed exactly when each judge strictly prefers a different entry, so a tie
@@ -133,9 +182,13 @@ tested, and an index or a sum that the compiler couldn't prove safe is checked a
   three pairs ahead of it, and no pair that's left out scores as well as one that's chosen.
 - Whoever is chosen as furthest has the lowest average, and nobody who is as far or further is left
   out. Someone is chosen unless all the averages are equal.
+- The judges who can't be compared are exactly those who have no score with another.
+- A class's agreement is the mean of the scores in its table, cut to nine places, or is missing if
+  there are none. That each line of "Agreement by class" is given its own class's tallies is only
+  tested.
 
-**Proved of the reader, one row at a time.** A usual row is read with SIMD, and any other by the CSV
-library. By either route:
+**Proved of the reader, one row at a time.** Without classes, a usual row is read with SIMD, and any
+other by the CSV library. By either route:
 - A row that's taken has a name and one whole number for each judge. The table gets exactly those
   numbers, in that order, and the earlier entries keep theirs. For the CSV route, this starts from
   the cells that the library found.
@@ -145,21 +198,29 @@ library. By either route:
 - A row never comes from more than one line.
 - A row that isn't taken adds no place and no name.
 
+With classes, the CSV library reads every row, one line at a time. Starting from its cells:
+- A row that's taken has one whole number from each judge on its class's panel, and blanks from the
+  rest. The one class with its key gets exactly those numbers, and no other class changes.
+- A row is never taken if its key is `entry`, or if an earlier one in its class had the same key.
+- A row that isn't taken adds no place, no name and no class.
+
 **Proved of the limits:** the reader never takes more than 1,000 judges, and `invent` never starts on
 a show of more judges than that, or of more than 10,000,000 places.
 
 **Only tested in the reader:** that the whole file is cut into the right rows, and each is read
 once, whatever pieces it arrives in; that names which differ only in case or spaces get the same
-key, by either route; that good scorecards are accepted; the rest of the header's rules; and the
-other refusals, with their wording and line numbers. The tests hold the reader to a plain one, on
-generated and damaged scorecards, cut at any point.
+key, by either route; that byte-order marks are ignored; that good scorecards are accepted; that
+reordering a file's rows changes neither that nor its tallies; the rest of the header's rules; and
+the other refusals, with their wording and line numbers. The tests hold the reader to a plain one,
+on generated and damaged scorecards, cut at any point.
 
 **Also only tested:** the wording and layout of the report and of `tallies`, including that they
 print the numbers which were worked out; the order of the closest pairs and of the furthest judges;
-the exit codes; inventing shows; and that `report` accepts them. slow/largest_shows.sh, which the
-gate doesn't run, tries that at `invent`'s limits.
+`--class`; the exit codes; inventing shows; and that `report` accepts them. slow/largest_shows.sh,
+which the gate doesn't run, tries that at `invent`'s limits.
 
 The tests also compare the count with the plain one, with the limits lowered so that small generated
 shows are counted as large ones. Scripts check the built program against an independent count in
 Python: every tally of the 30 by 2,000 show and of five larger or odder ones, five tallies of a 30 by
-80,000 show, and 40 generated shows of about 6,000 to 14,000 entries.
+80,000 show, 40 generated shows of about 6,000 to 14,000 entries, and three shows with classes. One
+of those checks that 2,000 classes take under two seconds of processor time.
