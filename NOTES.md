@@ -1,7 +1,10 @@
 # Notes
 
 ## Open questions about the spec
-None.
+- What should `--closest N` do when the Nth closest pair is level with the next? Naming exactly N
+  would break rule 5, and naming all the level pairs would break rule 11. So for now they're all left
+  out, and the report names fewer than N, or none if more than N share the best score. To always fill
+  the committee's sheet, rule 5 would have to allow a tie-break, such as the order of the columns.
 
 ## Rules that must always hold
 1. Two judges' tallies are exactly those that I'd get by going one by one through the pairs of
@@ -18,6 +21,8 @@ None.
    in it.
 9. Whatever `invent` prints, `report` accepts.
 10. Reordering the entries' rows never changes a tally, or whether the scorecards are accepted.
+11. With `--closest N`, the report never names more than N closest pairs.
+12. `--closest` changes nothing in the report outside "Closest pairs".
 
 ## Other rules that a user would notice
 - Two judges, or two entries in one class, can't have names that differ only in case or in the
@@ -42,6 +47,8 @@ None.
   cutting scores to nine places can part equal averages by that much. They're all taken to be the
   lowest of them. Two that only look equal at three places aren't level.
 - Judges and pairs with equal scores are listed in the order of the scorecards' columns.
+- Two pairs are level if their scores are equal to nine places. Looking equal at three isn't enough.
+- `--closest` is refused as out of range if N doesn't fit in 64 bits, as the other options are.
 - The table has eight judges' columns to a panel, and further panels go below.
 - In `tallies`, "First tied" and "Second tied" leave out the pairs that both tied, so a row's five
   counts add up to all the pairs. A missing score is an empty cell, and a name that a spreadsheet
