@@ -8,6 +8,8 @@ const closest_count = 3
 // as those of 1/3 and 2/3 and of 1 and 0, can come out this far apart.
 const rounding_error: Score = 0.000_000_002
 
+pub type PairLimit = Int where it >= 1
+
 pub data Pair { first: Size, second: Size, tally: Tally, score: Score }
 pub data Average { judge: Size, score: Score }
 
@@ -19,7 +21,7 @@ pub data Findings {
   tied_everything: List<Size>,
 }
 
-pub fn Findings.of(tallies: [List<Tally>]) -> Findings {
+pub fn Findings.of(tallies: [List<Tally>], max_closest: PairLimit? = none) -> Findings {
   require is_square(tallies)
 
   // Two judges have the score of their tally, whichever of them comes first.
@@ -35,14 +37,18 @@ pub fn Findings.of(tallies: [List<Tally>]) -> Findings {
   claim every b in 0..tallies.size {
     every a in 0..b {
       if result.scores[a][b] is some(score) and not has_pair(result.closest, a, b) {
-        result.closest.size >= closest_count
+        (max_closest is not none or result.closest.size >= closest_count)
           and every named in result.closest { score < named.score }
       }
     }
   }
 
-  // None is named twice, or has three ahead of it.
-  claim has_no_repeats(result.closest) and are_among_the_best(result.closest)
+  // None is named twice. They keep to the limit, and without one, none has three ahead of it.
+  claim has_no_repeats(result.closest)
+  claim match max_closest {
+    some(limit) => result.closest.size <= limit
+    none => are_among_the_best(result.closest)
+  }
 
   // Whoever has a score with another judge is listed, with the mean of those scores, or else with
   // a mean that's level with it.
@@ -71,11 +77,12 @@ pub fn Findings.of(tallies: [List<Tally>]) -> Findings {
   }
 
   scores = score_all(tallies)
+  pairs = list_pairs(tallies, scores)
   averages = list_averages(scores)
   outliers = furthest(averages)
   proof nobody_as_far_is_left_out(outliers, averages, scores)
   Findings {
-    closest: closest(list_pairs(tallies, scores)),
+    closest: if max_closest is some(limit) { closest_within(pairs, limit) } else { closest(pairs) },
     furthest: outliers,
     averages,
     tied_everything: unscored(scores),
@@ -436,6 +443,16 @@ fn closest(pairs: [Pair]) -> List<Pair> {
   bar = ranked[closest_count - 1].score
   var count = closest_count
   while count < ranked.size and ranked[count].score == bar { count += 1 }
+  ranked[..count]
+}
+
+// Returns at most `limit` of the closest pairs. Level pairs are all named, or else all left out.
+fn closest_within(pairs: [Pair], limit: PairLimit) -> List<Pair> {
+  ranked = pairs.sorted_by(pair => -pair.score.units)
+  if ranked.size <= limit { return ranked }
+  best_left_out = ranked[limit].score
+  var count: Int = limit
+  while count > 0 and ranked[count - 1].score == best_left_out { count -= 1 }
   ranked[..count]
 }
 

@@ -1,9 +1,9 @@
 import random
-import ./helpers { findings_of }
+import ./helpers { findings_of, tally_all }
 import ./place_table { Rankings }
 
-fn closest_judges(rankings: Rankings) -> List<(Int, Int)> {
-  findings_of(rankings).closest.map(pair => (pair.first, pair.second))
+fn closest_judges(rankings: Rankings, limit: PairLimit? = none) -> List<(Int, Int)> {
+  Findings.of(tally_all(rankings), limit).closest.map(pair => (pair.first, pair.second))
 }
 
 fn furthest_judges(rankings: Rankings) -> List<Int> {
@@ -21,6 +21,15 @@ test "a contrary judge stands apart" {
 test "pairs that are level with the third are named too" {
   expect closest_judges([[1, 2, 3], [1, 2, 3], [1, 3, 2], [2, 1, 3]])
     == [(0, 1), (0, 2), (0, 3), (1, 2), (1, 3)]
+}
+
+test "with a limit, level pairs are left out unless they all fit" {
+  rankings: Rankings = [[1, 2, 3], [1, 2, 3], [1, 3, 2], [2, 1, 3]]
+  expect closest_judges(rankings, each(1, 2, 3, 4)) == [(0, 1)]
+  expect closest_judges(rankings, 5) == [(0, 1), (0, 2), (0, 3), (1, 2), (1, 3)]
+  expect closest_judges(rankings, each(6, 7, Int.max_value()))
+    == [(0, 1), (0, 2), (0, 3), (1, 2), (1, 3), (2, 3)]
+  expect closest_judges([[1, 2], [1, 2], [1, 2]], each(1, 2)) == []
 }
 
 test "nobody stands apart from one other judge, or when all are level" {
@@ -92,4 +101,30 @@ test "without ties, judges are ranked by their reversals, and those with the mos
 
   most = judges.filter(i => reversals[i] == reversals.max())
   expect furthest_judges(rankings) == if most.size == judge_count { [] } else { most }
+}
+
+// Four entries and three places give many level pairs, and some judges with no scores.
+test "a pair is named just if it fits in the limit along with all that agree as well" (
+  seed: Int,
+  judge_count: JudgeCount,
+) {
+  var rng = random.new(seed)
+  rankings: Rankings =
+    List.filled_by(judge_count, _ => { List.filled_by(4, _ => tally.Place(1 + rng.below(3))) })
+
+  var pairs = List<Pair>()
+  for first in 0..judge_count {
+    for second in first + 1..judge_count {
+      counts = tally.plain_tally(rankings[first], rankings[second])
+      score = tau.score(counts) else continue
+      pairs.push(Pair { first, second, tally: counts, score })
+    }
+  }
+
+  limit = 1 + rng.below(pairs.size + 2)
+  expected = pairs
+    .filter(pair => pairs.count(other => other.score >= pair.score) <= limit)
+    .sorted_by(pair => (-pair.score.units, pair.first, pair.second))
+  expect Findings.of(tally_all(rankings), limit)
+    == Findings { ..findings_of(rankings), closest: expected }
 }
