@@ -3,7 +3,7 @@
 import unicode
 import ./classes { Class }
 import ./counting
-import ./findings { Findings }
+import ./findings { Findings, PairLimit }
 import ./scorecards { Contest, Scorecards }
 import ./tau { Score }
 
@@ -12,29 +12,30 @@ const score_width = 6  // as in -1.000
 
 type Thousandths = Decimal(3)
 
-pub fn write(take cards: Scorecards) -> Text {
+pub fn write(take cards: Scorecards, max_closest: PairLimit? = none) -> Text {
   match take cards {
-    :without_classes(contest) => without_classes(contest)
-    :with_classes(judges, all) => with_classes(judges, all)
+    :without_classes(contest) => without_classes(contest, max_closest)
+    :with_classes(judges, all) => with_classes(judges, all, max_closest)
   }
 }
 
-fn without_classes(take contest: Contest) -> Text {
+fn without_classes(take contest: Contest, max_closest: PairLimit?) -> Text {
   Contest { judges, places } = take contest
   title = "{judges.size} judges, {places.entry_count.with_commas()} entries"
-  found = Findings.of(counting.tally_table(places))
+  found = Findings.of(counting.tally_table(places), max_closest)
   lay_out(title, judges, found, [unscored_judges(judges, found)])
 }
 
-fn with_classes(judges: [Text], all: [Class]) -> Text {
+fn with_classes(judges: [Text], all: [Class], max_closest: PairLimit?) -> Text {
   entry_count = all.sum(class => class.places.entry_count)
   title = "{judges.size} judges, {entry_count.with_commas()} entries, "
     + all.size.with_noun("class", "classes")
   var rows: List<List<Text>> = [["Class", "Entries", "Judges", "Agreement", "Furthest"]]
-  found = Findings.of(classes.tally_table(judges.size, all, (class, tallies) => {
+  totals = classes.tally_table(judges.size, all, (class, tallies) => {
     rows.push(class_row(judges, class, Findings.of(tallies)))
-  }))
+  })
 
+  found = Findings.of(totals, max_closest)
   by_class = "Agreement by class\n" + indented_table(rows, left_aligned: [0, 4])
   lay_out(title, judges, found, [uncompared_judges(judges, found), by_class])
 }
@@ -158,7 +159,11 @@ fn averages(judges: [Text], found: Findings) -> Text {
 }
 
 fn closest_pairs(judges: [Text], found: Findings) -> Text {
-  if found.closest.is_empty() { return "No two judges can be compared.\n" }
+  if found.averages.is_empty() { return "No two judges can be compared.\n" }
+  if found.closest.is_empty() {
+    return "Closest pairs\n  None, since more pairs are level for closest than --closest allows.\n"
+  }
+
   var rows = List<List<Text>>()
   for pair in found.closest {
     pair_count = pair.tally.pair_count().with_noun("pair")

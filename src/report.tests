@@ -1,8 +1,9 @@
 import random
+import sim
 import ./helpers { findings_of, read_cards }
 import ./tally
 
-fn report_of(cards: Str) -> Text { write(read_cards(cards)) }
+fn report_of(cards: Str, limit: PairLimit? = none) -> Text { write(read_cards(cards), limit) }
 
 const example_cards: [u8] = embed "../examples/spring-show.csv"
 const example_report: [u8] = embed "../examples/spring-show.txt"
@@ -177,4 +178,64 @@ test "a class's name is cleaned, and no line ends in a space" {
   shown = report_of("Class,Entry,A,B,C \u{200e}\n R\u{1b} ,1,1,1,2\nr\u{1b},2,2,2,1\n花,1,1,,")
   expect shown.contains("\n  R\u{fffd}           2       3     -0.333  C")
   expect shown.contains("\n  花           1       1        n/a\n") and not shown.contains(" \n")
+}
+
+fn is_closest_pairs(section: Str) -> Bool { section.starts_with("Closest pairs\n") }
+
+// Returns the lines under "Closest pairs", after checking that the limit changes nothing else.
+fn closest_lines(cards: Str, limit: PairLimit) -> Text {
+  (limited, usual) = (report_of(cards, limit), report_of(cards))
+  expect limited.split_text("\n\n").filter(section => not is_closest_pairs(section))
+    == usual.split_text("\n\n").filter(section => not is_closest_pairs(section))
+  limited.split_text("\n\n").filter(is_closest_pairs).join("").trim_prefix("Closest pairs\n")
+}
+
+test "a limit names that many pairs, in columns that are only as wide as they need" {
+  cards = "Entry,Ann,Bob,Cy,Dorothea\nRose,1,2,2,7\nIris,2,1,1,5\nTulip,3,4,4,6\nLily,4,3,3,1\n"
+    + "Aster,5,5,6,3\nPeony,6,7,7,4\nPhlox,7,6,5,2\n"
+  expect closest_lines(cards, 1) == "  Bob and Cy  0.905  1 of 21 pairs of entries reversed"
+  expect closest_lines(cards, 4) == """
+      Bob and Cy        0.905   1 of 21 pairs of entries reversed
+      Ann and Bob       0.714   3 of 21 pairs of entries reversed
+      Ann and Cy        0.619   4 of 21 pairs of entries reversed
+      Cy and Dorothea  -0.143  12 of 21 pairs of entries reversed
+    """
+}
+
+test "a limit with room to spare names the pairs that have a score" {
+  cards = "Entry,Ann,Bob,Cy,Flint\nRose,1,1,4,1\nIris,2,2,3,1\nTulip,3,4,1,1\nLily,4,3,2,1\n"
+  expect closest_lines(cards, 99) == """
+      Ann and Bob   0.667  1 of 6 pairs of entries reversed
+      Ann and Cy   -0.667  5 of 6 pairs of entries reversed
+      Bob and Cy   -1.000  6 of 6 pairs of entries reversed
+    """
+}
+
+test "with a limit, a show with no scores still says so" {
+  cards = "Entry,Ann,Flint\nRose,1,2\nIris,2,2\nTulip,3,2\n"
+  expect report_of(cards, 2) == report_of(cards)
+  expect report_of(cards, 2).ends_with("\n\nNo two judges can be compared.\n")
+}
+
+test "a limit applies to a show with classes" {
+  expect closest_lines(helpers.four_classes, 5) == """
+      Ann and Bob   0.707  1 of 9 pairs of entries reversed
+      Bob and Di    0.707  1 of 9 pairs of entries reversed
+      Ann and Di    0.333  1 of 3 pairs of entries reversed
+      Ann and Cy   -0.667  5 of 6 pairs of entries reversed
+      Bob and Cy   -1.000  6 of 6 pairs of entries reversed
+    """
+}
+
+test "if too many pairs share the best score, the report says why it names none" {
+  expect closest_lines(helpers.four_classes, 1)
+    == "  None, since more pairs are level for closest than --closest allows."
+}
+
+test "the closest pairs never take more lines than the limit, and nothing else changes" (
+  judge_count: JudgeCount,
+) {
+  cards = helpers.class_cards(judge_count, helpers.any_class_rows(judge_count))
+  limit = 1 + Sim.below(2 * judge_count)
+  expect closest_lines(cards, limit).lines().size <= limit
 }
