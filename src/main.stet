@@ -3,6 +3,7 @@ import cli
 import io
 import system
 import ./counting
+import ./findings { PairLimit }
 import ./invented
 import ./report
 import ./scorecards { Mistake, Parser, Scorecards, WrongClass }
@@ -19,12 +20,17 @@ const large_file_size = 100_000  // Counting a show of this many bytes takes thr
 // the classes that both judged, so larger classes weigh more.
 type Command =
   // print the table of agreement, and what it shows
-  | report(scorecards: cli.FileOrDash, Selection)
+  | report(scorecards: cli.FileOrDash, Selection, Layout)
   | tallies(scorecards: cli.FileOrDash, Selection)  // print each pair of judges' counts, as CSV
   | invent(Invention)                               // print the scorecards of a made-up show
 
 data Selection {
   class: Text?,  // only this class, as if it were the whole show
+}
+
+data Layout {
+  // name the N closest pairs, or fewer if pairs with equal scores don't all fit
+  closest: PairLimit?,
 }
 
 data Invention {
@@ -37,6 +43,7 @@ data Invention {
 
 Command is cli.Cli
 Selection is cli.Cli { class as "--class NAME" }
+Layout is cli.Cli { closest as "--closest N" }
 Invention is cli.Cli
 
 fn Invention.show(self) -> scorecards.Show { invented.show(@judges, @entries, @seed) }
@@ -62,7 +69,7 @@ fn Selection.of(self, take cards: Scorecards) -> Scorecards {
 
 fn output_of(command: Command) -> Text {
   match command {
-    :report(file, selection) => report.write(selection.of(read_show(file)))
+    :report(file, selection, layout) => report.write(selection.of(read_show(file)), layout.closest)
     :tallies(file, selection) => tally_sheet.write(selection.of(read_show(file)))
     :invent(wanted) => scorecards.write(wanted.show())
   }

@@ -142,6 +142,73 @@ test "the help explains classes" with scenarios {
   })
 }
 
+test "--closest works with or without classes" with scenarios {
+  (input, limit) = (each(cards, four_classes), each(1, 2, 5, Int.max_value()))
+  with_tool(() => {
+    expect run_command("report --closest {limit} -", input: input)
+      == CommandResult { stdout: report.write(read_cards(input), limit) }
+  })
+}
+
+test "--closest and --class work together, in either order" with scenarios {
+  options = each("--closest 1 --class roses", "--class roses --closest 1")
+  expected = """
+    3 judges, 4 entries
+
+    Agreement (Kendall's tau-b): 1 is the same order, 0 unrelated, -1 the opposite
+                   1       2       3
+      1  Ann       .   0.667  -0.667
+      2  Bob   0.667       .  -1.000
+      3  Cy   -0.667  -1.000       .
+
+    Average agreement with the others
+      Ann   0.000
+      Bob  -0.167
+      Cy   -0.833
+
+    Closest pairs
+      Ann and Bob  0.667  1 of 6 pairs of entries reversed
+
+    Furthest from the rest
+      Cy, with an average agreement of -0.833
+
+    """
+  with_tool(() => {
+    expect run_command("report {options} -", input: four_classes)
+      == CommandResult { stdout: expected }
+  })
+}
+
+test "a wrong --closest exits with 2, ahead of a mistake in the scorecards" with scenarios {
+  (value, problem) = each(
+    ("0", "must be at least 1"),
+    ("-3", "must be at least 1"),
+    ("2.5", "has to be an integer"),
+    ("ten", "has to be an integer"),
+    ("''", "has to be an integer"),
+    ("9223372036854775808", "is out of range"),
+  )
+  with_tool(() => {
+    expect run_command("report --closest {value} -", input: "Entry,Ann,Bob\nRose,1,\nIris,2,1\n")
+      == CommandResult { exit_code: 2, stderr: "judges: --closest {problem} (see --help)\n" }
+  })
+}
+
+test "only report takes --closest" with scenarios {
+  with_tool(() => {
+    refused = run_command(each("tallies --closest 2 cards.csv", "invent --closest 2"))
+    expect refused.exit_code == 2 and refused.stdout.is_empty()
+    expect refused.stderr.starts_with("judges: unknown option --closest")
+  })
+}
+
+test "report's help explains --closest" with scenarios {
+  with_tool(() => {
+    help = run_command("report --help").stdout
+    expect help.contains("--closest N") and help.contains("or fewer if pairs with equal scores")
+  })
+}
+
 test "invent prints scorecards that report can read" with scenarios {
   with_tool(() => {
     made_up = run_command("invent --judges 3 --entries 5 --seed 7").stdout

@@ -8,14 +8,22 @@ from collections import Counter
 
 from sorted_count import check_tallies, run
 
+
+def closest_pairs(report):
+    lines = report.split("Closest pairs\n")[1].split("\n\n")[0].splitlines()
+    return [line.split("  ")[1] for line in lines]
+
+
 cards = run("invent", "--judges", "30", "--entries", "2000")
 scores = check_tallies(cards)
 assert len(scores) == 435
 
 report = run("report", "-", cards=cards)
-closest = report.split("Closest pairs\n")[1].split("\n\n")[0].splitlines()
-best = sorted(scores, key=scores.get, reverse=True)[:3]
-assert [line.split("  ")[1] for line in closest] == [" and ".join(pair) for pair in best], closest
+best = [" and ".join(pair) for pair in sorted(scores, key=scores.get, reverse=True)]
+assert closest_pairs(report) == best[:3], report
+for limit in (1, 10, 435, 436):
+    named = closest_pairs(run("report", "--closest", str(limit), "-", cards=cards))
+    assert named == best[:limit], (limit, named)
 
 totals = Counter()
 for (first, second), score in scores.items():

@@ -46,6 +46,11 @@ expect_text err "line 50000: a quote isn't closed on this line"
 expect_text out '1000 judges, 20 entries'
 expect_exit 0 "$PROGRAM" invent --judges 1000 --entries 10000
 
+# Every pair of those judges can be named.
+"$PROGRAM" invent --judges 1000 --entries 20 | expect_exit 0 "$PROGRAM" report --closest 499500 -
+named=$(grep -c 'entries reversed' out)
+[ "$named" = 499500 ] || { echo "expected 499500 closest pairs, but got $named"; exit 1; }
+
 expect_exit 2 "$PROGRAM" tallies missing
 expect_text err 'no such file or folder'
 
