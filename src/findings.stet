@@ -50,6 +50,10 @@ pub fn Findings.of(tallies: [List<Tally>], max_closest: PairLimit? = none) -> Fi
     none => are_among_the_best(result.closest)
   }
 
+  claim if max_closest is some(limit) {
+    has_all_that_fit(result.closest, list_pairs(tallies, result.scores), limit)
+  }
+
   // Whoever has a score with another judge is listed, with the mean of those scores, or else with
   // a mean that's level with it.
   claim every average in result.averages { is_average(average, result.scores) }
@@ -87,6 +91,13 @@ pub fn Findings.of(tallies: [List<Tally>], max_closest: PairLimit? = none) -> Fi
     averages,
     tied_everything: unscored(scores),
     scores,
+  }
+}
+
+pub proof fn a_limit_only_changes_the_closest_pairs(tallies: [List<Tally>], limit: PairLimit) {
+  require is_square(tallies)
+  claim if Findings.of(tallies) returns usual and Findings.of(tallies, limit) returns limited {
+    limited == Findings { ..usual, closest: limited.closest }
   }
 }
 
@@ -145,6 +156,13 @@ spec fn has_no_repeats(pairs: [Pair]) -> Bool {
 spec fn are_among_the_best(pairs: [Pair]) -> Bool {
   every named in pairs {
     pairs.count(pair => pair.score > named.score) < closest_count
+  }
+}
+
+// A pair is only left out if it and the others that agree as well are more than the limit.
+spec fn has_all_that_fit(named: [Pair], pairs: [Pair], limit: Int) -> Bool {
+  every pair in pairs {
+    named.has(pair) or pairs.count(other => other.score >= pair.score) > limit
   }
 }
 
@@ -423,6 +441,7 @@ fn unscored(scores: [List<Score?>]) -> List<Size> {
 // Returns the three closest pairs, and any that are level with the third.
 fn closest(pairs: [Pair]) -> List<Pair> {
   claim result.size >= min(closest_count, pairs.size)
+  claim result.size >= closest_count or every pair in pairs { result.has(pair) }
   claim every named in result { pairs.has(named) }
   claim if has_no_repeats(pairs) { has_no_repeats(result) }
   claim are_among_the_best(result)
@@ -448,9 +467,29 @@ fn closest(pairs: [Pair]) -> List<Pair> {
 
 // Returns at most `limit` of the closest pairs. Level pairs are all named, or else all left out.
 fn closest_within(pairs: [Pair], limit: PairLimit) -> List<Pair> {
+  claim result.size <= limit
+  claim every named in result { pairs.has(named) }
+  claim if has_no_repeats(pairs) { has_no_repeats(result) }
+  claim has_all_that_fit(result, pairs, limit)
+
+  // No pair is passed over for one that agrees no better.
+  claim every named in result {
+    every pair in pairs {
+      if pair.score >= named.score { result.has(pair) }
+    }
+  }
+
   ranked = pairs.sorted_by(pair => -pair.score.units)
   if ranked.size <= limit { return ranked }
   best_left_out = ranked[limit].score
+  prove every pair in pairs {
+    if pair.score <= best_left_out { pairs.count(other => other.score >= pair.score) > limit }
+  } by {
+    if pair.score <= best_left_out {
+      earlier_pairs_agree_as_well(pairs, ranked, limit, pair.score)
+    }
+  }
+
   var count: Int = limit
   while count > 0 and ranked[count - 1].score == best_left_out { count -= 1 }
   ranked[..count]
@@ -493,4 +532,16 @@ proof fn nobody_as_far_is_left_out(
   }
 
   claim has_all_as_far(outliers, scores)
+}
+
+proof fn earlier_pairs_agree_as_well(pairs: [Pair], ranked: [Pair], at: Int, score: Score) {
+  require is_permutation(ranked, pairs), 0 <= at < ranked.size
+  require every i in 0..=at { ranked[i].score >= score }
+  claim pairs.count(other => other.score >= score) > at
+
+  prove ranked == ranked[..at + 1] + ranked[at + 1..]
+
+  count_join(ranked[..at + 1], ranked[at + 1..], other => other.score >= score)
+  prove ranked[..at + 1].count(other => other.score >= score) == at + 1
+  prove ranked.count(other => other.score >= score) > at
 }
