@@ -539,9 +539,5 @@ proof fn earlier_pairs_agree_as_well(pairs: [Pair], ranked: [Pair], at: Int, sco
   require every i in 0..=at { ranked[i].score >= score }
   claim pairs.count(other => other.score >= score) > at
 
-  prove ranked == ranked[..at + 1] + ranked[at + 1..]
-
-  count_join(ranked[..at + 1], ranked[at + 1..], other => other.score >= score)
   prove ranked[..at + 1].count(other => other.score >= score) == at + 1
-  prove ranked.count(other => other.score >= score) > at
 }
