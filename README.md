@@ -72,11 +72,31 @@ score is tau-b, which corrects for ties:
     (alike - reversed) / sqrt(pairs the first didn't tie * pairs the second didn't tie)
 
 - A judge who ties everything has no score. They're shown as `n/a`, and left out of the averages.
-- The closest pairs are the top three, and any that are level with the third.
+- The closest pairs are the top three, and any that are level with the third, unless you pass
+  `--closest`.
 - Furthest from the rest is whoever has the lowest average. If several share it, all are named, and
   if everyone does, nobody is.
 - Scores are worked out to nine places and shown to three. Only a perfect score is shown as 1.000
   or -1.000.
+
+## How many closest pairs
+With `--closest N`, the report names the N closest pairs, and never more. N is a whole number, 1 or
+more. It works with or without classes and `--class`, and changes nothing else in the report.
+
+    tmp/judges invent | tmp/judges report --closest 10 -
+
+It names fewer than N in two cases:
+- Fewer than N pairs have a score.
+- The Nth pair is level with the next. **Level pairs are named together or not at all,** so that no
+  pair is passed over for one that agrees no better.
+
+In the report at the top, two pairs share the best score. So `--closest 2` names both, and
+`--closest 1` says:
+
+```text
+Closest pairs
+  None, since more pairs are level for closest than --closest allows.
+```
 
 ## Classes
 If the show is judged in classes, begin the first row with `Class`, and each other row with its
@@ -178,8 +198,11 @@ tested, and an index or a sum that the compiler couldn't prove safe is checked a
   nine places. Means within two billionths of each other, or a run of such means, all become the
   lowest of them, so that equal averages stay equal.
 - The averages are listed from the highest down, and equal ones in the order of their columns.
-- At least three pairs are chosen as closest, if there are that many. None is chosen twice or has
-  three pairs ahead of it, and no pair that's left out scores as well as one that's chosen.
+- No pair is chosen twice as closest, and none that's left out scores as well as one that's chosen.
+- Without a limit, at least three pairs are chosen, if there are that many, and none has three pairs
+  ahead of it.
+- With a limit of N, at most N are chosen. A pair with a score is only left out if it and the others
+  that score at least as well are more than N. The limit changes no other finding.
 - Whoever is chosen as furthest has the lowest average, and nobody who is as far or further is left
   out. Someone is chosen unless all the averages are equal.
 - The judges who can't be compared are exactly those who have no score with another.
@@ -216,8 +239,9 @@ on generated and damaged scorecards, cut at any point.
 
 **Also only tested:** the wording and layout of the report and of `tallies`, including that they
 print the numbers which were worked out; the order of the closest pairs and of the furthest judges;
-`--class`; the exit codes; inventing shows; and that `report` accepts them. slow/largest_shows.sh,
-which the gate doesn't run, tries that at `invent`'s limits.
+`--class`; that `--closest` becomes the findings' limit, and changes no other text in the report; the
+exit codes; inventing shows; and that `report` accepts them. slow/largest_shows.sh, which the gate
+doesn't run, tries that at `invent`'s limits.
 
 The tests also compare the count with the plain one, with the limits lowered so that small generated
 shows are counted as large ones. Scripts check the built program against an independent count in
