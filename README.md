@@ -171,77 +171,75 @@ of 10 entries takes 0.2 s. A small class's time grows with the square of its pan
 each for 1,000 judges.
 
 ## What's proved, and what's tested
-The proofs are about runs that give an answer. That the program doesn't crash or hang is only
-tested, and an index or a sum that the compiler couldn't prove safe is checked as it runs.
+Reading a row, counting, scoring and choosing the findings are each proved separately. The proofs are
+about runs that give an answer. An index or a sum that the compiler couldn't prove safe is checked as
+the program runs.
 
-**Proved of the count that both commands run** (`counting.tally_table`):
-- For any table of places, every tally equals the plain pair-by-pair count. That covers every way
-  of counting: places renumbered, entries reordered, ties put back, and a show dealt into parts.
-- No sum in a vector lane wraps.
-
-**Proved of the sums over classes** (`classes.tally_table`), given the classes that were read:
-- Two judges' tally is exactly the plain count over the pairs of entries that share a class which
-  both judged.
+**Proved of the tallies,** given the places that were read (`counting.tally_table` and
+`classes.tally_table`):
+- Every tally equals the plain pair-by-pair count, however large the show is. So no count is ever
+  wrong because a sum overflowed.
+- With classes, that count is over just the pairs of entries that share a class which both judged.
 - Reordering the classes, or the entries within them, changes no tally.
-
-**Proved of the plain count, and so of that one too, and of the score:**
 - A pair counts as reversed exactly when each judge strictly prefers a different entry, so a tie
   never does.
-- The tallies and the score are the same whichever judge comes first, apart from whose ties are whose.
-- Without ties, identical rankings score exactly 1, and opposite rankings exactly -1.
-- A tally's score is the formula above, cut to nine places. Rounding it for the report moves it by
-  less than 0.001, and never makes it perfect.
+- The tallies are the same whichever judge comes first, apart from whose ties are whose.
 
-**Proved of the findings, given the tallies** (`Findings.of`):
+**Proved of the score:**
+- It's the formula above, cut to nine places, and is the same whichever judge comes first.
+- Without ties, identical rankings score exactly 1, and opposite rankings exactly -1.
+- Rounding it for the report moves it by less than 0.001, and never makes an imperfect score perfect.
+
+**Proved of the findings,** given the tallies (src/findings.stet):
 - The table of scores has each two judges' score, both ways round.
 - Every judge who has a score with another has an average, which is the mean of those scores, cut to
   nine places. Means within two billionths of each other, or a run of such means, all become the
   lowest of them, so that equal averages stay equal.
 - The averages are listed from the highest down, and equal ones in the order of their columns.
 - No pair is chosen twice as closest, and none that's left out scores as well as one that's chosen.
-- Without a limit, at least three pairs are chosen, if there are that many, and none has three pairs
-  ahead of it.
-- With a limit of N, at most N are chosen. A pair with a score is only left out if it and the others
-  that score at least as well are more than N. The limit changes no other finding.
-- Whoever is chosen as furthest has the lowest average, and nobody who is as far or further is left
-  out. Someone is chosen unless all the averages are equal.
+- Without `--closest`, the top three pairs are chosen, if there are that many, and any that are level
+  with the third. No others are.
+- With `--closest N`, at most N are chosen. A pair with a score is only left out if naming it, and all
+  that score at least as well, would take more than N. No other finding changes.
+- The judges chosen as furthest are exactly those with the lowest average, or nobody if all the
+  averages are equal.
 - The judges who can't be compared are exactly those who have no score with another.
-- A class's agreement is the mean of the scores in its table, cut to nine places, or is missing if
-  there are none. That each line of "Agreement by class" is given its own class's tallies is only
-  tested.
+- A class's agreement is the mean of the scores within it, cut to nine places, or is missing if there
+  are none.
 
-**Proved of the reader, one row at a time.** Without classes, a usual row is read with SIMD, and any
-other by the CSV library. By either route:
-- A row that's taken has a name and one whole number for each judge. The table gets exactly those
-  numbers, in that order, and the earlier entries keep theirs. For the CSV route, this starts from
-  the cells that the library found.
-- A row is never taken if an earlier one had the same key, which is what names are compared by. The
-  CSV route then refuses it, with the line that was recorded for the earlier one.
-- A row is never taken if its key is `entry`.
+**Proved of reading one entry's row:**
+- A row that's accepted has one whole number from each judge. With classes, it has one from each
+  judge on its class's panel, and blanks from the rest.
+- Exactly those numbers are stored, in the row's own class if it has one. No earlier entry changes.
+- A row is never accepted if it's called `Entry`, or has the name of an earlier entry in its class.
+  Without classes, that's any earlier entry, and the refusal has the line that was noted for it.
 - A row never comes from more than one line.
-- A row that isn't taken adds no place and no name.
+- A row that's refused adds no place, no name and no class.
 
-With classes, the CSV library reads every row, one line at a time. Starting from its cells:
-- A row that's taken has one whole number from each judge on its class's panel, and blanks from the
-  rest. The one class with its key gets exactly those numbers, and no other class changes.
-- A row is never taken if its key is `entry`, or if an earlier one in its class had the same key.
-- A row that isn't taken adds no place, no name and no class.
+Which spellings count as the same name or class, such as `Rose` and ` ROSE `, is only tested. So is
+splitting a row into cells, except where that's done with SIMD, as it is for most rows of a file
+without classes.
 
-**Proved of the limits:** the reader never takes more than 1,000 judges, and `invent` never starts on
-a show of more judges than that, or of more than 10,000,000 places.
+**Proved of the limits:** scorecards are never accepted with more than 1,000 judges, and `invent` never
+starts on a show of more judges than that, or of more than 10,000,000 places. The proofs take these
+two numbers from the code, as they do the three pairs and the two billionths above, so they wouldn't
+notice if one were changed.
 
-**Only tested in the reader:** that the whole file is cut into the right rows, and each is read
-once, whatever pieces it arrives in; that names which differ only in case or spaces get the same
-key, by either route; that byte-order marks are ignored; that good scorecards are accepted; that
-reordering a file's rows changes neither that nor its tallies; the rest of the header's rules; and
-the other refusals, with their wording and line numbers. The tests hold the reader to a plain one,
-on generated and damaged scorecards, cut at any point.
-
-**Also only tested:** the wording and layout of the report and of `tallies`, including that they
-print the numbers which were worked out; the order of the closest pairs and of the furthest judges;
-`--class`; that `--closest` becomes the findings' limit, and changes no other text in the report; the
-exit codes; inventing shows; and that `report` accepts them. slow/largest_shows.sh, which the gate
-doesn't run, tries that at `invent`'s limits.
+**Only tested:**
+- That the program doesn't crash or hang, and its exit codes.
+- That the whole file is cut into the right rows and each is read once, that good scorecards are
+  accepted, and that reordering a file's rows changes neither that nor its tallies.
+- Byte-order marks, the first row's other rules, and the other refusals, with their wording and line
+  numbers. The tests compare the reader with a plain one, on generated and damaged scorecards that
+  arrive in pieces of any size.
+- That each step is handed the right input: that `--class` picks the right class, that the N of
+  `--closest` reaches the findings, and that each line of "Agreement by class" gets its own class's
+  tallies.
+- All that the report and `tallies` print. That includes showing the numbers which were worked out,
+  beside the right judges' names; the order of the closest pairs and of the furthest judges; and that
+  `--closest` changes no other text.
+- Inventing shows, and that `report` accepts them. slow/largest_shows.sh tries that at `invent`'s
+  limits, and has to be run by hand.
 
 The tests also compare the count with the plain one, with the limits lowered so that small generated
 shows are counted as large ones. Scripts check the built program against an independent count in
