@@ -65,3 +65,74 @@ Each of these could fairly be what you want, but could also hurt a user. The lik
 
 A row of totals is counted as an entry, as you've already decided. It took two opposite rankings of
 three entries from -1 to 0.
+
+## 2027-01-07, where the last review didn't look (2c18509)
+**One bug, which takes a very unlikely file. No wrong tally was found.** Tried on the built program:
+
+- 252 generated shows, with every tally compared with a count by sorting. They had up to 97 judges
+  or 140,000 entries, very large classes, and lopsided rankings. Of those, 122 ran with AVX2 and no
+  AVX-512 (under Valgrind), and the rest with `STET_CORES` from 1 to 16. No ARM processor was tried.
+- 30,000 small files with odd quotes, spaces, marks and numbers, each with its rows in four orders,
+  so that a row met both the SIMD reader and the CSV one. The order never changed the answer.
+- Names of up to 20 MB, an early mistake in a 38 MB file, millions of empty rows, and classes whose
+  places are large numbers or whose panels are 3 of 1,000 judges.
+- Odd file and class names as arguments, `invent`'s extreme values, typing at a terminal, and pipes
+  that are closed or don't block.
+- README.md's times and memory, apart from those for AVX2 and for 5,000,000 entries.
+
+### Bug: a good file of 2 MB can run out of memory, if many empty rows come before its entries
+
+    python3 -c "print('Entry,Ann,Bob' + '\n' * 1986550 + '\n'.join(f'Rose {i},{i},{i}' for i in range(1, 9)))" > gap.csv
+    tmp/main report gap.csv
+
+- **The right answer** is a report of 2 judges and 8 entries, with a score of 1.000, since NOTES.md
+  says that empty rows are ignored. `cat gap.csv | tmp/main report -` prints that.
+- **The program** prints "The program ran out of memory" and exits with 102, with 23 GB free.
+  `tallies` does the same.
+
+It depends on just where the entries begin: 1,986,600 in that command fails too, but 1,986,500 and
+1,986,700 work. It also failed with about 1.66 million and 3.95 million empty lines, and with 1,033,554
+rows of `,,` under `Entry,A,B`. I didn't see it with fewer than a million.
+
+### For the owner to decide
+These are in addition to the five above. The likeliest is first.
+
+6. **A column of totals is taken for a judge,** just as a row of them is taken for an entry. But
+   README.md only warns of the row.
+
+       Entry,Ann,Bob,Cy,Total
+       Peace,1,2,1,4
+       Iceberg,2,1,4,7
+       Alba,3,4,2,9
+       Lady,4,3,3,10
+
+   The closest pair is "Ann and Total", and every average includes Total. A column of exhibit numbers
+   would be taken in the same way. Should README.md warn of it?
+
+7. **A judge can be named as furthest because of whom they sat with.**
+
+       Class,Entry,Ann,Bob,Cy,Di
+       Roses,A,1,1,3,
+       Roses,B,2,2,1,
+       Roses,C,3,3,2,
+       Ferns,D,,,3,1
+       Ferns,E,,,2,2
+       Ferns,F,,,1,3
+
+   Cy disagrees with all three others, and Di was only compared with Cy. The report names Di, at
+   -1.000 to Cy's -0.556. Should an average say how many judges it's over?
+
+8. **A judge who only picks a winner can be named as furthest, without reversing any pair.** Ann gives
+   six entries `1,2,3,4,5,6`, Bob `1,3,2,4,6,5`, Cy `1,2,4,3,6,5` and Di `1,2,2,2,2,2`. All four have
+   the same winner, and the report names Di, at 0.577 to the others' 0.681. That's how tau-b treats
+   ties. Should the report say when a low average comes from ties alone?
+
+9. **An invisible character gets a repeated name accepted.** `Rose` and `Rose` with a zero-width space
+   (U+200B) after it are two entries, so a row that was pasted twice in that way counts twice. With
+   judges, the closest pair reads "Ann and Ann". Should such characters be ignored in names?
+
+10. **One judge who ranks everything, among judges who give five grades, is slower than README.md
+    suggests.** With 30 judges who broadly agree on 250,000 entries, the report took 84 s, against 6 s
+    for an invented show. That's 14 times as long, where README.md says five to ten for tens of
+    thousands of places. With 1,000 judges who don't agree on 10,000 entries it took 109 s, against
+    29 s. At 30 by 2,000 it's still instant.
