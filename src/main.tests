@@ -301,3 +301,15 @@ test "the answer is the same however slowly a pipe brings the scorecards" with s
     expect process.stdout() == at_once.stdout and process.stderr() == at_once.stderr
   })
 }
+
+test "a doubled space doesn't split a class" with scenarios {
+  input = "Class,Entry,Ann,Bob\nSweet peas,A,1,2\nSweet peas,B,2,3\nSweet  peas,C,3,1\n"
+  expected = """
+    First judge,Second judge,Alike,Reversed,First tied,Second tied,Both tied,Tau
+    "Ann","Bob","1","2","0","0","0","-0.333333333"
+
+    """
+  with_tool(() => {
+    expect run_command("tallies -", input: input) == CommandResult { stdout: expected }
+  })
+}
