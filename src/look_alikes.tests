@@ -1,0 +1,97 @@
+// Types the same names in many ways, in each place where names are compared. These tests know which
+// name each spelling was made from, so they share no rule with the program or the plain reader.
+import sim
+import unicode
+import ./helpers { read_cards }
+import ./scorecards { Problem }
+
+// No two of these are the same name. The last one's space is near the end of the SIMD window.
+const names: List<Text> = [
+  "sweet peas",
+  "sweetpeas",
+  "sweet pea s",
+  "sweet-peas",
+  "zoë lee",
+  "zoe lee",
+  "kır",
+  "kir",
+  "chrysanthemum-and-carnations 2",
+]
+
+// Unicode's white space, apart from the line endings.
+const spaces = " \t\u{b}\u{c}\u{85}\u{a0}\u{1680}\u{2000}\u{2001}\u{2002}\u{2003}\u{2004}\u{2005}"
+  + "\u{2006}\u{2007}\u{2008}\u{2009}\u{200a}\u{2028}\u{2029}\u{202f}\u{205f}\u{3000}"
+
+fn any_run(of: Str, size: Int) -> Text {
+  List.filled_by(size, _ => "{sim.one_of(of.char_list())}").join("")
+}
+
+// Half of the spellings add only plain spaces, so that the SIMD reader can take them.
+fn any_spelling(name: Str) -> Text {
+  kinds = sim.one_of([" ", spaces])
+  var typed = any_run(kinds, sim.one_of([0, 0, 0, 2]))
+  for letter in sim.one_of([unicode.nfc(name), unicode.nfd(name)]).chars {
+    if letter == ' ' {
+      typed.add(any_run(kinds, 1 + Sim.below(3)))
+    } else {
+      // The capital of ı is I, which is also that of i.
+      typed.push_char(
+        if letter == 'ı' or Sim.below(2) == 0 { letter } else { unicode.upper_char(letter) }
+      )
+    }
+  }
+
+  typed + any_run(kinds, sim.one_of([0, 0, 0, 2]))
+}
+
+fn any_cell(name: Str) -> Text {
+  quote = sim.one_of(["", "", "\""])
+  "{quote}{any_spelling(name)}{quote}"
+}
+
+// The blank lines let the rows be read with SIMD. Without them, they go to the CSV reader.
+fn problem_in(cards: Str) -> Problem? {
+  _ = read_cards(cards + sim.one_of(["", "\n".repeat(80)])) catch mistake { return mistake.problem }
+  none
+}
+
+// Returns two names, which are often the same one.
+fn any_two_names() -> (Text, Text) {
+  first = sim.one_of(names)
+  (first, sim.one_of([first, sim.one_of(names)]))
+}
+
+test "two judges are refused just if they have the same name, however it's typed" (_seed: Int) {
+  (first, second) = any_two_names()
+  (labels, class) = sim.one_of([("Entry", ""), ("Class,Entry", "R,")])
+  header = "{labels},{any_cell(first)},Bo,{any_cell(second)}"
+  found = problem_in("{header}\n{class}Rose,1,1,1\n{class}Iris,2,2,2")
+  if first == second { expect found is some(:repeated_judge(_)) } else { expect found is none }
+}
+
+test "two entries are refused just if they have the same name, however it's typed" (_seed: Int) {
+  (first, second) = any_two_names()
+  (labels, class) = sim.one_of([("Entry", ""), ("Entry", ""), ("Class,Entry", "R,")])
+  rows = [any_cell(first), "Iris", any_cell(second)].map(name => {
+    "\n{class}{name},{sim.one_of(["1,2", "1,2", "1, 2"])}"
+  })
+
+  found = problem_in("{labels},Ann,Bo" + rows[..].join(""))
+  if first == second { expect found is some(:repeated_entry(_, 2)) } else { expect found is none }
+}
+
+test "rows share a class, and --class finds it, just if the name is the same" (_seed: Int) {
+  (first, second) = any_two_names()
+  cards = read_cards(
+    "Class,Entry,Ann,Bo\n{any_cell(first)},A,1,1\n{any_cell(second)},B,2,2\n{any_cell(first)},C,3,3"
+  )
+
+  :with_classes(_, found) = cards else panic("there are classes")
+  sizes: List<Int> = if first == second { [3] } else { [2, 1] }
+  expect found.map(class => class.places.entry_count) == sizes
+  expect cards.only_class(any_spelling(first)) is :without_classes(contest)
+    and contest.places.entry_count == sizes[0]
+  if first != second {
+    expect cards.only_class(any_spelling(second)) fails :too_small(_)
+  }
+}
