@@ -23,10 +23,10 @@
 10. Reordering the entries' rows never changes a tally, or whether the scorecards are accepted.
 11. With `--closest N`, the report never names more than N closest pairs.
 12. `--closest` changes nothing in the report outside "Closest pairs".
+13. Names that differ only in the ways that README.md lists under "Names" are always the same name,
+    wherever they are in the file.
 
 ## Other rules that a user would notice
-- Two judges, or two entries in one class, can't have names that differ only in case or in the
-  spaces around them. Classes whose names differ only in that way are the same class.
 - Spaces around a cell, empty rows and one byte-order mark at the start of any line are ignored. A
   mark anywhere else is part of its cell. `Class` and `Entry` can be in any case.
 - Only commas separate cells. A place such as 2.5 is refused. So is a blank one, unless the judge
@@ -42,7 +42,8 @@
 - A line ends with LF or CR LF. A CR alone doesn't end one, and is refused unless it's inside quotes.
 - Only the first mistake is reported, and then no results are printed. Text that isn't UTF-8 is
   reported ahead of any other mistake, wherever it is.
-- A control character in a name is shown as U+FFFD.
+- A control character in a name is shown as U+FFFD. Two judges are refused as repeated if that
+  makes their names the same.
 - Averages within two billionths of each other are level, and so is a run of such averages, since
   cutting scores to nine places can part equal averages by that much. They're all taken to be the
   lowest of them. Two that only look equal at three places aren't level.

@@ -65,6 +65,16 @@ A byte-order mark at the start of any line is ignored.
 An entry can't be called `Entry`, in any case, since that's probably the first row repeated. A row
 of totals can't be told from an entry, so it's counted as one. Take it out first.
 
+## Names
+No two judges may have the same name, and nor may two entries in one class. Wherever names are
+compared, whether of judges, entries or classes, or for `--class`:
+- Case doesn't matter, and nor does whether an accented letter is one character or two.
+- Spaces around a name are ignored, and a run of spaces inside it counts as one. That goes for every
+  kind, such as a tab or a no-break space.
+
+**Any other difference makes another name,** as in `Sweet peas` and `Sweetpeas`, or even Turkish `Kır`
+and `KIR`. A name is shown as it was first typed.
+
 ## Scores
 Two judges put each pair of entries *alike*, or *reversed*, or one or both of them tied it. Their
 score is tau-b, which corrects for ties:
@@ -111,7 +121,7 @@ Roses,Albertine,3,2,1
 Ferns,Hart's tongue,2,,2
 ```
 
-- A class's rows needn't be together. Case, and spaces around its name, don't matter.
+- A class's rows needn't be together.
 - An entry's name need only be unique in its class.
 - A class's *panel* is the judges who placed its first entry. They have to place all its entries,
   and the others have to leave its cells blank.

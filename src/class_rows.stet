@@ -16,21 +16,21 @@ fn ClassRows.read_entry(edit self, judges: [Text], row: [Text], line: Size) {
   // A row is only taken if its name is new to its class, and isn't "Entry".
   claim if succeeds {
     row.size == judges.size + 2
-      and unicode.name_key(row[1]) != "entry"
+      and spelling.key(row[1]) != "entry"
       and @names.adds(
         old @names,
-        key_in_class(unicode.name_key(row[0]), unicode.name_key(row[1])).bytes,
+        key_in_class(spelling.key(row[0]), spelling.key(row[1])).bytes,
         line,
       )
   }
 
   claim if succeeds {
-    adds_entry(@classes, old @classes, unicode.name_key(row[0]), row[2..])
+    adds_entry(@classes, old @classes, spelling.key(row[0]), row[2..])
   }
 
   if is_blank(row[0]) { fail Problem.no_class }
   if row.size < 2 { fail Problem.unnamed_entry }
-  class_key = unicode.name_key(row[0])
+  class_key = spelling.key(row[0])
   key = key_in_class(class_key, entry_key(row[1]))
   proof entry_names.text_has_no_separator(key)
   if @names.line_of(key) is some(first) { fail Problem.repeated_entry(clean(row[1]), first) }

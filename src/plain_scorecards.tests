@@ -56,8 +56,8 @@ fn read_show(edit reader: csv.Reader) -> Show {
   while next_row(edit reader) {
     name = clean(reader.row[0])
     if name.is_empty() { fail Problem.unnamed_entry }
-    key = unicode.name_key(reader.row[0])
-    if key == unicode.name_key(corner_label) { fail Problem.repeated_header }
+    key = key_of(reader.row[0])
+    if key == key_of(corner_label) { fail Problem.repeated_header }
     if lines_by_entry.get(key) is some(line) { fail Problem.repeated_entry(name, line) }
     lines_by_entry[key] = reader.line
     entries.push(name)
@@ -113,7 +113,9 @@ fn read_class_entry(row: [Text], line: Size, judges: [Text], earlier: [ClassEntr
   ClassEntry { line, class: row[0], name: row[1], places }
 }
 
-pub fn are_same(name: Str, other: Str) -> Bool { unicode.name_key(name) == unicode.name_key(other) }
+pub fn are_same(name: Str, other: Str) -> Bool { key_of(name) == key_of(other) }
+
+fn key_of(name: Str) -> Text { unicode.name_key(unicode.words(name).join(" ")) }
 
 // A spreadsheet saves an empty row as a line of commas, which this skips.
 fn next_row(edit reader: csv.Reader) -> Bool {
@@ -128,14 +130,16 @@ fn next_row(edit reader: csv.Reader) -> Bool {
 fn read_judges(header: [Text], labels: [Text]) -> List<Text> {
   found = header.first_items(labels.size).map(cell => unicode.trim(cell).lower_ascii())
   if found != labels.map(label => label.lower_ascii()) { fail Problem.no_header }
-  judges = header[labels.size..].map(cell => clean(cell))
+  cells = header[labels.size..]
+  judges = cells.map(cell => clean(cell))
   if judges.size < 2 { fail Problem.too_few_judges }
   if judges.size > 1000 { fail Problem.too_many_judges(judges.size) }
 
-  var seen = Set<Text>()
+  var typed = Set<Text>(), shown = Set<Text>()
   for index, name in judges {
     if name.is_empty() { fail Problem.unnamed_judge(labels.size + index + 1) }
-    if not seen.add(unicode.name_key(name)) { fail Problem.repeated_judge(name) }
+    if not typed.add(key_of(cells[index])) { fail Problem.repeated_judge(name) }
+    if not shown.add(key_of(name)) { fail Problem.repeated_judge(name) }
   }
 
   judges

@@ -9,6 +9,7 @@ import ./classes { Class, Panel }
 import ./entry_names { EntryNames, is_key }
 import ./place_table { PlaceTable, Rankings }
 import ./simple_places { SimplePlaces, spells }
+import ./spelling
 import ./tally { Place }
 
 pub const max_judges = 1000  // Memory grows with the square of the judges.
@@ -49,7 +50,7 @@ pub fn WrongClass.message(self) -> Text {
 // Returns the scorecards that one class would have alone, with only its panel.
 pub fn Scorecards.only_class(self, name: Str) -> Scorecards {
   :with_classes(judges, all) = self else fail WrongClass.missing(name)
-  key = unicode.name_key(name)
+  key = spelling.key(name)
   class = all.first_where(other => other.key == key) else fail WrongClass.missing(name)
   if not class.can_be_compared() { fail WrongClass.too_small(name) }
   panel = class.panel.map(judge => judges[judge])
@@ -253,7 +254,7 @@ spec fn adds_name(names: EntryNames, earlier: EntryNames, cell: [u8], line: Int)
 }
 
 spec fn is_short_key(key: [u8], cell: [u8]) -> Bool {
-  is_trimmed_ascii(cell)
+  is_tidy_ascii(cell)
     and key.size == cell.size
     and every k, byte in cell { key[k] == byte.lower_ascii() }
 }
@@ -262,21 +263,24 @@ spec fn is_full_key(key: [u8], cell: [u8]) -> Bool {
   cell.size <= Size.max_items() and full_key(cell) is some(text) and text.bytes == key
 }
 
-spec fn is_trimmed_ascii(cell: [u8]) -> Bool {
+spec fn is_tidy_ascii(cell: [u8]) -> Bool {
   cell.size > 0
     and cell[0] != ' '
     and cell[cell.size - 1] != ' '
-    and every byte in cell { is_simple(byte) }
+    and (every byte in cell { is_simple(byte) })
+    and every k in 1..cell.size { cell[k - 1] != ' ' or cell[k] != ' ' }
 }
 
-// Returns the size of the first cell, if it ends in the window and needs no trimming or decoding.
+// Returns the size of the first cell, if it ends in the window and needs no tidying or decoding.
 inline fn short_name_in(window: [u8]) -> Size? {
   require window.size == short_name_size
   claim if result is some(size) {
-    size < short_name_size and window[size] == ',' and is_trimmed_ascii(window[..size])
+    size < short_name_size and window[size] == ',' and is_tidy_ascii(window[..size])
   }
 
-  size = masks.first_set_bit(masks.bitmask_x32(k => not is_simple(window[k])))
+  spaces = masks.bitmask_x32(k => window[k] == ' ')
+  doubled_spaces = spaces & (spaces >> 1)
+  size = masks.first_set_bit(masks.bitmask_x32(k => not is_simple(window[k])) | doubled_spaces)
   is_short_and_simple = 0 < size < short_name_size
     and window[size] == ','
     and window[0] != ' '
@@ -286,7 +290,7 @@ inline fn short_name_in(window: [u8]) -> Size? {
 
 inline fn add_short_name(window: [u8], size: Size, line: Size, edit names: EntryNames) -> Bool {
   require window.size == short_name_size
-  proved require size < short_name_size and is_trimmed_ascii(window[..size])
+  proved require size < short_name_size and is_tidy_ascii(window[..size])
   claim if result { adds_name(names, old names, window[..size], line) } else { names == old names }
 
   var key = [u8(0); short_name_size]
@@ -324,7 +328,7 @@ fn add_name(cell: [u8], line: Size, edit names: EntryNames) -> Bool {
 // The cell is the first on its line, so a byte-order mark before it is ignored.
 fn full_key(cell: [u8]) -> Text? {
   name = try (cell.strip_prefix(byte_order_mark) else cell).trim_chars("\"").utf8()
-  if unicode.trim(name).is_empty() { none } else { unicode.name_key(name) }
+  if unicode.trim(name).is_empty() { none } else { spelling.key(name) }
 }
 
 // Reads all the rest of the input.
@@ -393,7 +397,7 @@ fn Parser.read_header(edit self, row: [Text]) {
 
 fn Parser.read_entry(edit self, row: [Text], line: Size) {
   proved require not @judges.is_empty() and not row.is_empty()
-  spec key_bytes = unicode.name_key(row[0]).bytes
+  spec key_bytes = spelling.key(row[0]).bytes
 
   // A row is only taken if its name is new, and it has a place from every judge and no more.
   claim if succeeds {
@@ -437,7 +441,7 @@ fn Parser.read_entry(edit self, row: [Text], line: Size) {
 // Returns what an entry's name is compared by, unless no entry may have that name.
 fn entry_key(name: Str) -> Text {
   if clean(name).is_empty() { fail Problem.unnamed_entry }
-  key = unicode.name_key(name)
+  key = spelling.key(name)
   if key == corner_key { fail Problem.repeated_header }
   key
 }
@@ -463,10 +467,13 @@ fn read_judges(header: [Text], corner: Size) -> List<Text> {
   if cells.size > max_judges { fail Problem.too_many_judges(cells.size) }
 
   judges = cells.map(cell => clean(cell))
-  var seen = Set<Text>()
+  var typed = Set<Text>(), shown = Set<Text>()
   for index, name in judges {
-    if name.is_empty() { fail Problem.unnamed_judge(corner + index + 2) }
-    if not seen.add(unicode.name_key(name)) { fail Problem.repeated_judge(name) }
+    key = spelling.key(cells[index])
+    if key.is_empty() { fail Problem.unnamed_judge(corner + index + 2) }
+
+    // Control characters are all shown alike, and a report has to tell its judges apart.
+    if not typed.add(key) or not shown.add(spelling.key(name)) { fail Problem.repeated_judge(name) }
   }
 
   judges

@@ -46,6 +46,11 @@ test "mistakes in the header" {
   expect refusal("Entry,Ann,Bo,ANN") == "line 1: two judges are called \"ANN\""
 }
 
+test "two judges who would be shown alike are refused" {
+  expect refusal("Entry,A\u{1}B,{each("a\u{2}b", "a\tb", "a\u{fffd}b")}")
+    == "line 1: two judges are called \"a\u{fffd}b\""
+}
+
 test "there may be 1,000 judges, and more are refused ahead of their names" {
   header = "Entry" + List.filled_by(1000, i => ",J{i + 1}").join("")
   places = ",1".repeat(1000)
@@ -165,6 +170,8 @@ const odd_names: List<Text> = [
   "Rose 1",
   "rose 1 ",
   " ROSE 2",
+  "Rose  1",
+  "Rose\t1",
   "Entry",
   "\"eNTRY \"",
   "Entry 1",
