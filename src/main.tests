@@ -313,3 +313,78 @@ test "a doubled space doesn't split a class" with scenarios {
     expect run_command("tallies -", input: input) == CommandResult { stdout: expected }
   })
 }
+
+test "an invisible character doesn't get a repeated entry accepted" with scenarios {
+  input = "Entry,Ann,Bob\nRose,1,2\nRose\u{200b},1,2\nIris,2,1\nLily,3,3\n"
+  message = "judges: line 3: the entry \"Rose\u{200b}\" is also on line 2\n"
+  with_tool(() => {
+    expect run_command("tallies -", input: input) == CommandResult { exit_code: 1, stderr: message }
+  })
+}
+
+test "an invisible character doesn't get a repeated judge accepted" with scenarios {
+  input = "Entry,Ann Lee,Bob,Ann  Lee\u{200b},CLASS\nRose,1,2,1,1\nIris,2,1,2,1\nLily,3,3,3,1\n"
+  message = "judges: line 1: two judges are called \"Ann  Lee\u{200b}\"\n"
+  with_tool(() => {
+    expect run_command("report -", input: input) == CommandResult { exit_code: 1, stderr: message }
+  })
+}
+
+const sweet_peas = """
+  Class,Entry,Ann,Bob,Cy
+  Sweet  peas,Cupani,1,1,4
+  Sweetpeas,Cupani,1,2,
+  sweet\u{a0}peas,Matucana,2,3,3
+  Sweet \u{200b} peas,Mollie,3,2,1
+  Sweetpeas,Mollie,2,1,
+  Sweet peas \u{2060},Painted Lady,4,4,2
+
+  """
+
+test "classes whose names look alike are one, which is shown as it was first typed" with scenarios {
+  expected = """
+    3 judges, 6 entries, 2 classes
+
+    Agreement (Kendall's tau-b): 1 is the same order, 0 unrelated, -1 the opposite
+                   1       2       3
+      1  Ann       .   0.429  -0.667
+      2  Bob   0.429       .  -0.333
+      3  Cy   -0.667  -0.333       .
+
+    Agreement by class
+      Class        Entries  Judges  Agreement  Furthest
+      Sweet  peas        4       3     -0.111  Cy
+      Sweetpeas          2       2     -1.000
+
+    Average agreement with the others
+      Bob   0.048
+      Ann  -0.119
+      Cy   -0.500
+
+    Closest pairs
+      Ann and Bob   0.429  2 of 7 pairs of entries reversed
+      Bob and Cy   -0.333  4 of 6 pairs of entries reversed
+      Ann and Cy   -0.667  5 of 6 pairs of entries reversed
+
+    Furthest from the rest
+      Cy, with an average agreement of -0.500
+
+    """
+  with_tool(() => {
+    expect run_command("report -", input: sweet_peas) == CommandResult { stdout: expected }
+  })
+}
+
+test "--class finds a class by a name that looks like its own" with scenarios {
+  expected = """
+    First judge,Second judge,Alike,Reversed,First tied,Second tied,Both tied,Tau
+    Ann,Bob,5,1,0,0,0,0.666666666
+    "Ann","Cy","1","5","0","0","0","-0.666666666"
+    "Bob","Cy","2","4","0","0","0","-0.333333333"
+
+    """
+  with_tool(() => {
+    expect run_command("tallies --class 'SWEET   pe\u{ad}as' -", input: sweet_peas)
+      == CommandResult { stdout: expected }
+  })
+}
