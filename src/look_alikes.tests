@@ -15,6 +15,7 @@ const names: List<Text> = [
   "zoe lee",
   "kır",
   "kir",
+  "k\u{200d}ir",
   "chrysanthemum-and-carnations 2",
 ]
 
@@ -22,12 +23,23 @@ const names: List<Text> = [
 const spaces = " \t\u{b}\u{c}\u{85}\u{a0}\u{1680}\u{2000}\u{2001}\u{2002}\u{2003}\u{2004}\u{2005}"
   + "\u{2006}\u{2007}\u{2008}\u{2009}\u{200a}\u{2028}\u{2029}\u{202f}\u{205f}\u{3000}"
 
+const invisibles = "\u{ad}\u{200b}\u{200e}\u{200f}\u{2060}\u{feff}"
+
 fn any_run(of: Str, size: Int) -> Text {
   List.filled_by(size, _ => "{sim.one_of(of.char_list())}").join("")
 }
 
-// Half of the spellings add only plain spaces, so that the SIMD reader can take them.
+// Many spellings add only plain spaces, so that the SIMD reader can take them.
 fn any_spelling(name: Str) -> Text {
+  var letters = any_visible_spelling(name).char_list()
+  for _ in 0..sim.one_of([0, 0, 1, 4]) {
+    letters.insert(Sim.below(letters.size + 1), sim.one_of(invisibles.char_list()))
+  }
+
+  letters.map(letter => "{letter}").join("")
+}
+
+fn any_visible_spelling(name: Str) -> Text {
   kinds = sim.one_of([" ", spaces])
   var typed = any_run(kinds, sim.one_of([0, 0, 0, 2]))
   for letter in sim.one_of([unicode.nfc(name), unicode.nfd(name)]).chars {
@@ -94,4 +106,18 @@ test "rows share a class, and --class finds it, just if the name is the same" (_
   if first != second {
     expect cards.only_class(any_spelling(second)) fails :too_small(_)
   }
+}
+
+test "a name with nothing left is refused as a missing one is" (_seed: Int) {
+  nothing = any_cell(sim.one_of(["", " "]))
+  expect problem_in("Entry,Ann,{nothing},Bo\nRose,1,1,1\nIris,2,2,2") == :unnamed_judge(3)
+  expect problem_in("Entry,Ann,Bo\nRose,1,1\n{nothing},2,2") == :unnamed_entry
+  expect problem_in("Class,Entry,Ann,Bo\nR,Rose,1,1\nR,{nothing},2,2") == :unnamed_entry
+  expect problem_in("Class,Entry,Ann,Bo\nR,Rose,1,1\n{nothing},Iris,2,2") == :no_class
+}
+
+test "no entry is called Entry, however it's typed" (_seed: Int) {
+  name = any_cell("entry")
+  expect problem_in("Entry,Ann,Bo\nRose,1,1\n{name},2,2") == :repeated_header
+  expect problem_in("Class,Entry,Ann,Bo\nR,Rose,1,1\nR,{name},2,2") == :repeated_header
 }
