@@ -62,18 +62,21 @@ matters, so 1, 1, 3 means the same as 1, 1, 2.
 Each row is one line. A cell may be quoted, but it's refused if the quote isn't closed on that line.
 A byte-order mark at the start of any line is ignored.
 
-An entry can't be called `Entry`, in any case, since that's probably the first row repeated. A row
-of totals can't be told from an entry, so it's counted as one. Take it out first.
+An entry can't be called `Entry`, however that's typed, since it's probably the first row repeated. A
+row of totals can't be told from an entry, so it's counted as one. Take it out first.
 
 ## Names
 No two judges may have the same name, and nor may two entries in one class. Wherever names are
 compared, whether of judges, entries or classes, or for `--class`:
+- Six invisible characters are dropped first: U+00AD (a soft hyphen), U+200B (a zero-width space),
+  U+200E and U+200F (direction marks), U+2060 (a word joiner) and U+FEFF (a byte-order mark).
 - Case doesn't matter, and nor does whether an accented letter is one character or two.
 - Spaces around a name are ignored, and a run of spaces inside it counts as one. That goes for every
   kind, such as a tab or a no-break space.
 
 **Any other difference makes another name,** as in `Sweet peas` and `Sweetpeas`, or even Turkish `Kır`
-and `KIR`. A name is shown as it was first typed.
+and `KIR`. A name with nothing left is refused as a missing one is. A name is shown as it was first
+typed.
 
 ## Scores
 Two judges put each pair of entries *alike*, or *reversed*, or one or both of them tied it. Their

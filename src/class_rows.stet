@@ -28,9 +28,9 @@ fn ClassRows.read_entry(edit self, judges: [Text], row: [Text], line: Size) {
     adds_entry(@classes, old @classes, spelling.key(row[0]), row[2..])
   }
 
-  if is_blank(row[0]) { fail Problem.no_class }
-  if row.size < 2 { fail Problem.unnamed_entry }
   class_key = spelling.key(row[0])
+  if class_key.is_empty() { fail Problem.no_class }
+  if row.size < 2 { fail Problem.unnamed_entry }
   key = key_in_class(class_key, entry_key(row[1]))
   proof entry_names.text_has_no_separator(key)
   if @names.line_of(key) is some(first) { fail Problem.repeated_entry(clean(row[1]), first) }

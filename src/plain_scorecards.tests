@@ -8,6 +8,15 @@ import ./tally { Place }
 
 const corner_label = "Entry"
 
+const invisibles: List<Text> = [
+  "\u{ad}",
+  "\u{200b}",
+  "\u{200e}",
+  "\u{200f}",
+  "\u{2060}",
+  "\u{feff}",
+]
+
 pub data ClassShow { judges: List<Text>, entries: List<ClassEntry> }
 pub data ClassEntry { line: Size, class: Text, name: Text, places: List<Place?> }
 
@@ -55,7 +64,7 @@ fn read_show(edit reader: csv.Reader) -> Show {
   var rankings = List.filled(judges.size, List<Place>())
   while next_row(edit reader) {
     name = clean(reader.row[0])
-    if name.is_empty() { fail Problem.unnamed_entry }
+    if is_missing(reader.row[0]) { fail Problem.unnamed_entry }
     key = key_of(reader.row[0])
     if key == key_of(corner_label) { fail Problem.repeated_header }
     if lines_by_entry.get(key) is some(line) { fail Problem.repeated_entry(name, line) }
@@ -85,8 +94,8 @@ fn read_class_show(edit reader: csv.Reader) -> ClassShow {
 }
 
 fn read_class_entry(row: [Text], line: Size, judges: [Text], earlier: [ClassEntry]) -> ClassEntry {
-  if clean(row[0]).is_empty() { fail Problem.no_class }
-  if row.size == 1 or clean(row[1]).is_empty() { fail Problem.unnamed_entry }
+  if is_missing(row[0]) { fail Problem.no_class }
+  if row.size == 1 or is_missing(row[1]) { fail Problem.unnamed_entry }
   if are_same(row[1], corner_label) { fail Problem.repeated_header }
   rivals = earlier.filter(entry => are_same(entry.class, row[0]))
   for rival in rivals {
@@ -115,7 +124,13 @@ fn read_class_entry(row: [Text], line: Size, judges: [Text], earlier: [ClassEntr
 
 pub fn are_same(name: Str, other: Str) -> Bool { key_of(name) == key_of(other) }
 
-fn key_of(name: Str) -> Text { unicode.name_key(unicode.words(name).join(" ")) }
+fn is_missing(name: Str) -> Bool { are_same(name, "") }
+
+fn key_of(name: Str) -> Text {
+  var visible: Text = name
+  for invisible in invisibles { visible = visible.replace(invisible, "") }
+  unicode.name_key(unicode.words(visible).join(" "))
+}
 
 // A spreadsheet saves an empty row as a line of commas, which this skips.
 fn next_row(edit reader: csv.Reader) -> Bool {
@@ -137,7 +152,7 @@ fn read_judges(header: [Text], labels: [Text]) -> List<Text> {
 
   var typed = Set<Text>(), shown = Set<Text>()
   for index, name in judges {
-    if name.is_empty() { fail Problem.unnamed_judge(labels.size + index + 1) }
+    if is_missing(cells[index]) { fail Problem.unnamed_judge(labels.size + index + 1) }
     if not typed.add(key_of(cells[index])) { fail Problem.repeated_judge(name) }
     if not shown.add(key_of(name)) { fail Problem.repeated_judge(name) }
   }

@@ -17,7 +17,6 @@ pub const max_judges = 1000  // Memory grows with the square of the judges.
 const class_label = "Class"
 const corner_label = "Entry"
 const corner_key = "entry"  // the label, as names are compared
-const byte_order_mark = "\u{feff}"
 const ends_bare_cell = ascii_set(",\"\r\n")
 const ends_quoted_cell = ascii_set("\"\r\n")
 const short_name_size = 32
@@ -325,10 +324,9 @@ fn add_name(cell: [u8], line: Size, edit names: EntryNames) -> Bool {
   key != corner_key and names.add(key, line)
 }
 
-// The cell is the first on its line, so a byte-order mark before it is ignored.
 fn full_key(cell: [u8]) -> Text? {
-  name = try (cell.strip_prefix(byte_order_mark) else cell).trim_chars("\"").utf8()
-  if unicode.trim(name).is_empty() { none } else { spelling.key(name) }
+  key = spelling.key(try cell.trim_chars("\"").utf8())
+  if key.is_empty() { none } else { key }
 }
 
 // Reads all the rest of the input.
@@ -411,9 +409,7 @@ fn Parser.read_entry(edit self, row: [Text], line: Size) {
   }
 
   // A repeated entry is refused, with the line that it was first on.
-  claim if not clean(row[0]).is_empty()
-      and is_key(key_bytes)
-      and (old @names).line_for(key_bytes) is some(first) {
+  claim if is_key(key_bytes) and (old @names).line_for(key_bytes) is some(first) {
     fails Problem.repeated_entry(_, found) and found == first
   }
 
@@ -440,8 +436,8 @@ fn Parser.read_entry(edit self, row: [Text], line: Size) {
 
 // Returns what an entry's name is compared by, unless no entry may have that name.
 fn entry_key(name: Str) -> Text {
-  if clean(name).is_empty() { fail Problem.unnamed_entry }
   key = spelling.key(name)
+  if key.is_empty() { fail Problem.unnamed_entry }
   if key == corner_key { fail Problem.repeated_header }
   key
 }

@@ -3,6 +3,7 @@ import sim
 import ./helpers { parse, rankings_in }
 import ./plain_scorecards
 
+const byte_order_mark = "\u{feff}"
 const unclosed = "a quote isn't closed on this line, and a cell can't hold a line break"
 const called_entry = "an entry can't be called \"Entry\". Is the first row repeated here?"
 
@@ -95,9 +96,17 @@ test "a byte-order mark is ignored at the start of any line, whichever route rea
   expect refusal("Entry,A,B\nRose,1,2\n{mark},2,1{end}") == "line 3: the entry has no name"
 }
 
-test "a byte-order mark anywhere else is part of its cell" {
+test "a byte-order mark anywhere else is part of its cell, but doesn't make another name" {
   name = each("\u{feff}\u{feff}Rose", " \u{feff}Rose", "\"\u{feff}Rose\"", "Rose\u{feff}")
-  expect parse("Entry,A,B\nRose,1,2\n{name},2,1" + each("", "\n".repeat(80))).entries.size == 2
+  end = each("", "\n".repeat(80))
+  expect parse("Entry,A,B\nIris,1,2\n{name},2,1{end}").entries[1].contains(byte_order_mark)
+  expect refusal("Entry,A,B\nRose,1,2\n{name},2,1{end}").ends_with("is also on line 2")
+}
+
+test "an invisible character counts in a place, an empty row and the header's labels" {
+  expect refusal("Entry,A,B\nRose,1,2\u{200b}").starts_with("line 2: B's place is \"2\u{200b}\"")
+  expect refusal("Entry,A,B\n\u{200b},,") == "line 2: the entry has no name"
+  expect refusal("Entry\u{200b},A,B").starts_with("line 1: the first row must be")
 }
 
 test "two of Excel's files that were joined are refused at the second header" {
@@ -172,6 +181,8 @@ const odd_names: List<Text> = [
   " ROSE 2",
   "Rose  1",
   "Rose\t1",
+  "Rose \u{200b} 1",
+  "\u{200e}",
   "Entry",
   "\"eNTRY \"",
   "Entry 1",
@@ -324,6 +335,7 @@ const scraps: List<Text> = [
   "\u{feff}",
   "\u{a0}",
   "\u{85}",
+  "\u{ad}",
   "\u{0}",
   "\nr,1,1",
 ]

@@ -1,16 +1,23 @@
 // Which ways of typing a name count as the same one.
 import unicode
 
-// Returns what a name is compared by. It ignores case and the spaces around the name, and counts a
-// run of spaces inside it as one. It's empty if the name is missing.
+// Returns what a name is compared by, which is empty if the name is missing. Invisible characters
+// are dropped first. Then case and the spaces around the name are ignored, and a run of spaces
+// inside it counts as one.
 pub fn key(name: Str) -> Text {
   var tidy = Text(), follows_space = false
   tidy.reserve(name.size)
   for letter in name.chars {
+    if is_invisible(letter) { continue }
     is_space = letter.is_space()
     if not is_space { tidy.push_char(letter) } else if not follows_space { tidy.push(' ') }
     follows_space = is_space
   }
 
   unicode.name_key(tidy)
+}
+
+// A soft hyphen, a zero-width space, the two direction marks, a word joiner or a byte-order mark.
+fn is_invisible(letter: Char) -> Bool {
+  letter is '\u{ad}' | '\u{200b}' | '\u{200e}' | '\u{200f}' | '\u{2060}' | '\u{feff}'
 }
