@@ -5,6 +5,16 @@ import unicode
 // are dropped first. Then case and the spaces around the name are ignored, and a run of spaces
 // inside it counts as one.
 pub fn key(name: Str) -> Text {
+  if may_need_tidying(name) { return unicode.name_key(tidied(name)) }
+  if name.bytes.is_ascii() { name.trim().lower_ascii() } else { unicode.name_key(name) }
+}
+
+// Most names don't. Every invisible character and unusual space begins with one of these bytes.
+fn may_need_tidying(name: [u8]) -> Bool {
+  name.contains("  ") or name.any(byte => byte is '\t'..='\r' | 0xc2 | 0xe1..=0xe3 | 0xef)
+}
+
+fn tidied(name: Str) -> Text {
   var tidy = Text(), follows_space = false
   tidy.reserve(name.size)
   for letter in name.chars {
@@ -14,7 +24,7 @@ pub fn key(name: Str) -> Text {
     follows_space = is_space
   }
 
-  unicode.name_key(tidy)
+  tidy
 }
 
 // A soft hyphen, a zero-width space, the two direction marks, a word joiner or a byte-order mark.
