@@ -388,3 +388,12 @@ test "--class finds a class by a name that looks like its own" with scenarios {
       == CommandResult { stdout: expected }
   })
 }
+
+test "numbered classes in the second column aren't taken for a judge" with scenarios {
+  input = "Entry,Class,Ann,Bob,Cy\nPeace,1,1,1,2\nIceberg,1,2,2,1\nAlba,1,3,3,3\nHart,2,1,1,1\n"
+    + "Lady,2,2,2,2\n"
+  message = "judges: line 1: a judge can't be called \"Class\". Classes go in the first column.\n"
+  with_tool(() => {
+    expect run_command("report -", input: input) == CommandResult { exit_code: 1, stderr: message }
+  })
+}
