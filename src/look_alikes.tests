@@ -3,7 +3,7 @@
 import sim
 import unicode
 import ./helpers { read_cards }
-import ./scorecards { Problem }
+import ./scorecards { Mistake, Problem }
 
 // No two of these are the same name. The last one's space is near the end of the SIMD window.
 const names: List<Text> = [
@@ -120,4 +120,28 @@ test "no entry is called Entry, however it's typed" (_seed: Int) {
   name = any_cell("entry")
   expect problem_in("Entry,Ann,Bo\nRose,1,1\n{name},2,2") == :repeated_header
   expect problem_in("Class,Entry,Ann,Bo\nR,Rose,1,1\nR,{name},2,2") == :repeated_header
+}
+
+// The judges are all good but for one who is called Class, and perhaps one other.
+test "no judge is called Class, and the leftmost mistake among the judges is reported" (
+  _seed: Int,
+) {
+  labels = sim.one_of(["Entry", "Class,Entry"])
+  var judges: List<Text> = ["Ann", "Classes", "Cl ass", "Entry"]
+  at = Sim.below(judges.size + 1)
+  judges.insert(at, any_cell("class"))
+
+  var expected = "a judge can't be called \"Class\". Classes go in the first column."
+  if Sim.below(2) == 0 {
+    other = 1 + Sim.below(judges.size)
+    (name, message) = sim.one_of([
+      ("", "the judge in column {labels.count(",") + other + 2} has no name"),
+      ("ANN", "two judges are called \"ANN\""),
+    ])
+    judges.insert(other, name)
+    if other <= at { expected = message }
+  }
+
+  expect read_cards("\n{labels},{judges.join(",")}\n") fails Mistake { line: 2, problem }
+    and Mistake { line: none, problem }.message() == expected
 }
