@@ -33,6 +33,8 @@
   that begins the first row, is a mistake, and a row that has one isn't empty.
 - Only commas separate cells. A place such as 2.5 is refused. So is a blank one, unless the judge
   isn't on the class's panel.
+- The judges' names are counted, and then checked from left to right for one that's missing, called
+  "Class" or repeated. A judge may be called "Entry".
 - A row is checked for its class, then its name, then how many places it has, and then each judge's
   cell from left to right. A class may be called "Class" or "Entry".
 - With `--class`, a mistake anywhere in the file is reported ahead of a missing or small class.

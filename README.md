@@ -62,8 +62,12 @@ matters, so 1, 1, 3 means the same as 1, 1, 2.
 Each row is one line. A cell may be quoted, but it's refused if the quote isn't closed on that line.
 A byte-order mark at the start of any line is ignored.
 
-An entry can't be called `Entry`, however that's typed, since it's probably the first row repeated. A
-row of totals can't be told from an entry, so it's counted as one. Take it out first.
+An entry can't be called `Entry`, however that's typed, since it's probably the first row repeated.
+Nor can a judge be called `Class`, since classes go in the first column.
+
+**Take out any other rows and columns first.** A row of totals can't be told from an entry, so it's
+counted as one. A column of totals or exhibit numbers can't be told from a judge's, so it's counted
+as a judge.
 
 ## Names
 No two judges may have the same name, and nor may two entries in one class. Wherever names are

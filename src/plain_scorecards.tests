@@ -153,6 +153,7 @@ fn read_judges(header: [Text], labels: [Text]) -> List<Text> {
   var typed = Set<Text>(), shown = Set<Text>()
   for index, name in judges {
     if is_missing(cells[index]) { fail Problem.unnamed_judge(labels.size + index + 1) }
+    if are_same(cells[index], "Class") { fail Problem.misplaced_classes }
     if not typed.add(key_of(cells[index])) { fail Problem.repeated_judge(name) }
     if not shown.add(key_of(name)) { fail Problem.repeated_judge(name) }
   }

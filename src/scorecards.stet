@@ -16,7 +16,8 @@ pub const max_judges = 1000  // Memory grows with the square of the judges.
 
 const class_label = "Class"
 const corner_label = "Entry"
-const corner_key = "entry"  // the label, as names are compared
+const class_label_key = "class"  // the labels, as names are compared
+const corner_key = "entry"
 const ends_bare_cell = ascii_set(",\"\r\n")
 const ends_quoted_cell = ascii_set("\"\r\n")
 const short_name_size = 32
@@ -65,6 +66,7 @@ pub type Problem =
   | too_few_judges
   | too_many_judges(found: Size)
   | unnamed_judge(column: Size)
+  | misplaced_classes
   | repeated_judge(Text)
   | too_few_entries
   | no_class
@@ -90,6 +92,8 @@ pub fn Mistake.message(self) -> Text {
       "found {found.with_commas()} judges, but the most is {max_judges.with_commas()}. "
         + "Judges go across, and entries go down"
     :unnamed_judge(column) => "the judge in column {column} has no name"
+    :misplaced_classes =>
+      "a judge can't be called \"{class_label}\". Classes go in the first column."
     :repeated_judge(name) => "two judges are called \"{name}\""
     :too_few_entries => "it takes at least two entries to compare rankings"
     :no_class => "the entry has no class"
@@ -467,6 +471,7 @@ fn read_judges(header: [Text], corner: Size) -> List<Text> {
   for index, name in judges {
     key = spelling.key(cells[index])
     if key.is_empty() { fail Problem.unnamed_judge(corner + index + 2) }
+    if key == class_label_key { fail Problem.misplaced_classes }
 
     // Control characters are all shown alike, and a report has to tell its judges apart.
     if not typed.add(key) or not shown.add(spelling.key(name)) { fail Problem.repeated_judge(name) }
