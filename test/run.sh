@@ -41,6 +41,22 @@ sed -e '50000s/^/"/' -e '70000s/,/",/' long.csv > quotes.csv
 expect_exit 1 "$PROGRAM" report quotes.csv
 expect_text err "line 50000: a quote isn't closed on this line"
 
+# Millions of empty rows ahead of the entries change nothing, by file or by pipe.
+check_gap() {
+  echo "Entry,$1" > gap.csv
+  yes "$2" | head -n "$3" >> gap.csv
+  for i in 1 2 3 4 5 6 7 8; do echo "Rose $i,$i,$i" >> gap.csv; done
+  expect_exit 0 "$PROGRAM" report gap.csv
+  expect_text out '1.000  0 of 28 pairs of entries reversed'
+  expect_exit 0 "$PROGRAM" tallies gap.csv
+  expect_text out "$1,28,0,0,0,0,1.000000000"
+  cat gap.csv | expect_exit 0 "$PROGRAM" tallies -
+  expect_text out "$1,28,0,0,0,0,1.000000000"
+}
+
+check_gap Ann,Bob '' 1986550
+check_gap A,B ,, 1033554
+
 # The most judges that invent gives are read. slow/largest_shows.sh has the most places.
 "$PROGRAM" invent --judges 1000 --entries 20 | expect_exit 0 "$PROGRAM" report -
 expect_text out '1000 judges, 20 entries'
