@@ -16,9 +16,13 @@ pub fn tally_all(rankings: Rankings) -> List<List<Tally>> {
 
 pub fn findings_of(rankings: Rankings) -> Findings { Findings.of(tally_all(rankings)) }
 
-// Gives the parser the input as main does, `piece_size` more bytes at a time.
 pub fn read_cards(bytes: [u8], piece_size: Int = 4096) -> Scorecards {
-  var parser = Parser.new(bytes.size), at: Size = 0
+  feed(Parser.new(bytes.size), bytes, piece_size)
+}
+
+// Gives the parser the input as main does, `piece_size` more bytes at a time.
+pub fn feed(take parser: Parser, bytes: [u8], piece_size: Int) -> Scorecards {
+  var at: Size = 0
   for piece in 0..bytes.size.ceil_div(piece_size) {
     at += parser.read_lines(bytes[at..min((piece + 1) * piece_size, bytes.size)])
   }
