@@ -25,6 +25,7 @@
 12. `--closest` changes nothing in the report outside "Closest pairs".
 13. Names that differ only in the ways that README.md lists under "Names" are always the same name,
     wherever they are in the file.
+14. Empty rows never change an answer, apart from line numbers, by file or by pipe.
 
 ## Other rules that a user would notice
 - Spaces around a cell, empty rows and one byte-order mark at the start of any line are ignored. A

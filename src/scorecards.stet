@@ -21,6 +21,7 @@ const corner_key = "entry"
 const ends_bare_cell = ascii_set(",\"\r\n")
 const ends_quoted_cell = ascii_set("\"\r\n")
 const short_name_size = 32
+const sample_share = 16  // Room is made for a file's entries once one part in this many is read.
 const spaces_allowed = csv.Leniency { trim_around_quotes: true }
 
 pub data Show { judges: List<Text>, entries: List<Text>, rankings: Rankings }
@@ -132,6 +133,7 @@ pub fn write(show: Show) -> Text {
 // Reads scorecards as they arrive, so that the whole file needn't be in memory.
 pub type Parser {
   input_size: Size?,  // if it's known, until it has been used to make room
+  bytes_read: Size = 0,
   lines_read: Size = 0,
   judges: List<Text> = [],  // This is empty until the header has been read.
   places: PlaceTable = PlaceTable.new(0),
@@ -164,14 +166,20 @@ pub fn Parser.read_lines(edit self, bytes: [u8]) -> Size {
     at = end
   }
 
-  // Lists that grow by doubling would touch twice the memory, so guess how many entries are coming.
-  if @places.entry_count > 0 and @input_size.take() is some(size) {
-    expected = @places.entry_count * (size / at + 1)
-    @places.reserve(expected + expected / 8)
-    @names.reserve(expected)
-  }
-
+  @bytes_read += at
+  @make_room()
   at
+}
+
+// Lists that grow by doubling would touch twice the memory, so guess how many entries are coming.
+// The guess waits for a fair sample, since any part of the file may be nothing but empty rows.
+fn Parser.make_room(edit self) {
+  size = @input_size else return
+  if @places.entry_count == 0 or @bytes_read < size / sample_share { return }
+  expected = @places.entry_count * (size / @bytes_read + 1)
+  @places.reserve(expected + expected / 8)
+  @names.reserve(expected)
+  @input_size = none
 }
 
 // Reads entries for as long as they're written in the usual way, and returns where it stopped.
