@@ -227,9 +227,29 @@ test "a limit applies to a show with classes" {
     """
 }
 
-test "if too many pairs share the best score, the report says why it names none" {
+test "if too many pairs share the best score, the report says what would name them" {
+  expect closest_lines(example_cards.utf8_lossy(), 1)
+    == "  Left out: 2 pairs level at 0.857. --closest 2 would name them."
   expect closest_lines(helpers.four_classes, 1)
-    == "  None, since more pairs are level for closest than --closest allows."
+    == "  Left out: 2 pairs level at 0.707. --closest 2 would name them."
+}
+
+test "a list that's short of the limit ends with what's left out, which widens no column" {
+  cards = "Entry,Ann,Bob,Cy,Dorothea\nRose,1,1,2,5\nIris,2,2,1,4\nLily,3,3,3,3\nTulip,4,4,4,2\n"
+    + "Aster,5,5,5,1\n"
+  expect closest_lines(cards, 2) == """
+      Ann and Bob  1.000  0 of 10 pairs of entries reversed
+      Left out: 2 pairs level at 0.800. --closest 3 would name them.
+    """
+  expect closest_lines(cards, 1) == "  Ann and Bob  1.000  0 of 10 pairs of entries reversed"
+  expect closest_lines(cards, 5)
+    .ends_with("reversed\n  Left out: 2 pairs level at -1.000. --closest 6 would name them.")
+}
+
+test "the count of pairs left out has commas, and the limit to type doesn't" {
+  header = "Entry" + List.filled_by(50, judge => ",J{judge}").join("")
+  expect closest_lines("{header}\nRose{",1".repeat(50)}\nIris{",2".repeat(50)}", each(1, 1224))
+    == "  Left out: 1,225 pairs level at 1.000. --closest 1225 would name them."
 }
 
 test "the closest pairs never take more lines than the limit, and nothing else changes" (
