@@ -259,3 +259,28 @@ test "the closest pairs never take more lines than the limit, and nothing else c
   limit = 1 + Sim.below(2 * judge_count)
   expect closest_lines(cards, limit).lines().size <= limit
 }
+
+// This reads only the reports, as an organizer would. A longer list may have wider columns.
+test "a short list says what it left out, and the suggested limit names just those too" (
+  judge_count: JudgeCount,
+) {
+  cards = helpers.class_cards(judge_count, helpers.any_class_rows(judge_count))
+  all = closest_lines(cards, Int.max_value()).lines()
+  limit = 1 + Sim.below(all.size + 2)
+  lines = closest_lines(cards, limit).lines()
+  named = lines.count(line => line.ends_with(" reversed"))
+  if named == min(limit, all.size) {
+    expect lines.size == named
+    return
+  }
+
+  expect lines.size == named + 1
+  ["Left", "out:", count, "pairs", "level", "at", score, "--closest", number, ..] =
+    lines[named].words().list()[..] else panic("the last line is {lines[named]}")
+  suggested = number.to_int() else panic("the limit is {number}")
+  longer = closest_lines(cards, suggested).lines().map(line => line.words().list())
+  expect longer[..named] == lines[..named].map(line => line.words().list())
+  expect count == (longer.size - named).with_commas() and longer.size == suggested
+  expect longer[named..].all(words => words.has(score.trim_suffix(".")))
+  expect closest_lines(cards, suggested - 1).lines() == lines
+}
