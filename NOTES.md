@@ -1,10 +1,7 @@
 # Notes
 
 ## Open questions about the spec
-- What should `--closest N` do when the Nth closest pair is level with the next? Naming exactly N
-  would break rule 5, and naming all the level pairs would break rule 11. So for now they're all left
-  out, and the report names fewer than N, or none if more than N share the best score. To always fill
-  the committee's sheet, rule 5 would have to allow a tie-break, such as the order of the columns.
+None.
 
 ## Rules that must always hold
 1. Two judges' tallies are exactly those that I'd get by going one by one through the pairs of
@@ -26,6 +23,8 @@
 13. Names that differ only in the ways that README.md lists under "Names" are always the same name,
     wherever they are in the file.
 14. Empty rows never change an answer, apart from line numbers, by file or by pipe.
+15. The `--closest` that the report suggests names exactly the pairs already named and those said to
+    be left out.
 
 ## Other rules that a user would notice
 - Spaces around a cell, empty rows and one byte-order mark at the start of any line are ignored. A

@@ -107,12 +107,13 @@ It names fewer than N in two cases:
 - The Nth pair is level with the next. **Level pairs are named together or not at all,** so that no
   pair is passed over for one that agrees no better.
 
-In the report at the top, two pairs share the best score. So `--closest 2` names both, and
+In the second case, the list ends with how many pairs are level at the cut, their score, and the
+smallest N that names them. In the report at the top, two pairs share the best score, so
 `--closest 1` says:
 
 ```text
 Closest pairs
-  None, since more pairs are level for closest than --closest allows.
+  Left out: 2 pairs level at 0.857. --closest 2 would name them.
 ```
 
 ## Classes

@@ -11,11 +11,13 @@ const rounding_error: Score = 0.000_000_002
 pub type PairLimit = Int where it >= 1
 
 pub data Pair { first: Size, second: Size, tally: Tally, score: Score }
+pub data LeftOut { count: Size, score: Score }
 pub data Average { judge: Size, score: Score }
 
 pub data Findings {
   scores: List<List<Score?>>,  // by both judges
   closest: List<Pair>,         // from the closest down
+  left_out: LeftOut?,          // the next closest, if they're level and only some would fit
   averages: List<Average>,     // from the highest down
   furthest: List<Average>,
   tied_everything: List<Size>,
@@ -54,6 +56,14 @@ pub fn Findings.of(tallies: [List<Tally>], max_closest: PairLimit? = none) -> Fi
     has_all_that_fit(result.closest, list_pairs(tallies, result.scores), limit)
   }
 
+  // Pairs are said to be left out just if the list is short of both the limit and all the pairs.
+  claim (result.left_out is not none)
+    == (max_closest is some(limit)
+      and result.closest.size < min(limit, list_pairs(tallies, result.scores).size))
+  claim if result.left_out is some(level) {
+    comes_next(level, result.closest, list_pairs(tallies, result.scores))
+  }
+
   // Whoever has a score with another judge is listed, with the mean of those scores, or else with
   // a mean that's level with it.
   claim every average in result.averages { is_average(average, result.scores) }
@@ -85,8 +95,15 @@ pub fn Findings.of(tallies: [List<Tally>], max_closest: PairLimit? = none) -> Fi
   averages = list_averages(scores)
   outliers = furthest(averages)
   proof nobody_as_far_is_left_out(outliers, averages, scores)
+  (best, left_out) = if max_closest is some(limit) {
+    closest_within(pairs, limit)
+  } else {
+    (closest(pairs), none)
+  }
+
   Findings {
-    closest: if max_closest is some(limit) { closest_within(pairs, limit) } else { closest(pairs) },
+    closest: best,
+    left_out,
     furthest: outliers,
     averages,
     tied_everything: unscored(scores),
@@ -97,9 +114,12 @@ pub fn Findings.of(tallies: [List<Tally>], max_closest: PairLimit? = none) -> Fi
 pub proof fn a_limit_only_changes_the_closest_pairs(tallies: [List<Tally>], limit: PairLimit) {
   require is_square(tallies)
   claim if Findings.of(tallies) returns usual and Findings.of(tallies, limit) returns limited {
-    limited == Findings { ..usual, closest: limited.closest }
+    limited == Findings { ..usual, closest: limited.closest, left_out: limited.left_out }
   }
 }
+
+// Returns the smallest limit that would name the pairs that were left out.
+pub fn Findings.limit_for(self, level: LeftOut) -> Size { @closest.size + level.count }
 
 // Returns the judges who have no score with any other.
 pub fn Findings.uncompared(self) -> List<Size> {
@@ -164,6 +184,14 @@ spec fn has_all_that_fit(named: [Pair], pairs: [Pair], limit: Int) -> Bool {
   every pair in pairs {
     named.has(pair) or pairs.count(other => other.score >= pair.score) > limit
   }
+}
+
+// True if just the pairs above this level are named, and it has the right count of those at it.
+spec fn comes_next(level: LeftOut, named: [Pair], pairs: [Pair]) -> Bool {
+  level.count > 0
+    and level.count == pairs.count(pair => pair.score == level.score)
+    and named.size == pairs.count(pair => pair.score > level.score)
+    and every pair in pairs { named.has(pair) == (pair.score > level.score) }
 }
 
 // How many other judges this one has a score with.
@@ -466,21 +494,23 @@ fn closest(pairs: [Pair]) -> List<Pair> {
 }
 
 // Returns at most `limit` of the closest pairs. Level pairs are all named, or else all left out.
-fn closest_within(pairs: [Pair], limit: PairLimit) -> List<Pair> {
-  claim result.size <= limit
-  claim every named in result { pairs.has(named) }
-  claim if has_no_repeats(pairs) { has_no_repeats(result) }
-  claim has_all_that_fit(result, pairs, limit)
+fn closest_within(pairs: [Pair], limit: PairLimit) -> (List<Pair>, LeftOut?) {
+  claim result.0.size <= limit
+  claim every named in result.0 { pairs.has(named) }
+  claim if has_no_repeats(pairs) { has_no_repeats(result.0) }
+  claim has_all_that_fit(result.0, pairs, limit)
+  claim (result.1 is not none) == (result.0.size < min(limit, pairs.size))
+  claim if result.1 is some(level) { comes_next(level, result.0, pairs) }
 
   // No pair is passed over for one that agrees no better.
-  claim every named in result {
+  claim every named in result.0 {
     every pair in pairs {
-      if pair.score >= named.score { result.has(pair) }
+      if pair.score >= named.score { result.0.has(pair) }
     }
   }
 
   ranked = pairs.sorted_by(pair => -pair.score.units)
-  if ranked.size <= limit { return ranked }
+  if ranked.size <= limit { return (ranked, none) }
   best_left_out = ranked[limit].score
   prove every pair in pairs {
     if pair.score <= best_left_out { pairs.count(other => other.score >= pair.score) > limit }
@@ -492,7 +522,9 @@ fn closest_within(pairs: [Pair], limit: PairLimit) -> List<Pair> {
 
   var count: Int = limit
   while count > 0 and ranked[count - 1].score == best_left_out { count -= 1 }
-  ranked[..count]
+  if count == limit { return (ranked[..count], none) }
+  level_count = pairs.count(pair => pair.score == best_left_out)
+  (ranked[..count], LeftOut { count: level_count, score: best_left_out })
 }
 
 // Returns the judges who share the lowest average, or nobody if all of them do.

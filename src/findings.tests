@@ -125,6 +125,12 @@ test "a pair is named just if it fits in the limit along with all that agree as 
   expected = pairs
     .filter(pair => pairs.count(other => other.score >= pair.score) <= limit)
     .sorted_by(pair => (-pair.score.units, pair.first, pair.second))
+  var left_out: LeftOut? = none
+  rest = pairs.filter(pair => not expected.has(pair)).map(pair => pair.score)
+  if expected.size < limit and rest.max() is some(score) {
+    left_out = LeftOut { count: rest.count(other => other == score), score }
+  }
+
   expect Findings.of(tally_all(rankings), limit)
-    == Findings { ..findings_of(rankings), closest: expected }
+    == Findings { ..findings_of(rankings), closest: expected, left_out }
 }

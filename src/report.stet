@@ -160,10 +160,6 @@ fn averages(judges: [Text], found: Findings) -> Text {
 
 fn closest_pairs(judges: [Text], found: Findings) -> Text {
   if found.averages.is_empty() { return "No two judges can be compared.\n" }
-  if found.closest.is_empty() {
-    return "Closest pairs\n  None, since more pairs are level for closest than --closest allows.\n"
-  }
-
   var rows = List<List<Text>>()
   for pair in found.closest {
     pair_count = pair.tally.pair_count().with_noun("pair")
@@ -174,7 +170,14 @@ fn closest_pairs(judges: [Text], found: Findings) -> Text {
     ])
   }
 
-  "Closest pairs\n" + indented_table(rows, left_aligned: [0])
+  var text = "Closest pairs\n"
+  if not rows.is_empty() { text.add(indented_table(rows, left_aligned: [0])) }
+  if found.left_out is some(level) {
+    text.add("  Left out: {level.count.with_commas()} pairs level at {rounded(level.score)}. ")
+    text.add("--closest {found.limit_for(level)} would name them.\n")
+  }
+
+  text
 }
 
 fn furthest_judges(judges: [Text], found: Findings) -> Text {
