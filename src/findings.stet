@@ -53,7 +53,7 @@ pub fn Findings.of(tallies: [List<Tally>], max_closest: PairLimit? = none) -> Fi
   }
 
   claim if max_closest is some(limit) {
-    has_all_that_fit(result.closest, list_pairs(tallies, result.scores), limit)
+    has_just_those_that_fit(result.closest, list_pairs(tallies, result.scores), limit)
   }
 
   // Pairs are said to be left out just if the list is short of both the limit and all the pairs.
@@ -118,6 +118,26 @@ pub proof fn a_limit_only_changes_the_closest_pairs(tallies: [List<Tally>], limi
   }
 }
 
+pub proof fn the_suggested_limit_adds_just_those_left_out(
+  tallies: [List<Tally>],
+  limit: PairLimit,
+  suggested: PairLimit,
+) {
+  require is_square(tallies)
+  claim if Findings.of(tallies, limit) returns short
+      and short.left_out is some(level)
+      and suggested == short.limit_for(level)
+      and Findings.of(tallies, suggested) returns longer {
+    every pair in list_pairs(tallies, short.scores) {
+      longer.closest.has(pair) == (short.closest.has(pair) or pair.score == level.score)
+    }
+  }
+
+  if Findings.of(tallies, limit) returns short and short.left_out is some(level) {
+    just_those_down_to_a_level_fit(list_pairs(tallies, short.scores), level.score)
+  }
+}
+
 // Returns the smallest limit that would name the pairs that were left out.
 pub fn Findings.limit_for(self, level: LeftOut) -> Size { @closest.size + level.count }
 
@@ -179,10 +199,10 @@ spec fn are_among_the_best(pairs: [Pair]) -> Bool {
   }
 }
 
-// A pair is only left out if it and the others that agree as well are more than the limit.
-spec fn has_all_that_fit(named: [Pair], pairs: [Pair], limit: Int) -> Bool {
+// A pair is left out just if it and the others that agree as well are more than the limit.
+spec fn has_just_those_that_fit(named: [Pair], pairs: [Pair], limit: Int) -> Bool {
   every pair in pairs {
-    named.has(pair) or pairs.count(other => other.score >= pair.score) > limit
+    named.has(pair) == (pairs.count(other => other.score >= pair.score) <= limit)
   }
 }
 
@@ -498,7 +518,7 @@ fn closest_within(pairs: [Pair], limit: PairLimit) -> (List<Pair>, LeftOut?) {
   claim result.0.size <= limit
   claim every named in result.0 { pairs.has(named) }
   claim if has_no_repeats(pairs) { has_no_repeats(result.0) }
-  claim has_all_that_fit(result.0, pairs, limit)
+  claim has_just_those_that_fit(result.0, pairs, limit)
   claim (result.1 is not none) == (result.0.size < min(limit, pairs.size))
   claim if result.1 is some(level) { comes_next(level, result.0, pairs) }
 
@@ -522,6 +542,7 @@ fn closest_within(pairs: [Pair], limit: PairLimit) -> (List<Pair>, LeftOut?) {
 
   var count: Int = limit
   while count > 0 and ranked[count - 1].score == best_left_out { count -= 1 }
+  proof earlier_pairs_agree_better(pairs, ranked, count, best_left_out)
   if count == limit { return (ranked[..count], none) }
   level_count = pairs.count(pair => pair.score == best_left_out)
   (ranked[..count], LeftOut { count: level_count, score: best_left_out })
@@ -572,4 +593,22 @@ proof fn earlier_pairs_agree_as_well(pairs: [Pair], ranked: [Pair], at: Int, sco
   claim pairs.count(other => other.score >= score) > at
 
   prove ranked[..at + 1].count(other => other.score >= score) == at + 1
+}
+
+proof fn earlier_pairs_agree_better(pairs: [Pair], ranked: [Pair], at: Int, score: Score) {
+  require is_permutation(ranked, pairs), 0 <= at <= ranked.size
+  require every i, pair in ranked { (pair.score > score) == (i < at) }
+  claim pairs.count(other => other.score > score) == at
+
+  prove ranked[..at].count(other => other.score > score) == at
+  prove ranked[at..].count(other => other.score > score) == 0
+}
+
+proof fn just_those_down_to_a_level_fit(pairs: [Pair], level: Score) {
+  spec limit = pairs.count(pair => pair.score > level) + pairs.count(pair => pair.score == level)
+  claim every pair in pairs {
+    (pairs.count(other => other.score >= pair.score) <= limit) == (pair.score >= level)
+  }
+
+  prove limit == pairs.count(pair => pair.score >= level)
 }
