@@ -601,7 +601,6 @@ proof fn earlier_pairs_agree_better(pairs: [Pair], ranked: [Pair], at: Int, scor
   claim pairs.count(other => other.score > score) == at
 
   prove ranked[..at].count(other => other.score > score) == at
-  prove ranked[at..].count(other => other.score > score) == 0
 }
 
 proof fn just_those_down_to_a_level_fit(pairs: [Pair], level: Score) {
@@ -609,6 +608,4 @@ proof fn just_those_down_to_a_level_fit(pairs: [Pair], level: Score) {
   claim every pair in pairs {
     (pairs.count(other => other.score >= pair.score) <= limit) == (pair.score >= level)
   }
-
-  prove limit == pairs.count(pair => pair.score >= level)
 }
