@@ -29,8 +29,8 @@ None.
 ## Other rules that a user would notice
 - Spaces around a cell, empty rows and one byte-order mark at the start of any line are ignored. A
   mark anywhere else is part of its cell. `Class` and `Entry` can be in any case.
-- Invisible characters are only dropped to compare names. One in a place, or in the `Class` or `Entry`
-  that begins the first row, is a mistake, and a row that has one isn't empty.
+- Otherwise, invisible characters are only dropped to compare names. One in a place, or in the
+  `Class` or `Entry` that begins the first row, is a mistake, and a row that has one isn't empty.
 - Only commas separate cells. A place such as 2.5 is refused. So is a blank one, unless the judge
   isn't on the class's panel.
 - The judges' names are counted, and then checked from left to right for one that's missing, called

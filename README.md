@@ -182,7 +182,8 @@ The time grows with the square of the entries. A large show takes up to four tim
 judges don't agree and one of them uses more than 65,535 different places. It can take five to ten
 times as long if one judge uses tens of thousands of places while the others have very large ties.
 Memory grows with the square of the judges, to about 0.2 GB for 1,000. At `invent`'s limits, the
-report takes about 20 s for 1,000 judges and 10,000 entries, and 150 s for 2 and 5,000,000.
+report takes about 20 s for 1,000 judges and 10,000 entries, and 150 s for 2 and 5,000,000. Each
+empty row above an entry takes a byte or two.
 
 Each class is counted in the same way, one after another. The report for 30 judges and 2,000 classes
 of 10 entries takes 0.2 s. A small class's time grows with the square of its panel, to about 0.3 s
@@ -217,8 +218,11 @@ the program runs.
 - No pair is chosen twice as closest, and none that's left out scores as well as one that's chosen.
 - Without `--closest`, the top three pairs are chosen, if there are that many, and any that are level
   with the third. No others are.
-- With `--closest N`, at most N are chosen. A pair with a score is only left out if naming it, and all
-  that score at least as well, would take more than N. No other finding changes.
+- With `--closest N`, at most N are chosen. A pair with a score is left out exactly if naming it, and
+  all that score at least as well, would take more than N. No other finding changes.
+- Level pairs are said to be left out exactly when fewer than N are chosen and a pair with a score
+  isn't. Their count and score are those of the best pairs that weren't chosen, and the suggested N
+  chooses just those and the ones already chosen.
 - The judges chosen as furthest are exactly those with the lowest average, or nobody if all the
   averages are equal.
 - The judges who can't be compared are exactly those who have no score with another.
@@ -234,9 +238,9 @@ the program runs.
 - A row never comes from more than one line.
 - A row that's refused adds no place, no name and no class.
 
-Which spellings count as the same name or class, such as `Rose` and ` ROSE `, is only tested. So is
-splitting a row into cells, except where that's done with SIMD, as it is for most rows of a file
-without classes.
+Which spellings count as the same name or class, such as `Rose` and ` ROSE `, is only tested, on
+generated spellings in each place where names are compared. So is splitting a row into cells, except
+where that's done with SIMD, as it is for most rows of a file without classes.
 
 **Proved of the limits:** scorecards are never accepted with more than 1,000 judges, and `invent` never
 starts on a show of more judges than that, or of more than 10,000,000 places. The proofs take these
@@ -247,6 +251,7 @@ notice if one were changed.
 - That the program doesn't crash or hang, and its exit codes.
 - That the whole file is cut into the right rows and each is read once, that good scorecards are
   accepted, and that reordering a file's rows changes neither that nor its tallies.
+- That empty rows change only line numbers, and that a file takes little more memory than a pipe.
 - Byte-order marks, the first row's other rules, and the other refusals, with their wording and line
   numbers. The tests compare the reader with a plain one, on generated and damaged scorecards that
   arrive in pieces of any size.

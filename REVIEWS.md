@@ -1,4 +1,6 @@
 # Reviews
+The second review's bug has since been mended, and the owner has decided cases 1, 2, 4, 6 and 9.
+README.md has the rules as they are today.
 
 ## 2027-01-06, after `--closest` (473a449)
 **No bug found.** All of this was tried on the built program, on a processor with AVX-512:
