@@ -303,6 +303,7 @@ inline fn add_short_name(window: [u8], size: Size, line: Size, edit names: Entry
   require window.size == short_name_size
   proved require size < short_name_size and is_tidy_ascii(window[..size])
   claim if result { adds_name(names, old names, window[..size], line) } else { names == old names }
+  claim names.line_for("entry") == (old names).line_for("entry")
 
   var key = [u8(0); short_name_size]
   for k in 0..short_name_size { key[k] = window[k].lower_ascii() }
@@ -330,6 +331,7 @@ fn first_cell_size(line: [u8]) -> Size? {
 // Adds the name, unless there's anything wrong with it.
 fn add_name(cell: [u8], line: Size, edit names: EntryNames) -> Bool {
   claim if result { adds_name(names, old names, cell, line) } else { names == old names }
+  claim names.line_for("entry") == (old names).line_for("entry")
 
   key = full_key(cell) else return false
   proof entry_names.text_has_no_separator(key)
