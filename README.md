@@ -57,10 +57,12 @@ Parrot tulip,3,3,3
 ```
 
 A place is a whole number from 1 to 2,147,483,647, and equal places are a tie. Only their order
-matters, so 1, 1, 3 means the same as 1, 1, 2.
+matters, so 1, 1, 3 means the same as 1, 1, 2. A place can't be left blank, except as "Classes"
+describes.
 
 Each row is one line. A cell may be quoted, but it's refused if the quote isn't closed on that line.
-A byte-order mark at the start of any line is ignored.
+Empty rows are ignored. So is one byte-order mark at the start of any line, but a mark anywhere else
+is part of its cell.
 
 An entry can't be called `Entry`, however that's typed, since it's probably the first row repeated.
 Nor can a judge be called `Class`, since classes go in the first column.
@@ -138,7 +140,7 @@ Ferns,Hart's tongue,2,,2
 Two judges' tallies are added up over the classes that both judged, and their score is tau-b of
 those sums. **So larger classes weigh more:** one of 12 entries has 66 pairs, and one of 3 has only
 three. Two judges with no pair of entries in common have no score, and the report says who has none
-with anyone. It also has a line for each class:
+with anyone, whatever the reason. It also has a line for each class:
 
 ```text
 Agreement by class
