@@ -23,6 +23,29 @@ test "tallies prints a row for each pair of judges, from a file or a pipe" with 
   })
 }
 
+test "tallies counts each kind of tie, however the places are written" with scenarios {
+  input = """
+    Entry,Ann,"Lee, B",=Cy
+    Rose 1,1,01,4
+    Rose 2,2,03,4
+    Rose 3,2,03,4
+    Rose 4,7,02,4
+    Rose 5,7,09,4
+    Rose 6,2147483647,09,4
+
+    """
+  expected = """
+    First judge,Second judge,Alike,Reversed,First tied,Second tied,Both tied,Tau
+    Ann,"Lee, B",10,2,1,1,1,0.615384615
+    "Ann","'=Cy","0","0","0","13","2",""
+    "Lee, B","'=Cy","0","0","0","13","2",""
+
+    """
+  with_tool(() => {
+    expect run_command("tallies -", input: input) == CommandResult { stdout: expected }
+  })
+}
+
 test "every line but an empty row is counted, even a row of totals" with scenarios {
   input = "Entry,Ann,Bob\r\nEntry 1,1,2\r\n\r\nRe-entry,2,1\r\n,,\r\n"
     + " \"Fern, 12\"\" pot\" ,3,\"3\"\r\nTotal,4,\"3\""
@@ -60,6 +83,131 @@ test "report prints the report" with scenarios {
   with_tool(() => {
     expect run_command("report cards.csv")
       == CommandResult { stdout: report.write(read_cards(cards)) }
+  })
+}
+
+test "nine judges take two panels, and all who are level are named" with scenarios {
+  input = """
+    Entry,Ann,Bob,Cy,Di,Eve,Flo,Gus,Hal,Ivy
+    Rose 1,1,1,2,1,1,3,2,5,50
+    Rose 2,2,2,1,2,3,1,3,4,40
+    Rose 3,3,3,3,3,3,2,1,3,30
+    Rose 4,4,4,4,5,3,5,4,2,20
+    Rose 5,5,5,5,4,5,4,4,1,10
+
+    """
+  expected = """
+    9 judges, 5 entries
+
+    Agreement (Kendall's tau-b): 1 is the same order, 0 unrelated, -1 the opposite
+                   1       2       3       4       5       6       7       8
+      1  Ann       .   1.000   0.800   0.800   0.837   0.400   0.527  -1.000
+      2  Bob   1.000       .   0.800   0.800   0.837   0.400   0.527  -1.000
+      3  Cy    0.800   0.800       .   0.600   0.598   0.600   0.316  -0.800
+      4  Di    0.800   0.800   0.600       .   0.598   0.600   0.527  -0.800
+      5  Eve   0.837   0.837   0.598   0.598       .   0.120   0.504  -0.837
+      6  Flo   0.400   0.400   0.600   0.600   0.120       .   0.527  -0.400
+      7  Gus   0.527   0.527   0.316   0.527   0.504   0.527       .  -0.527
+      8  Hal  -1.000  -1.000  -0.800  -0.800  -0.837  -0.400  -0.527       .
+      9  Ivy  -1.000  -1.000  -0.800  -0.800  -0.837  -0.400  -0.527   1.000
+
+                   9
+      1  Ann  -1.000
+      2  Bob  -1.000
+      3  Cy   -0.800
+      4  Di   -0.800
+      5  Eve  -0.837
+      6  Flo  -0.400
+      7  Gus  -0.527
+      8  Hal   1.000
+      9  Ivy       .
+
+    Average agreement with the others
+      Ann   0.295
+      Bob   0.295
+      Di    0.291
+      Cy    0.264
+      Gus   0.234
+      Flo   0.231
+      Eve   0.227
+      Hal  -0.545
+      Ivy  -0.545
+
+    Closest pairs
+      Ann and Bob  1.000  0 of 10 pairs of entries reversed
+      Hal and Ivy  1.000  0 of 10 pairs of entries reversed
+      Ann and Eve  0.837  0 of 10 pairs of entries reversed
+      Bob and Eve  0.837  0 of 10 pairs of entries reversed
+
+    Furthest from the rest
+      Hal, with an average agreement of -0.545
+      Ivy, with an average agreement of -0.545
+
+    """
+  with_tool(() => {
+    expect run_command("report -", input: input) == CommandResult { stdout: expected }
+  })
+}
+
+test "nobody is furthest when three judges' averages are the same" with scenarios {
+  input = "Entry,Ann,Bob,Cy\nRose 1,1,2,3\nRose 2,2,3,1\nRose 3,3,1,2\n"
+  expected = """
+    3 judges, 3 entries
+
+    Agreement (Kendall's tau-b): 1 is the same order, 0 unrelated, -1 the opposite
+                   1       2       3
+      1  Ann       .  -0.333  -0.333
+      2  Bob  -0.333       .  -0.333
+      3  Cy   -0.333  -0.333       .
+
+    Average agreement with the others
+      Ann  -0.333
+      Bob  -0.333
+      Cy   -0.333
+
+    Closest pairs
+      Ann and Bob  -0.333  2 of 3 pairs of entries reversed
+      Ann and Cy   -0.333  2 of 3 pairs of entries reversed
+      Bob and Cy   -0.333  2 of 3 pairs of entries reversed
+
+    Furthest from the rest
+      Nobody, since all the averages are the same.
+
+    """
+  with_tool(() => {
+    expect run_command("report -", input: input) == CommandResult { stdout: expected }
+  })
+}
+
+test "one reversal in 4,950 pairs isn't shown as a perfect score" with scenarios {
+  var input = "Entry,Ann,Bob,Cy\nRose 1,1,2,100\nRose 2,2,1,99\n"
+  for entry in 3..=100 { input.add("Rose {entry},{entry},{entry},{101 - entry}\n") }
+
+  expected = """
+    3 judges, 100 entries
+
+    Agreement (Kendall's tau-b): 1 is the same order, 0 unrelated, -1 the opposite
+                   1       2       3
+      1  Ann       .   0.999  -1.000
+      2  Bob   0.999       .  -0.999
+      3  Cy   -1.000  -0.999       .
+
+    Average agreement with the others
+      Bob   0.000
+      Ann   0.000
+      Cy   -0.999
+
+    Closest pairs
+      Ann and Bob   0.999      1 of 4,950 pairs of entries reversed
+      Bob and Cy   -0.999  4,949 of 4,950 pairs of entries reversed
+      Ann and Cy   -1.000  4,950 of 4,950 pairs of entries reversed
+
+    Furthest from the rest
+      Cy, with an average agreement of -0.999
+
+    """
+  with_tool(() => {
+    expect run_command("report -", input: input) == CommandResult { stdout: expected }
   })
 }
 
@@ -113,6 +261,13 @@ test "a missing class exits with 2, also in a file without classes" with scenari
   with_tool(() => {
     expect run_command("report --class={name} -", input: input)
       == CommandResult { exit_code: 2, stderr: "judges: there's no class called \"{name}\"\n" }
+  })
+}
+
+test "a file without classes has no class named after its entries" with scenarios {
+  with_tool(() => {
+    expect run_command("report --class Roses -", input: "Entry,Ann,Bob\nRose,1,2\nIris,2,1\n")
+      == CommandResult { exit_code: 2, stderr: "judges: there's no class called \"Roses\"\n" }
   })
 }
 
@@ -217,10 +372,45 @@ test "invent prints scorecards that report can read" with scenarios {
   })
 }
 
+test "invent prints the same show for a seed as it always has" with scenarios {
+  expected = """
+    Entry,Judge 1,Judge 2,Judge 3
+    Rose 1,4,1,2
+    Dahlia 2,5,5,1
+    Iris 3,3,3,3
+    Peony 4,2,4,4
+    Tulip 5,1,2,5
+
+    """
+  with_tool(() => {
+    expect run_command("invent --judges 3 --entries 5 --seed 7")
+      == CommandResult { stdout: expected }
+  })
+}
+
 test "a mistake in the scorecards exits with 1, and prints no results" with scenarios {
   with_tool(() => {
     expect run_command(each("report -", "tallies -"), input: cards + "Aster,4,,1\n")
       == CommandResult { exit_code: 1, stderr: "judges: line 5: Lee, B gave this entry no place\n" }
+  })
+}
+
+test "a place that's too large is reported ahead of a later repeated entry" with scenarios {
+  var rows = List.filled_by(40, i => "Rose {i + 1},{i + 1},{i + 1}\n")
+  rows[19] = "Rose 20,20,2147483648\n"
+  rows[29] = "rose 1,30,30\n"
+  message = "Bob's place is \"2147483648\", but must be a whole number from 1 to 2,147,483,647"
+  with_tool(() => {
+    expect run_command("report -", input: "Entry,Ann,Bob\n" + rows.join(""))
+      == CommandResult { exit_code: 1, stderr: "judges: line 21: {message}\n" }
+  })
+}
+
+test "an entry that's repeated in its class is reported ahead of its places" with scenarios {
+  input = "Class,Entry,Ann,Bob,Cy\nRoses,Peace,1,2,\nRoses,Iceberg,2,1,\nROSES,peace,1\n"
+  message = "judges: line 4: the entry \"peace\" is also on line 2\n"
+  with_tool(() => {
+    expect run_command("tallies -", input: input) == CommandResult { exit_code: 1, stderr: message }
   })
 }
 
