@@ -1,8 +1,8 @@
 import random
 import sim
 import ./helpers { any_class_rows, class_cards, read_cards }
+import ./mistakes { Mistake }
 import ./plain_scorecards { ClassShow, are_same }
-import ./scorecards { Mistake }
 
 fn class_of(panel: Panel, entries: [List<Place>]) -> Class {
   var class = Class.new("Roses", "roses", panel)

@@ -1,9 +1,10 @@
 import sim
 import ./counting
 import ./findings { Findings }
+import ./invented { Show }
 import ./place_table { PlaceTable, Rankings }
 import ./plain_scorecards
-import ./scorecards { Parser, Scorecards, Show }
+import ./scorecards { Parser, Scorecards }
 import ./tally { Tally }
 
 pub fn rankings_in(table: PlaceTable) -> Rankings {

@@ -1,11 +1,19 @@
 // Makes up a show, for trying the program at any size.
+import csv
 import random
-import ./scorecards { Show, max_judges }
+import ./place_table { Rankings }
+import ./scorecards { corner_label, max_judges }
 import ./tally { Place }
 
 pub const max_places = 10_000_000  // judges times entries
 
 pub type Count = Int where it >= 2
+
+pub data Show { judges: List<Text>, entries: List<Text>, rankings: Rankings }
+  where judges.size >= 2,
+    entries.size >= 2,
+    rankings.size == judges.size,
+    rankings[0].size == entries.size
 
 const flowers: List<Text> = ["Rose", "Dahlia", "Iris", "Peony", "Tulip", "Lily", "Aster", "Orchid"]
 
@@ -34,4 +42,19 @@ pub fn show(judge_count: Count, entry_count: Count, seed: Int) -> Show {
 fn places_for(marks: [Int]) -> List<Place> {
   falling = marks.sorted().reversed()
   marks.map(mark => Place(1 + falling.partition_point(other => other > mark)))
+}
+
+// Returns the scorecards.
+pub fn Show.to_csv(self) -> Text {
+  var sheet = csv.Writer.for_programs(',', line_ending: :lf)
+  sheet.write_cell(corner_label)
+  for judge in @judges { sheet.write_cell(judge) }
+  sheet.end_row()
+  for entry, name in @entries {
+    sheet.write_cell(name)
+    for places in @rankings { sheet.write_cell("{places[entry]}") }
+    sheet.end_row()
+  }
+
+  sheet.take_text()
 }

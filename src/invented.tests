@@ -20,5 +20,5 @@ test "an invented show's scorecards read back the same" (
   seed: Int,
 ) {
   made_up = show(judge_count, entry_count, seed)
-  expect parse(scorecards.write(made_up)) == made_up
+  expect parse(made_up.to_csv()) == made_up
 }

@@ -3,7 +3,8 @@
 import sim
 import unicode
 import ./helpers { read_cards }
-import ./scorecards { Mistake, Problem }
+import ./mistakes { Mistake, Problem }
+import ./one_class
 
 // No two of these are the same name. The last one's space is near the end of the SIMD window.
 const names: List<Text> = [
@@ -101,10 +102,10 @@ test "rows share a class, and --class finds it, just if the name is the same" (_
   :with_classes(_, found) = cards else panic("there are classes")
   sizes: List<Int> = if first == second { [3] } else { [2, 1] }
   expect found.map(class => class.places.entry_count) == sizes
-  expect cards.only_class(any_spelling(first)) is :without_classes(contest)
+  expect one_class.scorecards_of(cards, any_spelling(first)) is :without_classes(contest)
     and contest.places.entry_count == sizes[0]
   if first != second {
-    expect cards.only_class(any_spelling(second)) fails :too_small(_)
+    expect one_class.scorecards_of(cards, any_spelling(second)) fails :too_small(_)
   }
 }
 

@@ -5,8 +5,10 @@ import system
 import ./counting
 import ./findings { PairLimit }
 import ./invented
+import ./mistakes { Mistake }
+import ./one_class { WrongClass }
 import ./report
-import ./scorecards { Mistake, Parser, Scorecards, WrongClass }
+import ./scorecards { Parser, Scorecards }
 import ./tally_sheet
 
 const large_file_size = 100_000  // Counting a show of this many bytes takes threads.
@@ -46,7 +48,7 @@ Selection is cli.Cli { class as "--class NAME" }
 Layout is cli.Cli { closest as "--closest N" }
 Invention is cli.Cli
 
-fn Invention.show(self) -> scorecards.Show { invented.show(@judges, @entries, @seed) }
+fn Invention.show(self) -> invented.Show { invented.show(@judges, @entries, @seed) }
 
 fn read_show(file: cli.FileOrDash) -> Scorecards {
   var input = io.reader_or_stdin(file.path())
@@ -64,14 +66,14 @@ fn read_show(file: cli.FileOrDash) -> Scorecards {
 }
 
 fn Selection.of(self, take cards: Scorecards) -> Scorecards {
-  if @class is some(name) { cards.only_class(name) } else { cards }
+  if @class is some(name) { one_class.scorecards_of(cards, name) } else { cards }
 }
 
 fn output_of(command: Command) -> Text {
   match command {
     :report(file, selection, layout) => report.write(selection.of(read_show(file)), layout.closest)
     :tallies(file, selection) => tally_sheet.write(selection.of(read_show(file)))
-    :invent(wanted) => scorecards.write(wanted.show())
+    :invent(wanted) => wanted.show().to_csv()
   }
 }
 

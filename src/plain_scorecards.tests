@@ -3,7 +3,8 @@
 import csv
 import printf
 import unicode
-import ./scorecards { Mistake, Problem, Show }
+import ./invented { Show }
+import ./mistakes { Mistake, Problem }
 import ./tally { Place }
 
 const corner_label = "Entry"

@@ -7,15 +7,16 @@ import printf
 import unicode
 import ./classes { Class, Panel }
 import ./entry_names { EntryNames, is_key }
-import ./place_table { PlaceTable, Rankings }
+import ./mistakes { Mistake, Problem }
+import ./place_table { PlaceTable }
 import ./simple_places { SimplePlaces, spells }
 import ./spelling
 import ./tally { Place }
 
 pub const max_judges = 1000  // Memory grows with the square of the judges.
 
-const class_label = "Class"
-const corner_label = "Entry"
+pub const class_label = "Class"
+pub const corner_label = "Entry"
 const class_label_key = "class"  // the labels, as names are compared
 const corner_key = "entry"
 const ends_bare_cell = ascii_set(",\"\r\n")
@@ -23,12 +24,6 @@ const ends_quoted_cell = ascii_set("\"\r\n")
 const short_name_size = 32
 const sample_share = 16  // Room is made for a file's entries once one part in this many is read.
 const spaces_allowed = csv.Leniency { trim_around_quotes: true }
-
-pub data Show { judges: List<Text>, entries: List<Text>, rankings: Rankings }
-  where judges.size >= 2,
-    entries.size >= 2,
-    rankings.size == judges.size,
-    rankings[0].size == entries.size
 
 // What's needed to compare the judges. The entries' names are only checked, and not kept.
 pub type Scorecards =
@@ -38,97 +33,6 @@ pub type Scorecards =
 // Entries that are all ranked together, by every one of these judges.
 pub data Contest { judges: List<Text>, places: PlaceTable }
   where judges.size >= 2, places.judge_count == judges.size, places.entry_count >= 2
-
-pub type WrongClass = missing(name: Text) | too_small(name: Text)
-
-pub fn WrongClass.message(self) -> Text {
-  match self {
-    :missing(name) => "there's no class called \"{name}\""
-    :too_small(name) => "the class \"{name}\" needs at least two entries and two judges"
-  }
-}
-
-// Returns the scorecards that one class would have alone, with only its panel.
-pub fn Scorecards.only_class(self, name: Str) -> Scorecards {
-  :with_classes(judges, all) = self else fail WrongClass.missing(name)
-  key = spelling.key(name)
-  class = all.first_where(other => other.key == key) else fail WrongClass.missing(name)
-  if not class.can_be_compared() { fail WrongClass.too_small(name) }
-  panel = class.panel.map(judge => judges[judge])
-  :without_classes(Contest { judges: panel, places: class.places })
-}
-
-pub data Mistake { line: Size?, problem: Problem }
-
-pub type Problem =
-  | not_utf8
-  | not_csv(csv.ErrorKind)
-  | no_header
-  | too_few_judges
-  | too_many_judges(found: Size)
-  | unnamed_judge(column: Size)
-  | misplaced_classes
-  | repeated_judge(Text)
-  | too_few_entries
-  | no_class
-  | unnamed_entry
-  | repeated_header
-  | repeated_entry(Text, first_line: Size)
-  | wrong_place_count(found: Size, judges: Size)
-  | unplaced_entry
-  | missing_place(judge: Text)
-  | not_on_panel(judge: Text, first_line: Size)
-  | bad_place(judge: Text, cell: Text)
-
-pub fn Mistake.message(self) -> Text {
-  reason = match @problem {
-    :not_utf8 => "this isn't UTF-8 text. Save the scorecards as CSV in UTF-8"
-    :not_csv(:unclosed_quote) =>
-      "a quote isn't closed on this line, and a cell can't hold a line break"
-    :not_csv(kind) => "{kind.message()}"
-    :no_header =>
-      "the first row must be \"{corner_label}\" and the judges' names, with commas between"
-    :too_few_judges => "it takes at least two judges to compare"
-    :too_many_judges(found) =>
-      "found {found.with_commas()} judges, but the most is {max_judges.with_commas()}. "
-        + "Judges go across, and entries go down"
-    :unnamed_judge(column) => "the judge in column {column} has no name"
-    :misplaced_classes =>
-      "a judge can't be called \"{class_label}\". Classes go in the first column."
-    :repeated_judge(name) => "two judges are called \"{name}\""
-    :too_few_entries => "it takes at least two entries to compare rankings"
-    :no_class => "the entry has no class"
-    :unnamed_entry => "the entry has no name"
-    :repeated_header =>
-      "an entry can't be called \"{corner_label}\". Is the first row repeated here?"
-    :repeated_entry(name, first_line) => "the entry \"{name}\" is also on line {first_line}"
-    :wrong_place_count(found, judges) => "found {found.with_noun("place")} for {judges} judges"
-    :unplaced_entry => "nobody placed this entry"
-    :missing_place(judge) => "{judge} gave this entry no place"
-    :not_on_panel(judge, first_line) =>
-      "{judge} placed this entry, but not the first of its class, on line {first_line}"
-    :bad_place(judge, cell) => {
-      last_place = Int(i32.max_value()).with_commas()
-      "{judge}'s place is \"{cell}\", but must be a whole number from 1 to {last_place}"
-    }
-  }
-
-  if @line is some(line) { "line {line}: {reason}" } else { reason }
-}
-
-pub fn write(show: Show) -> Text {
-  var sheet = csv.Writer.for_programs(',', line_ending: :lf)
-  sheet.write_cell(corner_label)
-  for judge in show.judges { sheet.write_cell(judge) }
-  sheet.end_row()
-  for entry, name in show.entries {
-    sheet.write_cell(name)
-    for places in show.rankings { sheet.write_cell("{places[entry]}") }
-    sheet.end_row()
-  }
-
-  sheet.take_text()
-}
 
 // Reads scorecards as they arrive, so that the whole file needn't be in memory.
 pub type Parser {

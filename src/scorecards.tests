@@ -1,6 +1,8 @@
 import random
 import sim
 import ./helpers { parse, rankings_in }
+import ./invented { Show }
+import ./place_table { Rankings }
 import ./plain_scorecards
 
 const byte_order_mark = "\u{feff}"
