@@ -33,10 +33,9 @@ fn ClassRows.read_entry(edit self, judges: [Text], row: [Text], line: Size) {
   if row.size < 2 { fail Problem.unnamed_entry }
   key = key_in_class(class_key, entry_key(row[1]))
   proof entry_names.text_has_no_separator(key)
-  if @names.line_of(key) is some(first) { fail Problem.repeated_entry(clean(row[1]), first) }
+  check_entry(@names, key, row[1..], judges.size)
 
   cells = row[2..]
-  if cells.size != judges.size { fail Problem.wrong_place_count(cells.size, judges.size) }
   if @first_lines.position(class_key) is some(index) {
     edit class = @classes[index]
     class.add_entry(read_panel_places(judges, cells, class.panel, @first_lines.value_at(index)))

@@ -3,10 +3,11 @@ part class_rows
 
 import csv
 import masks
-import printf
 import unicode
+import ./cells { check_entry, clean, entry_key, is_blank, is_number, read_place }
 import ./classes { Class, Panel }
 import ./entry_names { EntryNames, is_key }
+import ./header { Header }
 import ./mistakes { Mistake, Problem }
 import ./place_table { PlaceTable }
 import ./simple_places { SimplePlaces, spells }
@@ -17,8 +18,8 @@ pub const max_judges = 1000  // Memory grows with the square of the judges.
 
 pub const class_label = "Class"
 pub const corner_label = "Entry"
-const class_label_key = "class"  // the labels, as names are compared
-const corner_key = "entry"
+pub const class_label_key = "class"  // the labels, as names are compared
+pub const corner_key = "entry"
 const ends_bare_cell = ascii_set(",\"\r\n")
 const ends_quoted_cell = ascii_set("\"\r\n")
 const short_name_size = 32
@@ -304,8 +305,8 @@ fn Parser.read_line(edit self, text: Str) {
 fn Parser.read_header(edit self, row: [Text]) {
   proved require @judges.is_empty()
 
-  has_classes = is_label(row[0], class_label)
-  @judges = read_judges(row, if has_classes { 1 } else { 0 })
+  Header { judges, has_classes } = Header.read(row)
+  @judges = judges
   if has_classes { @class_rows = ClassRows {} }
   @places = PlaceTable.new(@judges.size)
   @simple_places = SimplePlaces.new(@judges.size)
@@ -335,10 +336,9 @@ fn Parser.read_entry(edit self, row: [Text], line: Size) {
 
   key = entry_key(row[0])
   proof entry_names.text_has_no_separator(key)
-  if @names.line_of(key) is some(first) { fail Problem.repeated_entry(clean(row[0]), first) }
+  check_entry(@names, key, row, @judges.size)
 
   cells = row[1..]
-  if cells.size != @judges.size { fail Problem.wrong_place_count(cells.size, @judges.size) }
   var places = List<Place>()
   places.reserve_exact(cells.size)
   for judge, cell in cells {
@@ -352,57 +352,5 @@ fn Parser.read_entry(edit self, row: [Text], line: Size) {
   _ = @names.add(key, line)
 }
 
-// Returns what an entry's name is compared by, unless no entry may have that name.
-fn entry_key(name: Str) -> Text {
-  key = spelling.key(name)
-  if key.is_empty() { fail Problem.unnamed_entry }
-  if key == corner_key { fail Problem.repeated_header }
-  key
-}
-
-spec fn is_number(digits: [u8], number: Int) -> Bool {
-  digits.size > 0
-    and (every byte in digits { '0' <= byte <= '9' })
-    and number == value_of_digits(digits, 10)
-}
-
 // A spreadsheet saves an empty row as a line of commas.
 fn is_empty_row(row: [Text]) -> Bool { row.all(cell => is_blank(cell)) }
-
-fn is_blank(cell: Str) -> Bool { unicode.trim(cell).is_empty() }
-
-fn is_label(cell: Str, label: Str) -> Bool { unicode.trim(cell).equals_no_case_ascii(label) }
-
-// The label in the corner keeps a first entry from being taken for a missing header.
-fn read_judges(header: [Text], corner: Size) -> List<Text> {
-  if header.size <= corner or not is_label(header[corner], corner_label) { fail Problem.no_header }
-  cells = header[corner + 1..]
-  if cells.size < 2 { fail Problem.too_few_judges }
-  if cells.size > max_judges { fail Problem.too_many_judges(cells.size) }
-
-  judges = cells.map(cell => clean(cell))
-  var typed = Set<Text>(), shown = Set<Text>()
-  for index, name in judges {
-    key = spelling.key(cells[index])
-    if key.is_empty() { fail Problem.unnamed_judge(corner + index + 2) }
-    if key == class_label_key { fail Problem.misplaced_classes }
-
-    // Control characters are all shown alike, and a report has to tell its judges apart.
-    if not typed.add(key) or not shown.add(spelling.key(name)) { fail Problem.repeated_judge(name) }
-  }
-
-  judges
-}
-
-fn read_place(judge: Str, cell: Str) -> Place {
-  claim if succeeds { is_number(unicode.trim(cell), result) }
-
-  digits = unicode.trim(cell)
-  if digits.is_empty() { fail Problem.missing_place(judge) }
-  to_place(digits) else fail Problem.bad_place(judge, clean(cell))
-}
-
-fn to_place(digits: Str) -> Place? { Place.of(try digits.parse_digits(10)) }
-
-// Trims a cell, and makes it safe to print on a terminal.
-fn clean(cell: Str) -> Text { printf.replace_control_chars(unicode.trim(cell)) }
