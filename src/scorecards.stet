@@ -2,7 +2,6 @@
 part class_rows
 
 import csv
-import masks
 import unicode
 import ./cells { check_entry, clean, entry_key, is_blank, is_number, read_place }
 import ./classes { Class, Panel }
@@ -10,6 +9,7 @@ import ./entry_names { EntryNames, is_key }
 import ./header { Header }
 import ./mistakes { Mistake, Problem }
 import ./place_table { PlaceTable }
+import ./simple_names { adds_name, is_one_cell, short_name_size }
 import ./simple_places { SimplePlaces, spells }
 import ./spelling
 import ./tally { Place }
@@ -20,9 +20,6 @@ pub const class_label = "Class"
 pub const corner_label = "Entry"
 pub const class_label_key = "class"  // the labels, as names are compared
 pub const corner_key = "entry"
-const ends_bare_cell = ascii_set(",\"\r\n")
-const ends_quoted_cell = ascii_set("\"\r\n")
-const short_name_size = 32
 const sample_share = 16  // Room is made for a file's entries once one part in this many is read.
 const spaces_allowed = csv.Leniency { trim_around_quotes: true }
 
@@ -125,13 +122,13 @@ inline fn Parser.read_simple_row(edit self, bytes: [u8], start: Size) -> Size? {
   }
 
   window = bytes[start..][..short_name_size]
-  short_size = short_name_in(window)
-  cell_size = short_size else try first_cell_size(bytes[start..])
+  short_size = simple_names.short_name_in(window)
+  cell_size = short_size else try simple_names.first_cell_size(bytes[start..])
   next_line = try @simple_places.read(bytes, start + cell_size)
   is_new = if short_size is none {
-    add_name(bytes[start..][..cell_size], @lines_read + 1, edit @names)
+    simple_names.add_name(bytes[start..][..cell_size], @lines_read + 1, edit @names)
   } else {
-    add_short_name(window, cell_size, @lines_read + 1, edit @names)
+    simple_names.add_short_name(window, cell_size, @lines_read + 1, edit @names)
   }
 
   if not is_new { return none }
@@ -146,106 +143,6 @@ inline fn Parser.read_simple_row(edit self, bytes: [u8], start: Size) -> Size? {
     judge => @places.at(@places.entry_count - 1, judge),
   )
   next_line
-}
-
-// True if it's on one line, and any comma is inside quotes, so that it can't swallow a place.
-spec fn is_one_cell(cell: [u8]) -> Bool {
-  is_quoted = cell.size >= 2 and cell[0] == '"' and cell[cell.size - 1] == '"'
-  every k, byte in cell {
-    byte != '\n'
-      and byte != '\r'
-      and if is_quoted {
-        byte != '"' or k == 0 or k == cell.size - 1
-      } else {
-        byte != ',' and byte != '"'
-      }
-  }
-}
-
-// True if the cell's key has been added. A name of plain ASCII only needs to be put in lower case.
-spec fn adds_name(names: EntryNames, earlier: EntryNames, cell: [u8], line: Int) -> Bool {
-  any key: List<u8> {
-    (is_short_key(key, cell) or is_full_key(key, cell)) and names.adds(earlier, key, line)
-  }
-}
-
-spec fn is_short_key(key: [u8], cell: [u8]) -> Bool {
-  is_tidy_ascii(cell)
-    and key.size == cell.size
-    and every k, byte in cell { key[k] == byte.lower_ascii() }
-}
-
-spec fn is_full_key(key: [u8], cell: [u8]) -> Bool {
-  cell.size <= Size.max_items() and full_key(cell) is some(text) and text.bytes == key
-}
-
-spec fn is_tidy_ascii(cell: [u8]) -> Bool {
-  cell.size > 0
-    and cell[0] != ' '
-    and cell[cell.size - 1] != ' '
-    and (every byte in cell { is_simple(byte) })
-    and every k in 1..cell.size { cell[k - 1] != ' ' or cell[k] != ' ' }
-}
-
-// Returns the size of the first cell, if it ends in the window and needs no tidying or decoding.
-inline fn short_name_in(window: [u8]) -> Size? {
-  require window.size == short_name_size
-  claim if result is some(size) {
-    size < short_name_size and window[size] == ',' and is_tidy_ascii(window[..size])
-  }
-
-  spaces = masks.bitmask_x32(k => window[k] == ' ')
-  doubled_spaces = spaces & (spaces >> 1)
-  size = masks.first_set_bit(masks.bitmask_x32(k => not is_simple(window[k])) | doubled_spaces)
-  is_short_and_simple = 0 < size < short_name_size
-    and window[size] == ','
-    and window[0] != ' '
-    and window[size - 1] != ' '
-  if is_short_and_simple { size } else { none }
-}
-
-inline fn add_short_name(window: [u8], size: Size, line: Size, edit names: EntryNames) -> Bool {
-  require window.size == short_name_size
-  proved require size < short_name_size and is_tidy_ascii(window[..size])
-  claim if result { adds_name(names, old names, window[..size], line) } else { names == old names }
-  claim names.line_for("entry") == (old names).line_for("entry")
-
-  var key = [u8(0); short_name_size]
-  for k in 0..short_name_size { key[k] = window[k].lower_ascii() }
-  key[..size] != corner_key.bytes and names.add(key[..size], line)
-}
-
-// True for printable ASCII that means nothing in CSV.
-inline fn is_simple(byte: u8) -> Bool { (byte -% ' ' < 95) & (byte != ',') & (byte != '"') }
-
-// Returns none unless a comma follows the cell, and it has no line break or quote inside it.
-fn first_cell_size(line: [u8]) -> Size? {
-  claim if result is some(size) {
-    size < line.size and line[size] == ',' and is_one_cell(line[..size])
-  }
-
-  var size = try line.find_in(ends_bare_cell)
-  if line[0] == '"' {
-    size = 2 + (try line[1..].find_in(ends_quoted_cell))
-    if line[size - 1] != '"' { return none }
-  }
-
-  if line.get(size) == ',' { size } else { none }
-}
-
-// Adds the name, unless there's anything wrong with it.
-fn add_name(cell: [u8], line: Size, edit names: EntryNames) -> Bool {
-  claim if result { adds_name(names, old names, cell, line) } else { names == old names }
-  claim names.line_for("entry") == (old names).line_for("entry")
-
-  key = full_key(cell) else return false
-  proof entry_names.text_has_no_separator(key)
-  key != corner_key and names.add(key, line)
-}
-
-fn full_key(cell: [u8]) -> Text? {
-  key = spelling.key(try cell.trim_chars("\"").utf8())
-  if key.is_empty() { none } else { key }
 }
 
 // Reads all the rest of the input.
