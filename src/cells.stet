@@ -16,7 +16,7 @@ pub fn entry_key(name: Str) -> Text {
 }
 
 // Refuses a repeated entry, and then one with too many or too few cells. These begin with its name.
-pub fn check_entry(names: EntryNames, key: Str, cells: [Text], judge_count: Size) {
+pub inline fn check_entry(names: EntryNames, key: Str, cells: [Text], judge_count: Size) {
   if names.line_of(key) is some(first) { fail Problem.repeated_entry(clean(cells[0]), first) }
 
   place_count = cells.size - 1

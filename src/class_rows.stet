@@ -1,7 +1,15 @@
 // Reads the entries of scorecards that have a Class column.
-part of scorecards
+import unicode
+import ./cells { check_entry, clean, entry_key, is_blank, is_number, read_place }
+import ./classes { Class, Panel }
+import ./entry_names { EntryNames }
+import ./mistakes { Problem }
+import ./scorecards { Scorecards }
+import ./spelling
+import ./tally { Place }
 
-type ClassRows {
+pub type ClassRows {
+  pub readonly judges: List<Text>,
   classes: List<Class> = [],             // in order of first appearance
   first_lines: Map<Text, Size> = Map(),  // by the classes' keys, in the same order
   names: EntryNames = EntryNames.new(),  // by `key_in_class`
@@ -9,13 +17,23 @@ type ClassRows {
   claim @first_lines.size == @classes.size
     and every index, class in @classes { @first_lines.key_at(index) == class.key }
 
-fn ClassRows.read_entry(edit self, judges: [Text], row: [Text], line: Size) {
+pub fn ClassRows.new(take judges: List<Text>) -> ClassRows { ClassRows { judges } }
+
+pub fn ClassRows.entry_count(self) -> Size { @names.count }
+
+pub fn ClassRows.into_scorecards(take self) -> Scorecards {
+  :with_classes(take @judges, take @classes)
+}
+
+pub fn ClassRows.read_entry(edit self, row: [Text], line: Size) {
+  claim @judges == old @judges
+
   // A row with a mistake changes nothing, not even by beginning a class, since it's read again.
   claim if fails { identical(self, old self) }
 
   // A row is only taken if its name is new to its class, and isn't "Entry".
   claim if succeeds {
-    row.size == judges.size + 2
+    row.size == @judges.size + 2
       and spelling.key(row[1]) != "entry"
       and @names.adds(
         old @names,
@@ -33,15 +51,15 @@ fn ClassRows.read_entry(edit self, judges: [Text], row: [Text], line: Size) {
   if row.size < 2 { fail Problem.unnamed_entry }
   key = key_in_class(class_key, entry_key(row[1]))
   proof entry_names.text_has_no_separator(key)
-  check_entry(@names, key, row[1..], judges.size)
+  check_entry(@names, key, row[1..], @judges.size)
 
   cells = row[2..]
   if @first_lines.position(class_key) is some(index) {
     edit class = @classes[index]
-    class.add_entry(read_panel_places(judges, cells, class.panel, @first_lines.value_at(index)))
+    class.add_entry(read_panel_places(@judges, cells, class.panel, @first_lines.value_at(index)))
   } else {
     var class = Class.new(clean(row[0]), class_key, read_panel(cells))
-    class.add_entry(read_panel_places(judges, cells, class.panel, line))
+    class.add_entry(read_panel_places(@judges, cells, class.panel, line))
     @classes.push(class)
     @first_lines[class_key] = line
   }

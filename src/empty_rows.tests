@@ -1,7 +1,7 @@
 // Puts long and short runs of empty rows anywhere in the scorecards.
 import sim
 import ./helpers
-import ./scorecards { Parser }
+import ./parser { Parser }
 import ./tally_sheet
 
 // Makes the lines of scorecards, with or without classes. Some have a repeated entry.

@@ -2,9 +2,10 @@ import sim
 import ./counting
 import ./findings { Findings }
 import ./invented { Show }
+import ./parser { Parser }
 import ./place_table { PlaceTable, Rankings }
 import ./plain_scorecards
-import ./scorecards { Parser, Scorecards }
+import ./scorecards { Scorecards }
 import ./tally { Tally }
 
 pub fn rankings_in(table: PlaceTable) -> Rankings {

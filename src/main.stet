@@ -7,8 +7,9 @@ import ./findings { PairLimit }
 import ./invented
 import ./mistakes { Mistake }
 import ./one_class { WrongClass }
+import ./parser { Parser }
 import ./report
-import ./scorecards { Parser, Scorecards }
+import ./scorecards { Scorecards }
 import ./tally_sheet
 
 const large_file_size = 100_000  // Counting a show of this many bytes takes threads.

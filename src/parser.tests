@@ -259,10 +259,9 @@ test "each odd name and place is read as the plain reader reads it" {
 
 // Leaving every row to the CSV reader would be just as right, so nothing else would notice.
 test "usual rows are read with SIMD" {
-  var parser = Parser.new(none)
-  parser.read_header(["Entry", "Ann", "Bo"])
+  var entries = ContestRows.new(["Ann", "Bo"]), lines_read: Size = 1
   rows = "Rose,1,2\nZoë's iris,20,1\r\n{"Long ".repeat(20)},3,80000\n\"Lily, red\",4,4\n"
-  expect parser.read_simple_rows(rows + "\n".repeat(80), 0) == rows.size
+  expect entries.read_simple_rows(rows + "\n".repeat(80), 0, edit lines_read) == rows.size
 }
 
 type Answer = read(judges: List<Text>, rankings: Rankings) | refused(Mistake)
