@@ -1,8 +1,7 @@
 import random
 import sim
-import ./helpers { any_class_rows, class_cards, read_cards }
-import ./mistakes { Mistake }
-import ./plain_scorecards { ClassShow, are_same }
+import ./helpers { any_class_rows, class_cards }
+import ./reading { answer, padding, plain_answer }
 
 fn class_of(panel: Panel, entries: [List<Place>]) -> Class {
   var class = Class.new("Roses", "roses", panel)
@@ -38,53 +37,6 @@ test "a class with one entry or one judge is shown, and adds nothing" {
   expect sizes == [0, 0]
 }
 
-type Answer = tallied(List<Tally>) | refused(Mistake)
-
-fn for_each_two(judge_count: Size, tally_of: fn(Size, Size) -> Tally) -> List<Tally> {
-  var tallies = List<Tally>()
-  for a in 0..judge_count {
-    for b in 0..judge_count {
-      if a != b { tallies.push(tally_of(a, b)) }
-    }
-  }
-
-  tallies
-}
-
-fn answer(cards: Str, piece_size: Int = 4096) -> Answer {
-  found = read_cards(cards, piece_size) catch mistake { return :refused(mistake) }
-  :with_classes(judges, classes) = found else panic("these scorecards have a Class column")
-  tallies = tally_table(judges.size, classes, (_, _) => {})
-  :tallied(for_each_two(judges.size, (a, b) => tallies[a][b]))
-}
-
-// Goes through every pair of rows in the file, without gathering them into classes.
-fn plain_count(show: ClassShow, a: Size, b: Size) -> Tally {
-  var outcomes = List<Outcome>()
-  for at, y in show.entries {
-    for x in show.entries[..at] {
-      if (x.places[a], y.places[a]) is (some(ax), some(ay))
-          and (x.places[b], y.places[b]) is (some(bx), some(by))
-          and are_same(x.class, y.class) {
-        outcomes.push(tally.outcome((ax, ay), (bx, by)))
-      }
-    }
-  }
-
-  Tally {
-    alike: outcomes.count(found => found is :alike),
-    reversed: outcomes.count(found => found is :reversed),
-    tied_by_first: outcomes.count(found => found is :tied_by_first),
-    tied_by_second: outcomes.count(found => found is :tied_by_second),
-    tied_by_both: outcomes.count(found => found is :tied_by_both),
-  }
-}
-
-fn plain_answer(cards: Str) -> Answer {
-  show = plain_scorecards.parse_classes(cards) catch mistake { return :refused(mistake) }
-  :tallied(for_each_two(show.judges.size, (a, b) => plain_count(show, a, b)))
-}
-
 const odd_cells: List<Text> = [
   "",
   "",
@@ -114,8 +66,8 @@ test "generated classes get the plain reader's mistake, or the plain count" (pie
   judge_count = sim.one_of([2, 3, 5])
   var rows = any_class_rows(judge_count)
   damage_some(edit rows)
-  cards = class_cards(judge_count, rows) + sim.one_of(["", "\n".repeat(80)])
-  expect answer(cards, Int(piece_size) + 1) == plain_answer(cards)
+  cards = class_cards(judge_count, rows) + sim.one_of(["", padding])
+  expect answer(cards, :even(Int(piece_size) + 1)) == plain_answer(cards)
 }
 
 // This doesn't use the plain reader, which could share a belief about a class's first entry.

@@ -1,8 +1,7 @@
 // Puts long and short runs of empty rows anywhere in the scorecards.
 import sim
 import ./helpers
-import ./parser { Parser }
-import ./tally_sheet
+import ./reading { Pieces, Source, answer, padding }
 
 // Makes the lines of scorecards, with or without classes. Some have a repeated entry.
 fn any_lines() -> List<Text> {
@@ -18,15 +17,6 @@ fn any_lines() -> List<Text> {
 
 fn any_gap(size: Size) -> Text {
   sim.one_of(["\n", "\n", "\r\n", ",,\n", " ,\"\"\n"]).repeat(size)
-}
-
-// A file's size is known, and a pipe's isn't.
-fn answer(cards: Str, size: Size?, piece_size: Int) -> Text {
-  found = helpers.feed(Parser.new(size), cards, piece_size) catch mistake {
-    return mistake.message()
-  }
-
-  tally_sheet.write(found)
 }
 
 // Replaces each line number in a message with that line's new one.
@@ -51,9 +41,15 @@ test "empty rows change only line numbers, by file or by pipe" (piece_size: u8) 
   }
 
   cards.add(any_gap(Sim.below(100)))
-  expected = renumbered(answer(lines.join("\n"), none, 4096), numbers)
-  expect answer(cards, cards.size, Int(piece_size) + 1) == expected
-  expect answer(cards, none, Int(piece_size) + 1) == expected
+  expected = answer(lines.join("\n"), source: :pipe)
+  for source in [Source.file, :pipe] {
+    found = answer(cards, :even(Int(piece_size) + 1), source)
+    if expected is :refused(mistake) {
+      expect found is :refused(moved) and moved.message() == renumbered(mistake.message(), numbers)
+    } else {
+      expect found == expected
+    }
+  }
 }
 
 // Memory that grows faster than this would run out for a larger file, or a longer gap.
@@ -61,9 +57,10 @@ test "a file takes little more memory than a pipe, wherever its empty rows are" 
   lines = any_lines()
   cut = sim.one_of([1, 2, lines.size, Sim.below(lines.size)])
   gap = any_gap(3000)
-  cards = "{lines[..cut].join("\n")}\n{gap}{lines[cut..].join("\n")}" + "\n".repeat(80)
-  by_file = sim.bytes_allocated(() => { _ = answer(cards, cards.size, Int(piece_size) + 1) })
-  by_pipe = sim.bytes_allocated(() => { _ = answer(cards, none, Int(piece_size) + 1) })
+  cards = "{lines[..cut].join("\n")}\n{gap}{lines[cut..].join("\n")}" + padding
+  pieces = Pieces.even(Int(piece_size) + 1)
+  by_file = sim.bytes_allocated(() => { _ = answer(cards, pieces, :file) })
+  by_pipe = sim.bytes_allocated(() => { _ = answer(cards, pieces, :pipe) })
 
   // Empty rows above an entry are remembered, for its line number.
   for_gap = if cut < lines.size { 2 * gap.size } else { 0 }

@@ -1,11 +1,7 @@
 import sim
 import ./counting
 import ./findings { Findings }
-import ./invented { Show }
-import ./parser { Parser }
 import ./place_table { PlaceTable, Rankings }
-import ./plain_scorecards
-import ./scorecards { Scorecards }
 import ./tally { Tally }
 
 pub fn rankings_in(table: PlaceTable) -> Rankings {
@@ -17,41 +13,6 @@ pub fn tally_all(rankings: Rankings) -> List<List<Tally>> {
 }
 
 pub fn findings_of(rankings: Rankings) -> Findings { Findings.of(tally_all(rankings)) }
-
-pub fn read_cards(bytes: [u8], piece_size: Int = 4096) -> Scorecards {
-  feed(Parser.new(bytes.size), bytes, piece_size)
-}
-
-// Gives the parser the input as main does, `piece_size` more bytes at a time.
-pub fn feed(take parser: Parser, bytes: [u8], piece_size: Int) -> Scorecards {
-  var at: Size = 0
-  for piece in 0..bytes.size.ceil_div(piece_size) {
-    at += parser.read_lines(bytes[at..min((piece + 1) * piece_size, bytes.size)])
-  }
-
-  parser.finish(bytes[at..])
-}
-
-// Returns what the plain reader makes of the input, after checking that the program's agrees.
-pub fn parse(bytes: [u8], piece_size: Int = 4096) -> Show {
-  show = plain_scorecards.parse(bytes) catch mistake {
-    _ = read_cards(bytes, piece_size) catch found {
-      expect found == mistake
-      fail mistake
-    }
-
-    panic("only the plain reader found this: {mistake.message()}")
-  }
-
-  cards = read_cards(bytes, piece_size) catch found {
-    panic("the plain reader didn't find this: {found.message()}")
-  }
-
-  :without_classes(contest) = cards else panic("the plain reader found no classes")
-  expect contest.judges == show.judges
-  expect rankings_in(contest.places) == show.rankings
-  show
-}
 
 pub const four_classes = """
   Class,Entry,Ann,Bob,Cy,Di,Eve

@@ -1,4 +1,5 @@
-import ./helpers { findings_of, parse }
+import ./helpers { findings_of }
+import ./reading { accepted_show }
 
 expect places_for([7, 9, 7, 3]) == [2, 1, 2, 4]
 
@@ -20,5 +21,5 @@ test "an invented show's scorecards read back the same" (
   seed: Int,
 ) {
   made_up = show(judge_count, entry_count, seed)
-  expect parse(made_up.to_csv()) == made_up
+  expect accepted_show(made_up.to_csv()) == made_up
 }

@@ -1,10 +1,10 @@
 // Types the same names in many ways, in each place where names are compared. These tests know which
-// name each spelling was made from, so they share no rule with the program or the plain reader.
+// name each spelling was made from, so what they expect owes nothing to the program or the plain
+// reader.
 import sim
 import unicode
-import ./helpers { read_cards }
-import ./mistakes { Mistake, Problem }
 import ./one_class
+import ./reading { read_cards, refusal }
 
 // No two of these are the same name. The last one's space is near the end of the SIMD window.
 const names: List<Text> = [
@@ -62,12 +62,6 @@ fn any_cell(name: Str) -> Text {
   "{quote}{any_spelling(name)}{quote}"
 }
 
-// The blank lines let the rows be read with SIMD. Without them, they go to the CSV reader.
-fn problem_in(cards: Str) -> Problem? {
-  _ = read_cards(cards + sim.one_of(["", "\n".repeat(80)])) catch mistake { return mistake.problem }
-  none
-}
-
 // Returns two names, which are often the same one.
 fn any_two_names() -> (Text, Text) {
   first = sim.one_of(names)
@@ -78,8 +72,10 @@ test "two judges are refused just if they have the same name, however it's typed
   (first, second) = any_two_names()
   (labels, class) = sim.one_of([("Entry", ""), ("Class,Entry", "R,")])
   header = "{labels},{any_cell(first)},Bo,{any_cell(second)}"
-  found = problem_in("{header}\n{class}Rose,1,1,1\n{class}Iris,2,2,2")
-  if first == second { expect found is some(:repeated_judge(_)) } else { expect found is none }
+  found = refusal("{header}\n{class}Rose,1,1,1\n{class}Iris,2,2,2")
+  expect found.starts_with(
+    if first == second { "line 1: two judges are called" } else { "accepted" }
+  )
 }
 
 test "two entries are refused just if they have the same name, however it's typed" (_seed: Int) {
@@ -89,8 +85,8 @@ test "two entries are refused just if they have the same name, however it's type
     "\n{class}{name},{sim.one_of(["1,2", "1,2", "1, 2"])}"
   })
 
-  found = problem_in("{labels},Ann,Bo" + rows[..].join(""))
-  if first == second { expect found is some(:repeated_entry(_, 2)) } else { expect found is none }
+  found = refusal("{labels},Ann,Bo" + rows[..].join(""))
+  expect found.ends_with(if first == second { "is also on line 2" } else { "accepted" })
 }
 
 test "rows share a class, and --class finds it, just if the name is the same" (_seed: Int) {
@@ -111,16 +107,20 @@ test "rows share a class, and --class finds it, just if the name is the same" (_
 
 test "a name with nothing left is refused as a missing one is" (_seed: Int) {
   nothing = any_cell(sim.one_of(["", " "]))
-  expect problem_in("Entry,Ann,{nothing},Bo\nRose,1,1,1\nIris,2,2,2") == :unnamed_judge(3)
-  expect problem_in("Entry,Ann,Bo\nRose,1,1\n{nothing},2,2") == :unnamed_entry
-  expect problem_in("Class,Entry,Ann,Bo\nR,Rose,1,1\nR,{nothing},2,2") == :unnamed_entry
-  expect problem_in("Class,Entry,Ann,Bo\nR,Rose,1,1\n{nothing},Iris,2,2") == :no_class
+  expect refusal("Entry,Ann,{nothing},Bo\nRose,1,1,1\nIris,2,2,2")
+    == "line 1: the judge in column 3 has no name"
+  expect refusal("Entry,Ann,Bo\nRose,1,1\n{nothing},2,2") == "line 3: the entry has no name"
+  expect refusal("Class,Entry,Ann,Bo\nR,Rose,1,1\nR,{nothing},2,2")
+    == "line 3: the entry has no name"
+  expect refusal("Class,Entry,Ann,Bo\nR,Rose,1,1\n{nothing},Iris,2,2")
+    == "line 3: the entry has no class"
 }
 
 test "no entry is called Entry, however it's typed" (_seed: Int) {
   name = any_cell("entry")
-  expect problem_in("Entry,Ann,Bo\nRose,1,1\n{name},2,2") == :repeated_header
-  expect problem_in("Class,Entry,Ann,Bo\nR,Rose,1,1\nR,{name},2,2") == :repeated_header
+  expected = "line 3: an entry can't be called \"Entry\". Is the first row repeated here?"
+  expect refusal("Entry,Ann,Bo\nRose,1,1\n{name},2,2") == expected
+  expect refusal("Class,Entry,Ann,Bo\nR,Rose,1,1\nR,{name},2,2") == expected
 }
 
 // The judges are all good but for one who is called Class, and perhaps one other.
@@ -143,6 +143,5 @@ test "no judge is called Class, and the leftmost mistake among the judges is rep
     if other <= at { expected = message }
   }
 
-  expect read_cards("\n{labels},{judges.join(",")}\n") fails Mistake { line: 2, problem }
-    and Mistake { line: none, problem }.message() == expected
+  expect refusal("\n{labels},{judges.join(",")}\n") == "line 2: {expected}"
 }

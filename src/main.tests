@@ -1,7 +1,8 @@
 // These tests run the real main on a simulated machine.
 import tasks
 import server/scenarios { CommandResult, run_command, start_command }
-import ./helpers { four_classes, read_cards }
+import ./helpers { four_classes }
+import ./reading { read_cards }
 
 const cards = "Entry,Ann,\"Lee, B\",=Cy\nRose,1,3,1\nIris,2,1,1\nLily,3,1,1\n"
 

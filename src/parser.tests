@@ -1,21 +1,17 @@
 import random
 import sim
-import ./helpers { parse, rankings_in }
+import ./helpers { rankings_in }
 import ./invented { Show }
-import ./place_table { Rankings }
-import ./plain_scorecards
+import ./reading {
+  Pieces, Source, accepted_show, answer, padding, plain_answer, read_cards, refusal,
+}
 
 const byte_order_mark = "\u{feff}"
 const unclosed = "a quote isn't closed on this line, and a cell can't hold a line break"
 const called_entry = "an entry can't be called \"Entry\". Is the first row repeated here?"
 
-fn refusal(bytes: [u8], piece_size: Int = 4096) -> Text {
-  _ = parse(bytes, piece_size) catch mistake { return mistake.message() }
-  "accepted"
-}
-
 test "a column is a judge, and a row is an entry" {
-  expect parse("Entry,Ann,Bo\nRose,1,30\nIris,2,10\nLily,2,2147483647\n") == Show {
+  expect accepted_show("Entry,Ann,Bo\nRose,1,30\nIris,2,10\nLily,2,2147483647\n") == Show {
     judges: ["Ann", "Bo"],
     entries: ["Rose", "Iris", "Lily"],
     rankings: [[1, 2, 2], [30, 10, 2_147_483_647]],
@@ -23,7 +19,7 @@ test "a column is a judge, and a row is an entry" {
 }
 
 test "a spreadsheet's marks, quotes, spaces and empty rows are understood" {
-  expect parse("\u{feff}ENTRY, Zoë ,\"Lee, B\"\r\n\r\nRose, 1 ,02\r\n,,\r\nIris,2,1")
+  expect accepted_show("\u{feff}ENTRY, Zoë ,\"Lee, B\"\r\n\r\nRose, 1 ,02\r\n,,\r\nIris,2,1")
     == Show { judges: ["Zoë", "Lee, B"], entries: ["Rose", "Iris"], rankings: [[1, 2], [2, 1]] }
 }
 
@@ -31,14 +27,14 @@ test "spaces around a cell are ignored, whether or not it's quoted" {
   (before, after, quote) = (each("", " ", "\t "), each("", " "), each("", "\""))
   rows: List<List<Text>> = [["Entry", "Ann", "Bo"], ["Rose", "1", "2"], ["Iris", "2", "1"]]
   lines = rows.map(row => row.map(cell => "{before}{quote}{cell}{quote}{after}").join(","))
-  cards = each("", byte_order_mark) + lines.join(each("\n", "\r\n")) + each("", "\n".repeat(80))
-  expect parse(cards)
+  cards = each("", byte_order_mark) + lines.join(each("\n", "\r\n"))
+  expect accepted_show(cards)
     == Show { judges: ["Ann", "Bo"], entries: ["Rose", "Iris"], rankings: [[1, 2], [2, 1]] }
 }
 
-expect parse("Entry, Ann, \"Lee, B\"\nRose, 1, 2\nIris, 2, 1\n").judges == ["Ann", "Lee, B"]
+expect accepted_show("Entry, Ann, \"Lee, B\"\nRose, 1, 2\nIris, 2, 1\n").judges == ["Ann", "Lee, B"]
 
-expect parse("Entry,A\u{1b}[2J,B\nRose,1,1\nIris,2,2").judges[0] == "A\u{fffd}[2J"
+expect accepted_show("Entry,A\u{1b}[2J,B\nRose,1,1\nIris,2,2").judges[0] == "A\u{fffd}[2J"
 
 test "mistakes in the header" {
   no_header = "the first row must be \"Entry\" and the judges' names, with commas between"
@@ -57,7 +53,7 @@ test "two judges who would be shown alike are refused" {
 test "there may be 1,000 judges, and more are refused ahead of their names" {
   header = "Entry" + List.filled_by(1000, i => ",J{i + 1}").join("")
   places = ",1".repeat(1000)
-  expect parse("{header}\nRose{places}\nIris{places}\n").judges.size == 1000
+  expect accepted_show("{header}\nRose{places}\nIris{places}\n").judges.size == 1000
   expect refusal("{header}\nRose{places}\n") == "it takes at least two entries to compare rankings"
   expect refusal("\n{header},{each("J1001", "j1", "")}\nRose{places}\n")
     == "line 2: found 1,001 judges, but the most is 1,000. Judges go across, and entries go down"
@@ -86,23 +82,23 @@ test "damaged scorecards are read or refused, without a panic" (position: u16, n
   var input = copy "Entry,Zoë,\"Lee, B\"\r\nRose,1,2\n,,\nIris,20,1\n".bytes
   index = Int(position) % input.size
   if new_byte is some(byte) { input[index] = byte } else { input.truncate(index) }
-  expect not refusal(input).is_empty()
+  expect answer(input) == plain_answer(input)
 }
 
 test "a byte-order mark is ignored at the start of any line, whichever route reads it" {
-  (mark, end) = (byte_order_mark, each("", "\n".repeat(80)))
-  expect parse("\n{mark}Entry,A,B\n{mark}Rose,1,2\n{mark}\n{mark},,\n{mark}Iris,2,1{end}").entries
-    == ["Rose", "Iris"]
-  expect refusal("Entry,A,B\nRose,1,2\n{mark}{each("Rose", " Rose", " \"Rose\"")},2,1{end}")
+  mark = byte_order_mark
+  expect accepted_show(
+    "\n{mark}Entry,A,B\n{mark}Rose,1,2\n{mark}\n{mark},,\n{mark}Iris,2,1"
+  ).entries == ["Rose", "Iris"]
+  expect refusal("Entry,A,B\nRose,1,2\n{mark}{each("Rose", " Rose", " \"Rose\"")},2,1")
     == "line 3: the entry \"Rose\" is also on line 2"
-  expect refusal("Entry,A,B\nRose,1,2\n{mark},2,1{end}") == "line 3: the entry has no name"
+  expect refusal("Entry,A,B\nRose,1,2\n{mark},2,1") == "line 3: the entry has no name"
 }
 
 test "a byte-order mark anywhere else is part of its cell, but doesn't make another name" {
   name = each("\u{feff}\u{feff}Rose", " \u{feff}Rose", "\"\u{feff}Rose\"", "Rose\u{feff}")
-  end = each("", "\n".repeat(80))
-  expect parse("Entry,A,B\nIris,1,2\n{name},2,1{end}").entries[1].contains(byte_order_mark)
-  expect refusal("Entry,A,B\nRose,1,2\n{name},2,1{end}").ends_with("is also on line 2")
+  expect accepted_show("Entry,A,B\nIris,1,2\n{name},2,1").entries[1].contains(byte_order_mark)
+  expect refusal("Entry,A,B\nRose,1,2\n{name},2,1").ends_with("is also on line 2")
 }
 
 test "an invisible character counts in a place, an empty row and the header's labels" {
@@ -114,21 +110,23 @@ test "an invisible character counts in a place, an empty row and the header's la
 test "two of Excel's files that were joined are refused at the second header" {
   header = "\u{feff}Entry,1,2,3\r\n"
   cards = "{header}Rose,1,2,1\r\nIris,2,1,2\r\n{header}Fern,3,3,3\r\nLily,4,4,4\r\n"
-  expect refusal(cards + each("", "\n".repeat(80))) == "line 4: {called_entry}"
+  expect refusal(cards) == "line 4: {called_entry}"
 }
 
 test "text that isn't UTF-8 is reported ahead of an earlier mistake" {
-  expect refusal(concat(["Entry,A,B\nRose,1\nIris,1,2\n", [0xff], "\n"]), each(1, 4096))
+  expect refusal(concat(["Entry,A,B\nRose,1\nIris,1,2\n", [0xff], "\n"]), :even(each(1, 4096)))
     .starts_with("line 4: this isn't UTF-8")
 }
 
 test "a name can't run over several lines" {
-  expect refusal("Entry,A,B\nIris,1,2\n\n\"Red\nrose\",1,2\nLily,1,2\nlily,2,1\n", each(1, 4096))
-    == "line 4: {unclosed}"
+  expect refusal(
+    "Entry,A,B\nIris,1,2\n\n\"Red\nrose\",1,2\nLily,1,2\nlily,2,1\n",
+    :even(each(1, 4096)),
+  ) == "line 4: {unclosed}"
 }
 
 test "a quote has to be closed in the header, in a place and in an empty row, whatever follows" {
-  rest = each("", "\n", "\r\n", "\n\"\nLily,3,3", "\r\n\",3\r\nLily,3,3" + "\n".repeat(80))
+  rest = each("", "\n", "\r\n", "\n\"\nLily,3,3", "\r\n\",3\r\nLily,3,3")
   expect refusal("Entry,Ann,\"Bo{rest}") == "line 1: {unclosed}"
   row = each("Iris,2,\"1", "Iris, \"2", "\"Iris 12\"\",2,1", ",,\"")
   expect refusal("Entry,Ann,Bo\nRose,1,2\n{row}{rest}") == "line 3: {unclosed}"
@@ -136,8 +134,8 @@ test "a quote has to be closed in the header, in a place and in an empty row, wh
 
 test "an unclosed quote comes after an earlier mistake, and after text that isn't UTF-8" {
   expect refusal("Entry,A,B\nRose,1\n\"Iris,1,2\n") == "line 2: found 1 place for 2 judges"
-  expect refusal(concat(["Entry,A,B\n\"Rose,1,2", "\n".repeat(80), [0xff]]), each(1, 4096))
-    .starts_with("line 82: this isn't UTF-8")
+  expect refusal(concat(["Entry,A,B\n\"Rose,1,2", padding, [0xff]]), :even(each(1, 4096)))
+    .starts_with("line {2 + padding.size}: this isn't UTF-8")
 }
 
 test "two stray quotes don't join the rows between them" {
@@ -166,13 +164,12 @@ test "no entry is called Entry, however that's written and whichever route reads
   var rows: List<Text> = ["Entry,1,2", "Rose,1,2", "Iris,2,1"]
   at = each(1..=3)
   rows.insert(at, "{name}{" ".repeat(each(0, 40))},1,2")
-  expect refusal(rows.join("\n") + each("", "\n".repeat(80))) == "line {at + 1}: {called_entry}"
+  expect refusal(rows.join("\n")) == "line {at + 1}: {called_entry}"
 }
 
 test "a name may have Entry in it, and a judge may be called that" {
   name = each("Entry 1", "Re-entry", "Entr", "Entrys", "Éntry")
-  expect parse("Entry,Entry,Bo\nRose,1,2\n{name},2,1" + each("", "\n".repeat(80))).entries
-    == ["Rose", name]
+  expect accepted_show("Entry,Entry,Bo\nRose,1,2\n{name},2,1").entries == ["Rose", name]
 }
 
 const odd_names: List<Text> = [
@@ -241,58 +238,43 @@ fn any_cards(judge_count: Int, rarity: Int) -> Text {
     }
   }
 
-  // The blank lines let even the last entry be read with SIMD.
-  text + sim.one_of([ending, "", ending.repeat(80)])
+  text + sim.one_of([ending, "", padding.replace("\n", ending)])
 }
 
 test "generated scorecards are read as the plain reader reads them" (piece_size: u8) {
   cards = any_cards(sim.one_of([2, 3, 30, 32, 33, 70]), sim.one_of([3, 20, 1000]))
-  expect not refusal(cards, sim.one_of([Int(piece_size) + 1, 4096])).is_empty()
+  expect answer(cards, :even(sim.one_of([Int(piece_size) + 1, 4096]))) == plain_answer(cards)
 }
 
 test "each odd name and place is read as the plain reader reads it" {
   start = "Entry,Ann,Bo\nRose 1,1,2\nzoë,2,1\nk,3,3\n"
-  end = "\nIris,4,4" + "\n".repeat(80)
-  for name in odd_names { expect not refusal("{start}{name},5,6{end}").is_empty() }
-  for place in odd_places { expect not refusal("{start}Lily,5,{place}{end}").is_empty() }
+  for row in odd_names.map(name => "{name},5,6") + odd_places.map(place => "Lily,5,{place}") {
+    cards = "{start}{row}\nIris,4,4{padding}"
+    expect answer(cards) == plain_answer(cards)
+  }
 }
 
 // Leaving every row to the CSV reader would be just as right, so nothing else would notice.
 test "usual rows are read with SIMD" {
   var entries = ContestRows.new(["Ann", "Bo"]), lines_read: Size = 1
   rows = "Rose,1,2\nZoë's iris,20,1\r\n{"Long ".repeat(20)},3,80000\n\"Lily, red\",4,4\n"
-  expect entries.read_simple_rows(rows + "\n".repeat(80), 0, edit lines_read) == rows.size
+  expect entries.read_simple_rows(rows + padding, 0, edit lines_read) == rows.size
 }
 
-type Answer = read(judges: List<Text>, rankings: Rankings) | refused(Mistake)
-
-fn plain_answer(bytes: [u8]) -> Answer {
-  show = plain_scorecards.parse(bytes) catch mistake { return :refused(mistake) }
-  :read(show.judges, show.rankings)
+test "padding lets every row be read as it arrives" {
+  var parser = Parser.new(none)
+  cards = each("Entry,Ann,Bo\nRose,1,2\nIris, 2,1\n", helpers.four_classes)
+  expect parser.read_lines(cards + padding) >= cards.size
 }
 
-// The input arrives in pieces of these sizes. Whatever is left over goes to the CSV reader.
-fn answer_in_pieces(bytes: [u8], input_size: Size?, piece_sizes: [Int]) -> Answer {
-  var parser = Parser.new(input_size), at: Size = 0, end: Size = 0
-  for size in piece_sizes {
-    end = min(end + size, bytes.size)
-    at += parser.read_lines(bytes[at..end])
-  }
-
-  cards = parser.finish(bytes[at..]) catch mistake { return :refused(mistake) }
-  :without_classes(contest) = cards else panic("these scorecards have no Class column")
-  :read(contest.judges, rankings_in(contest.places))
-}
-
-// The blank lines let even the last entry be read with SIMD.
-const short_cards = "Entry,A,B\nr,1,20\nR r,3,4\r\n\"r,\",70000,6\nrr,7,8\n" + "\n".repeat(80)
+const short_cards = "Entry,A,B\nr,1,20\nR r,3,4\r\n\"r,\",70000,6\nrr,7,8\n" + padding
 
 test "the answer is the same wherever the input is cut" {
   last_row = each("s,1,1", "RR,1,1", "s,1", "\"s\nt\",1,1", "\u{feff}é,1,1")
-  cards = "Entry,A,B\n{"Long".repeat(30)},1,2\nrr,7,8\r\n{last_row}\r\n" + "\n".repeat(80)
+  cards = "Entry,A,B\n{"Long".repeat(30)},1,2\nrr,7,8\r\n{last_row}\r\n" + padding
   expected = plain_answer(cards)
   for cut in 0..=cards.size {
-    expect answer_in_pieces(cards, none, [cut, cards.size]) == expected
+    expect answer(cards, :uneven([cut, cards.size]), :pipe) == expected
   }
 }
 
@@ -301,7 +283,7 @@ test "the answer is the same by either route, whatever byte is in a name or a pl
   at = each(17, 18, 20, 21, 23, 24, 25, 26, 28, 29)
   for byte in 0..256 {
     cards[at] = u8(byte)
-    expect answer_in_pieces(cards, cards.size, [cards.size]) == plain_answer(cards)
+    expect answer(cards) == plain_answer(cards)
   }
 }
 
@@ -310,8 +292,8 @@ test "a repeated entry is found whichever route reads each of the two" {
   stem = "rose".pad_end(each(4, 30, 31, 32), 'x')
   (first, second) = (each("{stem}z", " {stem}Z", "\"{stem}z\""), each("{stem}Z", "\"{stem}z \""))
   (first_places, second_places) = (each("1,2", "1, 2"), each("2,1", "\"2\",1"))
-  cards = "Entry,A,B\n{first},{first_places}\nIris,3,3\n{second},{second_places}" + "\n".repeat(80)
-  expect answer_in_pieces(cards, none, [cards.size])
+  cards = "Entry,A,B\n{first},{first_places}\nIris,3,3\n{second},{second_places}" + padding
+  expect answer(cards, source: :pipe)
     is :refused(Mistake { line: 4, problem: :repeated_entry(_, 2) })
 }
 
@@ -344,14 +326,18 @@ const scraps: List<Text> = [
 test "damaged scorecards get the plain reader's answer, in any pieces" (piece_sizes: List<u8>) {
   var cards = copy (if Sim.below(2) == 0 { short_cards } else { any_cards(3, 1000) }).bytes
   for _ in 0..=Sim.below(4) {
-    at = Sim.below(max(cards.size - 70, 1))
+    at = Sim.below(max(cards.size - padding.size + 10, 1))
     cards = concat([cards[..at], sim.one_of(scraps), cards[min(at + Sim.below(3), cards.size)..]])
   }
 
-  // A file may grow or shrink while it's read, so its size is only a hint.
-  input_size: Size? = if Sim.below(2) == 0 { Sim.below(2 * cards.size + 1) } else { none }
+  source: Source = if Sim.below(2) == 0 {
+    :resized_file(Sim.below(2 * cards.size + 1))
+  } else {
+    :pipe
+  }
+
   sizes = piece_sizes.map(size => Int(size)) + [sim.one_of([0, cards.size])]
-  expect answer_in_pieces(cards, input_size, sizes) == plain_answer(cards)
+  expect answer(cards, :uneven(sizes), source) == plain_answer(cards)
 }
 
 // A row's route depends on where it is, so the two have to agree about every odd name and place.
@@ -359,13 +345,14 @@ test "without classes too, reordering rows changes no tally, nor whether they're
   seed: Int,
 ) {
   var lines = any_cards(3, sim.one_of([8, 1000])).split('\n').map(line => line + "\n")
-  before = answer_in_pieces(lines.join(""), none, [4096])
+  before = answer(lines.join(""), source: :pipe)
   var rng = random.new(seed)
   rng.shuffle(edit lines[1..])
-  after = answer_in_pieces(lines.join(""), none, [4096])
+  after = answer(lines.join(""), source: :pipe)
   match before {
-    :read(_, rankings) =>
-      expect after is :read(_, moved) and helpers.tally_all(moved) == helpers.tally_all(rankings)
+    :without_classes(_, rankings) => expect after is :without_classes(_, moved)
+      and helpers.tally_all(moved) == helpers.tally_all(rankings)
+    :with_classes(_, _) => panic("these scorecards have no Class column")
     :refused(_) => expect after is :refused(_)
   }
 }
@@ -390,15 +377,17 @@ fn lines_with_quotes() -> List<Text> {
 }
 
 fn mistake_on_a_line(lines: [Text]) -> Mistake? {
-  :refused(mistake) = answer_in_pieces(lines.join(""), none, []) else return none
+  :refused(mistake) = answer(lines.join(""), :uneven([]), :pipe) else return none
   if mistake.line is none { none } else { mistake }
 }
 
 // This doesn't use the plain reader, which could share a belief about where a row ends.
 test "each line is one row, whatever the other lines hold" (piece_sizes: List<u8>) {
   lines = lines_with_quotes()
-  match answer_in_pieces(lines.join(""), none, piece_sizes.map(size => Int(size))) {
-    :read(_, rankings) => expect rankings[0].size == lines[1..].count(line => not has_no_text(line))
+  match answer(lines.join(""), :uneven(piece_sizes.map(size => Int(size))), :pipe) {
+    :without_classes(_, rankings) =>
+      expect rankings[0].size == lines[1..].count(line => not has_no_text(line))
+    :with_classes(_, _) => panic("these scorecards have no Class column")
     :refused(mistake) => if mistake.line is some(line) {
       expect mistake_on_a_line(lines[..line]) == mistake
       expect mistake_on_a_line(lines[..line - 1]) is none
@@ -408,15 +397,9 @@ test "each line is one row, whatever the other lines hold" (piece_sizes: List<u8
 
 fn has_no_text(line: Str) -> Bool { line.bytes.all(byte => byte is ',' | '"' or byte.is_space()) }
 
-// The blank lines let each row be read as it arrives, and one with a mistake again at the end.
-fn class_refusal(cards: Str) -> Text {
-  _ = helpers.read_cards(cards + "\n".repeat(80)) catch mistake { return mistake.message() }
-  "accepted"
-}
-
 test "a class's rows needn't be together, and its panel is whoever placed its first entry" {
   :with_classes(judges, found) =
-    helpers.read_cards(helpers.four_classes, each(1, 4096)) else panic("there are classes")
+    read_cards(helpers.four_classes, :even(each(1, 4096))) else panic("there are classes")
   expect judges == ["Ann", "Bob", "Cy", "Di", "Eve"]
   expect found.map(class => class.name) == ["Roses", "Sweet peas", "Ferns", "Dahlias"]
   expect found.map(class => class.panel) == [[0, 1, 2], [0, 1, 3], [0, 4], [1, 3]]
@@ -424,44 +407,44 @@ test "a class's rows needn't be together, and its panel is whoever placed its fi
 }
 
 test "mistakes in a header with classes" {
-  expect class_refusal(each("Class", "Class,Ann,Bob", "Class,Class,Entry,Ann,Bob"))
+  expect refusal(each("Class", "Class,Ann,Bob", "Class,Class,Entry,Ann,Bob"))
     .starts_with("line 1: the first row must be \"Entry\" and")
-  expect class_refusal("Class,Entry,Ann") == "line 1: it takes at least two judges to compare"
-  expect class_refusal("Class,Entry,Ann,,Bo") == "line 1: the judge in column 4 has no name"
+  expect refusal("Class,Entry,Ann") == "line 1: it takes at least two judges to compare"
+  expect refusal("Class,Entry,Ann,,Bo") == "line 1: the judge in column 4 has no name"
 
   header = " cLASS ,Entry" + List.filled_by(1000, i => ",J{i + 1}").join("")
-  expect class_refusal(header) == "it takes at least two entries to compare rankings"
-  expect class_refusal("{header},J0").starts_with("line 1: found 1,001 judges")
+  expect refusal(header) == "it takes at least two entries to compare rankings"
+  expect refusal("{header},J0").starts_with("line 1: found 1,001 judges")
 }
 
 test "a row's class is checked first, then its name, and then its places from left to right" {
   start = "Class,Entry,Ann,Bob,Cy\nRoses,1,1,,2\n"
   not_on_panel = "line 3: Bob placed this entry, but not the first of its class, on line 2"
-  expect class_refusal(start) == "it takes at least two entries to compare rankings"
-  expect class_refusal(start + "\u{feff} ,,1") == "line 3: the entry has no class"
-  expect class_refusal(start + each("Roses", "Ferns, ,1")) == "line 3: the entry has no name"
-  expect class_refusal(start + "\u{feff}Class,Entry,1,2,3") == "line 3: {called_entry}"
-  expect class_refusal(start + "Roses,1") == "line 3: the entry \"1\" is also on line 2"
-  expect class_refusal(start + "Ferns,1,,") == "line 3: found 2 places for 3 judges"
-  expect class_refusal(start + "Ferns,1,1,2") == "line 3: found 2 places for 3 judges"
-  expect class_refusal(start + "Ferns,1,, ,\"\"") == "line 3: nobody placed this entry"
-  expect class_refusal(start + "Ferns,1,,x,").starts_with("line 3: Bob's place is \"x\"")
-  expect class_refusal(start + "Roses,2,,,") == "line 3: Ann gave this entry no place"
-  expect class_refusal(start + "Roses,2,,1,1") == "line 3: Ann gave this entry no place"
-  expect class_refusal(start + "Roses,2,1,{each("1", "0", "-")},") == not_on_panel
+  expect refusal(start) == "it takes at least two entries to compare rankings"
+  expect refusal(start + "\u{feff} ,,1") == "line 3: the entry has no class"
+  expect refusal(start + each("Roses", "Ferns, ,1")) == "line 3: the entry has no name"
+  expect refusal(start + "\u{feff}Class,Entry,1,2,3") == "line 3: {called_entry}"
+  expect refusal(start + "Roses,1") == "line 3: the entry \"1\" is also on line 2"
+  expect refusal(start + "Ferns,1,,") == "line 3: found 2 places for 3 judges"
+  expect refusal(start + "Ferns,1,1,2") == "line 3: found 2 places for 3 judges"
+  expect refusal(start + "Ferns,1,, ,\"\"") == "line 3: nobody placed this entry"
+  expect refusal(start + "Ferns,1,,x,").starts_with("line 3: Bob's place is \"x\"")
+  expect refusal(start + "Roses,2,,,") == "line 3: Ann gave this entry no place"
+  expect refusal(start + "Roses,2,,1,1") == "line 3: Ann gave this entry no place"
+  expect refusal(start + "Roses,2,1,{each("1", "0", "-")},") == not_on_panel
 }
 
 test "each class keeps to its own panel" {
   start = "Class,Entry,Ann,Bob,Cy\nRoses,1,1,2,\n"
-  expect class_refusal(start + "Irises,1,1,1,2\nIrises,2,2,2,1\nRoses,2,2,1,1")
+  expect refusal(start + "Irises,1,1,1,2\nIrises,2,2,2,1\nRoses,2,2,1,1")
     == "line 5: Cy placed this entry, but not the first of its class, on line 2"
-  expect class_refusal(start + "Irises,1,1,,2\nIrises,2,2,,1\nRoses,2,2,,")
+  expect refusal(start + "Irises,1,1,,2\nIrises,2,2,,1\nRoses,2,2,,")
     == "line 5: Bob gave this entry no place"
 }
 
 test "an entry's name need only be unique in its class" {
   start = "class,ENTRY,Ann,Bob\nRoses,Peace,1,2\nIrises,Peace,1,1\n"
-  expect class_refusal(start + "Rose,sPeace,,1\nEntry,Class,1,") == "accepted"
-  expect class_refusal(start + each("", byte_order_mark) + "roses,PEACE,2,1")
+  expect refusal(start + "Rose,sPeace,,1\nEntry,Class,1,") == "accepted"
+  expect refusal(start + each("", byte_order_mark) + "roses,PEACE,2,1")
     == "line 4: the entry \"PEACE\" is also on line 2"
 }

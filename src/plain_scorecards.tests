@@ -5,7 +5,7 @@ import printf
 import unicode
 import ./invented { Show }
 import ./mistakes { Mistake, Problem }
-import ./tally { Place }
+import ./tally { Outcome, Place, Tally }
 
 const corner_label = "Entry"
 
@@ -18,17 +18,11 @@ const invisibles: List<Text> = [
   "\u{feff}",
 ]
 
+pub type AnyShow = without_classes(Show) | with_classes(ClassShow)
 pub data ClassShow { judges: List<Text>, entries: List<ClassEntry> }
 pub data ClassEntry { line: Size, class: Text, name: Text, places: List<Place?> }
 
-pub fn parse(bytes: [u8]) -> Show { read_csv(bytes, read_show) }
-
-pub fn parse_classes(bytes: [u8]) -> ClassShow { read_csv(bytes, read_class_show) }
-
-fn read_csv<T: Owned>(
-  bytes: [u8],
-  read_rows: fn(edit csv.Reader) -> T fails csv.ParseError | Problem | Mistake,
-) -> T {
+pub fn parse(bytes: [u8]) -> AnyShow {
   text = bytes.utf8() else fail Mistake { line: first_line_not_utf8(bytes), problem: :not_utf8 }
 
   // The CSV reader drops the first line's byte-order mark.
@@ -36,12 +30,34 @@ fn read_csv<T: Owned>(
   strict =
     csv.repair(cut_after_unpaired_quote(unmarked), ',', csv.Leniency { trim_around_quotes: true })
   var reader = csv.reader(strict, ',')
-  read_rows(edit reader) catch e {
+  read_any_show(edit reader) catch e {
     match e {
       csv.ParseError(error) => fail Mistake { line: error.line, problem: :not_csv(error.kind) }
       Problem(problem) => fail Mistake { line: reader.line, problem }
       Mistake(mistake) => fail mistake
     }
+  }
+}
+
+// Goes through every pair of rows in the file, without gathering them into classes.
+pub fn ClassShow.count(self, a: Size, b: Size) -> Tally {
+  var outcomes = List<Outcome>()
+  for at, y in @entries {
+    for x in @entries[..at] {
+      if (x.places[a], y.places[a]) is (some(ax), some(ay))
+          and (x.places[b], y.places[b]) is (some(bx), some(by))
+          and are_same(x.class, y.class) {
+        outcomes.push(tally.outcome((ax, ay), (bx, by)))
+      }
+    }
+  }
+
+  Tally {
+    alike: outcomes.count(found => found is :alike),
+    reversed: outcomes.count(found => found is :reversed),
+    tied_by_first: outcomes.count(found => found is :tied_by_first),
+    tied_by_second: outcomes.count(found => found is :tied_by_second),
+    tied_by_both: outcomes.count(found => found is :tied_by_both),
   }
 }
 
@@ -57,8 +73,16 @@ fn first_line_not_utf8(bytes: [u8]) -> Size? {
   index + 1
 }
 
-fn read_show(edit reader: csv.Reader) -> Show {
+fn read_any_show(edit reader: csv.Reader) -> AnyShow {
   if not next_row(edit reader) { fail Mistake { line: none, problem: :no_header } }
+  if unicode.trim(reader.row[0]).lower_ascii() == "class" {
+    :with_classes(read_class_show(edit reader))
+  } else {
+    :without_classes(read_show(edit reader))
+  }
+}
+
+fn read_show(edit reader: csv.Reader) -> Show {
   judges = read_judges(reader.row, [corner_label])
 
   var entries = List<Text>(), lines_by_entry = Map<Text, Size>()
@@ -82,7 +106,6 @@ fn read_show(edit reader: csv.Reader) -> Show {
 }
 
 fn read_class_show(edit reader: csv.Reader) -> ClassShow {
-  if not next_row(edit reader) { fail Mistake { line: none, problem: :no_header } }
   judges = read_judges(reader.row, ["Class", corner_label])
 
   var entries = List<ClassEntry>()
@@ -123,7 +146,7 @@ fn read_class_entry(row: [Text], line: Size, judges: [Text], earlier: [ClassEntr
   ClassEntry { line, class: row[0], name: row[1], places }
 }
 
-pub fn are_same(name: Str, other: Str) -> Bool { key_of(name) == key_of(other) }
+fn are_same(name: Str, other: Str) -> Bool { key_of(name) == key_of(other) }
 
 fn is_missing(name: Str) -> Bool { are_same(name, "") }
 

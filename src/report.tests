@@ -1,6 +1,7 @@
 import random
 import sim
-import ./helpers { findings_of, read_cards }
+import ./helpers { findings_of }
+import ./reading { read_cards }
 import ./tally
 
 fn report_of(cards: Str, limit: PairLimit? = none) -> Text { write(read_cards(cards), limit) }
