@@ -6,7 +6,7 @@ import ./reading { read_cards }
 
 const cards = "Entry,Ann,\"Lee, B\",=Cy\nRose,1,3,1\nIris,2,1,1\nLily,3,1,1\n"
 
-fn with_tool(scene: fn()) {
+pub fn with_tool(scene: fn()) {
   scenarios.run(main, autostart: false, files: [("cards.csv", cards)], scene)
 }
 
@@ -365,30 +365,6 @@ test "report's help explains --closest" with scenarios {
   })
 }
 
-test "invent prints scorecards that report can read" with scenarios {
-  with_tool(() => {
-    made_up = run_command("invent --judges 3 --entries 5 --seed 7").stdout
-    expect run_command("report -", input: made_up).stdout.starts_with("3 judges, 5 entries\n")
-    expect run_command("invent --judges 1").exit_code == 2
-  })
-}
-
-test "invent prints the same show for a seed as it always has" with scenarios {
-  expected = """
-    Entry,Judge 1,Judge 2,Judge 3
-    Rose 1,4,1,2
-    Dahlia 2,5,5,1
-    Iris 3,3,3,3
-    Peony 4,2,4,4
-    Tulip 5,1,2,5
-
-    """
-  with_tool(() => {
-    expect run_command("invent --judges 3 --entries 5 --seed 7")
-      == CommandResult { stdout: expected }
-  })
-}
-
 test "a mistake in the scorecards exits with 1, and prints no results" with scenarios {
   with_tool(() => {
     expect run_command(each("report -", "tallies -"), input: cards + "Aster,4,,1\n")
@@ -427,6 +403,30 @@ test "more than 1,000 judges are refused" with scenarios {
           == CommandResult { exit_code: 1, stderr: "judges: line 1: {message}\n" }
       }
     }
+  })
+}
+
+test "invent prints scorecards that report can read" with scenarios {
+  with_tool(() => {
+    made_up = run_command("invent --judges 3 --entries 5 --seed 7").stdout
+    expect run_command("report -", input: made_up).stdout.starts_with("3 judges, 5 entries\n")
+    expect run_command("invent --judges 1").exit_code == 2
+  })
+}
+
+test "invent prints the same show for a seed as it always has" with scenarios {
+  expected = """
+    Entry,Judge 1,Judge 2,Judge 3
+    Rose 1,4,1,2
+    Dahlia 2,5,5,1
+    Iris 3,3,3,3
+    Peony 4,2,4,4
+    Tulip 5,1,2,5
+
+    """
+  with_tool(() => {
+    expect run_command("invent --judges 3 --entries 5 --seed 7")
+      == CommandResult { stdout: expected }
   })
 }
 
@@ -490,101 +490,5 @@ test "the answer is the same however slowly a pipe brings the scorecards" with s
     at_once = run_command("tallies -", input: input)
     expect process.wait_for_exit(1m) == at_once.exit_code
     expect process.stdout() == at_once.stdout and process.stderr() == at_once.stderr
-  })
-}
-
-test "a doubled space doesn't split a class" with scenarios {
-  input = "Class,Entry,Ann,Bob\nSweet peas,A,1,2\nSweet peas,B,2,3\nSweet  peas,C,3,1\n"
-  expected = """
-    First judge,Second judge,Alike,Reversed,First tied,Second tied,Both tied,Tau
-    "Ann","Bob","1","2","0","0","0","-0.333333333"
-
-    """
-  with_tool(() => {
-    expect run_command("tallies -", input: input) == CommandResult { stdout: expected }
-  })
-}
-
-test "an invisible character doesn't get a repeated entry accepted" with scenarios {
-  input = "Entry,Ann,Bob\nRose,1,2\nRose\u{200b},1,2\nIris,2,1\nLily,3,3\n"
-  message = "judges: line 3: the entry \"Rose\u{200b}\" is also on line 2\n"
-  with_tool(() => {
-    expect run_command("tallies -", input: input) == CommandResult { exit_code: 1, stderr: message }
-  })
-}
-
-test "an invisible character doesn't get a repeated judge accepted" with scenarios {
-  input = "Entry,Ann Lee,Bob,Ann  Lee\u{200b},CLASS\nRose,1,2,1,1\nIris,2,1,2,1\nLily,3,3,3,1\n"
-  message = "judges: line 1: two judges are called \"Ann  Lee\u{200b}\"\n"
-  with_tool(() => {
-    expect run_command("report -", input: input) == CommandResult { exit_code: 1, stderr: message }
-  })
-}
-
-const sweet_peas = """
-  Class,Entry,Ann,Bob,Cy
-  Sweet  peas,Cupani,1,1,4
-  Sweetpeas,Cupani,1,2,
-  sweet\u{a0}peas,Matucana,2,3,3
-  Sweet \u{200b} peas,Mollie,3,2,1
-  Sweetpeas,Mollie,2,1,
-  Sweet peas \u{2060},Painted Lady,4,4,2
-
-  """
-
-test "classes whose names look alike are one, which is shown as it was first typed" with scenarios {
-  expected = """
-    3 judges, 6 entries, 2 classes
-
-    Agreement (Kendall's tau-b): 1 is the same order, 0 unrelated, -1 the opposite
-                   1       2       3
-      1  Ann       .   0.429  -0.667
-      2  Bob   0.429       .  -0.333
-      3  Cy   -0.667  -0.333       .
-
-    Agreement by class
-      Class        Entries  Judges  Agreement  Furthest
-      Sweet  peas        4       3     -0.111  Cy
-      Sweetpeas          2       2     -1.000
-
-    Average agreement with the others
-      Bob   0.048
-      Ann  -0.119
-      Cy   -0.500
-
-    Closest pairs
-      Ann and Bob   0.429  2 of 7 pairs of entries reversed
-      Bob and Cy   -0.333  4 of 6 pairs of entries reversed
-      Ann and Cy   -0.667  5 of 6 pairs of entries reversed
-
-    Furthest from the rest
-      Cy, with an average agreement of -0.500
-
-    """
-  with_tool(() => {
-    expect run_command("report -", input: sweet_peas) == CommandResult { stdout: expected }
-  })
-}
-
-test "--class finds a class by a name that looks like its own" with scenarios {
-  expected = """
-    First judge,Second judge,Alike,Reversed,First tied,Second tied,Both tied,Tau
-    Ann,Bob,5,1,0,0,0,0.666666666
-    "Ann","Cy","1","5","0","0","0","-0.666666666"
-    "Bob","Cy","2","4","0","0","0","-0.333333333"
-
-    """
-  with_tool(() => {
-    expect run_command("tallies --class 'SWEET   pe\u{ad}as' -", input: sweet_peas)
-      == CommandResult { stdout: expected }
-  })
-}
-
-test "numbered classes in the second column aren't taken for a judge" with scenarios {
-  input = "Entry,Class,Ann,Bob,Cy\nPeace,1,1,1,2\nIceberg,1,2,2,1\nAlba,1,3,3,3\nHart,2,1,1,1\n"
-    + "Lady,2,2,2,2\n"
-  message = "judges: line 1: a judge can't be called \"Class\". Classes go in the first column.\n"
-  with_tool(() => {
-    expect run_command("report -", input: input) == CommandResult { exit_code: 1, stderr: message }
   })
 }

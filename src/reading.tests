@@ -14,6 +14,10 @@ import ./tally { Tally }
 // let every row above them be read as it arrives. There are a few to spare, for tests to damage.
 pub const padding: Text = "\n".repeat(simple_places.margin + 7)
 
+pub const byte_order_mark = "\u{feff}"
+pub const unclosed = "a quote isn't closed on this line, and a cell can't hold a line break"
+pub const called_entry = "an entry can't be called \"Entry\". Is the first row repeated here?"
+
 // A file's size is known, and a pipe's isn't. A file may also grow or shrink while it's read.
 pub type Source = file | pipe | resized_file(first_size: Size)
 
