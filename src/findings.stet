@@ -1,18 +1,17 @@
 // What the scores show: the closest pairs, each judge's average, and who is furthest from the rest.
+import ./averages {
+  Average, are_fair, are_in_order, are_level, has_all_as_far, has_judge, is_average, score_sum,
+  scored_count,
+}
 import ./tally { Tally }
 import ./tau { Score }
 
 const closest_count = 3
 
-// Scores are cut to nine places, and so is their average. So averages that are really equal, such
-// as those of 1/3 and 2/3 and of 1 and 0, can come out this far apart.
-const rounding_error: Score = 0.000_000_002
-
 pub type PairLimit = Int where it >= 1
 
 pub data Pair { first: Size, second: Size, tally: Tally, score: Score }
 pub data LeftOut { count: Size, score: Score }
-pub data Average { judge: Size, score: Score }
 
 pub data Findings {
   scores: List<List<Score?>>,  // by both judges
@@ -92,9 +91,9 @@ pub fn Findings.of(tallies: [List<Tally>], max_closest: PairLimit? = none) -> Fi
 
   scores = score_all(tallies)
   pairs = list_pairs(tallies, scores)
-  averages = list_averages(scores)
-  outliers = furthest(averages)
-  proof nobody_as_far_is_left_out(outliers, averages, scores)
+  by_average = averages.of_judges(scores)
+  furthest = averages.furthest(by_average)
+  proof averages.nobody_as_far_is_left_out(furthest, by_average, scores)
   (best, left_out) = if max_closest is some(limit) {
     closest_within(pairs, limit)
   } else {
@@ -104,8 +103,8 @@ pub fn Findings.of(tallies: [List<Tally>], max_closest: PairLimit? = none) -> Fi
   Findings {
     closest: best,
     left_out,
-    furthest: outliers,
-    averages,
+    averages: by_average,
+    furthest,
     tied_everything: unscored(scores),
     scores,
   }
@@ -147,7 +146,7 @@ pub fn Findings.uncompared(self) -> List<Size> {
 
   var judges = List<Size>()
   for judge, row in @scores {
-    if average_with_others(judge, row) is none { judges.push(judge) }
+    if averages.average_with_others(judge, row) is none { judges.push(judge) }
   }
 
   judges
@@ -163,7 +162,7 @@ pub fn Findings.mean_score(self) -> Score? {
   // Each score is in the table twice, which leaves their mean the same.
   var total = 0, count = 0
   for judge, row in @scores {
-    (row_total, row_count) = sum_with_others(judge, row)
+    (row_total, row_count) = averages.sum_with_others(judge, row)
     (total, count) = (total + row_total, count + row_count)
   }
 
@@ -212,113 +211,6 @@ spec fn comes_next(level: LeftOut, named: [Pair], pairs: [Pair]) -> Bool {
     and level.count == pairs.count(pair => pair.score == level.score)
     and named.size == pairs.count(pair => pair.score > level.score)
     and every pair in pairs { named.has(pair) == (pair.score > level.score) }
-}
-
-// How many other judges this one has a score with.
-spec fn scored_count(judge: Int, row: [Score?]) -> Int {
-  range_list(0, row.size).sum(other => Int(other != judge and row.get(other) is some(some(_))))
-}
-
-// The sum of those scores, in billionths.
-spec fn score_sum(judge: Int, row: [Score?]) -> Int {
-  range_list(0, row.size).sum(other => {
-    if other != judge and row.get(other) is some(some(score)) { score.units } else { 0 }
-  })
-}
-
-// Their mean, cut to a whole number.
-spec fn mean(judge: Int, row: [Score?]) -> Int {
-  score_sum(judge, row) / max(scored_count(judge, row), 1)
-}
-
-spec fn is_mean(judge: Int, units: Int, scores: [List<Score?>]) -> Bool {
-  scores.get(judge) is some(row) and scored_count(judge, row) > 0 and units == mean(judge, row)
-}
-
-// An average is the judge's own mean, or a lower one that the means in between lead down to, in
-// steps that cutting could explain.
-spec fn is_average(average: Average, scores: [List<Score?>]) -> Bool {
-  opaque
-
-  scores.get(average.judge) is some(own)
-    and scored_count(average.judge, own) > 0
-    and average.score.units <= mean(average.judge, own)
-    and (any judge in 0..scores.size { is_mean(judge, average.score.units, scores) })
-    and every judge, row in scores {
-      if scored_count(judge, row) > 0
-          and average.score.units < mean(judge, row) <= mean(average.judge, own) {
-        has_mean_just_below(mean(judge, row), scores)
-      }
-    }
-}
-
-spec fn has_mean_just_below(units: Int, scores: [List<Score?>]) -> Bool {
-  any judge, row in scores {
-    scored_count(judge, row) > 0 and units - rounding_error.units <= mean(judge, row) < units
-  }
-}
-
-// True unless the judge's mean is above the other's by more than cutting could explain.
-spec fn may_be_as_low(judge: Int, other: Int, scores: [List<Score?>]) -> Bool {
-  scores.get(judge) is some(row)
-    and scores.get(other) is some(theirs)
-    and scored_count(judge, row) > 0
-    and mean(judge, row) <= mean(other, theirs) + rounding_error.units
-}
-
-spec fn are_fair(averages: [Average], scores: [List<Score?>]) -> Bool {
-  every average in averages {
-    every other in averages {
-      if may_be_as_low(average.judge, other.judge, scores) { average.score <= other.score }
-    }
-  }
-}
-
-spec fn has_all_as_far(outliers: [Average], scores: [List<Score?>]) -> Bool {
-  every named in outliers {
-    every judge in 0..scores.size {
-      if may_be_as_low(judge, named.judge, scores) { has_judge(outliers, judge) }
-    }
-  }
-}
-
-spec fn are_in_order(averages: [Average]) -> Bool {
-  every j, later in averages {
-    every i in 0..j {
-      averages[i].score > later.score
-        or (averages[i].score == later.score and averages[i].judge < later.judge)
-    }
-  }
-}
-
-spec fn has_step_below(score: Score, means: [Average]) -> Bool {
-  any other in means { other.score < score <= other.score + rounding_error }
-}
-
-// True if `level` is where the steps down from this score end.
-spec fn is_level_of(level: Score, score: Score, means: [Average]) -> Bool {
-  level <= score
-    and (any found in means { found.score == level })
-    and not has_step_below(level, means)
-    and every found in means {
-      if level < found.score <= score { has_step_below(found.score, means) }
-    }
-}
-
-spec fn are_by_column(averages: [Average]) -> Bool {
-  every j, later in averages {
-    every i in 0..j { averages[i].judge < later.judge }
-  }
-}
-
-spec fn has_judge(averages: [Average], judge: Int) -> Bool {
-  any average in averages { average.judge == judge }
-}
-
-spec fn are_level(averages: [Average]) -> Bool {
-  every a in averages {
-    every b in averages { a.score == b.score }
-  }
 }
 
 // A score is the same whichever judge comes first, so each is only worked out once.
@@ -382,95 +274,6 @@ fn list_pairs(tallies: [List<Tally>], scores: [List<Score?>]) -> List<Pair> {
   }
 
   pairs
-}
-
-fn list_averages(scores: [List<Score?>]) -> List<Average> {
-  claim every average in result { is_average(average, scores) }
-  claim every judge, row in scores {
-    if scored_count(judge, row) > 0 { has_judge(result, judge) }
-  }
-
-  claim are_fair(result, scores) and are_in_order(result)
-
-  means = list_means(scores)
-  prove every judge, row in scores {
-    if scored_count(judge, row) > 0 {
-      any found in means {
-        found.judge == judge and found.score.units == mean(judge, row)
-      }
-    }
-  }
-
-  prove every found in means {
-    if has_step_below(found.score, means) { has_mean_just_below(found.score.units, scores) }
-  }
-
-  rank(means)
-}
-
-fn list_means(scores: [List<Score?>]) -> List<Average> {
-  claim every found in result { is_mean(found.judge, found.score.units, scores) }
-  claim every judge, row in scores {
-    if scored_count(judge, row) > 0 { has_judge(result, judge) }
-  }
-
-  claim are_by_column(result)
-
-  var means = List<Average>()
-  for judge, row in scores {
-    if average_with_others(judge, row) is some(score) { means.push(Average { judge, score }) }
-  }
-
-  means
-}
-
-// Sorts the means from the highest down. Those that may really be equal all become the lowest of
-// them first, so that nothing later can tell them apart.
-fn rank(means: [Average]) -> List<Average> {
-  proved require are_by_column(means)
-  claim are_in_order(result)
-  claim every found in means { has_judge(result, found.judge) }
-  claim every average in result {
-    any found in means {
-      found.judge == average.judge and is_level_of(average.score, found.score, means)
-    }
-  }
-
-  levels = means.map(found => found.score).filter(score => {
-    not means.any(other => other.score < score <= other.score + rounding_error)
-  })
-
-  var averages = means.map(found => Average { ..found, score: level_of(found.score, levels) })
-  averages.sort_by_int(average => -average.score.units)
-  averages
-}
-
-fn level_of(score: Score, levels: [Score]) -> Score {
-  claim levels.has(result) and result <= score
-  claim every level in levels { level <= result or level > score }
-
-  levels.filter(level => level <= score).max() else panic("the lowest mean is a level")
-}
-
-// Returns none if the judge has no score with anyone else.
-fn average_with_others(judge: Size, row: [Score?]) -> Score? {
-  claim (result is not none) == (scored_count(judge, row) > 0)
-  claim if result is some(average) { average.units == mean(judge, row) }
-
-  (total, count) = sum_with_others(judge, row)
-  if count == 0 { none } else { Score.units(total / count) }
-}
-
-// Returns the sum of a judge's scores with the others, in billionths, and how many there are.
-fn sum_with_others(judge: Size, row: [Score?]) -> (Int, Int) {
-  claim result.0 == score_sum(judge, row) and result.1 == scored_count(judge, row)
-
-  var total = 0, count = 0
-  for other, cell in row {
-    if other != judge and cell is some(score) { (total, count) = (total + score.units, count + 1) }
-  }
-
-  (total, count)
 }
 
 // A judge has no score with themselves only if they tied every entry.
@@ -546,45 +349,6 @@ fn closest_within(pairs: [Pair], limit: PairLimit) -> (List<Pair>, LeftOut?) {
   if count == limit { return (ranked[..count], none) }
   level_count = pairs.count(pair => pair.score == best_left_out)
   (ranked[..count], LeftOut { count: level_count, score: best_left_out })
-}
-
-// Returns the judges who share the lowest average, or nobody if all of them do.
-fn furthest(averages: [Average]) -> List<Average> {
-  claim every named in result {
-    averages.has(named) and every other in averages { named.score <= other.score }
-  }
-
-  // Nobody is singled out while a judge who is as far, or further, goes unnamed.
-  claim every named in result {
-    every other in averages {
-      if other.score <= named.score { result.has(other) }
-    }
-  }
-
-  claim result.is_empty() == are_level(averages)
-
-  lowest = averages.min_by(average => average.score.units) else return []
-  if averages.all(average => average.score == lowest.score) { return [] }
-  averages.filter(average => average.score == lowest.score)
-}
-
-proof fn nobody_as_far_is_left_out(
-  outliers: [Average],
-  averages: [Average],
-  scores: [List<Score?>],
-) {
-  require are_fair(averages, scores)
-  require every judge, row in scores {
-    if scored_count(judge, row) > 0 { has_judge(averages, judge) }
-  }
-
-  require every named in outliers {
-    averages.has(named) and every other in averages {
-      if other.score <= named.score { outliers.has(other) }
-    }
-  }
-
-  claim has_all_as_far(outliers, scores)
 }
 
 proof fn earlier_pairs_agree_as_well(pairs: [Pair], ranked: [Pair], at: Int, score: Score) {
