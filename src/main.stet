@@ -2,8 +2,8 @@
 import cli
 import io
 import system
+import ./closest { PairLimit }
 import ./counting
-import ./findings { PairLimit }
 import ./invented
 import ./mistakes { Mistake }
 import ./one_class { WrongClass }

@@ -2,8 +2,9 @@
 // long table.
 import unicode
 import ./classes { Class }
+import ./closest { PairLimit }
 import ./counting
-import ./findings { Findings, PairLimit }
+import ./findings { Findings }
 import ./scorecards { Contest, Scorecards }
 import ./tau { Score }
 
