@@ -14,6 +14,7 @@ import ./tau { Score }
 
 pub data Findings {
   scores: List<List<Score?>>,  // by both judges
+  scored_pair_count: Size,     // how many pairs of judges have a score
   closest: List<Pair>,         // from the closest down
   left_out: LeftOut?,          // the next closest, if they're level and only some would fit
   averages: List<Average>,     // from the highest down
@@ -31,6 +32,8 @@ pub fn Findings.of(tallies: [List<Tally>], max_closest: PairLimit? = none) -> Fi
       result.scores[a][b] == tau.score(tallies[a][b]) and result.scores[b][a] == result.scores[a][b]
     }
   }
+
+  claim result.scored_pair_count == list_pairs(tallies, result.scores).size
 
   // The closest pairs are real ones, and no two judges who agree as well are left out.
   claim every named in result.closest { is_pair(named, tallies, result.scores) }
@@ -95,11 +98,12 @@ pub fn Findings.of(tallies: [List<Tally>], max_closest: PairLimit? = none) -> Fi
   proof averages.nobody_as_far_is_left_out(furthest, by_average, scores)
   Choice { named, left_out } = closest.choose(pairs, max_closest)
   Findings {
+    scored_pair_count: pairs.size,
     closest: named,
     left_out,
     averages: by_average,
     furthest,
-    tied_everything: unscored(scores),
+    tied_everything: list_tied_everything(scores),
     scores,
   }
 }
@@ -107,8 +111,9 @@ pub fn Findings.of(tallies: [List<Tally>], max_closest: PairLimit? = none) -> Fi
 // Returns the smallest limit that would name the pairs that were left out.
 pub fn Findings.limit_for(self, level: LeftOut) -> Size { @closest.size + level.count }
 
-// Returns the judges who have no score with any other.
-pub fn Findings.uncompared(self) -> List<Size> {
+// Returns the judges who have no score with any other. Tying everything is only one reason for
+// that. Another is that nobody else judged the same classes.
+pub fn Findings.compared_with_nobody(self) -> List<Size> {
   claim every judge, row in @scores { result.has(judge) == (scored_count(judge, row) == 0) }
 
   var judges = List<Size>()
@@ -164,7 +169,7 @@ fn score_all(tallies: [List<Tally>]) -> List<List<Score?>> {
 }
 
 // A judge has no score with themselves only if they tied every entry.
-fn unscored(scores: [List<Score?>]) -> List<Size> {
+fn list_tied_everything(scores: [List<Score?>]) -> List<Size> {
   require is_square(scores)
   claim every judge, row in scores { result.has(judge) == (row[judge] is none) }
 

@@ -24,7 +24,7 @@ fn without_classes(take contest: Contest, max_closest: PairLimit?) -> Text {
   Contest { judges, places } = take contest
   title = "{judges.size} judges, {places.entry_count.with_commas()} entries"
   found = Findings.of(counting.tally_table(places), max_closest)
-  lay_out(title, judges, found, [unscored_judges(judges, found)])
+  lay_out(title, judges, found, [tied_everything_notes(judges, found)])
 }
 
 fn with_classes(judges: [Text], all: [Class], max_closest: PairLimit?) -> Text {
@@ -38,7 +38,7 @@ fn with_classes(judges: [Text], all: [Class], max_closest: PairLimit?) -> Text {
 
   found = Findings.of(totals, max_closest)
   by_class = "Agreement by class\n" + indented_table(rows, left_aligned: [0, 4])
-  lay_out(title, judges, found, [uncompared_judges(judges, found), by_class])
+  lay_out(title, judges, found, [compared_with_nobody_notes(judges, found), by_class])
 }
 
 fn lay_out(title: Str, judges: [Text], found: Findings, below_table: [Text]) -> Text {
@@ -50,11 +50,16 @@ fn lay_out(title: Str, judges: [Text], found: Findings, below_table: [Text]) -> 
     """
   var sections: List<Text> = [heading + agreement_table(judges, found)]
   sections.extend(below_table)
-  sections.append([
-    averages(judges, found),
-    closest_pairs(judges, found),
-    furthest_judges(judges, found),
-  ])
+  if found.scored_pair_count == 0 {
+    sections.push("No two judges can be compared.\n")
+  } else {
+    sections.append([
+      averages(judges, found),
+      closest_pairs(judges, found),
+      furthest_judges(judges, found),
+    ])
+  }
+
   sections.filter(section => not section.is_empty()).join("\n")
 }
 
@@ -76,16 +81,15 @@ fn agreement_table(judges: [Text], found: Findings) -> Text {
     end = min(start + panel_width, judges.size)
     if start > 0 { table.add("\n") }
     table.add(labels[0])
-    for other in start..end { add_cell(edit table, other, "{other + 1}") }
+    for other in start..end { add_cell(edit table, "{other + 1}") }
     for judge, scores in found.scores {
       table.add("\n")
       table.add(labels[judge + 1])
       for other in start..end {
         match scores[other] {
-          _ if judge == other => add_cell(edit table, other, ".")
-          none => add_cell(edit table, other, "n/a")
-          some(score) =>
-            add_cell(edit table, other, digits_of(rounded(score))[..].as_str().trim_start())
+          _ if judge == other => add_cell(edit table, ".")
+          none => add_cell(edit table, "n/a")
+          some(score) => add_cell(edit table, score_cell(rounded(score))[..].as_str())
         }
       }
     }
@@ -104,15 +108,16 @@ fn row_labels(judges: [Text]) -> List<Text> {
   indented_table(rows, left_aligned: [1]).lines().map(line => line.trim_suffix("  |"))
 }
 
-// A column is as wide as a score or its judge's number, and has two spaces before it.
-inline fn add_cell(edit table: Text, column: Size, cell: Str) {
-  width = if column + 1 < 1_000_000 { score_width } else { "{column + 1}".size }
-  for _ in cell.size..width + 2 { table.push(' ') }
+// A column is as wide as a score, and has two spaces before it. Any judge's number fits in that.
+inline fn add_cell(edit table: Text, cell: Str) {
+  for _ in cell.size..score_width + 2 { table.push(' ') }
   table.add(cell)
 }
 
-// Returns the score's text, with a space in place of a plus sign.
-inline fn digits_of(score: Thousandths) -> [Ascii; score_width] {
+// Returns "{score}", padded to a column's width, without making a Text. The table has up to a
+// million scores, and a Text for each makes the report of 1,000 judges and 20 entries about 15%
+// slower.
+inline fn score_cell(score: Thousandths) -> [Ascii; score_width] {
   size = score.units.abs()
   [
     if score < 0 { '-' } else { ' ' },
@@ -126,14 +131,14 @@ inline fn digits_of(score: Thousandths) -> [Ascii; score_width] {
 
 inline fn digit(number: Size) -> Ascii { Ascii(u8(number % 10) + '0') }
 
-fn unscored_judges(judges: [Text], found: Findings) -> Text {
+fn tied_everything_notes(judges: [Text], found: Findings) -> Text {
   found.tied_everything
     .map(judge => "{judges[judge]} tied every entry, so has no scores and is left out below.\n")
     .join("")
 }
 
-fn uncompared_judges(judges: [Text], found: Findings) -> Text {
-  found.uncompared()
+fn compared_with_nobody_notes(judges: [Text], found: Findings) -> Text {
+  found.compared_with_nobody()
     .map(judge => "{judges[judge]} can't be compared with anyone, so is left out below.\n")
     .join("")
 }
@@ -150,7 +155,6 @@ fn class_row(judges: [Text], class: Class, found: Findings) -> List<Text> {
 }
 
 fn averages(judges: [Text], found: Findings) -> Text {
-  if found.averages.is_empty() { return "" }
   var rows = List<List<Text>>()
   for average in found.averages {
     rows.push([judges[average.judge], "{rounded(average.score)}"])
@@ -160,7 +164,6 @@ fn averages(judges: [Text], found: Findings) -> Text {
 }
 
 fn closest_pairs(judges: [Text], found: Findings) -> Text {
-  if found.averages.is_empty() { return "No two judges can be compared.\n" }
   var rows = List<List<Text>>()
   for pair in found.closest {
     pair_count = pair.tally.pair_count().with_noun("pair")
@@ -182,7 +185,6 @@ fn closest_pairs(judges: [Text], found: Findings) -> Text {
 }
 
 fn furthest_judges(judges: [Text], found: Findings) -> Text {
-  if found.averages.is_empty() { return "" }
   var text = "Furthest from the rest\n"
   if found.furthest.is_empty() { text.add("  Nobody, since all the averages are the same.\n") }
   for average in found.furthest {

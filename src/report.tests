@@ -87,10 +87,12 @@ fn table_cell(found: Findings, judge: Size, other: Size) -> Text {
   if found.scores[judge][other] is some(score) { "{rounded(score)}" } else { "n/a" }
 }
 
+expect "{scorecards.max_judges}".size <= score_width
+
 test "every rounded score is written as a Decimal would be" {
   for units in -1000..=1000 {
     score = Thousandths.units(units)
-    expect digits_of(score)[..].as_str() == "{score}".pad_start(score_width)
+    expect score_cell(score)[..].as_str() == "{score}".pad_start(score_width)
   }
 }
 
