@@ -7,20 +7,35 @@ part proofs/counting
 import parallel
 import ./band_sums { slot, slot_of }
 import ./consensus
-import ./outcomes { Outcomes }
 import ./pair_sums { pair_sum }
 import ./place_table { PlaceTable }
 import ./rare_ties
 import ./table_pairs { are_tallies, have_counts, pairs_in, term }
 import ./tally { Outcome, Tally, count_of, plain_tally }
+import ./tie_counts { TieCounts }
 import ./ties
 import ./tiles { differing_before, differing_pairs }
 
-const least_job_bands = 30          // A job has to be worth setting up.
-const least_parallel_work = 30_000  // Below this many bands times slots, threads cost more.
+// A slot holds the count for two judges. Work is measured in slots counted for one band.
+const least_parallel_work = 30_000  // Below this, threads cost more than they save.
 
-// A list couldn't hold a count for each two of more judges than this.
-const most_judges = 1 << 24
+// Comparing a band under one judge is reckoned as about four slots' work. Counting the slots for
+// four more judges adds that much for each real one.
+const comparing_slots = 4
+
+// Every job's counts are kept until the end, so the jobs are limited to those that fit in this many
+// slots. That limit is never too low to keep the cores busy, nor much higher than they need.
+const kept_slots = 30_000
+const lowest_job_limit = 8
+const highest_job_limit = 64
+const least_job_bands = 30  // A job has to be worth setting up.
+
+// How many threads to have ready, with the main one. The times were tuned on this many cores.
+const early_threads = 4
+
+// A list couldn't hold a count for each two of more judges than this. It's only a bound for the
+// proofs and the generated tests. The scorecards' own limit is `scorecards.max_judges`.
+const judges_that_fit_a_list = 1 << 24
 
 // How many others an entry is usually tied with
 const few_partners = 12
@@ -32,18 +47,22 @@ data Limits {
   large_show: Size = 6000,             // From this many entries, it pays to put them in order.
 }
 
+// The way of counting rare ties takes more memory, which wouldn't pay in a large show.
+type Way = small_with_rare_ties | small_with_common_ties | large
+
 type Job = bands(first: Size, end: Size) | rare_ties(judge: Size) | common_ties(judge: Size)
-type Found = differing(by_slot: List<Size>) | ties(Outcomes)
+type Found = differing(by_slot: List<Size>) | ties(TieCounts)
 
 // Threads take a while to start, and are kept for later loops. After this they start in the
-// background, and are ready by the time that there's something to count.
+// background, and are ready by the time that there's something to count. A loop only starts as many
+// as it has passes.
 pub fn start_threads() {
-  parallel.each_index(4, _ => {})
+  parallel.each_index(early_threads, _ => {})
 }
 
 // Returns the tally of judges a and b as `result[a][b]`.
 pub fn tally_table(take table: PlaceTable) -> List<List<Tally>> {
-  require table.judge_count <= most_judges
+  require table.judge_count <= judges_that_fit_a_list
 
   // Each tally is the one that going through the pairs of entries one by one gives.
   claim are_tallies(result, old table)
@@ -72,7 +91,7 @@ pub fn tally_table(take table: PlaceTable) -> List<List<Tally>> {
 }
 
 fn plain_tally_table(take table: PlaceTable) -> List<List<Tally>> {
-  require table.judge_count <= most_judges
+  require table.judge_count <= judges_that_fit_a_list
 
   rankings = List.filled_by(table.judge_count, judge => table.ranking(judge))
   rankings.map(first => rankings.map(second => plain_tally(first, second)))
@@ -94,8 +113,15 @@ fn tally_within(take table: PlaceTable, limits: Limits) -> List<List<Tally>> {
     proof table_pairs.entries_can_move(table, unsorted)
   }
 
-  // The way for rare ties takes more memory, which wouldn't pay in a large show.
-  counts = count(table, is_large, not is_large and partners < few_partners)
+  way: Way = if is_large {
+    :large
+  } else if partners < few_partners {
+    :small_with_rare_ties
+  } else {
+    :small_with_common_ties
+  }
+
+  counts = count(table, way)
   List.filled_by(table.judge_count, a => counts.tallies(table, a))
 }
 
@@ -172,7 +198,7 @@ pub fn plus(sum: Tally, more: Tally, times: Int) -> Tally {
 
 data Counts {
   differing: List<Int>,  // by slot
-  by_judge: List<Outcomes>,
+  by_judge: List<TieCounts>,
 }
 
 spec fn Counts.are_for(self, table: PlaceTable) -> Bool {
@@ -219,17 +245,17 @@ fn Counts.tally(self, table: PlaceTable, a: Size, b: Size) -> Tally {
   Tally { alike, reversed, tied_by_first, tied_by_second, tied_by_both }
 }
 
-fn count(table: PlaceTable, is_large: Bool, are_ties_rare: Bool) -> Counts {
+fn count(table: PlaceTable, way: Way) -> Counts {
   claim result.are_for(table)
 
   for_bands = band_jobs(table)
   for_ties: List<Job> = List.filled_by(table.judge_count, judge => {
-    if are_ties_rare { :rare_ties(judge) } else { :common_ties(judge) }
+    if way is :small_with_rare_ties { :rare_ties(judge) } else { :common_ties(judge) }
   })
 
   spec (first_jobs, jobs) = (for_bands, for_bands + for_ties)
-  answers = run_all(table, is_large, for_bands + for_ties)
-  var differing = List.filled(slot(table.judge_count, 0), 0), by_judge = List<Outcomes>()
+  answers = run_all(table, way is :large, for_bands + for_ties)
+  var differing = List.filled(slot(table.judge_count, 0), 0), by_judge = List<TieCounts>()
   for index, found in take answers {
     invariant every a in 0..table.judge_count {
       every b in 0..a {
@@ -257,8 +283,7 @@ fn add_counts(counts: [Size], edit sums: [Int]) {
   for index, pairs in counts { sums[index] += pairs }
 }
 
-// Cuts the bands finely enough to keep the cores busy. But every job's counts are kept until the
-// end, so there are fewer jobs if there are very many judges.
+// Cuts the bands finely enough to keep the cores busy, but less finely if there are many judges.
 fn band_jobs(table: PlaceTable) -> List<Job> {
   claim every job in result { job is :bands(_, _) }
   claim every a in 0..table.judge_count {
@@ -266,8 +291,9 @@ fn band_jobs(table: PlaceTable) -> List<Job> {
   }
 
   bands = tiles.band_count(table.entry_count)
-  most = (30_000 / (slot(table.judge_count, 0) + 1)).clamp(8, 64)
-  job_count = (bands / least_job_bands).clamp(1, most)
+  job_limit =
+    (kept_slots / (slot(table.judge_count, 0) + 1)).clamp(lowest_job_limit, highest_job_limit)
+  job_count = (bands / least_job_bands).clamp(1, job_limit)
   var jobs = List<Job>(), first: Size = 0
   for job in 0..job_count {
     invariant first == bands * job / job_count and every earlier in jobs { earlier is :bands(_, _) }
@@ -298,7 +324,7 @@ fn run_all(table: PlaceTable, is_large: Bool, jobs: [Job]) -> List<Found> {
     and every index, job in jobs { answers_job(result[index], table, job) }
 
   last_places = table.last_places()
-  work = tiles.band_count(table.entry_count) * slot(table.judge_count + 4, 0)
+  work = tiles.band_count(table.entry_count) * slot(table.judge_count + comparing_slots, 0)
   if work < least_parallel_work {
     return jobs.map(job => run(table, last_places, is_large, job))
   }

@@ -79,7 +79,7 @@ test "a show with too many different places for one table matches the plain coun
 
 fn expect_every_way_to_match(rankings: Rankings) {
   table = PlaceTable.of(rankings)
-  ways = [count(table, false, true), count(table, false, false)]
+  ways = [count(table, :small_with_rare_ties), count(table, :small_with_common_ties)]
   for a in 0..rankings.size {
     for b in 0..a {
       expected = plain_tally(rankings[a], rankings[b])
@@ -137,7 +137,7 @@ test "bands that some judges have settled match the plain count" {
 test "a large tie is counted for the judges of a second group too" {
   rankings = random_rankings(1, 33, 120, each(3, 70)) + random_rankings(2, 1, 120, 1)
   table = PlaceTable.of(rankings)
-  counts = count(table, false, false)
+  counts = count(table, :small_with_common_ties)
   for other, places in rankings {
     expect counts.tally(table, 33, other) == plain_tally(rankings[33], places)
   }

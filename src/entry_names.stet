@@ -6,7 +6,7 @@ const separator: u8 = 0xff  // This never comes in UTF-8.
 const vacant: u32 = 0
 
 pub type EntryNames {
-  // A separator for each line, and then the key of any entry that began on it.
+  // A separator for each line, and then the key of that line's entry, if it has one.
   keys: List<u8> = [separator],
   line: Size = 1,  // how many separators there are
 

@@ -1,8 +1,8 @@
 // Counts the pairs between the runs of a large tie, by how many entries have each place.
 part proofs/large_ties
 
-import ./outcomes { Kind, Outcomes, of_kind }
 import ./place_table { group_size }
+import ./tie_counts { Kind, TieCounts, of_kind }
 
 pub const longest_run = 256  // entries, which stay in the first cache
 const few_places = 64  // Up to this many, a pass for each place is quicker than a lane at a time.
@@ -48,7 +48,7 @@ pub fn Passed.clear(edit self, last_place: u16) {
 }
 
 // Counts the run's pairs with the earlier entries, and then adds it to them.
-pub simd fn Passed.add_run(edit self, run: [Row], number: Size, edit sums: Outcomes) {
+pub simd fn Passed.add_run(edit self, run: [Row], number: Size, edit sums: TieCounts) {
   require run.size <= longest_run
   proved require @rows.size + run.size <= u32.max_value()
     and sums.tied.size == sums.later_ahead.size
@@ -103,8 +103,8 @@ pub simd fn Passed.add_run(edit self, run: [Row], number: Size, edit sums: Outco
   }
 
   @rows = proof_only(@rows + run)
-  outcomes.add_to_group(number, k => Size(tied[k]), edit sums.tied)
-  outcomes.add_to_group(number, k => Size(later_ahead[k]), edit sums.later_ahead)
+  tie_counts.add_to_group(number, k => Size(tied[k]), edit sums.tied)
+  tie_counts.add_to_group(number, k => Size(later_ahead[k]), edit sums.later_ahead)
 }
 
 inline fn add_products(first: Row, second: [u32; group_size], edit sums: [u64; group_size]) {

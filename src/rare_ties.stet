@@ -4,16 +4,16 @@
 // one that it's tied with, then with the one before that, and so on.
 part proofs/rare_ties
 
-import ./outcomes { Kind, Outcomes, SmallCounts, if_tied, in_ties, seen_by }
 import ./pair_sums
 import ./place_table { PlaceTable, group_size }
+import ./tie_counts { Kind, TieCounts, SmallCounts, if_tied, in_ties, seen_by }
 
 const nobody = u32.max_value()
 const batch_size = 65_535  // pairs, which SmallCounts has room for
 
 type Pair = (u32, u32)  // an earlier entry and a later one
 
-pub simd fn count(table: PlaceTable, last_place: u16, judge: Size) -> Outcomes {
+pub simd fn count(table: PlaceTable, last_place: u16, judge: Size) -> TieCounts {
   require table.is_narrow(), table.entry_count <= nobody
   claim result.are_for(table, judge)
 
@@ -43,7 +43,7 @@ pub simd fn count(table: PlaceTable, last_place: u16, judge: Size) -> Outcomes {
     first_pairs_have_the_ties(previous, table, judge, other, kind)
   }
 
-  var found = Outcomes.new(table)
+  var found = TieCounts.new(table)
   while pair_count > 0 {
     invariant found.are(table.judge_count, (other, kind) => {
       in_ties(table, judge, other, kind)
@@ -69,7 +69,7 @@ pub simd fn count(table: PlaceTable, last_place: u16, judge: Size) -> Outcomes {
   found
 }
 
-inline fn count_pairs(table: PlaceTable, pairs: [Pair], edit found: Outcomes) {
+inline fn count_pairs(table: PlaceTable, pairs: [Pair], edit found: TieCounts) {
   proved require table.is_narrow()
     and found.tied.size == table.judge_count
     and found.later_ahead.size == table.judge_count

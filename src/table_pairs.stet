@@ -1,10 +1,10 @@
 // What a table's tallies have to be, and the changes to a table that leave them the same. Only
 // claims and proofs use this.
 import ./counter { differs }
-import ./outcomes { if_tied, in_ties }
 import ./pair_sums { pair_sum }
 import ./place_table { PlaceTable }
 import ./tally { Outcome, Place, Tally, count_of, pairs_among, pairs_with }
+import ./tie_counts { if_tied, in_ties }
 import ./tiles { differing_pairs }
 
 // 1 if two entries have this outcome, given each one's places from two judges, and otherwise 0.

@@ -113,17 +113,13 @@ pub proof fn judges_can_swap(first: [Place], second: [Place]) {
     if plain_tally(second, first) returns backward { backward == forward.swapped() }
   }
 
-  swapped_counts(first, second, :alike, first.size)
-  swapped_counts(first, second, :reversed, first.size)
-
-  // A tie that both judges made is nobody's own, so it stays where it is too.
-  swapped_counts(first, second, :tied_by_both, first.size)
-
-  // These are the two counts that change places.
-  swapped_counts(first, second, :tied_by_first, first.size)
-
-  // The total would settle this last count too, but it follows in the same way as the others.
-  swapped_counts(first, second, :tied_by_second, first.size)
+  // Swapping the judges mirrors each pair's outcome, so each count becomes the mirrored one.
+  prove every kind: Outcome {
+    pairs_among(first, second, kind, first.size)
+      == pairs_among(second, first, mirrored(kind), first.size)
+  } by {
+    swapped_counts(first, second, kind, first.size)
+  }
 }
 
 // True if the judges order every pair of entries the same way, and tie none.

@@ -1,9 +1,9 @@
 // Puts the entries that one judge tied side by side.
 part proofs/tie_order
 
-import ./outcomes { Kind, if_tied, in_ties, seen_by }
 import ./pair_sums { pair_sum }
 import ./place_table { PlaceTable }
+import ./tie_counts { Kind, if_tied, in_ties, seen_by }
 
 pub type Span = (u32, u32)
 

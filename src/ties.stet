@@ -4,8 +4,8 @@ part proofs/ties
 import random
 import ./large_ties { Passed, Row, across, lane, longest_run }
 import ./pair_sums
-import ./outcomes { Kind, Outcomes, SmallCounts, in_ties, seen_by }
 import ./place_table { PlaceTable, group_size }
+import ./tie_counts { Kind, TieCounts, SmallCounts, in_ties, seen_by }
 import ./tie_order { Ties, among, entry_at, in_spans }
 
 const sample_size = 512  // pairs of entries
@@ -33,13 +33,13 @@ pub simd fn usual_partners(table: PlaceTable) -> Size {
 }
 
 // Goes through the pairs that `judge` tied, and compares each under a group of judges at once.
-pub simd fn count_common(table: PlaceTable, last_places: [u16], judge: Size) -> Outcomes {
+pub simd fn count_common(table: PlaceTable, last_places: [u16], judge: Size) -> TieCounts {
   require table.is_narrow()
   proved require table.is_within(last_places)
   claim result.are_for(table, judge)
 
   found = Ties.of(table, judge, last_places[judge])
-  var sums = Outcomes.new(table), passed = Passed.new()
+  var sums = TieCounts.new(table), passed = Passed.new()
   last_place = last_places.max() else 0
   for number in 0..table.group_count() {
     invariant sums.are(table.judge_count, (other, kind) => {
@@ -60,7 +60,7 @@ inline fn count_group(
   last_place: u16,
   number: Size,
   edit passed: Passed,
-  edit sums: Outcomes,
+  edit sums: TieCounts,
 ) {
   proved require table.is_narrow()
     and sums.tied.size == table.judge_count
@@ -210,7 +210,7 @@ inline fn pass_run(
   number: Size,
   run: [Row],
   edit passed: Passed,
-  edit sums: Outcomes,
+  edit sums: TieCounts,
 ) {
   spec end = start + run.size
   proved require sums.tied.size == table.judge_count and sums.later_ahead.size == table.judge_count

@@ -133,7 +133,7 @@ proof fn rows_are_entries(
     == between_runs(table, other, kind, entries, first, start, start + run.size)
 
   prove every j, second in run {
-    earlier.sum(row => outcomes.of_kind(kind, lane(row, k), lane(second, k)))
+    earlier.sum(row => tie_counts.of_kind(kind, lane(row, k), lane(second, k)))
       == with_earlier(table, other, kind, entries, first, start, start + j)
   }
 }

@@ -43,9 +43,9 @@ pub spec fn in_ties(table: PlaceTable, judge: Int, other: Int, kind: Kind) -> In
   )
 }
 
-pub data Outcomes { tied: List<Size>, later_ahead: List<Size> }
+pub data TieCounts { tied: List<Size>, later_ahead: List<Size> }
 
-pub spec fn Outcomes.count(self, other: Int, kind: Kind) -> Int {
+pub spec fn TieCounts.count(self, other: Int, kind: Kind) -> Int {
   match kind {
     :tied => @tied.get(other) else 0
     :later_ahead => @later_ahead.get(other) else 0
@@ -53,20 +53,20 @@ pub spec fn Outcomes.count(self, other: Int, kind: Kind) -> Int {
 }
 
 // True if there's a count of each kind for each judge, and it's as expected.
-pub spec fn Outcomes.are(self, judge_count: Int, expected: fn(Int, Kind) -> Int) -> Bool {
+pub spec fn TieCounts.are(self, judge_count: Int, expected: fn(Int, Kind) -> Int) -> Bool {
   @tied.size == judge_count and @later_ahead.size == judge_count and every other in 0..judge_count {
     every kind: Kind { @count(other, kind) == expected(other, kind) }
   }
 }
 
-pub spec fn Outcomes.are_for(self, table: PlaceTable, judge: Int) -> Bool {
+pub spec fn TieCounts.are_for(self, table: PlaceTable, judge: Int) -> Bool {
   @are(table.judge_count, (other, kind) => in_ties(table, judge, other, kind))
 }
 
 // True if one group of judges has this much more than earlier, and the rest have the same.
-pub spec fn Outcomes.gain(
+pub spec fn TieCounts.gain(
   self,
-  earlier: Outcomes,
+  earlier: TieCounts,
   number: Int,
   more: fn(Int, Kind) -> Int,
 ) -> Bool {
@@ -75,16 +75,16 @@ pub spec fn Outcomes.gain(
   })
 }
 
-pub fn Outcomes.new(table: PlaceTable) -> Outcomes {
+pub fn TieCounts.new(table: PlaceTable) -> TieCounts {
   claim result.are(table.judge_count, (_, _) => 0)
 
-  Outcomes {
+  TieCounts {
     tied: List.filled(table.judge_count, 0),
     later_ahead: List.filled(table.judge_count, 0),
   }
 }
 
-pub inline fn Outcomes.add(edit self, number: Size, counts: SmallCounts) {
+pub inline fn TieCounts.add(edit self, number: Size, counts: SmallCounts) {
   proved require @tied.size == @later_ahead.size
   claim @gain(old self, number, (other, kind) => counts.count(other % group_size, kind))
 
@@ -103,7 +103,7 @@ pub inline fn add_to_group(number: Size, count: fn(masks.Lane32) -> Size, edit s
   for k in 0..min(sums.size - first, group_size) { sums[first + k] += count(k) }
 }
 
-// A group of judges' outcomes. They have to be moved to an Outcomes before they could wrap.
+// A group of judges' counts. They have to be moved to a TieCounts before they could wrap.
 pub data SmallCounts {
   tied: [u16; group_size] = [0; group_size],
   later_ahead: [u16; group_size] = [0; group_size],
