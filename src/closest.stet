@@ -30,6 +30,7 @@ pub fn list_pairs(tallies: [List<Tally>], scores: [List<Score?>]) -> List<Pair> 
   var pairs = List<Pair>()
   pairs.reserve_exact(scores.size * (scores.size - 1) / 2)
   for judge, row in scores {
+    // Pairs are listed in order, so none is listed twice.
     invariant every pair in pairs { is_pair(pair, tallies, scores) and pair.first < judge }
     invariant every b in 0..scores.size {
       every a in 0..min(b, judge) { scores[a][b] is none or has_pair(pairs, a, b) }
@@ -41,6 +42,7 @@ pub fn list_pairs(tallies: [List<Tally>], scores: [List<Score?>]) -> List<Pair> 
           and (pair.first < judge or (pair.first == judge and pair.second < other))
       }
 
+      // None that comes before these two judges has been missed.
       invariant every b in 0..scores.size {
         every a in 0..min(b, judge + Int(b < other)) {
           scores[a][b] is none or has_pair(pairs, a, b)

@@ -94,12 +94,6 @@ proof fn usual_cut_is_right(pairs: [Pair], ranked: [Pair], cut: Int) {
   } by {
     few_agree_better(pairs, ranked, wanted - 1, ranked[at].score)
   }
-
-  prove every at in 0..cut {
-    ranked[..cut].count(pair => pair.score > ranked[at].score) < usual_count
-  } by {
-    few_agree_better(ranked[..cut], ranked[..cut], wanted - 1, ranked[at].score)
-  }
 }
 
 proof fn limited_cut_is_right(pairs: [Pair], ranked: [Pair], limit: Int, cut: Int) {
