@@ -1,12 +1,16 @@
 # Flower show judge comparison
 
-Shows a flower show's organizers which judges rank the entries alike and who stands apart, by
-Kendall's tau for each pair of judges.
+This command shows a flower show's organizers which judges rank the entries alike, and who stands
+apart. You give it the scorecards as one CSV file. It scores how well each two judges agree, by
+Kendall's tau, and then names the closest pairs and the judge who is furthest from the rest.
+
+## Running it
+From the top of this project, build the program and ask it for a report on the example show:
 
     stet build -o tmp/judges
-    tmp/judges report examples/spring-show.csv     # the report below
-    tmp/judges tallies examples/spring-show.csv    # the counts behind it, as CSV
-    tmp/judges invent | tmp/judges report -        # a made-up show: 30 judges, 2,000 entries
+    tmp/judges report examples/spring-show.csv
+
+The second command prints this:
 
 ```text
 6 judges, 8 entries
@@ -38,16 +42,24 @@ Furthest from the rest
   Eze, with an average agreement of -0.497
 ```
 
-`invent` takes `--judges`, `--entries` and `--seed`. It needs 2 to 1,000 judges and at least two
-entries, and judges times entries may be at most 10,000,000.
+There are two other commands. `tallies` prints the counts behind the scores, as CSV, and `invent`
+prints the scorecards of a made-up show. In place of a file's name, `-` reads from a pipe.
+
+    tmp/judges tallies examples/spring-show.csv
+    tmp/judges invent | tmp/judges report -
+
+An invented show has 30 judges and 2,000 entries, unless you pass `--judges` or `--entries`, and
+`--seed` gives a different one. It needs 2 to 1,000 judges and at least two entries, and judges times
+entries may be at most 10,000,000.
 
 The exit code is 1 for a mistake in the scorecards, 2 for a wrong command, an unreadable file or a
 `--class` that's missing or too small, and 3 if the output couldn't be written. It's 102 if memory
 runs out, and 141 if the output's pipe is closed early.
 
 ## Scorecards
-They're one CSV file, in UTF-8. The first row is `Entry` and the judges' names. Each other row is an
-entry's name and its place from every judge. It takes 2 to 1,000 judges, and at least two entries.
+The scorecards are one CSV file, in UTF-8. The first row is `Entry` and the judges' names. Each other
+row is an entry's name and its place from every judge. There have to be 2 to 1,000 judges, and at
+least two entries.
 
 ```text
 Entry,Alder,Birch,Chen
@@ -71,6 +83,9 @@ Nor can a judge be called `Class`, since classes go in the first column.
 counted as one. A column of totals or exhibit numbers can't be told from a judge's, so it's counted
 as a judge.
 
+**Make sure that the file is whole.** A file that's cut short in the middle of its last place is
+accepted, since a 12 that has lost its last digit looks like a 1.
+
 ## Names
 No two judges may have the same name, and nor may two entries in one class. Wherever names are
 compared, whether of judges, entries or classes, or for `--class`:
@@ -80,9 +95,9 @@ compared, whether of judges, entries or classes, or for `--class`:
 - Spaces around a name are ignored, and a run of spaces inside it counts as one. That goes for every
   kind, such as a tab or a no-break space.
 
-**Any other difference makes another name,** as in `Sweet peas` and `Sweetpeas`, or even Turkish `Kır`
-and `KIR`. A name with nothing left is refused as a missing one is. A name is shown as it was first
-typed.
+**Any other difference makes another name,** as in `Sweet peas` and `Sweetpeas`, or even Turkish
+`Kır` and `KIR`. A name with nothing left is refused as a missing one is. A name is shown as it was
+first typed.
 
 ## Scores
 Two judges put each pair of entries *alike*, or *reversed*, or one or both of them tied it. Their
@@ -156,23 +171,19 @@ of it alone would name. For that report, or its tallies, pass `--class`:
 
 The whole file is still checked, and the class needs at least two entries and two judges.
 
-## Speed
-Each entry is compared with 512 others at a time, one in each bit of a vector, under every judge.
-The reversals between two judges are then a count of the bits that differ.
+## Where a report can mislead
+- Two judges who share very few entries can be the closest pair on almost no evidence. If they share
+  just two entries and put them in the same order, they score 1.000. Look at the count of pairs
+  beside their score.
+- With classes, a judge can be furthest from the rest because of whom they sat with. A judge's
+  average is only over those who shared a class with them, so it's low if their only partner was a
+  contrary one.
+- A judge who ties nearly everything can be furthest without reversing any pair. For example, a judge
+  who only picks a winner gets low scores even if everyone chose the same one. `tallies` shows how
+  many pairs were reversed, and how many were tied.
 
-| File in src/ | Its part |
-|-|-|
-| scorecards, simple_places, entry_names | Reading the file as it arrives, with SIMD for the usual rows |
-| class_rows, classes | Reading a file with classes, and adding up the classes' counts |
-| place_table, scale | Keeping each place in about two bytes |
-| counting | Sharing the work among the cores, and adding it up |
-| tiles, shapes | Cutting the pairs of entries into bands |
-| comparing, counter, bands, band_sums | The comparison and the count, with ties broken |
-| ties, rare_ties, large_ties, tie_order, outcomes | Putting the ties back |
-| consensus, settling | In a large show, passing over a judge who has 16 entries all on one side of 512 others |
-| table_pairs, pair_sums, proofs/ | Only for the proofs |
-
-The whole report for an invented show of 30 judges, on four cores:
+## Time and memory
+This is what the whole report takes for an invented show of 30 judges, on four cores:
 
 | Entries | With AVX-512 | With AVX2 | Memory |
 |-|-|-|-|
@@ -180,24 +191,28 @@ The whole report for an invented show of 30 judges, on four cores:
 | 80,000 | 0.5 s | 1.5 s | 13 MB |
 | 250,000 | 6.6 s | | 28 MB |
 
-The time grows with the square of the entries. A large show takes up to four times as long if the
-judges don't agree and one of them uses more than 65,535 different places. It can take five to ten
-times as long if one judge uses tens of thousands of places while the others have very large ties.
-Memory grows with the square of the judges, to about 0.2 GB for 1,000. At `invent`'s limits, the
-report takes about 20 s for 1,000 judges and 10,000 entries, and 150 s for 2 and 5,000,000. Each
-empty row above an entry takes a byte or two.
+The time grows with the square of the entries, and some large shows are slower than an invented one:
+- A show takes up to four times as long if the judges don't agree and one of them uses more than
+  65,535 different places.
+- It can take five to ten times as long if one judge uses tens of thousands of places while the
+  others have very large ties.
+- One judge who ranks everything, among judges who give five grades, can be slower than that. It took
+  about 15 times as long as an invented show, for 30 judges and 250,000 entries.
 
-Each class is counted in the same way, one after another. The report for 30 judges and 2,000 classes
-of 10 entries takes 0.2 s. A small class's time grows with the square of its panel, to about 0.3 s
-each for 1,000 judges.
+Memory grows with the square of the judges, to about 0.2 GB for 1,000. Each empty row above an entry
+takes a byte or two. At `invent`'s limits, the report takes about 20 s for 1,000 judges and 10,000
+entries, and 150 s for 2 and 5,000,000.
+
+Classes are counted one after another. The report for 30 judges and 2,000 classes of 10 entries takes
+0.2 s. A small class's time grows with the square of its panel, to about 0.3 s each for 1,000 judges.
 
 ## What's proved, and what's tested
-Reading a row, counting, scoring and choosing the findings are each proved separately. The proofs are
-about runs that give an answer. An index or a sum that the compiler couldn't prove safe is checked as
-the program runs.
+What's proved holds for every input, and what's tested has only been tried on some. Reading a row,
+counting, scoring and choosing the findings are each proved separately. Joining those steps together,
+and printing the results, is only tested. The proofs are about runs that give an answer. An index or
+a sum that the compiler couldn't prove safe is checked as the program runs.
 
-**Proved of the tallies,** given the places that were read (`counting.tally_table` and
-`classes.tally_table`):
+**This is proved of the tallies,** given the places that were read:
 - Every tally equals the plain pair-by-pair count, however large the show is. So no count is ever
   wrong because a sum overflowed.
 - With classes, that count is over just the pairs of entries that share a class which both judged.
@@ -206,12 +221,12 @@ the program runs.
   never does.
 - The tallies are the same whichever judge comes first, apart from whose ties are whose.
 
-**Proved of the score:**
+**This is proved of the score:**
 - It's the formula above, cut to nine places, and is the same whichever judge comes first.
 - Without ties, identical rankings score exactly 1, and opposite rankings exactly -1.
 - Rounding it for the report moves it by less than 0.001, and never makes an imperfect score perfect.
 
-**Proved of the findings,** given the tallies (src/findings.stet):
+**This is proved of the findings,** given the tallies:
 - The table of scores has each two judges' score, both ways round.
 - Every judge who has a score with another has an average, which is the mean of those scores, cut to
   nine places. Means within two billionths of each other, or a run of such means, all become the
@@ -231,7 +246,7 @@ the program runs.
 - A class's agreement is the mean of the scores within it, cut to nine places, or is missing if there
   are none.
 
-**Proved of reading one entry's row:**
+**This is proved of reading one entry's row:**
 - A row that's accepted has one whole number from each judge. With classes, it has one from each
   judge on its class's panel, and blanks from the rest.
 - Exactly those numbers are stored, in the row's own class if it has one. No earlier entry changes.
@@ -244,30 +259,69 @@ Which spellings count as the same name or class, such as `Rose` and ` ROSE `, is
 generated spellings in each place where names are compared. So is splitting a row into cells, except
 where that's done with SIMD, as it is for most rows of a file without classes.
 
-**Proved of the limits:** scorecards are never accepted with more than 1,000 judges, and `invent` never
-starts on a show of more judges than that, or of more than 10,000,000 places. The proofs take these
-two numbers from the code, as they do the three pairs and the two billionths above, so they wouldn't
-notice if one were changed.
+**Two limits are proved.** Scorecards are never accepted with more than 1,000 judges, and `invent`
+never starts on a show of more judges than that, or of more than 10,000,000 places. The proofs take
+these two numbers from the code, as they do the three pairs and the two billionths above, so they
+wouldn't notice if one were changed.
 
-**Only tested:**
-- That the program doesn't crash or hang, and its exit codes.
-- That the whole file is cut into the right rows and each is read once, that good scorecards are
-  accepted, and that reordering a file's rows changes neither that nor its tallies.
-- That empty rows change only line numbers, and that a file takes little more memory than a pipe.
-- Byte-order marks, the first row's other rules, and the other refusals, with their wording and line
-  numbers. The tests compare the reader with a plain one, on generated and damaged scorecards that
-  arrive in pieces of any size.
-- That each step is handed the right input: that `--class` picks the right class, that the N of
-  `--closest` reaches the findings, and that each line of "Agreement by class" gets its own class's
-  tallies.
-- All that the report and `tallies` print. That includes showing the numbers which were worked out,
-  beside the right judges' names; the order of the closest pairs and of the furthest judges; and that
-  `--closest` changes no other text.
-- Inventing shows, and that `report` accepts them. slow/largest_shows.sh tries that at `invent`'s
-  limits, and has to be run by hand.
+**The rest is only tested:**
+- The program doesn't crash or hang, and gives the right exit codes.
+- The whole file is cut into the right rows, and each is read once. Good scorecards are accepted, and
+  reordering a file's rows changes neither that nor its tallies.
+- Empty rows change only line numbers, and a file takes little more memory than a pipe.
+- Byte-order marks, the first row's other rules and the other refusals are as described, with the
+  right wording and line numbers. The tests compare the reader with a plain one, on generated and
+  damaged scorecards that arrive in pieces of any size.
+- Each step is handed the right input. `--class` picks the right class, the N of `--closest` reaches
+  the findings, and each line of "Agreement by class" gets its own class's tallies.
+- The report and `tallies` print the numbers that were worked out, beside the right judges' names,
+  and the rest of their text is right. That includes the order of the closest pairs and of the
+  furthest judges, and that `--closest` changes no other text.
+- `invent` makes shows that `report` accepts. slow/largest_shows.sh tries that at `invent`'s limits,
+  and has to be run by hand.
 
 The tests also compare the count with the plain one, with the limits lowered so that small generated
 shows are counted as large ones. Scripts check the built program against an independent count in
 Python: every tally of the 30 by 2,000 show and of five larger or odder ones, five tallies of a 30 by
 80,000 show, 40 generated shows of about 6,000 to 14,000 entries, and three shows with classes. One
 of those checks that 2,000 classes take under two seconds of processor time.
+
+## For programmers
+SPEC.md is the owner's brief, and NOTES.md has the rules that a change has to keep. A change has to
+pass both of these:
+
+    stet prove --thorough
+    stet test --thorough --scripts
+
+The count is fast because each entry is compared with 512 others at a time, one in each bit of a
+vector, under every judge. The reversals between two judges are then a count of the bits that differ.
+
+| Module in src/ | Its part |
+|-|-|
+| main | The command line, the files and the exit codes |
+| scorecards, mistakes | What the scorecards hold, and what can be wrong with them |
+| parser, header | Cutting the file into rows as it arrives, and reading the first |
+| contest_rows, class_rows, cells | Reading an entry's row without classes or with them, and the rules that both share |
+| simple_names, simple_places | Reading the usual rows without classes by SIMD |
+| spelling, entry_names | Which names are the same, and finding a repeated entry |
+| one_class | Picking out the class that `--class` names |
+| place_table, scale | Keeping each place in about two bytes |
+| tally, tau | The plain count that the fast one is held to, and the score |
+| counting, classes | Sharing a count among the cores, and adding up the classes' counts |
+| tiles, shapes | Cutting the pairs of entries into bands |
+| comparing, counter, bands, band_sums | The comparison and the count, with ties broken |
+| ties, rare_ties, large_ties, tie_order, tie_counts | Putting the ties back |
+| consensus, settling | In a large show, passing over a judge who has 16 entries all on one side of 512 others |
+| findings, closest, averages | The table of scores, the closest pairs, and who is furthest from the rest |
+| report, tally_sheet, invented | What `report`, `tallies` and `invent` print |
+| table_pairs, pair_sums, proofs/ | Only for the proofs |
+
+A module's tests are beside it, in a .tests file of the same name. Five other such files cut across
+the modules:
+- look_alikes.tests tries names that are typed in different ways, and empty_rows.tests tries empty
+  rows.
+- reading.tests has the helpers that feed the parser, and helpers.tests has the other shared ones.
+- plain_scorecards.tests is the plain reader, which must share no code with the program's.
+
+The scripts in test/ run the built program, and slow/ has the one that's too slow to run each time.
+The proofs/ folder at the top has proofs that Stet saved to avoid a long search.
