@@ -87,7 +87,7 @@ pub fn ContestRows.read_entry(edit self, row: [Text], line: Size) {
 }
 
 // Reads entries for as long as they're written in the usual way, and returns where it stopped.
-pub simd fn ContestRows.read_simple_rows(
+pub inline fn ContestRows.read_simple_rows(
   edit self,
   bytes: [u8],
   start: Size,

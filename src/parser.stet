@@ -35,7 +35,10 @@ pub fn Parser.new(input_size: Size?) -> Parser { Parser { input_size } }
 // Reads as many lines as it can, and returns how many bytes they took. Pass the rest again, with
 // whatever follows it. It leaves a line that's too near the end to read quickly. It also leaves one
 // that has a mistake, since only `finish` can tell whether all the rest is UTF-8.
-pub fn Parser.read_lines(edit self, bytes: [u8]) -> Size {
+//
+// The whole loop is `simd`, so that a line which is left to the CSV reader costs no call to try
+// first.
+pub simd fn Parser.read_lines(edit self, bytes: [u8]) -> Size {
   var at: Size = 0
   loop {
     if edit @stage is :without_classes(rows) {

@@ -1,5 +1,5 @@
 // Reads the name that a row begins with, for the SIMD route. A short name of plain ASCII is checked
-// and put in lower case a vector at a time. A cell that needs more than its quotes taken off, or a
+// and put in lower case a vector at a time. A cell with a quote or a line break inside it, or a
 // name that's wrong, is left to the CSV reader.
 part proofs/simple_names
 
