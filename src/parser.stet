@@ -36,8 +36,7 @@ pub fn Parser.new(input_size: Size?) -> Parser { Parser { input_size } }
 // whatever follows it. It leaves a line that's too near the end to read quickly. It also leaves one
 // that has a mistake, since only `finish` can tell whether all the rest is UTF-8.
 //
-// The whole loop is `simd`, so that a line which is left to the CSV reader costs no call to try
-// first.
+// The whole loop is `simd`, since entering such a function for each empty or unusual row is slower.
 pub simd fn Parser.read_lines(edit self, bytes: [u8]) -> Size {
   var at: Size = 0
   loop {
